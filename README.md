@@ -1,0 +1,3 @@
+# chartfit
+
+Recomposes one chart for banners, posters and phone screens.

@@ -1,0 +1,2 @@
+// chartfit recomposes one chart for many ad sizes.
+fn main() {}

@@ -1,0 +1,82 @@
+// Writes the chart's values in full or in short, and decides how far the key values may be rounded.
+
+// A value in ten-thousandths, so that all arithmetic on it is exact.
+pub type Amount = Int where -max_amount <= it <= max_amount
+
+pub const one = 10_000
+pub const max_amount = 100_000_000_000_000 * one
+
+// A count of significant digits. An Amount has at most 19.
+pub type Digits = Int where 1 <= it <= 19
+
+// `short` writes 1.28M for 1,284,500, and rounds a key value to no fewer than so many digits.
+pub type Style = full | short(Digits)
+
+// What's written around each number, such as "$" before it or "%" after it.
+pub data Unit { prefix: Text = "", suffix: Text = "" }
+
+table Scale | letter: Str | places: Int {
+  trillions | "T"         | 16
+  billions  | "B"         | 13
+  millions  | "M"         | 10
+  thousands | "K"         | 7
+  ones      | ""          | 4
+}
+
+fn Scale.write(self, magnitude: Int) -> Text {
+  step = 10.pow(@places)
+  whole = (magnitude / step).with_commas()
+  var fraction = (magnitude % step).zero_pad(@places)
+  while fraction.ends_with("0") { _ = fraction.pop() }
+
+  if fraction.is_empty() { "{whole}{@letter}" } else { "{whole}.{fraction}{@letter}" }
+}
+
+// A letter is only worth using if it saves a digit, so 1,234 doesn't become 1.234K.
+fn short_scale(magnitude: Int) -> Scale {
+  if magnitude % (10 * one) != 0 { return :ones }
+  Scale.all.first_where(scale => magnitude >= 10.pow(scale.places)) else :ones
+}
+
+// Writes the amount exactly, in either style. Only `round_pair` loses digits.
+pub fn label(amount: Int, unit: Unit, style: Style) -> Text {
+  magnitude = amount.abs()
+  scale = if style is :full { Scale.ones } else { short_scale(magnitude) }
+  sign = if amount < 0 { "−" } else { "" }
+  "{sign}{unit.prefix}{scale.write(magnitude)}{unit.suffix}"
+}
+
+// Rounds to significant digits, with halves going away from zero.
+fn round_to_digits(amount: Amount, digits: Digits) -> Int {
+  magnitude = amount.abs()
+  step = 10.pow(max("{magnitude}".size - digits, 0))
+  amount.sign() * ((magnitude + step / 2) / step * step)
+}
+
+// Rounds two values to the fewest digits, from `fewest` up, that still tell the truth about the gap
+// between them. So 1,249,000 and 1,251,000 become neither 1.25M twice, nor 1.2M and 1.3M.
+pub fn round_pair(first: Amount, second: Amount, fewest: Digits) -> (Int, Int) {
+  // Different values stay different, equal ones stay equal, and the larger stays the larger.
+  claim (result.0 == result.1) == (first == second)
+  claim (result.0 < result.1) == (first < second)
+
+  // The gap that a reader works out is within a quarter of the real one.
+  claim 4 * ((result.0 - result.1) - (first - second)).abs() <= (first - second).abs()
+
+  gap = first - second
+  for digits in fewest..19 {
+    rounded = (round_to_digits(first, digits), round_to_digits(second, digits))
+    if (rounded.0 - rounded.1 - gap).abs() <= gap.abs() / 4 { return rounded }
+  }
+
+  (first, second)
+}
+
+pub fn key_labels(first: Amount, second: Amount, unit: Unit, style: Style) -> [Text; 2] {
+  shown = match style {
+    :full => (first, second)
+    :short(fewest) => round_pair(first, second, fewest)
+  }
+
+  [label(shown.0, unit, style), label(shown.1, unit, style)]
+}

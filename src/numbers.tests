@@ -1,0 +1,53 @@
+fn short(first: Int, second: Int, digits: Digits) -> Text {
+  key_labels(first * one, second * one, Unit {}, :short(digits)).join(" ")
+}
+
+// Reads a label as a person would, sharing nothing with the code that wrote it.
+fn read_back(written: Str) -> Int {
+  var number = written.replace(",", "").replace("−", "-"), places = 4
+  for at, letter in ["K", "M", "B", "T"] {
+    if number.ends_with(letter) {
+      _ = number.pop()
+      places += 3 * (at + 1)
+    }
+  }
+
+  (whole, fraction) = number.cut('.')
+  "{whole}{(fraction else "").pad_end(places, '0')}".to_int() else panic("not a number")
+}
+
+test "numbers are written with commas, a sign and the unit" {
+  expect label(1_284_500 * one, Unit { prefix: "$" }, :full) == "$1,284,500"
+  expect label(-125_000, Unit { prefix: "$" }, :full) == "−$12.5"
+  expect label(1, Unit { suffix: "%" }, :full) == "0.0001%"
+  expect label(0, Unit {}, :short(2)) == "0"
+}
+
+test "key values are shortened" {
+  expect short(1_284_500, 962_300, 3) == "1.28M 962K"
+  expect short(1_284_500, 962_300, 2) == "1.3M 960K"
+  expect short(999_999, -2_450_000_000, 2) == "1M −2.5B"
+  expect short(1_284_500, 1_284_500, 2) == "1.3M 1.3M"
+}
+
+test "close values keep the digits that tell them apart" {
+  expect short(1_284_400, 1_281_200, 2) == "1.284M 1.281M"
+  expect short(1_249_000, 1_251_000, 2) == "1.249M 1.251M"
+  expect short(1_000_001, 1_000_002, 2) == "1,000,001 1,000,002"
+}
+
+test "a label says exactly its amount" (amount: Amount, style: Style) {
+  expect read_back(label(amount, Unit {}, style)) == amount
+}
+
+test "neighbors never share a label" (first: Amount, gap: i16, style: Style) {
+  second = Amount.of(first + gap) else return
+  labels = key_labels(first, second, Unit {}, style)
+  expect (read_back(labels[1]) - read_back(labels[0])).sign() == Int(gap).sign()
+}
+
+test "two digits are within 5% of the value" (first: Amount, second: Amount) {
+  labels = key_labels(first, second, Unit {}, :short(2))
+  expect (read_back(labels[0]) - first).abs() <= first.abs() / 20
+  expect (read_back(labels[1]) - second).abs() <= second.abs() / 20
+}

@@ -1,0 +1,52 @@
+const sample = """
+  \{"headline": " Sales   doubled", "source": "Source: tills", "categories": ["Q1", "Q2"],
+   "series": [\{"name": "Tea", "values": [1.5, 3]}, \{"name": "Pie", "color": "red", "values": [2, -1]}],
+   "comparison": [\{"series": "Tea", "category": "Q2"}, \{"series": "Tea", "category": "Q1"}],
+   "sizes": [\{"name": "wide", "width": 728, "height": 90, "min_text": 12},
+     \{"name": "box", "width": 300, "height": 250,
+      "reserved": [\{"x": 240, "y": 0, "width": 60, "height": 40}]}]}
+  """
+
+fn complaint(right: Str, wrong: Str) -> Text {
+  _ = parse(sample.replace(right, wrong)) catch e { return e.message }
+  "accepted"
+}
+
+test "a brief is read" {
+  brief = parse(sample)
+  expect brief.chart.headline == "Sales doubled"
+  expect brief.chart.key_labels(:full).join(" ") == "3 1.5"
+  expect brief.chart.caption(brief.chart.keys[0]) == "Tea, Q2"
+  expect brief.chart.series[1].color == colors.rgb(255, 0, 0)
+  expect brief.sizes.map(size => size.min_text) == [12, 10]
+  expect brief.sizes[1].reserved == [Rect { left: 240, top: 0, right: 300, bottom: 40 }]
+}
+
+test "a mistake in the chart is named" {
+  expect complaint("[1.5, 3]", "[1.5]") == `series: "Tea" needs 2 values, one for each category`
+  expect complaint("Pie", "Tea ") == `series: "Tea" is there twice`
+  expect complaint(`"Q2"]`, `"Q1"]`) == `categories: "Q1" is there twice`
+  expect complaint(`"Q2"}`, `"Q3"}`) == `comparison: there's no category "Q3"`
+  expect complaint(`"name": "Tea"`, `"name": "Ale"`) == `comparison: there's no series "Tea"`
+  expect complaint(`"Q2"}`, `"Q1"}`) == "comparison: it compares a value with itself"
+  expect complaint("Source: tills", ` \u200b`).ends_with("can't be blank")
+  expect complaint("tills", `a\nb`).ends_with("can't have line breaks or control characters")
+  expect complaint("red", "transparent").ends_with("can't be transparent")
+  expect complaint("1.5", each("1.50001", "100000000000001")).contains("series[0].values[0]")
+}
+
+test "a mistake in a size is named" {
+  expect complaint("wide", "BOX") == `sizes: "box" is there twice`
+  expect complaint("wide", "Contact-Sheet") == `sizes: the name "contact-sheet" is taken`
+  expect complaint("wide", "../wide").ends_with("must be 1 to 200 letters, digits, - or _")
+  expect complaint("240", "241") == `sizes: a reserved area goes past the edge of "box"`
+  expect complaint("728", "0").contains("sizes[0].width")
+  expect complaint("reserved", "reseved").contains("reseved")
+}
+
+test "a damaged brief is read or refused, with no panic" (position: u16, new_byte: u8?) {
+  var input = copy sample.bytes
+  index = Int(position) % input.size
+  if new_byte is some(byte) { input[index] = byte } else { input.truncate(index) }
+  _ = parse(input) catch e { expect not e.message.is_empty() }
+}

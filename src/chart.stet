@@ -1,0 +1,42 @@
+// What the designer wants to say, and the sizes to say it in.
+import colors { Color }
+import ./geometry { Rect }
+import ./numbers { Amount, Unit }
+
+pub type Kind = lines | bars
+
+// It has one value for each of the chart's categories.
+pub data Series { name: Text, color: Color, values: List<Amount> }
+
+// One side of the key comparison, as positions in the chart's lists.
+pub data KeyValue { series: Size, category: Size }
+
+pub data Chart {
+  headline: Text,
+  short_headline: Text?,
+  source: Text,
+  notes: List<Text>,  // The most important comes first.
+  kind: Kind,
+  unit: Unit,
+  categories: List<Text>,
+  series: List<Series>,
+  keys: [KeyValue; 2],
+}
+
+pub data AdSize { name: Text, width: Int, height: Int, min_text: Int, reserved: List<Rect> }
+
+pub fn AdSize.bounds(self) -> Rect { Rect.at(0, 0, @width, @height) }
+
+pub fn Chart.amount(self, key: KeyValue) -> Amount { @series[key.series].values[key.category] }
+pub fn Chart.color(self, key: KeyValue) -> Color { @series[key.series].color }
+
+// Says what a key value is, as in "Online, Dec".
+pub fn Chart.caption(self, key: KeyValue) -> Text {
+  "{@series[key.series].name}, {@categories[key.category]}"
+}
+
+pub fn Chart.key_labels(self, style: numbers.Style) -> [Text; 2] {
+  numbers.key_labels(@amount(@keys[0]), @amount(@keys[1]), @unit, style)
+}
+
+pub fn Chart.is_key_series(self, series: Int) -> Bool { @keys.any(key => key.series == series) }

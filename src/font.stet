@@ -1,0 +1,116 @@
+// Measures and wraps text in Arial, whose widths Helvetica and Liberation Sans share.
+import unicode
+
+pub data Font { size: Int, is_bold: Bool = false }
+
+// Widths of the characters from the space to the tilde, in thousandths of the text's size.
+const regular_widths = [
+  278, 278, 355, 556, 556, 889, 667, 191, 333, 333, 389, 584, 278, 333, 278, 278,
+  556, 556, 556, 556, 556, 556, 556, 556, 556, 556, 278, 278, 584, 584, 584, 556,
+  1015, 667, 667, 722, 722, 667, 611, 778, 722, 278, 500, 667, 556, 833, 722, 778,
+  667, 778, 722, 667, 611, 722, 667, 944, 667, 667, 611, 278, 278, 278, 469, 556,
+  333, 556, 556, 500, 556, 556, 278, 556, 556, 222, 222, 500, 222, 833, 556, 556,
+  556, 556, 333, 500, 278, 556, 500, 722, 500, 500, 500, 334, 260, 334, 584,
+]
+
+const bold_widths = [
+  278, 333, 474, 556, 556, 889, 722, 238, 333, 333, 389, 584, 278, 333, 278, 278,
+  556, 556, 556, 556, 556, 556, 556, 556, 556, 556, 333, 333, 584, 584, 584, 611,
+  975, 722, 722, 722, 722, 667, 611, 778, 722, 278, 556, 722, 611, 833, 722, 778,
+  667, 778, 722, 667, 611, 722, 667, 944, 667, 667, 611, 333, 278, 333, 584, 556,
+  333, 556, 611, 556, 611, 556, 333, 611, 611, 278, 278, 556, 278, 889, 611, 611,
+  611, 611, 389, 556, 333, 611, 556, 778, 556, 556, 500, 389, 280, 389, 584,
+]
+
+// Beyond Western text this is an estimate, and the SVG has the viewer fit the line to it.
+fn Font.advance(self, c: Char) -> Int {
+  match c {
+    ' '..='~' => if @is_bold { bold_widths[Int(c) - 32] } else { regular_widths[Int(c) - 32] }
+    '\u{a0}' | '·' | '‘' | '’' => 278
+    '“' | '”' | '°' | '•' => 400
+    '–' | '€' | '£' | '¥' => 556
+    '−' | '×' => 584
+    '©' | '®' => 737
+    '—' | '…' | '™' | 'æ' | 'œ' | 'Æ' | 'Œ' => 1000
+    else => match unicode.char_width(c) {
+      0 => 0
+      1 => @advance(if unicode.is_upper(c) { 'H' } else { 'n' })
+      else => 1000
+    }
+  }
+}
+
+pub fn Font.width(self, text: Str) -> Int {
+  // An accented letter is as wide as the plain one that it decomposes to.
+  thousandths = if text.is_ascii() {
+    @total_advance(text)
+  } else {
+    @total_advance(unicode.nfd(text))
+  }
+
+  (thousandths * @size).ceil_div(1000)
+}
+
+fn Font.total_advance(self, text: Str) -> Int {
+  var total = 0
+  for c in text.chars { total += @advance(c) }
+  total
+}
+
+// A line has room for accents on capitals, and for descenders.
+pub fn Font.line_height(self) -> Int { (@size * 6).ceil_div(5) }
+
+// How far the baseline is below the top of the line.
+pub fn Font.ascent(self) -> Int { (@size * 94 + 50) / 100 }
+
+// Chinese and Japanese have no spaces, and may break between any two of their letters.
+fn is_wide_letter(c: Char) -> Bool {
+  unicode.char_width(c) == 2
+    and unicode.category(c) is :other_letter
+    and unicode.script(c) is not :hangul
+}
+
+// The byte offsets at which a line may end.
+fn break_points(text: Str) -> List<Int> {
+  var points = List<Int>(), at = 0, previous: Char = ' '
+  for c in text.chars {
+    if c == ' ' or (is_wide_letter(c) and unicode.char_width(previous) == 2) { points.push(at) }
+    at += c.utf8_size()
+    previous = c
+  }
+
+  points + [at]
+}
+
+// Fills each line in turn. Returns none if a word is too wide, since words are never cut.
+pub fn Font.wrap(self, text: Str, max_width: Int) -> List<Text>? {
+  if @width(text) <= max_width { return [text] }
+
+  var lines = List<Text>(), start = 0, end = 0
+  for point in break_points(text) {
+    if @width(text[start..point].trim()) > max_width {
+      if @width(text[end..point].trim()) > max_width { return none }
+      lines.push(text[start..end].trim())
+      start = end
+    }
+
+    end = point
+  }
+
+  lines.push(text[start..].trim())
+  lines
+}
+
+// The narrowest width that needs no more lines than `max_width` does, which evens the lines out.
+pub fn Font.balanced_width(self, text: Str, max_width: Int) -> Int? {
+  line_count = (try @wrap(text, max_width)).size
+  if line_count == 1 { return max_width }
+
+  var too_narrow = 0, enough = max_width
+  while enough - too_narrow > @size {
+    width = (too_narrow + enough) / 2
+    if @wrap(text, width)?.size == line_count { enough = width } else { too_narrow = width }
+  }
+
+  enough
+}

@@ -1,0 +1,40 @@
+const ten = Font { size: 10 }
+
+fn wrapped(text: Str, width: Int) -> Text? { (try ten.wrap(text, width)).join("|") }
+
+table Word | text: Str {
+  short    | "a"
+  long     | "extraordinary"
+  accented | "café"
+  japanese | "売上高、前年比"
+}
+
+test "text is measured by its letters and its weight" {
+  expect Font { size: 1000 }.width("Wi") == 944 + 222
+  expect Font { size: 1000, is_bold: true }.width("Wi") == 944 + 278
+  expect ten.width("Crème") == ten.width("Creme")
+  expect ten.width("売上") == 20
+}
+
+test "lines break between words, or between Japanese letters" {
+  expect wrapped("one two three", 40) == "one two|three"
+  expect wrapped("売上高、前年比", 30) == "売上|高、前|年比"
+  expect wrapped("one extraordinary", 40) is none
+}
+
+test "balanced lines leave no word alone" {
+  text = "one two three four five"
+  expect wrapped(text, 90) == "one two three four|five"
+  expect wrapped(text, ten.balanced_width(text, 90) else 0) == "one two three|four five"
+}
+
+test "wrapping keeps every letter, within the width" (first: Word, rest: List<Word>, width: u8) {
+  text = ([first] + rest).map(word => word.text).join(" ")
+  lines = ten.wrap(text, width) else {
+    expect width < ten.width("extraordinary")
+    return
+  }
+
+  expect lines.all(line => 0 < ten.width(line) <= width)
+  expect lines.join("").replace(" ", "") == text.replace(" ", "")
+}

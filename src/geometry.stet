@@ -2,6 +2,8 @@
 
 pub data Point { x: Int, y: Int }
 
+pub fn Point.moved(self, x: Int, y: Int) -> Point { Point { x: @x + x, y: @y + y } }
+
 // It covers the pixels from `left` and `top` up to, but not including, `right` and `bottom`.
 pub data Rect { left: Int, top: Int, right: Int, bottom: Int }
 

@@ -1,0 +1,82 @@
+// A picture as data. Each piece says what it stands for, so that a finished picture can be checked
+// against the rules, and compared with the chart to see what's missing.
+import colors { Color }
+import ./font { Font }
+import ./geometry { Point, Rect }
+
+// The numbers are positions in the chart's notes, keys or categories.
+pub type Role =
+  | headline
+  | source
+  | note(Int)
+  | key_value(Int)
+  | key_caption(Int)
+  | legend
+  | value_tick
+  | category_tick(Int)
+
+// One line of text, whose top left corner is `at`.
+pub data Label {
+  role: Role,
+  text: Text,
+  font: Font,
+  color: Color,
+  at: Point = Point { x: 0, y: 0 },
+}
+
+// The numbers are positions in the chart's series or keys. A guide isn't data.
+pub type Subject = series(Int) | key(Int) | guide
+
+pub type Shape =
+  | block(Rect)
+  | dot(center: Point, radius: Int)
+  | line(points: List<Point>, thickness: Int, is_dashed: Bool)
+
+pub data Mark { subject: Subject, shape: Shape, color: Color }
+
+// Marks are painted in order, and the labels over them.
+pub data Drawing { marks: List<Mark> = [], labels: List<Label> = [] }
+
+pub fn Label.bounds(self) -> Rect {
+  Rect.at(@at.x, @at.y, @font.width(@text), @font.line_height())
+}
+
+pub fn Mark.bounds(self) -> Rect {
+  match @shape {
+    :block(rect) => rect
+    :dot(center, radius) => Rect.around(center, radius)
+    :line(points, thickness, _) => {
+      geometry.enclosing(points.map(point => Rect.around(point, thickness.ceil_div(2))))
+        else panic("a line has points")
+    }
+  }
+}
+
+fn Shape.moved(self, x: Int, y: Int) -> Shape {
+  match self {
+    :block(rect) => :block(Rect.at(rect.left + x, rect.top + y, rect.width(), rect.height()))
+    :dot(center, radius) => :dot(center.moved(x, y), radius)
+    :line(points, thickness, is_dashed) => {
+      :line(points.map(point => point.moved(x, y)), thickness, is_dashed)
+    }
+  }
+}
+
+pub fn Drawing.paint(edit self, subject: Subject, take shape: Shape, color: Color) {
+  @marks.push(Mark { subject, shape, color })
+}
+
+// Adds another drawing, with its origin at x and y.
+pub fn Drawing.add(edit self, other: Drawing, x: Int, y: Int) {
+  for mark in other.marks { @paint(mark.subject, mark.shape.moved(x, y), mark.color) }
+  for label in other.labels { @labels.push(Label { ..label, at: label.at.moved(x, y) }) }
+}
+
+pub fn Drawing.texts(self, role: Role) -> List<Text> {
+  @labels.filter(label => label.role == role).map(label => label.text)
+}
+
+// Whether the lines in this role spell out all of the text, wherever they were broken.
+pub fn Drawing.says(self, role: Role, text: Str) -> Bool {
+  @texts(role).join("").replace(" ", "") == text.replace(" ", "")
+}

@@ -1,0 +1,70 @@
+// The last check of an ad. The layout may propose any drawing, but only `approve` can make an Ad,
+// and only an Ad can be written as SVG.
+import ./chart { AdSize, Chart }
+import ./drawing { Drawing }
+import ./geometry { Rect }
+import ./numbers { Style }
+
+pub type Ad { pub readonly size: AdSize, pub readonly drawing: Drawing }
+  // No text is smaller than the minimum.
+  claim every label in @drawing.labels { label.font.size >= @size.min_text }
+  // No pixel of any text or mark is in a reserved area, or outside the ad.
+  claim every label in @drawing.labels { is_in_free_space(label.bounds(), @size) }
+  claim every mark in @drawing.marks { is_in_free_space(mark.bounds(), @size) }
+
+pub type Fault = message_lost | keys_look_alike | text_too_small | out_of_bounds | text_collides
+
+spec fn is_in_free_space(rect: Rect, size: AdSize) -> Bool {
+  every x: Int, y: Int {
+    if rect.covers(x, y) {
+      0 <= x < size.width
+        and 0 <= y < size.height
+        and every area in size.reserved { not area.covers(x, y) }
+    }
+  }
+}
+
+fn is_clear(rect: Rect, size: AdSize) -> Bool {
+  claim if result { is_in_free_space(rect, size) }
+
+  size.bounds().contains(rect) and size.reserved.all(area => not area.overlaps(rect))
+}
+
+fn has_collision(drawing: Drawing) -> Bool {
+  rects = drawing.labels.map(label => label.bounds())
+  for at, rect in rects {
+    if rects[..at].any(earlier => earlier.overlaps(rect)) { return true }
+  }
+
+  false
+}
+
+fn carries_message(drawing: Drawing, chart: Chart, style: Style) -> Bool {
+  labels = chart.key_labels(style)
+  drawing.says(:source, chart.source) and [0, 1].all(side => {
+    drawing.says(:key_value(side), labels[side])
+      and drawing.says(:key_caption(side), chart.caption(chart.keys[side]))
+  })
+}
+
+pub fn approve(chart: Chart, size: AdSize, style: Style, take drawing: Drawing) -> Ad {
+  claim if succeeds { result.size == size and result.drawing == old drawing }
+  claim if succeeds { carries_message(result.drawing, chart, style) }
+  claim if succeeds { not has_collision(result.drawing) }
+  claim if succeeds and chart.amount(chart.keys[0]) != chart.amount(chart.keys[1]) {
+    result.drawing.texts(:key_value(0)) != result.drawing.texts(:key_value(1))
+  }
+
+  keys_differ = chart.amount(chart.keys[0]) != chart.amount(chart.keys[1])
+  if keys_differ and drawing.texts(:key_value(0)) == drawing.texts(:key_value(1)) {
+    fail Fault.keys_look_alike
+  }
+
+  if not carries_message(drawing, chart, style) { fail Fault.message_lost }
+  if drawing.labels.any(label => label.font.size < size.min_text) { fail Fault.text_too_small }
+  if not drawing.labels.all(label => is_clear(label.bounds(), size)) { fail Fault.out_of_bounds }
+  if not drawing.marks.all(mark => is_clear(mark.bounds(), size)) { fail Fault.out_of_bounds }
+  if has_collision(drawing) { fail Fault.text_collides }
+
+  Ad { size, drawing }
+}

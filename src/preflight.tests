@@ -1,0 +1,61 @@
+import ./drawing { Label, Role }
+import ./font { Font }
+import ./geometry { Point }
+import ./palette
+import ./samples
+
+fn row(number: Int, role: Role, text: Str) -> Label {
+  Label {
+    role,
+    text,
+    font: Font { size: 10 },
+    color: palette.ink,
+    at: Point { x: 0, y: 12 * number },
+  }
+}
+
+// Judges a sound drawing, which just touches a logo below it, after one change.
+fn fault_after(change: fn(edit Drawing)) -> Fault? {
+  var drawing = Drawing {
+    labels: [
+      row(0, :key_value(0), "$1.3M"),
+      row(1, :key_caption(0), "Online, Q4"),
+      row(2, :key_value(1), "$960K"),
+      row(3, :key_caption(1), "Stores, Q4"),
+      row(4, :source, "Source: company"),
+      row(5, :source, "accounts"),
+    ],
+  }
+
+  change(edit drawing)
+  size = samples.size(200, 100, [Rect.at(0, 72, 50, 28)])
+  _ = approve(samples.sales(), size, :short(2), drawing) catch fault { return fault }
+  none
+}
+
+test "a sound drawing is approved" {
+  expect fault_after(_ => {}) is none
+}
+
+test "no line of the message may be lost or changed" {
+  line = each(0..6)
+  expect fault_after(drawing => { _ = drawing.labels.remove(line) }) == :message_lost
+  expect fault_after(drawing => drawing.labels[line].text = "$2M") == :message_lost
+}
+
+test "different key values may not look alike" {
+  expect fault_after(drawing => drawing.labels[2].text = "$1.3M") == :keys_look_alike
+}
+
+test "text may not be one pixel too small, or one pixel out of place" {
+  expect fault_after(drawing => drawing.labels[4].font.size = 9) == :text_too_small
+  expect fault_after(drawing => drawing.labels[5].at.y += 1) == :out_of_bounds
+  expect fault_after(drawing => drawing.labels[0].at.x -= 1) == :out_of_bounds
+  expect fault_after(drawing => drawing.labels[0].at.y += 1) == :text_collides
+}
+
+test "a line may not cross a logo" {
+  points: List<Point> = [Point { x: 10, y: 60 }, Point { x: 60, y: 95 }]
+  expect fault_after(drawing => drawing.paint(:guide, :line(points, 1, false), palette.ink))
+    == :out_of_bounds
+}

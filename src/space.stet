@@ -1,0 +1,77 @@
+// The room that's left in an ad. Blocks are placed from its edges inward, and each one narrows or
+// moves aside where a logo is in its way.
+import ./blocks { Block }
+import ./chart { AdSize }
+import ./drawing { Drawing }
+import ./geometry { Rect }
+
+pub type Space { clearings: List<Rect> }
+pub type Edge = top | bottom | right
+pub data NoRoom {}
+
+// All of the ad but a margin, which is also kept around each reserved area.
+pub fn Space.new(size: AdSize) -> Space {
+  margin = max(min(size.width, size.height) / 18, 3)
+  obstacles = size.reserved.map(area => area.grown(margin / 2 + 2))
+  Space { clearings: geometry.clearings(size.bounds().grown(-margin), obstacles, size.min_text) }
+}
+
+pub fn Space.largest(self) -> Rect {
+  @clearings.max_by(room => room.width() * room.height()) else fail NoRoom {}
+}
+
+fn Space.extent(self) -> Rect { geometry.enclosing(@clearings) else fail NoRoom {} }
+
+fn Space.inside(self, area: Rect) -> Space {
+  Space { clearings: @clearings.filter_map(room => room.intersection(area)) }
+}
+
+// Splits it into a left and a right column.
+pub fn Space.split(self, left_percent: Int, gap: Int) -> (Space, Space) {
+  extent = @extent()
+  x = extent.left + extent.width() * left_percent / 100
+  (@inside(Rect { ..extent, right: x }), @inside(Rect { ..extent, left: x + gap }))
+}
+
+// Where a block goes if it's pushed against this edge of a room.
+fn Edge.spot(self, room: Rect, block: Block) -> Rect {
+  match self {
+    :top => Rect.at(room.left, room.top, block.width, block.height)
+    :bottom => Rect.at(room.left, room.bottom - block.height, block.width, block.height)
+    :right => Rect.at(room.right - block.width, room.top, block.width, block.height)
+  }
+}
+
+// What's left of an area once the strip from this edge to the far side of `used` is gone.
+fn Edge.rest(self, area: Rect, used: Rect) -> Rect {
+  match self {
+    :top => Rect { ..area, top: used.bottom }
+    :bottom => Rect { ..area, bottom: used.top }
+    :right => Rect { ..area, right: used.left }
+  }
+}
+
+// Draws a block at an edge, wherever it leaves the most room. `make` builds it for a given width.
+pub fn Space.place(
+  edit self,
+  edit drawing: Drawing,
+  edge: Edge,
+  gap: Int,
+  make: fn(Int) -> Block?,
+) {
+  extent = @extent()
+  var options = List<(Block, Rect)>()
+  for room in @clearings {
+    block = make(room.width()) else continue
+    spot = edge.spot(room, block)
+    if room.contains(spot) { options.push((block, spot)) }
+  }
+
+  (chosen, used) = options.max_by(option => {
+    rest = edge.rest(extent, option.1)
+    (rest.width() * rest.height(), -option.1.left)
+  }) else fail NoRoom {}
+
+  drawing.add(chosen.drawing, used.left, used.top)
+  self = @inside(edge.rest(extent, used.grown(gap)))
+}

@@ -1,0 +1,70 @@
+// The set order in which detail is given up. Each stage includes all those before it.
+import ./numbers { Style }
+
+pub type Stage =
+  | everything
+  | three_digits
+  | two_digits
+  | thin_ticks
+  | small_text
+  | fewer_notes  // This one repeats, and drops the last note each time.
+  | short_headline
+  | no_axes
+  | key_series_only
+  | two_bars
+  | no_plot
+  | no_headline
+
+pub type Detail {
+  pub readonly stage: Stage,
+  pub readonly notes_kept: Size,
+  pub readonly notes_given: Size,
+}
+  // No note goes before numbers, ticks and text size have, and every note goes before anything
+  // else.
+  claim @notes_kept <= @notes_given
+  claim if Int(@stage) < Int(Stage.fewer_notes) { @notes_kept == @notes_given }
+  claim if Int(@stage) > Int(Stage.fewer_notes) { @notes_kept == 0 }
+
+pub fn Detail.full(notes_given: Size) -> Detail {
+  Detail { stage: :everything, notes_kept: notes_given, notes_given }
+}
+
+pub fn Detail.has_reached(self, stage: Stage) -> Bool { Int(@stage) >= Int(stage) }
+
+// Gives up one more thing, if there's anything left to give up.
+pub fn Detail.reduced(self) -> Detail? {
+  claim (result is none) == (@stage is :no_headline)
+  claim if result is some(next) {
+    (Int(next.stage) == Int(@stage) + 1 and next.notes_kept == @notes_kept)
+      or (next.stage == @stage and next.notes_kept == @notes_kept - 1)
+  }
+
+  if @stage is :fewer_notes and @notes_kept > 0 {
+    return Detail { ..self, notes_kept: @notes_kept - 1 }
+  }
+
+  Detail { ..self, stage: try Stage.all.get(Int(@stage) + 1) }
+}
+
+pub fn Detail.number_style(self) -> Style {
+  match @stage {
+    :everything => :full
+    :three_digits => :short(3)
+    else => :short(2)
+  }
+}
+
+test "numbers go first, then ticks, then the notes one by one" {
+  var steps = List<Text>(), detail = Detail.full(2)
+  loop {
+    steps.push("{detail.stage.name} {detail.notes_kept}")
+    detail = detail.reduced() else break
+  }
+
+  expect steps == [
+    "everything 2", "three_digits 2", "two_digits 2", "thin_ticks 2", "small_text 2",
+    "fewer_notes 2", "fewer_notes 1", "fewer_notes 0", "short_headline 0", "no_axes 0",
+    "key_series_only 0", "two_bars 0", "no_plot 0", "no_headline 0",
+  ]
+}

@@ -1,0 +1,38 @@
+const months: List<Text> = ["Jan", "Feb", "Mar", "Apr", "May", "Jun"]
+
+fn labeled(names: [Text], width: Int, may_thin: Bool) -> Text? {
+  block = try category_labels(names, names.size - 1, Font { size: 10 }, width, may_thin)
+  block.drawing.labels.map(label => label.text).join("|")
+}
+
+test "ticks are round numbers" {
+  expect Scale([412, 1284]).ticks() == [0, 200, 400, 600, 800, 1000, 1200]
+  expect Scale([-30, 70]).ticks() == [-20, 0, 20, 40, 60]
+}
+
+test "value ticks thin out as the axis gets shorter" {
+  scale = Scale([1284])
+  expect scale.spaced_ticks(50, 12) == [0, 400, 800, 1200]
+  expect scale.spaced_ticks(14, 12) == [0, 1200]
+  expect scale.spaced_ticks(10, 12) is none
+}
+
+test "any values have an axis, whose ticks stay apart" (values: List<Amount>, length: u8) {
+  scale = Scale(values)
+  expect 2 <= scale.ticks().size <= 7 and scale.ticks().has(0)
+  expect values.all(value => 0 <= scale.offset(value, length) <= length)
+
+  offsets = (scale.spaced_ticks(length, 12) else return).map(tick => scale.offset(tick, length))
+  for at in 1..offsets.size { expect offsets[at] - offsets[at - 1] >= 12 }
+}
+
+test "categories thin out around the key one, and only when they may" {
+  expect labeled(months, 200, false) == "Jan|Feb|Mar|Apr|May|Jun"
+  expect labeled(months, 100, false) is none
+  expect labeled(months, 100, true) == "Feb|Apr|Jun"
+  expect labeled(months, 25, true) is none
+}
+
+test "a long category takes two lines" {
+  expect labeled(["North America", "Europe"], 100, false) == "North|America|Europe"
+}

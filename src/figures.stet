@@ -1,0 +1,83 @@
+// The key comparison as text, and as the two bars that stand in for a plot in a small ad.
+import ./axes { Scale }
+import ./blocks { Block, paragraph }
+import ./chart { Chart }
+import ./geometry { Rect }
+import ./palette
+import ./typography { Typography }
+
+// Where the key figures are, relative to the plot or to their bars.
+pub type Position = beside | above
+
+// Whether a caption is below its value, or follows it.
+pub type Form = stacked | inline
+
+// How to write the two key figures. Each is a value and its caption.
+pub data Figures { chart: read Chart, labels: [Text], typography: Typography, form: Form }
+
+fn Figures.block(self, side: Int, max_width: Int) -> Block? {
+  key = @chart.keys[side]
+  Typography { figure, body, .. } = @typography
+  var block = try paragraph(
+    :key_value(side),
+    @labels[side],
+    figure,
+    palette.legible(@chart.color(key)),
+    max_width,
+  )
+  (x, y) = match @form {
+    :stacked => (0, block.height)
+    :inline => (block.width + body.size / 2, figure.ascent() - body.ascent())
+  }
+
+  block.add(
+    try paragraph(:key_caption(side), @chart.caption(key), body, palette.ink, max_width - x),
+    x,
+    y,
+  )
+  block
+}
+
+pub fn Figures.blocks(self, max_width: Int) -> [Block; 2]? {
+  [try @block(0, max_width), try @block(1, max_width)]
+}
+
+// The figures with no picture, beside each other or one above the other.
+pub fn Figures.alone(self, position: Position, width: Int) -> Block? {
+  both = try @blocks(width)
+  match position {
+    :beside => blocks.rows(both, 2 * @typography.gap(), width)
+    :above => blocks.column(both, 0)
+  }
+}
+
+// Both bars start from the same zero, and have the same scale.
+fn Figures.bar(self, side: Int, width: Int) -> Block {
+  scale = Scale(@chart.keys.map(key => @chart.amount(key)))
+  zero = scale.offset(0, width)
+  tip = scale.offset(@chart.amount(@chart.keys[side]), width)
+  height = @typography.figure.line_height()
+  var block = Block { width, height }
+  rect = Rect {
+    left: min(zero, tip),
+    top: height / 6,
+    right: max(zero, tip),
+    bottom: height - height / 6,
+  }
+
+  block.drawing.paint(:key(side), :block(rect), @chart.color(@chart.keys[side]))
+  block
+}
+
+pub fn Figures.with_bars(self, position: Position, width: Int) -> Block? {
+  var both = try @blocks(width)
+  gap = @typography.gap()
+  left = if position is :beside { max(both[0].width, both[1].width) + gap } else { 0 }
+  if width - left < 3 * @typography.body.size { return none }
+
+  for side, edit block in both {
+    block.add(@bar(side, width - left), left, if position is :beside { 0 } else { block.height })
+  }
+
+  blocks.column(both, if position is :beside { gap / 4 } else { gap })
+}

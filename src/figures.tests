@@ -1,0 +1,26 @@
+import ./samples
+
+fn two_bars(chart: Chart, width: Int) -> Block? {
+  labels = chart.key_labels(:short(2))
+  Figures { chart, labels, typography: Typography(10, 100, 10), form: :inline }.with_bars(
+    :above, width,
+  )
+}
+
+fn spans(block: Block?) -> List<(Int, Int)> {
+  marks = (block else panic("it fits")).drawing.marks
+  marks.map(mark => (mark.bounds().left, mark.bounds().right))
+}
+
+test "the two bars are in proportion to the exact values" {
+  expect spans(two_bars(samples.sales(), 1000)) == [(0, 1000), (0, 749)]
+}
+
+test "a loss goes left from zero" {
+  var chart = samples.sales()
+  chart.series[0].values[3] = 300
+  chart.series[1].values[3] = -100
+  expect spans(two_bars(chart, 100)) == [(25, 100), (0, 25)]
+}
+
+test "a figure is never cut to fit" { expect two_bars(samples.sales(), 40) is none }

@@ -1,0 +1,257 @@
+// The plot: its axes, its lines or bars, and the key figures that point into it.
+import colors { Color }
+import ./axes { Scale }
+import ./blocks { Block }
+import ./chart { Chart }
+import ./detail { Detail }
+import ./drawing { Drawing, Label }
+import ./figures { Figures, Position }
+import ./geometry { Point, Rect }
+import ./numbers
+import ./palette
+import ./typography { Typography }
+
+// What's plotted at one level of detail. `shown` has positions in the chart's series.
+pub type Plot {
+  chart: read Chart,
+  detail: Detail,
+  shown: List<Int>,
+  scale: Scale,
+  tick_labels: Map<Int, Text>,
+}
+
+// A plot fitted to a room. Many are tried, so it leaves drawing the data to `Plot.draw`.
+pub type Frame {
+  pub readonly field: Rect,  // Where the data goes.
+  ticks: List<Int> = [],
+  text: Drawing = Drawing {},
+  leaders: List<List<Point>> = [],  // From each key value to its figure.
+}
+
+pub fn Plot.new(chart: Chart, detail: Detail) -> Plot {
+  var shown = List.filled_by(chart.series.size, index => index)
+  if detail.has_reached(:key_series_only) { shown.retain(index => chart.is_key_series(index)) }
+
+  scale = Scale(shown.flat_map(index => chart.series[index].values))
+  tick_labels =
+    Map.of(scale.ticks(), tick => (tick, numbers.label(tick, chart.unit, detail.number_style())))
+  Plot { chart, detail, shown, scale, tick_labels }
+}
+
+// The value ticks before any are thinned.
+pub fn Plot.all_ticks(self) -> List<Int> { @scale.ticks() }
+
+// Full color is kept for what the comparison is about: the key lines, or the two key bars.
+fn Plot.tint(self, series: Int) -> Color {
+  color = @chart.series[series].color
+  if @chart.kind is :lines and @chart.is_key_series(series) { color } else { palette.faded(color) }
+}
+
+// The key figures name their own series, so a plot of only those can do without.
+pub fn Plot.has_legend(self) -> Bool { @shown.any(series => not @chart.is_key_series(series)) }
+
+pub fn Plot.legend_entries(self, typography: Typography, max_width: Int) -> List<Block>? {
+  font = typography.body
+  side = font.size * 7 / 10
+  indent = side + font.size / 3
+  var entries = List<Block>()
+  for series in @shown {
+    var entry = Block {}
+    entry.drawing.paint(:guide, :block(Rect.at(0, font.ascent() - side, side, side)), @tint(series))
+    name = try blocks.paragraph(
+      :legend,
+      @chart.series[series].name,
+      font,
+      palette.ink,
+      max_width - indent,
+    )
+    entry.add(name, indent, 0)
+    entries.push(entry)
+  }
+
+  entries
+}
+
+fn Plot.bar_width(self, field: Rect) -> Int {
+  field.width() * 4 / 5 / @chart.categories.size / @shown.size
+}
+
+fn Plot.y(self, field: Rect, value: Int) -> Int {
+  field.bottom - @scale.offset(value, field.height())
+}
+
+// A point on a line, or the middle of a bar's tip.
+fn Plot.point(self, field: Rect, series: Int, category: Int) -> Point {
+  var x = field.left + axes.band_center(category, @chart.categories.size, field.width())
+  if @chart.kind is :bars {
+    slot = @shown.find(series) else panic("the series is shown")
+    width = @bar_width(field)
+    x += slot * width + width / 2 - @shown.size * width / 2
+  }
+
+  Point { x, y: @y(field, @chart.series[series].values[category]) }
+}
+
+// Takes room for the axes' labels from the left and the bottom of an area.
+fn Plot.frame_in(self, area: Rect, typography: Typography) -> Frame? {
+  // A dot or a tick's label at the field's edge sticks out by half a line.
+  var field = area.grown(-typography.body.line_height().ceil_div(2))
+  if @detail.has_reached(:no_axes) { return Frame { field } }
+
+  font = typography.small
+  gap = typography.gap()
+  may_thin = @detail.has_reached(:thin_ticks)
+  field.left = area.left + gap + try @tick_labels.map((_, text) => font.width(text)).max()
+  names = try axes.category_labels(
+    @chart.categories,
+    @chart.keys[0].category,
+    font,
+    field.width(),
+    may_thin,
+  )
+  field.bottom = area.bottom - names.height - gap * 2 / 3
+
+  ticks = try @scale.spaced_ticks(field.height(), font.line_height() * 5 / 4)
+  if ticks.size < @tick_labels.size and not may_thin { return none }
+
+  var text = Drawing {}
+  text.add(names.drawing, field.left, area.bottom - names.height)
+  for tick in ticks {
+    label = @tick_labels.get(tick) else panic("every tick has a label")
+    at = Point {
+      x: field.left - gap - font.width(label),
+      y: @y(field, tick) - font.line_height() / 2,
+    }
+
+    text.labels.push(Label { role: :value_tick, text: label, font, color: palette.muted, at })
+  }
+
+  Frame { field, ticks, text }
+}
+
+// Centers two things on their targets, and then moves them until they're apart and between `low`
+// and `high`. Returns where each starts.
+fn spread(targets: [Int], lengths: [Int], gap: Int, low: Int, high: Int) -> [Int; 2]? {
+  (near, far) = if targets[0] <= targets[1] { (0, 1) } else { (1, 0) }
+  total = lengths[0] + gap + lengths[1]
+  if total > high - low { return none }
+
+  var starts = [targets[0] - lengths[0] / 2, targets[1] - lengths[1] / 2]
+  overlap = max(starts[near] + lengths[near] + gap - starts[far], 0)
+  starts[near] = (starts[near] - overlap / 2).clamp(low, high - total)
+  starts[far] = starts[far].clamp(starts[near] + lengths[near] + gap, high - lengths[far])
+  starts
+}
+
+fn Plot.key_points(self, field: Rect) -> List<Point> {
+  @chart.keys.map(key => @point(field, key.series, key.category))
+}
+
+fn Plot.fit_with_figures_beside(self, room: Rect, figures: Figures) -> Frame? {
+  gap = figures.typography.gap()
+  both = try figures.blocks(room.width() / 2)
+  left = room.right - max(both[0].width, both[1].width)
+  var frame = try @frame_in(Rect { ..room, right: left - gap }, figures.typography)
+
+  points = @key_points(frame.field)
+  tops = try spread(
+    points.map(point => point.y),
+    both.map(block => block.height),
+    gap / 3,
+    room.top,
+    room.bottom,
+  )
+  for side, point in points {
+    frame.text.add(both[side].drawing, left, tops[side])
+    end = Point { x: left - gap / 2, y: tops[side] + figures.typography.figure.line_height() / 2 }
+    frame.leaders.push([point, Point { ..point, x: frame.field.right }, end])
+  }
+
+  frame
+}
+
+fn Plot.fit_with_figures_above(self, room: Rect, figures: Figures) -> Frame? {
+  gap = figures.typography.gap()
+  both = try figures.blocks(room.width() / 2 - gap)
+  bottom = room.top + max(both[0].height, both[1].height)
+  var frame = try @frame_in(Rect { ..room, top: bottom + gap }, figures.typography)
+
+  points = @key_points(frame.field)
+  lefts = try spread(
+    points.map(point => point.x),
+    both.map(block => block.width),
+    2 * gap,
+    room.left,
+    room.right,
+  )
+  for side, point in points {
+    frame.text.add(both[side].drawing, lefts[side], room.top)
+    x = point.x.clamp(lefts[side], lefts[side] + both[side].width)
+    frame.leaders.push([point, Point { x: max(x, frame.field.left), y: bottom + gap / 3 }])
+  }
+
+  frame
+}
+
+// Returns none if the labels don't fit, or leave too little of the room to read the data in.
+pub fn Plot.fit(self, room: Rect, figures: Figures, position: Position) -> Frame? {
+  frame = try match position {
+    :beside => @fit_with_figures_beside(room, figures)
+    :above => @fit_with_figures_above(room, figures)
+  }
+
+  em = figures.typography.body.size
+  if frame.field.width() < 6 * em or frame.field.height() < 5 * em / 2 { return none }
+  if @chart.kind is :bars and @bar_width(frame.field) < 2 { return none }
+  frame
+}
+
+fn Plot.draw_bars(self, edit drawing: Drawing, field: Rect) {
+  width = @bar_width(field)
+  zero = @y(field, 0)
+  for series in @shown {
+    for category in 0..@chart.categories.size {
+      tip = @point(field, series, category)
+      bar = Rect.at(tip.x - width / 2, min(tip.y, zero), width - width / 10, (tip.y - zero).abs())
+      is_key = @chart.keys.any(key => key.series == series and key.category == category)
+      color = if is_key { @chart.series[series].color } else { @tint(series) }
+      drawing.paint(:series(series), :block(bar), color)
+    }
+  }
+}
+
+fn Plot.draw_lines(self, edit drawing: Drawing, field: Rect, em: Int) {
+  // The key lines come last, to be on top.
+  for series in @shown.sorted_by(index => @chart.is_key_series(index)) {
+    points = List.filled_by(@chart.categories.size, category => @point(field, series, category))
+    drawing.paint(
+      :series(series),
+      if points is [only] { :dot(only, em / 4 + 1) } else { :line(points, em / 6 + 1, false) },
+      @tint(series),
+    )
+  }
+
+  for side, point in @key_points(field) {
+    drawing.paint(:key(side), :dot(point, em / 4 + 1), @chart.color(@chart.keys[side]))
+  }
+}
+
+pub fn Plot.draw(self, edit drawing: Drawing, frame: Frame, typography: Typography) {
+  field = frame.field
+  hairline = typography.body.size / 20 + 1
+  for tick in frame.ticks.filter(tick => tick != 0) + [0] {
+    rule = Rect.at(field.left, @y(field, tick), field.width(), hairline)
+    drawing.paint(:guide, :block(rule), if tick == 0 { palette.axis } else { palette.grid })
+  }
+
+  match @chart.kind {
+    :bars => @draw_bars(edit drawing, field)
+    :lines => @draw_lines(edit drawing, field, typography.body.size)
+  }
+
+  for side, leader in frame.leaders {
+    drawing.paint(:guide, :line(leader, hairline, true), @chart.color(@chart.keys[side]))
+  }
+
+  drawing.add(frame.text, 0, 0)
+}

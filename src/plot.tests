@@ -1,0 +1,53 @@
+import ./detail { Stage }
+import ./samples
+
+fn drawn(chart: Chart, stage: Stage, height: Int, position: Position = :beside) -> Drawing? {
+  var level = Detail.full(0)
+  while not level.has_reached(stage) { level = try level.reduced() }
+
+  fonts = Typography(10, 100, 10)
+  labels = chart.key_labels(level.number_style())
+  plot = Plot(chart, level)
+  frame = try plot.fit(
+    Rect.at(0, 0, 400, height),
+    Figures { chart, labels, typography: fonts, form: :stacked },
+    position,
+  )
+  var drawing = Drawing {}
+  plot.draw(edit drawing, frame, fonts)
+  drawing
+}
+
+test "a key dot is level with the tick of the same value, and above its category" {
+  var chart = samples.sales()
+  chart.series[1].values[3] = 800_000 * numbers.one
+  drawing = drawn(chart, :everything, 300, each(Position.all)) else panic("it fits")
+  :dot(center, _) = (drawing.marks.first_where(mark => mark.subject == :key(1))
+      else panic("no dot")).shape
+    else panic("no dot")
+  tick = drawing.labels.first_where(label => label.role is :value_tick and label.text == "$800,000")
+  expect tick?.at.y == center.y - 6
+  expect drawing.labels.first_where(label => label.text == "Q4")?.at.x == center.x - 7
+}
+
+test "a low plot fits only once its ticks may be thinned" {
+  expect drawn(samples.sales(), :two_digits, 80) is none
+  expect drawn(samples.sales(), :thin_ticks, 80)?.texts(:value_tick)
+    == ["$0", "$400K", "$800K", "$1.2M"]
+}
+
+test "bars stand on zero, side by side" {
+  drawing = drawn(Chart { ..samples.sales(), kind: :bars }, :everything, 300) else panic("it fits")
+  bars = drawing.marks.filter(mark => mark.subject is :series(_)).map(mark => mark.bounds())
+  expect bars.size == 12
+  expect bars.all(
+    bar => bar.bottom == bars[0].bottom and bars.count(other => other.overlaps(bar)) == 1
+  )
+}
+
+test "figures part evenly, keep their order and stay in the room" {
+  expect spread([20, 80], [10, 10], 2, 0, 100) == [15, 75]
+  expect spread([52, 50], [10, 10], 2, 0, 100) == [52, 40]
+  expect spread([99, 100], [10, 10], 2, 0, 100) == [78, 90]
+  expect spread([0, 0], [10, 10], 2, 0, 21) is none
+}

@@ -17,6 +17,7 @@ pub fn Rect.around(center: Point, radius: Int) -> Rect {
 
 pub fn Rect.width(self) -> Int { @right - @left }
 pub fn Rect.height(self) -> Int { @bottom - @top }
+pub fn Rect.area(self) -> Int { @width() * @height() }
 
 pub fn Rect.grown(self, margin: Int) -> Rect {
   Rect {
@@ -92,7 +93,7 @@ pub fn clearings(area: Rect, obstacles: [Rect], min_side: Int) -> List<Rect> {
     parts.retain(part => min(part.width(), part.height()) >= min_side)
 
     // With the largest first, a part that's inside another always comes after it.
-    for part in parts.sorted_by(part => -part.width() * part.height()) {
+    for part in parts.sorted_by(part => -part.area()) {
       if not found.any(rect => rect.contains(part)) { found.push(part) }
     }
   }

@@ -16,9 +16,7 @@ pub fn Space.new(size: AdSize) -> Space {
   Space { clearings: geometry.clearings(size.bounds().grown(-margin), obstacles, size.min_text) }
 }
 
-pub fn Space.largest(self) -> Rect {
-  @clearings.max_by(room => room.width() * room.height()) else fail NoRoom {}
-}
+pub fn Space.largest(self) -> Rect { @clearings.max_by(room => room.area()) else fail NoRoom {} }
 
 fn Space.extent(self) -> Rect { geometry.enclosing(@clearings) else fail NoRoom {} }
 
@@ -67,11 +65,24 @@ pub fn Space.place(
     if room.contains(spot) { options.push((block, spot)) }
   }
 
-  (chosen, used) = options.max_by(option => {
-    rest = edge.rest(extent, option.1)
-    (rest.width() * rest.height(), -option.1.left)
-  }) else fail NoRoom {}
+  (chosen, used) = options.max_by(((_, spot)) => (edge.rest(extent, spot).area(), -spot.left))
+    else fail NoRoom {}
 
   drawing.add(chosen.drawing, used.left, used.top)
   self = @inside(edge.rest(extent, used.grown(gap)))
+}
+
+// Draws a block halfway down the largest room that it fits in, and returns where that is.
+pub fn Space.center(self, edit drawing: Drawing, make: fn(Int) -> Block?) -> Rect {
+  for room in @clearings.sorted_by(each => -each.area()) {
+    block = make(room.width()) else continue
+    spot =
+      Rect.at(room.left, room.top + (room.height() - block.height) / 2, block.width, block.height)
+    if room.contains(spot) {
+      drawing.add(block.drawing, spot.left, spot.top)
+      return spot
+    }
+  }
+
+  fail NoRoom {}
 }

@@ -25,9 +25,7 @@ pub fn Typography.new(body: Int, headline_percent: Int, min_text: Int) -> Typogr
   }
 }
 
-fn natural_body(room: Rect, min_text: Int) -> Int {
-  max((room.width() * room.height()).isqrt() / 40 + 4, min_text)
-}
+fn natural_body(room: Rect, min_text: Int) -> Int { max(room.area().isqrt() / 40 + 4, min_text) }
 
 // The choices that look right in a room of this size.
 pub fn natural(room: Rect, min_text: Int) -> List<Typography> {

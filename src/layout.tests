@@ -1,0 +1,14 @@
+import ./samples
+import ./typography
+
+fn in_full(width: Int, height: Int) -> Layout? {
+  space = Space(samples.size(width, height))
+  best(samples.sales(), Detail.full(2), space, typography.natural(space.largest(), 10))
+}
+
+test "a poster has its title on top, and a banner has it at the side" {
+  expect in_full(600, 900)?.arrangement.title == :top
+  expect in_full(1200, 250)?.arrangement.title is some(:column_with_footer(_))
+}
+
+test "no arrangement fits everything into a phone banner" { expect in_full(320, 50) is none }

@@ -1,0 +1,59 @@
+// Fits the chart to one size, giving up detail in order until some arrangement works.
+import ./blocks
+import ./chart { AdSize, Chart }
+import ./detail { Detail }
+import ./drawing { Drawing }
+import ./font { Font }
+import ./layout { Arrangement, Layout }
+import ./palette
+import ./preflight { Ad }
+import ./space { NoRoom, Space }
+import ./typography
+
+pub data Composition { ad: Ad, detail: Detail, arrangement: Arrangement }
+
+pub table Refusal        | reason: Str {
+  no_free_space          | "the margins and reserved areas leave no room for text"
+  no_room_for_source     | "the source note doesn't fit"
+  no_room_for_comparison | "the key comparison doesn't fit with the source note"
+}
+
+pub type Outcome = made(Composition) | refused(Refusal)
+
+fn best_layout(chart: Chart, detail: Detail, space: Space, min_text: Int) -> Layout? {
+  room = space.largest() catch NoRoom {} { return none }
+  found = layout.best(chart, detail, space, typography.natural(room, min_text))
+  if found is not none or not detail.has_reached(:small_text) { return found }
+  layout.best(chart, detail, space, typography.shrunken(room, min_text))
+}
+
+fn why_refused(chart: Chart, space: Space, min_text: Int) -> Refusal {
+  _ = space.largest() catch NoRoom {} { return :no_free_space }
+
+  var scratch = Drawing {}
+  font = Font { size: min_text }
+  _ = space.center(
+    edit scratch,
+    width => blocks.paragraph(:source, chart.source, font, palette.muted, width),
+  ) catch NoRoom {} {
+    return :no_room_for_source
+  }
+
+  :no_room_for_comparison
+}
+
+pub fn fit(chart: Chart, size: AdSize) -> Outcome {
+  space = Space(size)
+  var detail = Detail.full(chart.notes.size)
+  loop {
+    if best_layout(chart, detail, space, size.min_text) is some(found) {
+      ad = preflight.approve(chart, size, detail.number_style(), found.drawing) catch fault {
+        panic("the layout broke a rule: {fault}")
+      }
+
+      return :made(Composition { ad, detail, arrangement: found.arrangement })
+    }
+
+    detail = detail.reduced() else return :refused(why_refused(chart, space, size.min_text))
+  }
+}

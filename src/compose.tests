@@ -1,0 +1,88 @@
+import random
+import ./chart { KeyValue, Series }
+import ./detail { Stage }
+import ./geometry { Rect }
+import ./numbers { Amount }
+import ./samples
+
+fn stage_at(width: Int, height: Int) -> Stage? {
+  :made(composition) = fit(samples.sales(), samples.size(width, height)) else return none
+  composition.detail.stage
+}
+
+test "a large size gives up nothing" { expect stage_at(1080, 1080) == :everything }
+
+test "a banner gives up more as it gets lower, until it's refused" {
+  stages =
+    [250, 120, 90, 70, 50, 32, 20].map(height => Int(stage_at(468, height) else panic("it fits")))
+  expect stages.is_sorted() and stages.first() == 0 and Set.of(stages).size >= 5
+  expect stage_at(468, 16) is none
+}
+
+test "a refusal says what didn't fit" {
+  chart = samples.sales()
+  expect fit(chart, samples.size(300, 250, [Rect.at(0, 0, 300, 245)])) is :refused(:no_free_space)
+  expect fit(chart, samples.size(40, 600)) is :refused(:no_room_for_source)
+  expect fit(chart, samples.size(140, 31)) is :refused(:no_room_for_comparison)
+}
+
+test "close key values keep their digits in the smallest banner" {
+  var chart = samples.sales()
+  chart.series[1].values[3] = 1_284_499 * numbers.one
+  :made(composition) = fit(chart, samples.size(320, 50)) else panic("it fits")
+  expect composition.ad.drawing.texts(:key_value(0)) == ["$1.2845M"]
+  expect composition.ad.drawing.texts(:key_value(1)) == ["$1,284,499"]
+}
+
+// Includes losses, ties, all zeros, a single category and the largest values.
+fn random_chart(edit rng: random.Rng) -> Chart {
+  var chart = Chart {
+    ..samples.sales(),
+    series: [],
+    kind: if rng.below(2) == 0 { :lines } else { :bars },
+  }
+
+  count = [1, 2, 5, 12, 60][rng.below(5)]
+  chart.categories = List.filled_by(count, index => "Week {index}")
+  reach = [0, 3, 900 * numbers.one, 5_000_000 * numbers.one, numbers.max_amount][rng.below(5)]
+  low = -reach * rng.below(3) / 2
+  for index in 0..2 + rng.below(4) {
+    var values = List<Amount>()
+    for _ in 0..count { values.push(low + rng.below(reach + 1)) }
+    chart.series.push(Series { name: "Shop {index}", color: palette.series_color(index), values })
+  }
+
+  chart.keys = [
+    KeyValue { series: 0, category: rng.below(count) },
+    KeyValue { series: rng.below(2), category: rng.below(count) },
+  ]
+  chart
+}
+
+fn random_size(edit rng: random.Rng) -> AdSize {
+  width = 1 + rng.below([200, 700, 3000][rng.below(3)])
+  height = 1 + rng.below([100, 400, 3000][rng.below(3)])
+  var size = AdSize { ..samples.size(width, height), min_text: 1 + rng.below(20) }
+  for _ in 0..rng.below(4) {
+    (x, y) = (rng.below(width), rng.below(height))
+    size.reserved.push(Rect.at(x, y, 1 + rng.below(width - x), 1 + rng.below(height - y)))
+  }
+
+  size
+}
+
+// `fit` panics if a layout fails its preflight, so this tries every rule that's checked there.
+test "any chart in any size keeps its message, or is refused" (seed: u32) {
+  set_time_limit(120s)
+  var rng = random.new(seed)
+  chart = random_chart(edit rng)
+  size = random_size(edit rng)
+  match fit(chart, size) {
+    :made(composition) => expect composition.ad.drawing.texts(:source).join(" ") == chart.source
+    :refused(_) => {
+      // A size with ample room for the message alone is never refused.
+      room = Space(size).largest() catch NoRoom {} { return }
+      expect room.width() < 15 * size.min_text or room.height() < 9 * size.min_text + 8
+    }
+  }
+}

@@ -1,0 +1,48 @@
+// These tests run the real main on a simulated machine.
+import server/scenarios { CommandResult, read_file, run_command }
+
+fn tea_brief(last_value: Int, strip_height: Int) -> Text {
+  """
+    \{"headline": "Tea is up", "source": "Source: tills", "notes": ["Before tax."],
+     "categories": ["Q1", "Q2"], "series": [\{"name": "Tea", "values": [1200, {last_value}]}],
+     "comparison": [\{"series": "Tea", "category": "Q1"}, \{"series": "Tea", "category": "Q2"}],
+     "sizes": [\{"name": "box", "width": 300, "height": 250},
+       \{"name": "strip", "width": 320, "height": {strip_height}}]}
+    """
+}
+
+fn with_tool(scene: fn()) {
+  files = [
+    ("fits.json", tea_brief(2345, 50)),
+    ("tight.json", tea_brief(3456, 16)),
+    ("empty.json", "\{}"),
+  ]
+  scenarios.run(main, autostart: false, files: files.map(file => (file.0, file.1.bytes)), scene)
+}
+
+test "each size gets a file" with scenarios {
+  with_tool(() => {
+    expect run_command("fits.json ads").exit_code == 0
+    expect read_file("ads/box.svg")?.contains(">2,345</text>") == true
+    expect read_file("ads/strip.svg")?.contains(">2.3K</text>") == true
+  })
+}
+
+test "a refused size loses its old file, and the others are still made" with scenarios {
+  with_tool(() => {
+    expect run_command("fits.json ads").exit_code == 0
+    expect run_command("tight.json ads").exit_code == 1
+    expect read_file("ads/strip.svg") is none
+    expect read_file("ads/box.svg")?.contains(">3,456</text>") == true
+  })
+}
+
+test "each kind of failure has its exit code" with scenarios {
+  with_tool(() => {
+    expect run_command("x ads")
+      == CommandResult { exit_code: 2, stderr: "chartfit: \"x\": no such file or folder\n" }
+    expect run_command("empty.json ads")
+      == CommandResult { exit_code: 2, stderr: "chartfit: \"headline\": is needed\n" }
+    expect run_command("fits.json empty.json").exit_code == 3
+  })
+}

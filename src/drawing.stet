@@ -72,6 +72,8 @@ pub fn Drawing.add(edit self, other: Drawing, x: Int, y: Int) {
   for label in other.labels { @labels.push(Label { ..label, at: label.at.moved(x, y) }) }
 }
 
+pub fn Drawing.has(self, role: Role) -> Bool { @labels.any(label => label.role == role) }
+
 pub fn Drawing.texts(self, role: Role) -> List<Text> {
   @labels.filter(label => label.role == role).map(label => label.text)
 }

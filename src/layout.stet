@@ -80,6 +80,11 @@ fn Content.place_text(
   beside else space
 }
 
+// A column is partly empty, so it's only used where it's clearly better.
+fn title_merit(title: Title) -> F64 {
+  if title is :top { 1.0 } else { 0.75 }
+}
+
 // Large text is worth having, but not at any cost to the picture.
 fn text_merit(typography: Typography) -> F64 {
   F64(typography.headline.size).pow(0.6) * F64(typography.body.size)
@@ -155,7 +160,9 @@ pub fn best(chart: Chart, detail: Detail, space: Space, choices: [Typography]) -
     }
   }
 
-  winner = try candidates.max_by(candidate => candidate.merit)
+  winner = try candidates.max_by(
+    candidate => candidate.merit * title_merit(candidate.layout.arrangement.title)
+  )
   var layout = winner.layout
   if winner.frame is some(frame) {
     content.plot.draw(edit layout.drawing, frame, layout.typography)

@@ -5,8 +5,10 @@
 import cli
 import io
 import system
-import ./brief { Brief }
+import ./brief
+import ./chart { Chart }
 import ./compose
+import ./report { Entry }
 import ./svg
 
 // Recomposes one chart for every ad size in BRIEF, a JSON file, and saves them in FOLDER as SVG.
@@ -14,23 +16,17 @@ data Options { brief: cli.File, folder: cli.File }
 
 Options is cli.Cli { brief as "BRIEF", folder as "FOLDER" }
 
-// Returns how many sizes were refused.
-fn deliver(job: Brief, folder: Path) -> Int {
+fn deliver(chart: Chart, entries: [Entry], folder: Path) {
   io.make_folders(folder)
-  var refused = 0
-  for size in job.sizes {
-    file: Path = "{folder}/{size.name}.svg"
-    match compose.fit(job.chart, size) {
-      :made(composition) => io.save(file, svg.ad_file(job.chart.headline, composition.ad))
-      :refused(refusal) => {
-        io.remove(file)  // An earlier run's ad could otherwise be shipped with old numbers.
-        Console.print("{size.name}: refused: {refusal.reason}")
-        refused += 1
-      }
+  for entry in entries {
+    file: Path = "{folder}/{entry.size.name}.svg"
+    match entry.outcome {
+      :made(composition) => io.save(file, svg.ad_file(chart.headline, composition.ad))
+      :refused(_) => io.remove(file)  // An earlier run's ad could be shipped with old numbers.
     }
   }
 
-  refused
+  io.write_stdout(report.text(chart, entries))
 }
 
 fn report_error(exit_code: u8, message: Str) -> u8 {
@@ -41,7 +37,8 @@ fn main() -> u8 {
   options = cli.read<Options>("chartfit") catch e { return cli.report(e) }
   source = io.read(options.brief.path()) catch e { return report_error(2, "{e}") }
   job = brief.parse(source) catch mistake { return report_error(2, mistake.message) }
-  refused = deliver(job, options.folder.path()) catch e { return report_error(3, "{e}") }
+  entries = job.sizes.map(size => Entry { size, outcome: compose.fit(job.chart, size) })
+  deliver(job.chart, entries, options.folder.path()) catch e { return report_error(3, "{e}") }
 
-  if refused > 0 { 1 } else { 0 }
+  if entries.any(entry => entry.is_refused()) { 1 } else { 0 }
 }

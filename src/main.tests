@@ -31,7 +31,15 @@ test "each size gets a file" with scenarios {
 test "a refused size loses its old file, and the others are still made" with scenarios {
   with_tool(() => {
     expect run_command("fits.json ads").exit_code == 0
-    expect run_command("tight.json ads").exit_code == 1
+    printed = """
+      box 300×250: Title on top
+        Nothing given up
+      strip 320×16: REFUSED: the source note doesn't fit at 10 px
+      1 size made, 1 refused
+
+      """
+
+    expect run_command("tight.json ads") == CommandResult { exit_code: 1, stdout: printed }
     expect read_file("ads/strip.svg") is none
     expect read_file("ads/box.svg")?.contains(">3,456</text>") == true
   })

@@ -1,0 +1,136 @@
+// Lists what an ad gave up. It compares the finished drawing with the chart, and doesn't go by what
+// the layout was allowed to drop, so it lists all that's missing and nothing that isn't.
+import ./chart { Chart }
+import ./detail { Detail }
+import ./drawing { Drawing }
+import ./numbers
+import ./plot { Plot }
+import ./preflight { Ad }
+import ./space { Space }
+import ./typography { Typography }
+
+pub type Sacrifice =
+  | key_shortened(exact: Text, shown: Text)
+  | axis_numbers_shortened
+  | value_ticks_thinned(kept: Int, total: Int)
+  | categories_thinned(kept: Int, total: Int)
+  | text_shrunk(smallest: Int)
+  | note_dropped(Text)
+  | headline_shortened
+  | axes_dropped
+  | series_dropped(Text)
+  | plot_reduced
+  | plot_dropped
+  | headline_dropped
+
+pub fn Sacrifice.description(self) -> Text {
+  match self {
+    :key_shortened(exact, shown) => "Shortened {exact} to {shown}"
+    :axis_numbers_shortened => "Shortened the axis numbers"
+    :value_ticks_thinned(kept, total) => "Thinned value ticks from {total} to {kept}"
+    :categories_thinned(kept, total) => "Thinned category labels from {total} to {kept}"
+    :text_shrunk(smallest) => "Made text smaller (the smallest is {smallest} px)"
+    :note_dropped(note) => "Dropped the note “{note}”"
+    :headline_shortened => "Used the short headline"
+    :axes_dropped => "Dropped the axes"
+    :series_dropped(name) => "Dropped the series “{name}”"
+    :plot_reduced => "Reduced the plot to the two key bars"
+    :plot_dropped => "Dropped the plot"
+    :headline_dropped => "Dropped the headline"
+  }
+}
+
+fn of_keys(chart: Chart, drawing: Drawing) -> List<Sacrifice> {
+  var found = List<Sacrifice>()
+  for side, exact in chart.key_labels(:full) {
+    shown = drawing.texts(:key_value(side)).join(" ")
+    if not drawing.says(:key_value(side), exact) { found.push(:key_shortened(exact, shown)) }
+  }
+
+  found
+}
+
+fn of_ticks(chart: Chart, drawing: Drawing) -> List<Sacrifice> {
+  var found = List<Sacrifice>()
+  ticks = drawing.texts(:value_tick)
+  all_ticks =
+    Plot(chart, Detail.full(0)).all_ticks().map(tick => numbers.label(tick, chart.unit, :full))
+  if not ticks.all(tick => all_ticks.has(tick)) { found.push(:axis_numbers_shortened) }
+  if ticks.size < all_ticks.size { found.push(:value_ticks_thinned(ticks.size, all_ticks.size)) }
+
+  labeled = Set.of(drawing.labels.filter_map(label => if label.role is :category_tick(index) {
+    index
+  } else {
+    none
+  }))
+
+  if labeled.size < chart.categories.size {
+    found.push(:categories_thinned(labeled.size, chart.categories.size))
+  }
+
+  found
+}
+
+fn is_set_in(drawing: Drawing, choice: Typography) -> Bool {
+  drawing.labels.all(label => match label.role {
+    :headline => label.font == choice.headline
+    :key_value(_) => label.font == choice.figure
+    :key_caption(_) | :legend => label.font == choice.body
+    :source | :note(_) | :value_tick | :category_tick(_) => label.font == choice.small
+  })
+}
+
+fn of_text_size(ad: Ad) -> Sacrifice? {
+  room = Space(ad.size).largest() catch _ { panic("an ad that was made has room") }
+  if typography.natural(room, ad.size.min_text).any(choice => is_set_in(ad.drawing, choice)) {
+    return none
+  }
+
+  :text_shrunk(ad.drawing.labels.map(label => label.font.size).min() else panic("an ad has text"))
+}
+
+fn of_plot(chart: Chart, drawing: Drawing) -> List<Sacrifice> {
+  plotted = Set.of(drawing.marks.filter_map(mark => if mark.subject is :series(index) {
+    index
+  } else {
+    none
+  }))
+
+  if plotted.is_empty() {
+    return [
+      if drawing.marks.any(mark => mark.subject is :key(_)) {
+        :plot_reduced
+      } else {
+        :plot_dropped
+      },
+    ]
+  }
+
+  var found = List<Sacrifice>()
+  if not drawing.has(:value_tick) { found.push(:axes_dropped) }
+  for index, series in chart.series {
+    if not plotted.has(index) { found.push(:series_dropped(series.name)) }
+  }
+
+  found
+}
+
+// They're in the order in which they were given up.
+pub fn list(chart: Chart, ad: Ad) -> List<Sacrifice> {
+  drawing = ad.drawing
+  var found = of_keys(chart, drawing)
+  if drawing.has(:value_tick) { found += of_ticks(chart, drawing) }
+  if of_text_size(ad) is some(sacrifice) { found.push(sacrifice) }
+  for index, note in chart.notes {
+    if not drawing.says(:note(index), note) { found.push(:note_dropped(note)) }
+  }
+
+  if drawing.has(:headline) and not drawing.says(:headline, chart.headline) {
+    found.push(:headline_shortened)
+  }
+
+  found += of_plot(chart, drawing)
+  if not drawing.has(:headline) { found.push(:headline_dropped) }
+
+  found
+}

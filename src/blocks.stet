@@ -41,19 +41,22 @@ pub fn column(blocks: [Block], gap: Int) -> Block {
   whole
 }
 
-// Sets blocks side by side, and starts a new row whenever one is full.
-pub fn rows(blocks: [Block], gap: Int, max_width: Int) -> Block {
-  var whole = Block {}, x = 0, y = 0
+// Where blocks go when they're set side by side, with a new row whenever one is full.
+pub fn row_positions(blocks: [Block], gap: Int, row_gap: Int, max_width: Int) -> List<Point> {
+  var positions = List<Point>(), at = Point { x: 0, y: 0 }, bottom = 0
   for block in blocks {
-    if x + block.width > max_width {
-      x = 0
-      y = whole.height
-    }
-
-    whole.add(block, x, y)
-    x += block.width + gap
+    if at.x > 0 and at.x + block.width > max_width { at = Point { x: 0, y: bottom + row_gap } }
+    positions.push(at)
+    bottom = max(bottom, at.y + block.height)
+    at.x += block.width + gap
   }
 
+  positions
+}
+
+pub fn rows(blocks: [Block], gap: Int, max_width: Int) -> Block {
+  var whole = Block {}
+  for index, at in row_positions(blocks, gap, 0, max_width) { whole.add(blocks[index], at.x, at.y) }
   whole
 }
 

@@ -9,6 +9,7 @@ import ./brief
 import ./chart { Chart }
 import ./compose
 import ./report { Entry }
+import ./sheet
 import ./svg
 
 // Recomposes one chart for every ad size in BRIEF, a JSON file, and saves them in FOLDER as SVG.
@@ -16,16 +17,23 @@ data Options { brief: cli.File, folder: cli.File }
 
 Options is cli.Cli { brief as "BRIEF", folder as "FOLDER" }
 
+fn svg_path(folder: Path, name: Str) -> Path { "{folder}/{name}.svg" }
+
+// The old contact sheet goes first and the new one comes last, so a sheet always describes the ads
+// beside it, even after a run that was cut short.
 fn deliver(chart: Chart, entries: [Entry], folder: Path) {
   io.make_folders(folder)
+  _lock = io.lock("{folder}/")
+  io.remove(svg_path(folder, brief.sheet_name))
   for entry in entries {
-    file: Path = "{folder}/{entry.size.name}.svg"
+    file = svg_path(folder, entry.size.name)
     match entry.outcome {
       :made(composition) => io.save(file, svg.ad_file(chart.headline, composition.ad))
       :refused(_) => io.remove(file)  // An earlier run's ad could be shipped with old numbers.
     }
   }
 
+  io.save(svg_path(folder, brief.sheet_name), sheet.draw(chart, entries))
   io.write_stdout(report.text(chart, entries))
 }
 

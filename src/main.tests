@@ -1,5 +1,5 @@
 // These tests run the real main on a simulated machine.
-import server/scenarios { CommandResult, read_file, run_command }
+import server/scenarios { CommandResult, check_concurrent, read_file, run_command, write_file }
 
 fn tea_brief(last_value: Int, strip_height: Int) -> Text {
   """
@@ -53,4 +53,20 @@ test "each kind of failure has its exit code" with scenarios {
       == CommandResult { exit_code: 2, stderr: "chartfit: \"headline\": is needed\n" }
     expect run_command("fits.json empty.json").exit_code == 3
   })
+}
+
+test "a run that can't finish leaves no contact sheet from an earlier one" with scenarios {
+  with_tool(() => {
+    expect run_command("fits.json ads").exit_code == 0
+    expect read_file("ads/contact-sheet.svg")?.contains("Shortened 2,345 to 2.3K") == true
+
+    write_file("ads/blocked.svg/file", "")
+    write_file("blocked.json", tea_brief(3456, 50).replace("strip", "blocked"))
+    expect run_command("blocked.json ads").exit_code == 3
+    expect read_file("ads/contact-sheet.svg") is none
+  })
+}
+
+test "two runs into one folder don't mix their ads" with scenarios {
+  with_tool(() => check_concurrent("fits.json ads", "tight.json ads"))
 }

@@ -40,16 +40,32 @@ fn label_element(label: Label) -> Html {
     """
 }
 
-fn document(title: Str, width: Int, height: Int, drawing: Drawing) -> Text {
-  background = rect_element(Rect.at(0, 0, width, height), palette.paper)
+fn elements(drawing: Drawing) -> Html {
   marks = drawing.marks.map(mark => mark_element(mark))
   labels = drawing.labels.map(label => label_element(label))
+  "{marks}{labels}"
+}
+
+// An ad, scaled into a place on the contact sheet.
+pub data Inset { ad: Ad, place: Rect }
+
+fn inset_element(inset: Inset) -> Html {
+  Inset { ad, place } = inset
+  """
+    <svg x="{place.left}" y="{place.top}" width="{place.width()}" height="{place.height()}" viewBox="0 0 {ad.size.width} {ad.size.height}">
+    {elements(ad.drawing)}</svg>\n
+    """
+}
+
+fn document(title: Str, width: Int, height: Int, drawing: Drawing, insets: [Inset] = []) -> Text {
+  background = rect_element(Rect.at(0, 0, width, height), palette.paper)
+  previews = insets.map(inset => inset_element(inset))
   picture: Html = """
     <svg xmlns="http://www.w3.org/2000/svg" width="{width}" height="{height}" viewBox="0 0 {width} {height}"
       font-family="Arial, Helvetica, 'Liberation Sans', sans-serif" style="font-kerning: none"
       text-rendering="geometricPrecision" stroke-linecap="round" stroke-linejoin="round">
     <title>{title}</title>
-    {background}{marks}{labels}</svg>\n
+    {background}{previews}{elements(drawing)}</svg>\n
     """
 
   picture.xml()
@@ -57,4 +73,8 @@ fn document(title: Str, width: Int, height: Int, drawing: Drawing) -> Text {
 
 pub fn ad_file(title: Str, ad: Ad) -> Text {
   document(title, ad.size.width, ad.size.height, ad.drawing)
+}
+
+pub fn sheet_file(width: Int, height: Int, insets: [Inset], captions: Drawing) -> Text {
+  document("Contact sheet", width, height, captions, insets)
 }

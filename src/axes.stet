@@ -26,10 +26,9 @@ pub fn Scale.ticks(self) -> List<Int> {
   var power = 1
   loop {
     for step in [power, 2 * power, 5 * power] {
-      if (@high - @low) / step < 7 {
-        first = @low / step
-        return List.filled_by(@high / step - first + 1, at => (first + at) * step)
-      }
+      first = @low / step
+      count = @high / step - first + 1
+      if count <= 7 { return List.filled_by(count, at => (first + at) * step) }
     }
 
     power *= 10

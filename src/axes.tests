@@ -7,6 +7,7 @@ fn labeled(names: [Text], width: Int, may_thin: Bool) -> Text? {
 
 test "ticks are round numbers" {
   expect Scale([412, 1284]).ticks() == [0, 200, 400, 600, 800, 1000, 1200]
+  expect Scale([-42, 99]).ticks() == [-40, -20, 0, 20, 40, 60, 80]
   expect Scale([-30, 70]).ticks() == [-20, 0, 20, 40, 60]
 }
 

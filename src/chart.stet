@@ -30,10 +30,12 @@ pub fn AdSize.bounds(self) -> Rect { Rect.at(0, 0, @width, @height) }
 pub fn Chart.amount(self, key: KeyValue) -> Amount { @series[key.series].values[key.category] }
 pub fn Chart.color(self, key: KeyValue) -> Color { @series[key.series].color }
 
-// Says what a key value is, as in "Online, Dec".
-pub fn Chart.caption(self, key: KeyValue) -> Text {
-  "{@series[key.series].name}, {@categories[key.category]}"
+pub fn Chart.caption_parts(self, key: KeyValue) -> [Text; 2] {
+  ["{@series[key.series].name},", @categories[key.category]]
 }
+
+// Says what a key value is, as in "Online, Dec".
+pub fn Chart.caption(self, key: KeyValue) -> Text { @caption_parts(key).join(" ") }
 
 pub fn Chart.key_labels(self, style: numbers.Style) -> [Text; 2] {
   numbers.key_labels(@amount(@keys[0]), @amount(@keys[1]), @unit, style)

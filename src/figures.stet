@@ -15,6 +15,18 @@ pub type Form = stacked | inline
 // How to write the two key figures. Each is a value and its caption.
 pub data Figures { chart: read Chart, labels: [Text], typography: Typography, form: Form }
 
+// A caption breaks between the series and the category, unless that takes an extra line.
+fn Figures.caption(self, side: Int, max_width: Int) -> Block? {
+  key = @chart.keys[side]
+  whole =
+    try paragraph(:key_caption(side), @chart.caption(key), @typography.body, palette.ink, max_width)
+  parts = @chart.caption_parts(key).filter_map(
+    part => paragraph(:key_caption(side), part, @typography.body, palette.ink, max_width)
+  )
+  parted = blocks.column(parts, 0)
+  if parts.size == 2 and parted.height <= whole.height { parted } else { whole }
+}
+
 fn Figures.block(self, side: Int, max_width: Int) -> Block? {
   key = @chart.keys[side]
   Typography { figure, body, .. } = @typography
@@ -30,11 +42,7 @@ fn Figures.block(self, side: Int, max_width: Int) -> Block? {
     :inline => (block.width + body.size / 2, figure.ascent() - body.ascent())
   }
 
-  block.add(
-    try paragraph(:key_caption(side), @chart.caption(key), body, palette.ink, max_width - x),
-    x,
-    y,
-  )
+  block.add(try @caption(side, max_width - x), x, y)
   block
 }
 
@@ -66,6 +74,10 @@ fn Figures.bar(self, side: Int, width: Int) -> Block {
   }
 
   block.drawing.paint(:key(side), :block(rect), @chart.color(@chart.keys[side]))
+  if zero > 0 {
+    block.drawing.paint(:guide, :block(Rect.at(zero - 1, 0, 1, height)), palette.ink)
+  }
+
   block
 }
 

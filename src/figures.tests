@@ -8,7 +8,7 @@ fn two_bars(chart: Chart, width: Int) -> Block? {
 }
 
 fn spans(block: Block?) -> List<(Int, Int)> {
-  marks = (block else panic("it fits")).drawing.marks
+  marks = (block else panic("it fits")).drawing.marks.filter(mark => mark.subject is :key(_))
   marks.map(mark => (mark.bounds().left, mark.bounds().right))
 }
 
@@ -24,3 +24,9 @@ test "a loss goes left from zero" {
 }
 
 test "a figure is never cut to fit" { expect two_bars(samples.sales(), 40) is none }
+
+test "a caption keeps its category in one piece" {
+  var chart = samples.sales()
+  chart.categories[3] = "Q4 2026"
+  expect two_bars(chart, 95)?.drawing.texts(:key_caption(0)) == ["Online,", "Q4 2026"]
+}

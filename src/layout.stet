@@ -70,7 +70,7 @@ fn Content.place_text(
   gap = typography.gap()
   var space = whole, beside: Space? = none
   if title is :column_with_footer(percent) { (space, beside) = space.split(percent, 2 * gap) }
-  space.place(edit drawing, :bottom, gap / 2, width => @footer(typography, width))
+  space.place(edit drawing, :bottom, gap, width => @footer(typography, width))
 
   if title is :column_over_footer(percent) { (space, beside) = space.split(percent, 2 * gap) }
   if not @detail.has_reached(:no_headline) {
@@ -80,9 +80,13 @@ fn Content.place_text(
   beside else space
 }
 
-// A column is partly empty, so it's only used where it's clearly better.
-fn title_merit(title: Title) -> F64 {
-  if title is :top { 1.0 } else { 0.75 }
+// How much an arrangement is liked, apart from what fits in it. A column is partly empty, and the
+// other choices are only there to save room, so each is used where it's clearly better.
+fn Arrangement.appeal(self) -> F64 {
+  title = if @title is :top { 1.0 } else { 0.75 }
+  legend = if @legend is some(:bottom | :right) { 0.92 } else { 1.0 }
+  form = if @form is :inline { 0.92 } else { 1.0 }
+  title * legend * form
 }
 
 // Large text is worth having, but not at any cost to the picture.
@@ -108,7 +112,8 @@ fn Content.attempt(
   var layout = Layout { arrangement, typography, drawing: Drawing {} }
   var space = @place_text(edit layout.drawing, whole, arrangement.title, typography)
   if arrangement.legend is some(edge) {
-    space.place(edit layout.drawing, edge, typography.gap() / 2, width => {
+    gap = if edge is :right { 2 * typography.gap() } else { typography.gap() }
+    space.place(edit layout.drawing, edge, gap, width => {
       entries = try @plot.legend_entries(typography, width)
       if edge is :right {
         blocks.column(entries, 0)
@@ -160,9 +165,8 @@ pub fn best(chart: Chart, detail: Detail, space: Space, choices: [Typography]) -
     }
   }
 
-  winner = try candidates.max_by(
-    candidate => candidate.merit * title_merit(candidate.layout.arrangement.title)
-  )
+  winner =
+    try candidates.max_by(candidate => candidate.merit * candidate.layout.arrangement.appeal())
   var layout = winner.layout
   if winner.frame is some(frame) {
     content.plot.draw(edit layout.drawing, frame, layout.typography)

@@ -177,13 +177,16 @@ fn Plot.fit_with_figures_above(self, room: Rect, figures: Figures) -> Frame? {
   var frame = try @frame_in(Rect { ..room, top: bottom + gap }, figures.typography)
 
   points = @key_points(frame.field)
-  lefts = try spread(
-    points.map(point => point.x),
-    both.map(block => block.width),
-    2 * gap,
-    room.left,
-    room.right,
-  )
+
+  // Of two points in one category, the upper keeps the place above them, and the other's figure
+  // moves inward. Otherwise a figure would seem to label the wrong point.
+  var targets = points.map(point => point.x)
+  if targets[0] == targets[1] {
+    lower = if points[0].y > points[1].y { 0 } else { 1 }
+    targets[lower] += if 2 * targets[lower] > room.left + room.right { -1 } else { 1 }
+  }
+
+  lefts = try spread(targets, both.map(block => block.width), 2 * gap, room.left, room.right)
   for side, point in points {
     frame.text.add(both[side].drawing, lefts[side], room.top)
     x = point.x.clamp(lefts[side], lefts[side] + both[side].width)

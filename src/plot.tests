@@ -51,3 +51,9 @@ test "figures part evenly, keep their order and stay in the room" {
   expect spread([99, 100], [10, 10], 2, 0, 100) == [78, 90]
   expect spread([0, 0], [10, 10], 2, 0, 21) is none
 }
+
+test "of two points at the right edge, the upper one has its figure above it" {
+  drawing = drawn(samples.sales(), :everything, 300, :above) else panic("it fits")
+  values = drawing.labels.filter(label => label.role is :key_value(_))
+  expect values.max_by(label => label.at.x)?.text == "$1,284,500"
+}

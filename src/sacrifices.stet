@@ -19,6 +19,7 @@ pub type Sacrifice =
   | headline_shortened
   | axes_dropped
   | series_dropped(Text)
+  | legend_dropped
   | plot_reduced
   | plot_dropped
   | headline_dropped
@@ -34,6 +35,7 @@ pub fn Sacrifice.description(self) -> Text {
     :headline_shortened => "Used the short headline"
     :axes_dropped => "Dropped the axes"
     :series_dropped(name) => "Dropped the series “{name}”"
+    :legend_dropped => "Dropped the legend"
     :plot_reduced => "Reduced the plot to the two key bars"
     :plot_dropped => "Dropped the plot"
     :headline_dropped => "Dropped the headline"
@@ -96,20 +98,22 @@ fn of_plot(chart: Chart, drawing: Drawing) -> List<Sacrifice> {
     none
   }))
 
-  if plotted.is_empty() {
-    return [
-      if drawing.marks.any(mark => mark.subject is :key(_)) {
-        :plot_reduced
-      } else {
-        :plot_dropped
-      },
-    ]
-  }
-
   var found = List<Sacrifice>()
   if not drawing.has(:value_tick) { found.push(:axes_dropped) }
+
+  // A key series only ever goes with the plot itself.
   for index, series in chart.series {
+    if plotted.is_empty() and chart.is_key_series(index) { continue }
     if not plotted.has(index) { found.push(:series_dropped(series.name)) }
+  }
+
+  if Plot(chart, Detail.full(0)).has_legend() and not drawing.has(:legend) {
+    found.push(:legend_dropped)
+  }
+
+  if plotted.is_empty() {
+    has_bars = drawing.marks.any(mark => mark.subject is :key(_))
+    found.push(if has_bars { :plot_reduced } else { :plot_dropped })
   }
 
   found

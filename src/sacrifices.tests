@@ -29,6 +29,9 @@ test "a strip of one line lists everything but the message" {
     "Made text smaller (the smallest is 10 px)",
     "Dropped the note “Net of returns.”",
     "Dropped the note “The last quarter is provisional.”",
+    "Dropped the axes",
+    "Dropped the series “Trade”",
+    "Dropped the legend",
     "Dropped the plot",
     "Dropped the headline",
   ]
@@ -44,7 +47,7 @@ test "each piece of the chart is either on show or on the list, and never both" 
   }
 
   expect shown.contains(chart.headline) != listed.contains("headline")
-  expect shown.contains("Trade") != ["Trade", "plot"].any(word => listed.contains(word))
+  expect shown.contains("Trade") != listed.contains("Trade")
   expect shown.contains("Q1 Q2 Q3 Q4")
     != ["category", "axes", "plot"].any(word => listed.contains(word))
 }

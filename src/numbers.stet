@@ -32,30 +32,35 @@ fn Scale.write(self, magnitude: Int) -> Text {
   if fraction.is_empty() { "{whole}{@letter}" } else { "{whole}.{fraction}{@letter}" }
 }
 
-// A letter is only worth using if it saves a digit, so 1,234 doesn't become 1.234K.
-fn short_scale(magnitude: Int) -> Scale {
-  if magnitude % (10 * one) != 0 { return :ones }
+// The largest scale that a magnitude reaches. A suffix such as "M" or "kg" would run into a scale's
+// letter, so it rules them out.
+fn Unit.scale_for(self, magnitude: Int) -> Scale {
+  if @suffix.get(0) is some(first) and first.is_letter() { return :ones }
   Scale.all.first_where(scale => magnitude >= 10.pow(scale.places)) else :ones
 }
 
 // Writes the amount exactly, in either style. Only `round_pair` loses digits.
 pub fn label(amount: Int, unit: Unit, style: Style) -> Text {
   magnitude = amount.abs()
-  scale = if style is :full { Scale.ones } else { short_scale(magnitude) }
+
+  // A letter is only worth using if it saves a digit, so 1,234 doesn't become 1.234K.
+  uses_letter = style is :short(_) and magnitude % (10 * one) == 0
+  scale = if uses_letter { unit.scale_for(magnitude) } else { Scale.ones }
   sign = if amount < 0 { "−" } else { "" }
   "{sign}{unit.prefix}{scale.write(magnitude)}{unit.suffix}"
 }
 
-// Rounds to significant digits, with halves going away from zero.
-fn round_to_digits(amount: Amount, digits: Digits) -> Int {
+// Rounds to significant digits, with halves going away from zero. It keeps a digit that would only
+// turn into a zero, since 960K is no shorter than 962K.
+fn round_to_digits(amount: Amount, digits: Digits, unit: Unit) -> Int {
   magnitude = amount.abs()
-  step = 10.pow(max("{magnitude}".size - digits, 0))
+  step = 10.pow(("{magnitude}".size - digits).clamp(0, unit.scale_for(magnitude).places))
   amount.sign() * ((magnitude + step / 2) / step * step)
 }
 
 // Rounds two values to the fewest digits, from `fewest` up, that still tell the truth about the gap
 // between them. So 1,249,000 and 1,251,000 become neither 1.25M twice, nor 1.2M and 1.3M.
-pub fn round_pair(first: Amount, second: Amount, fewest: Digits) -> (Int, Int) {
+pub fn round_pair(first: Amount, second: Amount, fewest: Digits, unit: Unit) -> (Int, Int) {
   // Different values stay different, equal ones stay equal, and the larger stays the larger.
   claim (result.0 == result.1) == (first == second)
   claim (result.0 < result.1) == (first < second)
@@ -65,7 +70,7 @@ pub fn round_pair(first: Amount, second: Amount, fewest: Digits) -> (Int, Int) {
 
   gap = first - second
   for digits in fewest..19 {
-    rounded = (round_to_digits(first, digits), round_to_digits(second, digits))
+    rounded = (round_to_digits(first, digits, unit), round_to_digits(second, digits, unit))
     if (rounded.0 - rounded.1 - gap).abs() <= gap.abs() / 4 { return rounded }
   }
 
@@ -75,7 +80,7 @@ pub fn round_pair(first: Amount, second: Amount, fewest: Digits) -> (Int, Int) {
 pub fn key_labels(first: Amount, second: Amount, unit: Unit, style: Style) -> [Text; 2] {
   shown = match style {
     :full => (first, second)
-    :short(fewest) => round_pair(first, second, fewest)
+    :short(fewest) => round_pair(first, second, fewest, unit)
   }
 
   [label(shown.0, unit, style), label(shown.1, unit, style)]

@@ -25,9 +25,16 @@ test "numbers are written with commas, a sign and the unit" {
 
 test "key values are shortened" {
   expect short(1_284_500, 962_300, 3) == "1.28M 962K"
-  expect short(1_284_500, 962_300, 2) == "1.3M 960K"
+  expect short(1_284_500, 962_300, 2) == "1.3M 962K"
   expect short(999_999, -2_450_000_000, 2) == "1M −2.5B"
   expect short(1_284_500, 1_284_500, 2) == "1.3M 1.3M"
+}
+
+test "a digit that would save no room is kept" { expect short(962, 145_400, 2) == "962 145K" }
+
+test "a suffix that's a letter gets no second letter" {
+  labels = key_labels(12_845_000, 9_623_000, Unit { suffix: "M" }, :short(2))
+  expect labels.join(" ") == "1,285M 962M"
 }
 
 test "close values keep the digits that tell them apart" {

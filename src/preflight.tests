@@ -20,7 +20,7 @@ fn fault_after(change: fn(edit Drawing)) -> Fault? {
     labels: [
       row(0, :key_value(0), "$1.3M"),
       row(1, :key_caption(0), "Online, Q4"),
-      row(2, :key_value(1), "$960K"),
+      row(2, :key_value(1), "$962K"),
       row(3, :key_caption(1), "Stores, Q4"),
       row(4, :source, "Source: company"),
       row(5, :source, "accounts"),

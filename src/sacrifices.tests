@@ -16,7 +16,7 @@ test "a large ad lists nothing" { expect described(1080, 1080).is_empty() }
 test "a leaderboard gives up numbers and ticks, and keeps its notes" {
   expect described(728, 90) == [
     "Shortened $1,284,500 to $1.3M",
-    "Shortened $962,300 to $960K",
+    "Shortened $962,300 to $962K",
     "Shortened the axis numbers",
     "Thinned value ticks from 7 to 4",
   ]
@@ -25,7 +25,7 @@ test "a leaderboard gives up numbers and ticks, and keeps its notes" {
 test "a strip of one line lists everything but the message" {
   expect described(468, 20) == [
     "Shortened $1,284,500 to $1.3M",
-    "Shortened $962,300 to $960K",
+    "Shortened $962,300 to $962K",
     "Made text smaller (the smallest is 10 px)",
     "Dropped the note “Net of returns.”",
     "Dropped the note “The last quarter is provisional.”",

@@ -1,8 +1,9 @@
 import random
-import ./chart { KeyValue, Series }
+import ./chart { KeyValue, Kind, Series }
 import ./detail { Stage }
 import ./geometry { Rect }
 import ./numbers { Amount }
+import ./report { Entry }
 import ./samples
 
 fn stage_at(width: Int, height: Int) -> Stage? {
@@ -32,6 +33,79 @@ test "close key values keep their digits in the smallest banner" {
   :made(composition) = fit(chart, samples.size(320, 50)) else panic("it fits")
   expect composition.ad.drawing.texts(:key_value(0)) == ["$1.2845M"]
   expect composition.ad.drawing.texts(:key_value(1)) == ["$1,284,499"]
+}
+
+fn drawn(chart: Chart, size: AdSize) -> Drawing {
+  :made(composition) = fit(chart, size) else panic("it fits")
+  composition.ad.drawing
+}
+
+fn printed(chart: Chart, size: AdSize) -> Text {
+  report.text(chart, [Entry { size, outcome: fit(chart, size) }])
+}
+
+// The lines of names that are over a pixel from their bar or point, in a chart of one series.
+fn misplaced_names(chart: Chart, size: AdSize) -> List<Text> {
+  drawing = drawn(chart, size)
+  marks = drawing.marks.filter(mark => mark.subject is :series(_))
+  drawing.labels.filter_map(label => {
+    :category_tick(index) = label.role else return none
+    value = if marks[0].shape is :line(points, _, _) {
+      Rect.around(points[index], 0)
+    } else {
+      marks[index].bounds()
+    }
+
+    name = label.bounds()
+    if (name.left + name.right - value.left - value.right).abs() > 2 { label.text } else { none }
+  })
+}
+
+test "months stand under their own bars or points in a tower" {
+  chart = Chart { ..samples.months(), kind: each(Kind.all) }
+  size = samples.size(160, 600)
+  expect printed(chart, size) == """
+    ad 160×600: Title on top
+      Shortened $412,000 to $412K
+      Shortened $1,284,500 to $1.3M
+      Shortened the axis numbers
+      Thinned category labels from 12 to 2
+    1 size made, 0 refused
+
+    """
+  expect misplaced_names(chart, size) == []
+}
+
+test "months stand under their own bars above a logo" {
+  size = samples.size(300, 600, [Rect.at(200, 548, 88, 40)])
+  expect printed(samples.months(), size) == """
+    ad 300×600: Title on top
+      Shortened $412,000 to $412K
+      Shortened $1,284,500 to $1.3M
+      Shortened the axis numbers
+      Thinned category labels from 12 to 4
+    1 size made, 0 refused
+
+    """
+  expect misplaced_names(samples.months(), size) == []
+}
+
+test "the months are refused where their source doesn't fit" {
+  expect printed(samples.months(), samples.size(88, 31))
+    == "ad 88×31: REFUSED: the source note doesn't fit at 10 px\n0 sizes made, 1 refused\n"
+}
+
+test "regions stand under the middle of wide bars" {
+  size = samples.size(1920, 1080)
+  expect printed(samples.regions(), size)
+    == "ad 1920×1080: Title on top\n  Nothing given up\n1 size made, 0 refused\n"
+  expect misplaced_names(samples.regions(), size) == []
+}
+
+test "thinned regions stand under their own bars" {
+  size = samples.size(300, 250)
+  expect printed(samples.regions(), size).contains("Thinned category labels from 7")
+  expect misplaced_names(samples.regions(), size) == []
 }
 
 // Includes losses, ties, all zeros, a single category and the largest values.

@@ -30,6 +30,56 @@ pub fn sales() -> Chart {
   }
 }
 
+// Its names are much wider than its bars.
+pub fn months() -> Chart {
+  Chart {
+    headline: "Online sales tripled this year",
+    short_headline: "Online sales tripled",
+    source: "Source: Northwind accounts, 2026",
+    notes: ["Monthly sales, net of returns.", "December figures are provisional."],
+    kind: :bars,
+    unit: Unit { prefix: "$" },
+    categories: [
+      "January", "February", "March", "April", "May", "June",
+      "July", "August", "September", "October", "November", "December",
+    ],
+    series: [
+      series(0, "Online", [
+        412_000, 438_500, 501_200, 547_800, 603_500, 668_000,
+        702_400, 781_900, 871_200, 986_000, 1_152_300, 1_284_500,
+      ]),
+    ],
+    keys: [KeyValue { series: 0, category: 0 }, KeyValue { series: 0, category: 11 }],
+  }
+}
+
+// Its names can take two lines, and its last bar is a loss.
+pub fn regions() -> Chart {
+  Chart {
+    headline: "The North West leads every other region",
+    short_headline: none,
+    source: "Source: Sales ledger, 2026",
+    notes: [],
+    kind: :bars,
+    unit: Unit { prefix: "$" },
+    categories: [
+      "North West",
+      "Scotland",
+      "Yorkshire and the Humber",
+      "West Midlands",
+      "London",
+      "South East",
+      "Northern Ireland",
+    ],
+    series: [
+      series(0, "Sales", [
+        2_449_000, 1_900_000, 1_720_000, 1_650_000, 1_551_000, 1_200_000, -240_000,
+      ]),
+    ],
+    keys: [KeyValue { series: 0, category: 0 }, KeyValue { series: 0, category: 4 }],
+  }
+}
+
 pub fn size(width: Int, height: Int, reserved: [Rect] = []) -> AdSize {
   AdSize { name: "ad", width, height, min_text: 10, reserved }
 }

@@ -160,3 +160,12 @@ test "any chart in any size keeps its message, or is refused" (seed: u32) {
     }
   }
 }
+
+// These sizes are tight enough to thin the names, and large enough that they're never refused.
+test "names of any length pass the preflight" (seed: u32) {
+  set_time_limit(120s)
+  var rng = random.new(seed)
+  var chart = random_chart(edit rng)
+  chart.categories = samples.random_names(edit rng, chart.categories.size)
+  expect fit(chart, samples.size(200 + rng.below(600), 200 + rng.below(400))) is :made(_)
+}

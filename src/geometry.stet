@@ -57,14 +57,21 @@ pub fn Rect.intersection(self, other: Rect) -> Rect? {
   if common.left < common.right and common.top < common.bottom { common } else { none }
 }
 
+// The smallest rectangle that contains both.
+pub fn Rect.union(self, other: Rect) -> Rect {
+  Rect {
+    left: min(@left, other.left),
+    top: min(@top, other.top),
+    right: max(@right, other.right),
+    bottom: max(@bottom, other.bottom),
+  }
+}
+
 // The smallest rectangle that contains them all.
 pub fn enclosing(rects: [Rect]) -> Rect? {
-  Rect {
-    left: try rects.map(rect => rect.left).min(),
-    top: try rects.map(rect => rect.top).min(),
-    right: try rects.map(rect => rect.right).max(),
-    bottom: try rects.map(rect => rect.bottom).max(),
-  }
+  var whole = try rects.first()
+  for rect in rects { whole = whole.union(rect) }
+  whole
 }
 
 // The parts to the left of, to the right of, above and below an obstacle. Some may be empty.

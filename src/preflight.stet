@@ -1,7 +1,7 @@
 // The last check of an ad. The layout may propose any drawing, but only `approve` can make an Ad,
 // and only an Ad can be written as SVG.
 import ./chart { AdSize, Chart }
-import ./drawing { Drawing }
+import ./drawing { Drawing, Label }
 import ./geometry { Rect }
 import ./numbers { Style }
 
@@ -11,8 +11,16 @@ pub type Ad { pub readonly size: AdSize, pub readonly drawing: Drawing }
   // No pixel of any text or mark is in a reserved area, or outside the ad.
   claim every label in @drawing.labels { is_in_free_space(label.bounds(), @size) }
   claim every mark in @drawing.marks { is_in_free_space(mark.bounds(), @size) }
+  // Every line of a category's name is centered on the data that it names.
+  claim every label in @drawing.labels { is_in_place(label, category_boxes(@drawing)) }
 
-pub type Fault = message_lost | keys_look_alike | text_too_small | out_of_bounds | text_collides
+pub type Fault =
+  | message_lost
+  | keys_look_alike
+  | text_too_small
+  | out_of_bounds
+  | text_collides
+  | name_misplaced
 
 spec fn is_in_free_space(rect: Rect, size: AdSize) -> Bool {
   every x: Int, y: Int {
@@ -37,6 +45,38 @@ fn has_collision(drawing: Drawing) -> Bool {
   }
 
   false
+}
+
+// The box around each category's bars or points. It goes by what was drawn, and not by where the
+// layout meant them to be. A series is drawn in the order of the categories.
+fn category_boxes(drawing: Drawing) -> List<Rect> {
+  var by_series = Map<Int, List<Rect>>()
+  for mark in drawing.marks {
+    :series(series) = mark.subject else continue
+    edit values = by_series.get_or_insert(series, [])
+    match mark.shape {
+      :line(points, _, _) => values.append(points.map(point => Rect.around(point, 0)))
+      :block(_) | :dot(_, _) => values.push(mark.bounds())
+    }
+  }
+
+  var boxes = List<Rect>()
+  for _, values in by_series {
+    for category, value in values {
+      if category == boxes.size { boxes.push(value) }
+      boxes[category] = boxes[category].union(value)
+    }
+  }
+
+  boxes
+}
+
+// A name's middle has to be within a pixel of its category's. Other text may be anywhere.
+fn is_in_place(label: Label, categories: [Rect]) -> Bool {
+  :category_tick(index) = label.role else return true
+  category = categories.get(index) else return false
+  name = label.bounds()
+  ((name.left + name.right) - (category.left + category.right)).abs() <= 2
 }
 
 fn carries_message(drawing: Drawing, chart: Chart, style: Style) -> Bool {
@@ -65,6 +105,9 @@ pub fn approve(chart: Chart, size: AdSize, style: Style, take drawing: Drawing) 
   if not drawing.labels.all(label => is_clear(label.bounds(), size)) { fail Fault.out_of_bounds }
   if not drawing.marks.all(mark => is_clear(mark.bounds(), size)) { fail Fault.out_of_bounds }
   if has_collision(drawing) { fail Fault.text_collides }
+
+  categories = category_boxes(drawing)
+  if not drawing.labels.all(label => is_in_place(label, categories)) { fail Fault.name_misplaced }
 
   Ad { size, drawing }
 }

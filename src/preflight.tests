@@ -59,3 +59,37 @@ test "a line may not cross a logo" {
   expect fault_after(drawing => drawing.paint(:guide, :line(points, 1, false), palette.ink))
     == :out_of_bounds
 }
+
+// Adds the second category's name, which is 14 px wide, with its middle at x.
+fn add_name(edit drawing: Drawing, x: Int) {
+  drawing.labels.push(Label { ..row(0, :category_tick(1), "Q2"), at: Point { x: x - 7, y: 80 } })
+}
+
+test "a name may be one pixel from the middle of its bars or points, but not two" {
+  has_bars = each(true, false)
+  x = each(110, 148, 149, 150, 151, 152)
+  fault = fault_after(drawing => {
+    for series in 0..2 {
+      if has_bars {
+        for left in [100, 140] {
+          drawing.paint(
+            :series(series),
+            :block(Rect.at(left + 11 * series, 20, 9, 50)),
+            palette.ink,
+          )
+        }
+      } else {
+        points: List<Point> = [Point { x: 110, y: 20 }, Point { x: 150, y: 30 + series }]
+        drawing.paint(:series(series), :line(points, 1, false), palette.ink)
+      }
+    }
+
+    add_name(edit drawing, x)
+  })
+
+  expect fault == if 149 <= x <= 151 { none } else { Fault.name_misplaced }
+}
+
+test "a name may not stand under nothing" {
+  expect fault_after(drawing => add_name(edit drawing, 150)) == :name_misplaced
+}

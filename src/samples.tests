@@ -1,4 +1,5 @@
 // A chart and sizes for the tests to share.
+import random
 import ./chart { AdSize, Chart, KeyValue, Series }
 import ./geometry { Rect }
 import ./numbers { Amount, Unit }
@@ -78,6 +79,15 @@ pub fn regions() -> Chart {
     ],
     keys: [KeyValue { series: 0, category: 0 }, KeyValue { series: 0, category: 4 }],
   }
+}
+
+// Category names of one to three words, from much narrower than a bar to much wider.
+pub fn random_names(edit rng: random.Rng, count: Int) -> List<Text> {
+  words = ["I", "of", "May", "West", "Ireland", "September", "Northamptonshire"]
+  List.filled_by(
+    count,
+    _ => List.filled_by(1 + rng.below(3), _ => words[rng.below(words.size)]).join(" "),
+  )
 }
 
 pub fn size(width: Int, height: Int, reserved: [Rect] = []) -> AdSize {

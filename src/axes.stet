@@ -1,8 +1,7 @@
 // The plot's two axes, and how their ticks are thinned.
-import ./blocks { Block }
 import ./drawing { Label }
 import ./font { Font }
-import ./geometry { Point }
+import ./geometry { Point, Rect }
 import ./numbers { Amount }
 import ./palette
 
@@ -49,56 +48,73 @@ pub fn Scale.spaced_ticks(self, length: Int, spacing: Int) -> List<Int>? {
   none
 }
 
-// Each category has an equal band of the plot's width.
-pub fn band_center(index: Int, count: Int, width: Int) -> Int {
-  (2 * index + 1) * width / (2 * count)
+// Each category has an equal band of the field's width. Its data and its name are centered here.
+pub fn band_center(category: Int, count: Int, field: Rect) -> Int {
+  field.left + (2 * category + 1) * field.width() / (2 * count)
 }
 
-// Labels every nth category, in one or two lines, or returns none if they would touch.
-fn every_nth(names: [Text], anchor: Int, stride: Int, font: Font, width: Int) -> Block? {
-  gap = font.size / 2
-  var block = Block { width }, free_from = 0
-  for count in 0..(names.size - anchor % stride).ceil_div(stride) {
-    index = anchor % stride + count * stride
-    lines = try font.wrap(names[index], width * stride / names.size - gap)
-    if lines.size > 2 { return none }
+// A category's name, broken into lines. It's never moved aside to fit, since it would then stand
+// under another category's data.
+pub data Name { category: Int, center: Int, width: Int, lines: List<Text> }
 
-    // A label at either end moves inward to stay below the plot.
-    label_width = try lines.map(line => font.width(line)).max()
-    left = (band_center(index, names.size, width) - label_width / 2).clamp(0, width - label_width)
-    if left < free_from { return none }
-    free_from = left + label_width + gap
+pub fn Name.left(self) -> Int { @center - @width / 2 }
 
-    for row, text in lines {
-      at = Point { x: left + (label_width - font.width(text)) / 2, y: row * font.line_height() }
-      block.drawing.labels.push(Label {
-        role: :category_tick(index),
-        text,
-        font,
-        color: palette.muted,
-        at,
-      })
-    }
+pub fn Name.labels(self, font: Font, top: Int) -> List<Label> {
+  List.filled_by(@lines.size, row => Label {
+    role: :category_tick(@category),
+    text: @lines[row],
+    font,
+    color: palette.muted,
+    at: Point { x: @center - font.width(@lines[row]) / 2, y: top + row * font.line_height() },
+  })
+}
 
-    block.height = max(block.height, lines.size * font.line_height())
+// The room for names below a field. It runs past both of the field's ends, to `left` and `right`.
+pub data Strip { categories: [Text], font: Font, field: Rect, left: Int, right: Int }
+
+// The least space between two names.
+fn Strip.gap(self) -> Int { @font.size / 2 }
+
+fn Strip.center(self, category: Int) -> Int { band_center(category, @categories.size, @field) }
+
+fn Strip.wrapped(self, category: Int, max_width: Int) -> Name? {
+  lines = try @font.wrap(@categories[category], max_width)
+  if lines.size > 2 { return none }
+  width = try lines.map(line => @font.width(line)).max()
+  Name { category, center: @center(category), width, lines }
+}
+
+// The widest name that can be centered on a category. An odd pixel goes to the right.
+fn Strip.room_at(self, category: Int) -> Int {
+  center = @center(category)
+  min(2 * (center - @left) + 1, 2 * (@right - center))
+}
+
+// Returns none if the name can't be centered inside the strip.
+fn Strip.in_place(self, category: Int) -> Name? { @wrapped(category, @room_at(category)) }
+
+// Names every nth category, apart from one at either end that can't be centered. Returns none if
+// they would touch.
+fn Strip.every_nth(self, anchor: Int, stride: Int) -> List<Name>? {
+  share = @field.width() * stride / @categories.size - @gap()
+  var names = List<Name>()
+  for count in 0..(@categories.size - anchor % stride).ceil_div(stride) {
+    category = anchor % stride + count * stride
+    var name = try @wrapped(category, share)
+    if name.width > @room_at(category) { name = @in_place(category) else continue }
+    names.push(name)
   }
 
-  block
+  names
 }
 
-// Labels the categories, or if it `may_thin`, evenly spaced ones that include `anchor` and at least
-// one other.
-pub fn category_labels(
-  names: [Text],
-  anchor: Int,
-  font: Font,
-  width: Int,
-  may_thin: Bool,
-) -> Block? {
-  widest_stride = if may_thin { max(anchor, names.size - 1 - anchor) } else { 1 }
+// Names all the categories, or if it `may_thin`, at least two that are evenly spaced from `anchor`.
+pub fn Strip.names(self, anchor: Int, may_thin: Bool) -> List<Name>? {
+  fewest = if may_thin { min(2, @categories.size) } else { @categories.size }
+  widest_stride = if may_thin { max(anchor, @categories.size - 1 - anchor) } else { 1 }
   var stride = 1
   loop {
-    if every_nth(names, anchor, stride, font, width) is some(block) { return block }
+    if @every_nth(anchor, stride) is some(names) and names.size >= fewest { return names }
     if stride >= widest_stride { return none }
     stride = min(stride + 1 + stride / 12, widest_stride)
   }

@@ -1,8 +1,19 @@
 const months: List<Text> = ["Jan", "Feb", "Mar", "Apr", "May", "Jun"]
 
-fn labeled(names: [Text], width: Int, may_thin: Bool) -> Text? {
-  block = try category_labels(names, names.size - 1, Font { size: 10 }, width, may_thin)
-  block.drawing.labels.map(label => label.text).join("|")
+// A strip that runs past each end of its field by `reach`.
+fn strip(categories: [Text], width: Int, reach: Int) -> Strip {
+  Strip {
+    categories,
+    font: Font { size: 10 },
+    field: Rect.at(0, 0, width, 50),
+    left: -reach,
+    right: width + reach,
+  }
+}
+
+fn labeled(categories: [Text], width: Int, may_thin: Bool, reach: Int = 6) -> Text? {
+  names = try strip(categories, width, reach).names(categories.size - 1, may_thin)
+  names.flat_map(name => name.lines).join("|")
 }
 
 test "ticks are round numbers" {
@@ -36,4 +47,15 @@ test "categories thin out around the key one, and only when they may" {
 
 test "a long category takes two lines" {
   expect labeled(["North America", "Europe"], 100, false) == "North|America|Europe"
+}
+
+test "an end name reaches past the field if there's room, and is otherwise left out" {
+  expect labeled(months, 80, true, reach: 2) == "Feb|Apr|Jun"
+  expect labeled(months, 80, true, reach: 1) == "Feb|Apr"
+}
+
+test "an end name takes two lines if that lets it be centered" {
+  places: List<Text> = ["Wales", "Northamptonshire", "Kent", "Northern Ireland"]
+  expect labeled(places, 180, true, reach: 20) == "Northamptonshire|Northern Ireland"
+  expect labeled(places, 180, true, reach: 0) == "Northamptonshire|Northern|Ireland"
 }

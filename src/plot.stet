@@ -1,6 +1,6 @@
 // The plot: its axes, its lines or bars, and the key figures that point into it.
 import colors { Color }
-import ./axes { Scale }
+import ./axes { Scale, Strip }
 import ./blocks { Block }
 import ./chart { Chart }
 import ./detail { Detail }
@@ -72,8 +72,14 @@ pub fn Plot.legend_entries(self, typography: Typography, max_width: Int) -> List
   entries
 }
 
-fn Plot.bar_width(self, field: Rect) -> Int {
+// How far apart the bars of one category start.
+fn Plot.bar_pitch(self, field: Rect) -> Int {
   field.width() * 4 / 5 / @chart.categories.size / @shown.size
+}
+
+fn Plot.bar_width(self, field: Rect) -> Int {
+  pitch = @bar_pitch(field)
+  pitch - pitch / 10
 }
 
 fn Plot.y(self, field: Rect, value: Int) -> Int {
@@ -82,11 +88,12 @@ fn Plot.y(self, field: Rect, value: Int) -> Int {
 
 // A point on a line, or the middle of a bar's tip.
 fn Plot.point(self, field: Rect, series: Int, category: Int) -> Point {
-  var x = field.left + axes.band_center(category, @chart.categories.size, field.width())
+  var x = axes.band_center(category, @chart.categories.size, field)
   if @chart.kind is :bars {
     slot = @shown.find(series) else panic("the series is shown")
-    width = @bar_width(field)
-    x += slot * width + width / 2 - @shown.size * width / 2
+    (pitch, width) = (@bar_pitch(field), @bar_width(field))
+    group_width = (@shown.size - 1) * pitch + width
+    x += slot * pitch + width / 2 - group_width / 2
   }
 
   Point { x, y: @y(field, @chart.series[series].values[category]) }
@@ -102,20 +109,20 @@ fn Plot.frame_in(self, area: Rect, typography: Typography) -> Frame? {
   gap = typography.gap()
   may_thin = @detail.has_reached(:thin_ticks)
   field.left = area.left + gap + try @tick_labels.map((_, text) => font.width(text)).max()
-  names = try axes.category_labels(
-    @chart.categories,
-    @chart.keys[0].category,
-    font,
-    field.width(),
-    may_thin,
-  )
-  field.bottom = area.bottom - names.height - gap * 2 / 3
+  strip = Strip { categories: @chart.categories, font, field, left: area.left, right: area.right }
+  names = try strip.names(@chart.keys[0].category, may_thin)
+  top = area.bottom - font.line_height() * try names.map(name => name.lines.size).max()
+
+  // The lowest value's label may hang half a line below the field.
+  is_under_values = names[0].left() < field.left - gap
+  field.bottom =
+    top - max(gap * 2 / 3, if is_under_values { font.line_height().ceil_div(2) } else { 0 })
 
   ticks = try @scale.spaced_ticks(field.height(), font.line_height() * 5 / 4)
   if ticks.size < @tick_labels.size and not may_thin { return none }
 
   var text = Drawing {}
-  text.add(names.drawing, field.left, area.bottom - names.height)
+  for name in names { text.labels.append(name.labels(font, top)) }
   for tick in ticks {
     label = @tick_labels.get(tick) else panic("every tick has a label")
     at = Point {
@@ -215,7 +222,7 @@ fn Plot.draw_bars(self, edit drawing: Drawing, field: Rect) {
   for series in @shown {
     for category in 0..@chart.categories.size {
       tip = @point(field, series, category)
-      bar = Rect.at(tip.x - width / 2, min(tip.y, zero), width - width / 10, (tip.y - zero).abs())
+      bar = Rect.at(tip.x - width / 2, min(tip.y, zero), width, (tip.y - zero).abs())
       is_key = @chart.keys.any(key => key.series == series and key.category == category)
       color = if is_key { @chart.series[series].color } else { @tint(series) }
       drawing.paint(:series(series), :block(bar), color)

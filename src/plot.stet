@@ -25,6 +25,7 @@ pub type Frame {
   pub readonly field: Rect,  // Where the data goes.
   ticks: List<Int> = [],
   text: Drawing = Drawing {},
+  name_marks: List<Point> = [],     // Where each mark from the field to a name ends.
   leaders: List<List<Point>> = [],  // From each key value to its figure.
 }
 
@@ -99,6 +100,17 @@ fn Plot.point(self, field: Rect, series: Int, category: Int) -> Point {
   Point { x, y: @y(field, @chart.series[series].values[category]) }
 }
 
+// How far the names are below the field. That leaves room for their marks, and if a name reaches
+// under the value labels, for the lowest of those, which may hang half a line below the field.
+fn name_drop(typography: Typography, is_under_values: Bool) -> Int {
+  mark_length = max(typography.gap() * 2 / 3, 2)
+  if is_under_values {
+    max(mark_length, typography.small.line_height().ceil_div(2))
+  } else {
+    mark_length
+  }
+}
+
 // Takes room for the axes' labels from the left and the bottom of an area.
 fn Plot.frame_in(self, area: Rect, typography: Typography) -> Frame? {
   // A dot or a tick's label at the field's edge sticks out by half a line.
@@ -112,11 +124,7 @@ fn Plot.frame_in(self, area: Rect, typography: Typography) -> Frame? {
   strip = Strip { categories: @chart.categories, font, field, left: area.left, right: area.right }
   names = try strip.names(@chart.keys[0].category, may_thin)
   top = area.bottom - font.line_height() * try names.map(name => name.lines.size).max()
-
-  // The lowest value's label may hang half a line below the field.
-  is_under_values = names[0].left() < field.left - gap
-  field.bottom =
-    top - max(gap * 2 / 3, if is_under_values { font.line_height().ceil_div(2) } else { 0 })
+  field.bottom = top - name_drop(typography, is_under_values: names[0].left() < field.left - gap)
 
   ticks = try @scale.spaced_ticks(field.height(), font.line_height() * 5 / 4)
   if ticks.size < @tick_labels.size and not may_thin { return none }
@@ -133,7 +141,12 @@ fn Plot.frame_in(self, area: Rect, typography: Typography) -> Frame? {
     text.labels.push(Label { role: :value_tick, text: label, font, color: palette.muted, at })
   }
 
-  Frame { field, ticks, text }
+  var frame = Frame { field, ticks, text }
+  if names.size < @chart.categories.size {
+    frame.name_marks = names.map(name => Point { x: name.center, y: top })
+  }
+
+  frame
 }
 
 // Centers two things on their targets, and then moves them until they're apart and between `low`
@@ -252,6 +265,11 @@ pub fn Plot.draw(self, edit drawing: Drawing, frame: Frame, typography: Typograp
   for tick in frame.ticks.filter(tick => tick != 0) + [0] {
     rule = Rect.at(field.left, @y(field, tick), field.width(), hairline)
     drawing.paint(:guide, :block(rule), if tick == 0 { palette.axis } else { palette.grid })
+  }
+
+  for end in frame.name_marks {
+    mark = Rect.at(end.x - hairline / 2, field.bottom, hairline, end.y - field.bottom)
+    drawing.paint(:guide, :block(mark), palette.muted)
   }
 
   match @chart.kind {

@@ -57,3 +57,29 @@ test "of two points at the right edge, the upper one has its figure above it" {
   values = drawing.labels.filter(label => label.role is :key_value(_))
   expect values.max_by(label => label.at.x)?.text == "$1,284,500"
 }
+
+// The guides that are taller than they're wide.
+fn name_marks(drawing: Drawing) -> List<Rect> {
+  drawing.marks
+    .filter(mark => mark.subject is :guide and mark.shape is :block(_))
+    .map(mark => mark.bounds())
+    .filter(rect => rect.height() > rect.width())
+}
+
+test "a mark joins each thinned name to the plot" {
+  chart = Chart { ..samples.months(), kind: each(:bars, :lines) }
+  drawing = drawn(chart, :thin_ticks, 300, each(Position.all)) else panic("it fits")
+  zero = drawing.labels.first_where(label => label.text == "$0") else panic("no zero")
+  names =
+    drawing.labels.filter(label => label.role is :category_tick(_)).map(label => label.bounds())
+  expect 2 <= names.size < 12
+  expect name_marks(drawing) == names.map(name => {
+    middle = name.left + name.width() / 2
+    Rect { left: middle, top: zero.at.y + 6, right: middle + 1, bottom: name.top }
+  })
+}
+
+test "names that aren't thinned have no marks" {
+  drawing = drawn(samples.sales(), each(:everything, :thin_ticks), 300) else panic("it fits")
+  expect name_marks(drawing) == []
+}

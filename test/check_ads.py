@@ -11,9 +11,11 @@ brief = json.loads(Path(sys.argv[1]).read_text(encoding="utf-8"))
 folder = Path(sys.argv[2])
 refused = sys.argv[3:]
 
+PAPER, MUTED, AXIS, GRID = "#ffffff", "#5c6472", "#969da8", "#e4e7ec"
 
-def texts_of(name):
-    return list(ElementTree.parse(folder / f"{name}.svg").iter("{http://www.w3.org/2000/svg}text"))
+
+def elements_of(name, tag):
+    return list(ElementTree.parse(folder / f"{name}.svg").iter("{http://www.w3.org/2000/svg}" + tag))
 
 
 def read_number(label):
@@ -44,14 +46,47 @@ def check_place(text, size):
                 or bottom <= area["y"] or area["y"] + area["height"] <= top), where
 
 
-sheet = " ".join(text.text for text in texts_of("contact-sheet"))
+def middle(element):
+    return int(element.get("x")) + int(element.get("width") or element.get("textLength")) / 2
+
+
+def category_middles(name):
+    count = len(brief["categories"])
+    if brief.get("kind") == "bars":
+        # The legend's squares come before the bars.
+        rects = [rect for rect in elements_of(name, "rect") if rect.get("fill") not in (PAPER, MUTED, AXIS, GRID)]
+        bars = rects[-count * len(brief["series"]):]
+        return [(middle(first) + middle(last)) / 2 for first, last in zip(bars, bars[-count:])]
+    line = next(each for each in elements_of(name, "polyline") if each.get("stroke-dasharray") == "none")
+    return [int(point.split(",")[0]) for point in line.get("points").split()]
+
+
+def check_names(name, texts):
+    if not any(rect.get("fill") == GRID for rect in elements_of(name, "rect")):
+        return  # It has no axes.
+    places = dict(zip(brief["categories"], category_middles(name)))
+    muted = [text for text in texts if text.get("fill") == MUTED]
+    named = []
+    for lines in [*zip(muted), *zip(muted, muted[1:])]:
+        category = " ".join(line.text for line in lines)
+        if category in places:
+            assert all(abs(middle(line) - places[category]) <= 1 for line in lines), (name, category)
+            named.append(places[category])
+    marks = [middle(rect) for rect in elements_of(name, "rect") if rect.get("fill") == MUTED]
+    assert len(named) >= 2, name
+    assert len(marks) == (len(named) if len(named) < len(places) else 0), name
+    assert all(abs(mark - place) <= 1 for mark, place in zip(marks, sorted(named))), name
+
+
+sheet = " ".join(text.text for text in elements_of("contact-sheet", "text"))
 assert sheet.count("REFUSED") == len(refused)
 for size in brief["sizes"]:
     assert f"{size['name']} {size['width']}\u00d7{size['height']}" in sheet, size["name"]
     if size["name"] in refused:
         assert not (folder / f"{size['name']}.svg").exists(), size["name"]
         continue
-    texts = texts_of(size["name"])
+    texts = elements_of(size["name"], "text")
     check_message(" ".join(text.text for text in texts))
+    check_names(size["name"], texts)
     for text in texts:
         check_place(text, size)

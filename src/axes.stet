@@ -58,6 +58,7 @@ pub fn band_center(category: Int, count: Int, field: Rect) -> Int {
 pub data Name { category: Int, center: Int, width: Int, lines: List<Text> }
 
 pub fn Name.left(self) -> Int { @center - @width / 2 }
+fn Name.right(self) -> Int { @left() + @width }
 
 pub fn Name.labels(self, font: Font, top: Int) -> List<Label> {
   List.filled_by(@lines.size, row => Label {
@@ -108,14 +109,47 @@ fn Strip.every_nth(self, anchor: Int, stride: Int) -> List<Name>? {
   names
 }
 
-// Names all the categories, or if it `may_thin`, at least two that are evenly spaced from `anchor`.
+// Of all the names that can be centered, however they're broken, the one that ends furthest left.
+fn Strip.earliest_name(self) -> Name? {
+  var earliest: Name? = none, before = self
+  for category in 0..@categories.size {
+    if @center(category) > before.right { break }
+    while before.in_place(category) is some(name) {
+      before.right = name.right() - 1
+      earliest = name
+    }
+  }
+
+  earliest
+}
+
+// Finds two names that can stand side by side, if any can.
+fn Strip.any_two(self) -> List<Name>? {
+  earliest = try @earliest_name()
+  after = Strip { ..self, left: earliest.right() + @gap() }
+  for category in reverse earliest.category + 1..@categories.size {
+    last = after.in_place(category) else continue
+
+    // The first may now have room for fewer lines.
+    before = Strip { ..self, right: last.left() - @gap() }
+    return [before.in_place(earliest.category) else panic("it fitted in less room"), last]
+  }
+
+  none
+}
+
+// Names all the categories. If it `may_thin`, it settles for two or more that are evenly spaced
+// from `anchor`, and failing that, for any two.
 pub fn Strip.names(self, anchor: Int, may_thin: Bool) -> List<Name>? {
   fewest = if may_thin { min(2, @categories.size) } else { @categories.size }
   widest_stride = if may_thin { max(anchor, @categories.size - 1 - anchor) } else { 1 }
   var stride = 1
   loop {
     if @every_nth(anchor, stride) is some(names) and names.size >= fewest { return names }
-    if stride >= widest_stride { return none }
+    if stride >= widest_stride {
+      return if may_thin { @any_two() } else { none }
+    }
+
     stride = min(stride + 1 + stride / 12, widest_stride)
   }
 }

@@ -1,3 +1,6 @@
+import random
+import ./samples
+
 const months: List<Text> = ["Jan", "Feb", "Mar", "Apr", "May", "Jun"]
 
 // A strip that runs past each end of its field by `reach`.
@@ -58,4 +61,37 @@ test "an end name takes two lines if that lets it be centered" {
   places: List<Text> = ["Wales", "Northamptonshire", "Kent", "Northern Ireland"]
   expect labeled(places, 180, true, reach: 20) == "Northamptonshire|Northern Ireland"
   expect labeled(places, 180, true, reach: 0) == "Northamptonshire|Northern|Ireland"
+}
+
+test "two names are kept even if the key one is too long to show" {
+  expect labeled(["Wales", "Kent", "Northamptonshire"], 100, true) == "Wales|Kent"
+}
+
+// Every place that a name can take inside the strip, on one line or broken at any space.
+fn possible_places(room: Strip, category: Int) -> List<Rect> {
+  words = room.categories[category].words().list()
+  center = band_center(category, room.categories.size, room.field)
+  List
+    .filled_by(words.size, at => {
+      width = max(room.font.width(words[..at].join(" ")), room.font.width(words[at..].join(" ")))
+      Rect.at(center - width / 2, 0, width, 1)
+    })
+    .filter(place => room.left <= place.left and place.right <= room.right)
+}
+
+test "names are found exactly when two can stand in place" (seed: u32) {
+  var rng = random.new(seed)
+  count = 2 + rng.below(8)
+  categories = samples.random_names(edit rng, count)
+  room = Strip { ..strip(categories, 30 + rng.below(150), rng.below(10)), left: -rng.below(40) }
+  places = List.filled_by(count, category => possible_places(room, category)).flat_map(all => all)
+  found = room.names(rng.below(count), may_thin: true)
+  expect (found is not none) == places.any(a => places.any(b => a.right + 5 <= b.left))
+
+  var free_from = room.left
+  for name in found else [] {
+    expect name.lines.join(" ") == categories[name.category]
+    expect free_from <= name.left() and name.right() <= room.right
+    free_from = name.right() + 5
+  }
 }

@@ -71,7 +71,14 @@ pub fn Name.labels(self, font: Font, top: Int) -> List<Label> {
 }
 
 // The room for names below a field. It runs past both of the field's ends, to `left` and `right`.
-pub data Strip { categories: [Text], font: Font, field: Rect, left: Int, right: Int }
+pub data Strip {
+  categories: [Text],
+  font: Font,
+  field: Rect,
+  left: Int,
+  right: Int,
+  max_lines: Int,
+}
 
 // The least space between two names.
 fn Strip.gap(self) -> Int { @font.size / 2 }
@@ -80,7 +87,7 @@ fn Strip.center(self, category: Int) -> Int { band_center(category, @categories.
 
 fn Strip.wrapped(self, category: Int, max_width: Int) -> Name? {
   lines = try @font.wrap(@categories[category], max_width)
-  if lines.size > 2 { return none }
+  if lines.size > @max_lines { return none }
   width = try lines.map(line => @font.width(line)).max()
   Name { category, center: @center(category), width, lines }
 }

@@ -11,6 +11,7 @@ fn strip(categories: [Text], width: Int, reach: Int) -> Strip {
     field: Rect.at(0, 0, width, 50),
     left: -reach,
     right: width + reach,
+    max_lines: 2,
   }
 }
 

@@ -126,10 +126,9 @@ fn Content.attempt(
   room = space.largest()
   figures = Figures { chart: @chart, labels: @key_labels, typography, form: arrangement.form }
   if not @detail.has_reached(:two_bars) {
-    frame = @plot.fit(room, figures, arrangement.figures) else fail NoRoom {}
-
     // Rather than squeeze the data into a corner, it's time to give something up.
-    if 7 * frame.field.area() < whole.largest().area() { fail NoRoom {} }
+    min_area = whole.largest().area().ceil_div(7)
+    frame = @plot.fit(room, figures, arrangement.figures, min_area) else fail NoRoom {}
     return Candidate {
       layout,
       frame,

@@ -1,6 +1,6 @@
 // The plot: its axes, its lines or bars, and the key figures that point into it.
 import colors { Color }
-import ./axes { Scale, Strip }
+import ./axes { Name, Scale, Strip }
 import ./blocks { Block }
 import ./chart { Chart }
 import ./detail { Detail }
@@ -100,34 +100,71 @@ fn Plot.point(self, field: Rect, series: Int, category: Int) -> Point {
   Point { x, y: @y(field, @chart.series[series].values[category]) }
 }
 
-// How far the names are below the field. That leaves room for their marks, and if a name reaches
-// under the value labels, for the lowest of those, which may hang half a line below the field.
-fn name_drop(typography: Typography, is_under_values: Bool) -> Int {
-  mark_length = max(typography.gap() * 2 / 3, 2)
-  if is_under_values {
-    max(mark_length, typography.small.line_height().ceil_div(2))
-  } else {
-    mark_length
+// Whether a field is large enough to read the data in.
+fn Plot.is_readable(self, field: Rect, typography: Typography, min_area: Int) -> Bool {
+  em = typography.body.size
+  field.width() >= 6 * em
+    and field.height() >= 5 * em / 2
+    and field.area() >= min_area
+    and (@chart.kind is :lines or @bar_width(field) >= 2)
+}
+
+fn Plot.value_ticks(self, field: Rect, typography: Typography) -> List<Int>? {
+  ticks = try @scale.spaced_ticks(field.height(), typography.small.line_height() * 5 / 4)
+  if ticks.size < @tick_labels.size and not @detail.has_reached(:thin_ticks) { return none }
+  ticks
+}
+
+// The category names, and the field that's left above them.
+data NameRow { names: List<Name>, top: Int, field: Rect }
+
+// Takes room for the names from the bottom of an area, but no more than the field can spare.
+fn Plot.name_row(self, area: Rect, field: Rect, typography: Typography, min_area: Int) -> NameRow? {
+  font = typography.small
+  values_right = field.left - typography.gap()
+
+  // The names are a mark's length below the field. To reach under the value labels they need a
+  // longer mark, since the lowest label may hang half a line below the field.
+  short_mark = max(typography.gap() * 2 / 3, 2)
+  long_mark = max(short_mark, font.line_height().ceil_div(2))
+  for max_lines in [2, 1] {
+    highest = area.bottom - max_lines * font.line_height()
+    longest_mark = [long_mark, short_mark].first_where(mark => {
+      rest = Rect { ..field, bottom: highest - mark }
+      @is_readable(rest, typography, min_area) and @value_ticks(rest, typography) is not none
+    }) else continue
+
+    strip = Strip {
+      categories: @chart.categories,
+      font,
+      field,
+      left: if longest_mark == long_mark { area.left } else { values_right },
+      right: area.right,
+      max_lines,
+    }
+
+    names = strip.names(@chart.keys[0].category, @detail.has_reached(:thin_ticks)) else continue
+    top = area.bottom - font.line_height() * try names.map(name => name.lines.size).max()
+    mark = if names[0].left() < values_right { long_mark } else { short_mark }
+    return NameRow { names, top, field: Rect { ..field, bottom: top - mark } }
   }
+
+  none
 }
 
 // Takes room for the axes' labels from the left and the bottom of an area.
-fn Plot.frame_in(self, area: Rect, typography: Typography) -> Frame? {
+fn Plot.frame_in(self, area: Rect, typography: Typography, min_area: Int) -> Frame? {
   // A dot or a tick's label at the field's edge sticks out by half a line.
-  var field = area.grown(-typography.body.line_height().ceil_div(2))
-  if @detail.has_reached(:no_axes) { return Frame { field } }
+  var inner = area.grown(-typography.body.line_height().ceil_div(2))
+  if @detail.has_reached(:no_axes) {
+    return if @is_readable(inner, typography, min_area) { Frame { field: inner } } else { none }
+  }
 
   font = typography.small
   gap = typography.gap()
-  may_thin = @detail.has_reached(:thin_ticks)
-  field.left = area.left + gap + try @tick_labels.map((_, text) => font.width(text)).max()
-  strip = Strip { categories: @chart.categories, font, field, left: area.left, right: area.right }
-  names = try strip.names(@chart.keys[0].category, may_thin)
-  top = area.bottom - font.line_height() * try names.map(name => name.lines.size).max()
-  field.bottom = top - name_drop(typography, is_under_values: names[0].left() < field.left - gap)
-
-  ticks = try @scale.spaced_ticks(field.height(), font.line_height() * 5 / 4)
-  if ticks.size < @tick_labels.size and not may_thin { return none }
+  inner.left = area.left + gap + try @tick_labels.map((_, text) => font.width(text)).max()
+  NameRow { names, top, field } = try @name_row(area, inner, typography, min_area)
+  ticks = try @value_ticks(field, typography)
 
   var text = Drawing {}
   for name in names { text.labels.append(name.labels(font, top)) }
@@ -167,11 +204,11 @@ fn Plot.key_points(self, field: Rect) -> List<Point> {
   @chart.keys.map(key => @point(field, key.series, key.category))
 }
 
-fn Plot.fit_with_figures_beside(self, room: Rect, figures: Figures) -> Frame? {
+fn Plot.fit_with_figures_beside(self, room: Rect, figures: Figures, min_area: Int) -> Frame? {
   gap = figures.typography.gap()
   both = try figures.blocks(room.width() / 2)
   left = room.right - max(both[0].width, both[1].width)
-  var frame = try @frame_in(Rect { ..room, right: left - gap }, figures.typography)
+  var frame = try @frame_in(Rect { ..room, right: left - gap }, figures.typography, min_area)
 
   points = @key_points(frame.field)
   tops = try spread(
@@ -190,11 +227,11 @@ fn Plot.fit_with_figures_beside(self, room: Rect, figures: Figures) -> Frame? {
   frame
 }
 
-fn Plot.fit_with_figures_above(self, room: Rect, figures: Figures) -> Frame? {
+fn Plot.fit_with_figures_above(self, room: Rect, figures: Figures, min_area: Int) -> Frame? {
   gap = figures.typography.gap()
   both = try figures.blocks(room.width() / 2 - gap)
   bottom = room.top + max(both[0].height, both[1].height)
-  var frame = try @frame_in(Rect { ..room, top: bottom + gap }, figures.typography)
+  var frame = try @frame_in(Rect { ..room, top: bottom + gap }, figures.typography, min_area)
 
   points = @key_points(frame.field)
 
@@ -216,17 +253,13 @@ fn Plot.fit_with_figures_above(self, room: Rect, figures: Figures) -> Frame? {
   frame
 }
 
-// Returns none if the labels don't fit, or leave too little of the room to read the data in.
-pub fn Plot.fit(self, room: Rect, figures: Figures, position: Position) -> Frame? {
-  frame = try match position {
-    :beside => @fit_with_figures_beside(room, figures)
-    :above => @fit_with_figures_above(room, figures)
+// Returns none if the labels don't fit, or leave too little of the room to read the data in, which
+// needs at least `min_area`.
+pub fn Plot.fit(self, room: Rect, figures: Figures, position: Position, min_area: Int) -> Frame? {
+  match position {
+    :beside => @fit_with_figures_beside(room, figures, min_area)
+    :above => @fit_with_figures_above(room, figures, min_area)
   }
-
-  em = figures.typography.body.size
-  if frame.field.width() < 6 * em or frame.field.height() < 5 * em / 2 { return none }
-  if @chart.kind is :bars and @bar_width(frame.field) < 2 { return none }
-  frame
 }
 
 fn Plot.draw_bars(self, edit drawing: Drawing, field: Rect) {

@@ -12,6 +12,7 @@ fn drawn(chart: Chart, stage: Stage, height: Int, position: Position = :beside) 
     Rect.at(0, 0, 400, height),
     Figures { chart, labels, typography: fonts, form: :stacked },
     position,
+    min_area: 0,
   )
   var drawing = Drawing {}
   plot.draw(edit drawing, frame, fonts)
@@ -82,4 +83,21 @@ test "a mark joins each thinned name to the plot" {
 test "names that aren't thinned have no marks" {
   drawing = drawn(samples.sales(), each(:everything, :thin_ticks), 300) else panic("it fits")
   expect name_marks(drawing) == []
+}
+
+fn thinned_names(chart: Chart, height: Int, position: Position) -> Text? {
+  drawing = try drawn(chart, :thin_ticks, height, position)
+  drawing.labels.filter(label => label.role is :category_tick(_)).map(label => label.text).join("|")
+}
+
+test "a plot that's too low for two lines of names keeps some that fit on one" {
+  expect thinned_names(samples.regions(), 89, :above)?.contains("Yorkshire and the|Humber") == true
+  expect thinned_names(samples.regions(), 88, :above) == "North West|West Midlands"
+}
+
+test "a name reaches under the value labels only if the plot can spare the height" {
+  var chart = samples.months()
+  chart.categories[0] = "Northamptonshire"
+  expect thinned_names(chart, 79, :above) == "Northamptonshire|April|July|October"
+  expect thinned_names(chart, 78, :above) == "April|July|October"
 }

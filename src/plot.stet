@@ -115,11 +115,15 @@ fn Plot.value_ticks(self, field: Rect, typography: Typography) -> List<Int>? {
   ticks
 }
 
+// What a frame has to fit in. The names may also use `foot`, if they're low enough to be inside it.
+data Limits { area: Rect, foot: Rect, min_area: Int }
+
 // The category names, and the field that's left above them.
 data NameRow { names: List<Name>, top: Int, field: Rect }
 
 // Takes room for the names from the bottom of an area, but no more than the field can spare.
-fn Plot.name_row(self, area: Rect, field: Rect, typography: Typography, min_area: Int) -> NameRow? {
+fn Plot.name_row(self, limits: Limits, field: Rect, typography: Typography) -> NameRow? {
+  Limits { area, foot, min_area } = limits
   font = typography.small
   values_right = field.left - typography.gap()
 
@@ -127,6 +131,7 @@ fn Plot.name_row(self, area: Rect, field: Rect, typography: Typography, min_area
   // longer mark, since the lowest label may hang half a line below the field.
   short_mark = max(typography.gap() * 2 / 3, 2)
   long_mark = max(short_mark, font.line_height().ceil_div(2))
+  var rows = List<NameRow>()
   for max_lines in [2, 1] {
     highest = area.bottom - max_lines * font.line_height()
     longest_mark = [long_mark, short_mark].first_where(mark => {
@@ -139,21 +144,26 @@ fn Plot.name_row(self, area: Rect, field: Rect, typography: Typography, min_area
       font,
       field,
       left: if longest_mark == long_mark { area.left } else { values_right },
-      right: area.right,
+      right: if highest >= foot.top { foot.right } else { area.right },
       max_lines,
     }
 
     names = strip.names(@chart.keys[0].category, @detail.has_reached(:thin_ticks)) else continue
     top = area.bottom - font.line_height() * try names.map(name => name.lines.size).max()
     mark = if names[0].left() < values_right { long_mark } else { short_mark }
-    return NameRow { names, top, field: Rect { ..field, bottom: top - mark } }
+    rows.push(NameRow { names, top, field: Rect { ..field, bottom: top - mark } })
+
+    // Fewer lines can only show more names by reaching further.
+    if strip.left == area.left and strip.right == foot.right { break }
   }
 
-  none
+  rows.max_by(row => row.names.size)
 }
 
 // Takes room for the axes' labels from the left and the bottom of an area.
-fn Plot.frame_in(self, area: Rect, typography: Typography, min_area: Int) -> Frame? {
+fn Plot.frame_in(self, limits: Limits, typography: Typography) -> Frame? {
+  Limits { area, min_area, .. } = limits
+
   // A dot or a tick's label at the field's edge sticks out by half a line.
   var inner = area.grown(-typography.body.line_height().ceil_div(2))
   if @detail.has_reached(:no_axes) {
@@ -163,7 +173,7 @@ fn Plot.frame_in(self, area: Rect, typography: Typography, min_area: Int) -> Fra
   font = typography.small
   gap = typography.gap()
   inner.left = area.left + gap + try @tick_labels.map((_, text) => font.width(text)).max()
-  NameRow { names, top, field } = try @name_row(area, inner, typography, min_area)
+  NameRow { names, top, field } = try @name_row(limits, inner, typography)
   ticks = try @value_ticks(field, typography)
 
   var text = Drawing {}
@@ -208,7 +218,13 @@ fn Plot.fit_with_figures_beside(self, room: Rect, figures: Figures, min_area: In
   gap = figures.typography.gap()
   both = try figures.blocks(room.width() / 2)
   left = room.right - max(both[0].width, both[1].width)
-  var frame = try @frame_in(Rect { ..room, right: left - gap }, figures.typography, min_area)
+  area = Rect { ..room, right: left - gap }
+  foot = Rect { ..room, top: room.top + both[0].height + gap / 3 + both[1].height }
+  var frame = try @frame_in(Limits { area, foot, min_area }, figures.typography)
+
+  // If a name reaches under the figures, they stay above the names.
+  names = frame.text.labels.filter(label => label.role is :category_tick(_))
+  is_under_figures = names.any(name => name.bounds().right > area.right)
 
   points = @key_points(frame.field)
   tops = try spread(
@@ -216,7 +232,7 @@ fn Plot.fit_with_figures_beside(self, room: Rect, figures: Figures, min_area: In
     both.map(block => block.height),
     gap / 3,
     room.top,
-    room.bottom,
+    if is_under_figures { names[0].at.y } else { room.bottom },
   )
   for side, point in points {
     frame.text.add(both[side].drawing, left, tops[side])
@@ -231,7 +247,8 @@ fn Plot.fit_with_figures_above(self, room: Rect, figures: Figures, min_area: Int
   gap = figures.typography.gap()
   both = try figures.blocks(room.width() / 2 - gap)
   bottom = room.top + max(both[0].height, both[1].height)
-  var frame = try @frame_in(Rect { ..room, top: bottom + gap }, figures.typography, min_area)
+  area = Rect { ..room, top: bottom + gap }
+  var frame = try @frame_in(Limits { area, foot: area, min_area }, figures.typography)
 
   points = @key_points(frame.field)
 

@@ -101,3 +101,16 @@ test "a name reaches under the value labels only if the plot can spare the heigh
   expect thinned_names(chart, 79, :above) == "Northamptonshire|April|July|October"
   expect thinned_names(chart, 78, :above) == "April|July|October"
 }
+
+test "a name reaches under the figures only if they can stay above it" {
+  // Both figures point near the bottom of the plot.
+  var chart = samples.months()
+  chart.keys.reverse()
+  chart.series[0].values[5] = 40_000_000 * numbers.one
+
+  drawing = drawn(chart, :thin_ticks, each(62, 300)) else panic("it fits")
+  name = drawing.labels.first_where(label => label.role == :category_tick(11)) else panic("no name")
+  captions = drawing.labels.filter(label => label.role is :key_caption(_))
+  expect captions.map(label => label.bounds().bottom).max() == name.at.y
+  expect drawn(chart, :thin_ticks, 61)?.has(:category_tick(11)) == false
+}

@@ -1,6 +1,6 @@
 // The plot's two axes, and how their ticks are thinned.
 import ./drawing { Label }
-import ./font { Font }
+import ./font { Font, Measured }
 import ./geometry { Point, Rect }
 import ./numbers { Amount }
 import ./palette
@@ -72,7 +72,7 @@ pub fn Name.labels(self, font: Font, top: Int) -> List<Label> {
 
 // The room for names below a field. It runs past both of the field's ends, to `left` and `right`.
 pub data Strip {
-  categories: [Text],
+  categories: [Measured],
   font: Font,
   field: Rect,
   left: Int,
@@ -86,7 +86,7 @@ fn Strip.gap(self) -> Int { @font.size / 2 }
 fn Strip.center(self, category: Int) -> Int { band_center(category, @categories.size, @field) }
 
 fn Strip.wrapped(self, category: Int, max_width: Int) -> Name? {
-  lines = try @font.wrap(@categories[category], max_width)
+  lines = try @font.wrap(@categories[category].text, max_width)
   if lines.size > @max_lines { return none }
   width = try lines.map(line => @font.width(line)).max()
   Name { category, center: @center(category), width, lines }
@@ -116,26 +116,34 @@ fn Strip.every_nth(self, anchor: Int, stride: Int) -> List<Name>? {
   names
 }
 
+fn Strip.least_width(self, category: Int) -> Int {
+  @font.least_width(@categories[category], @max_lines)
+}
+
+fn Strip.can_center(self, category: Int) -> Bool { @least_width(category) <= @room_at(category) }
+
 // Of all the names that can be centered, however they're broken, the one that ends furthest left.
 fn Strip.earliest_name(self) -> Name? {
   var earliest: Name? = none, before = self
   for category in 0..@categories.size {
     if @center(category) > before.right { break }
-    while before.in_place(category) is some(name) {
-      before.right = name.right() - 1
-      earliest = name
-    }
+    if not before.can_center(category) { continue }
+    name = @wrapped(category, @least_width(category)) else panic("its least width is enough")
+    before.right = name.right() - 1
+    earliest = name
   }
 
   earliest
 }
 
-// Finds two names that can stand side by side, if any can.
+// Finds two names that can stand side by side, if any can. It may look at every category, for each
+// layout that's tried, so it only wraps those that it knows will fit.
 fn Strip.any_two(self) -> List<Name>? {
   earliest = try @earliest_name()
   after = Strip { ..self, left: earliest.right() + @gap() }
   for category in reverse earliest.category + 1..@categories.size {
-    last = after.in_place(category) else continue
+    if not after.can_center(category) { continue }
+    last = after.in_place(category) else panic("its least width is enough")
 
     // The first may now have room for fewer lines.
     before = Strip { ..self, right: last.left() - @gap() }

@@ -4,7 +4,7 @@ import ./samples
 const months: List<Text> = ["Jan", "Feb", "Mar", "Apr", "May", "Jun"]
 
 // A strip that runs past each end of its field by `reach`.
-fn strip(categories: [Text], width: Int, reach: Int) -> Strip {
+fn strip(categories: [Measured], width: Int, reach: Int) -> Strip {
   Strip {
     categories,
     font: Font { size: 10 },
@@ -16,7 +16,8 @@ fn strip(categories: [Text], width: Int, reach: Int) -> Strip {
 }
 
 fn labeled(categories: [Text], width: Int, may_thin: Bool, reach: Int = 6) -> Text? {
-  names = try strip(categories, width, reach).names(categories.size - 1, may_thin)
+  measured = samples.measured(categories)
+  names = try strip(measured, width, reach).names(categories.size - 1, may_thin)
   names.flat_map(name => name.lines).join("|")
 }
 
@@ -70,7 +71,7 @@ test "two names are kept even if the key one is too long to show" {
 
 // Every place that a name can take inside the strip, on one line or broken at any space.
 fn possible_places(room: Strip, category: Int) -> List<Rect> {
-  words = room.categories[category].words().list()
+  words = room.categories[category].text.words().list()
   center = band_center(category, room.categories.size, room.field)
   List
     .filled_by(words.size, at => {
@@ -91,7 +92,7 @@ test "names are found exactly when two can stand in place" (seed: u32) {
 
   var free_from = room.left
   for name in found else [] {
-    expect name.lines.join(" ") == categories[name.category]
+    expect name.lines.join(" ") == categories[name.category].text
     expect free_from <= name.left() and name.right() <= room.right
     free_from = name.right() + 5
   }

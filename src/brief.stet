@@ -3,6 +3,7 @@ import colors { Color }
 import json { Json }
 import unicode
 import ./chart { AdSize, Chart, KeyValue, Kind, Series }
+import ./font { Measured }
 import ./geometry { Rect }
 import ./numbers { Unit }
 import ./palette
@@ -115,7 +116,7 @@ fn read_chart(entry: BriefEntry) -> Chart {
     notes: entry.notes.map(note => tidy(note)),
     kind: entry.kind,
     unit: Unit { prefix: entry.prefix.trim_start(), suffix: entry.suffix.trim_end() },
-    categories,
+    categories: categories.map(name => Measured(name)),
     series,
     keys: [first, second],
   }

@@ -1,5 +1,6 @@
 // What the designer wants to say, and the sizes to say it in.
 import colors { Color }
+import ./font { Measured }
 import ./geometry { Rect }
 import ./numbers { Amount, Unit }
 
@@ -18,7 +19,7 @@ pub data Chart {
   notes: List<Text>,  // The most important comes first.
   kind: Kind,
   unit: Unit,
-  categories: List<Text>,
+  categories: List<Measured>,
   series: List<Series>,
   keys: [KeyValue; 2],
 }
@@ -31,7 +32,7 @@ pub fn Chart.amount(self, key: KeyValue) -> Amount { @series[key.series].values[
 pub fn Chart.color(self, key: KeyValue) -> Color { @series[key.series].color }
 
 pub fn Chart.caption_parts(self, key: KeyValue) -> [Text; 2] {
-  ["{@series[key.series].name},", @categories[key.category]]
+  ["{@series[key.series].name},", @categories[key.category].text]
 }
 
 // Says what a key value is, as in "Online, Dec".

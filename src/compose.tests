@@ -1,6 +1,7 @@
 import random
 import ./chart { KeyValue, Kind, Series }
 import ./detail { Stage }
+import ./font { Measured }
 import ./geometry { Rect }
 import ./numbers { Amount }
 import ./report { Entry }
@@ -117,7 +118,7 @@ fn random_chart(edit rng: random.Rng) -> Chart {
   }
 
   count = [1, 2, 5, 12, 60][rng.below(5)]
-  chart.categories = List.filled_by(count, index => "Week {index}")
+  chart.categories = List.filled_by(count, index => Measured("Week {index}"))
   reach = [0, 3, 900 * numbers.one, 5_000_000 * numbers.one, numbers.max_amount][rng.below(5)]
   low = -reach * rng.below(3) / 2
   for index in 0..2 + rng.below(4) {

@@ -1,3 +1,4 @@
+import ./font { Measured }
 import ./samples
 
 fn two_bars(chart: Chart, width: Int) -> Block? {
@@ -27,6 +28,6 @@ test "a figure is never cut to fit" { expect two_bars(samples.sales(), 40) is no
 
 test "a caption keeps its category in one piece" {
   var chart = samples.sales()
-  chart.categories[3] = "Q4 2026"
+  chart.categories[3] = Measured("Q4 2026")
   expect two_bars(chart, 95)?.drawing.texts(:key_caption(0)) == ["Online,", "Q4 2026"]
 }

@@ -40,15 +40,13 @@ fn Font.advance(self, c: Char) -> Int {
   }
 }
 
-pub fn Font.width(self, text: Str) -> Int {
-  // An accented letter is as wide as the plain one that it decomposes to.
-  thousandths = if text.is_ascii() {
-    @total_advance(text)
-  } else {
-    @total_advance(unicode.nfd(text))
-  }
+pub fn Font.width(self, text: Str) -> Int { @pixels(@thousandths(text)) }
 
-  (thousandths * @size).ceil_div(1000)
+fn Font.pixels(self, thousandths: Int) -> Int { (thousandths * @size).ceil_div(1000) }
+
+// An accented letter is as wide as the plain one that it decomposes to.
+fn Font.thousandths(self, text: Str) -> Int {
+  if text.is_ascii() { @total_advance(text) } else { @total_advance(unicode.nfd(text)) }
 }
 
 fn Font.total_advance(self, text: Str) -> Int {
@@ -113,4 +111,25 @@ pub fn Font.balanced_width(self, text: Str, max_width: Int) -> Int? {
   }
 
   enough
+}
+
+// Regular text that's measured once, for every size. It has the least width that it needs on one
+// line and on two, in thousandths of the size.
+pub type Measured { pub readonly text: Text, least_widths: [Int; 2] }
+
+pub fn Measured.new(text: Str) -> Measured {
+  regular = Font { size: 1 }
+  broken = break_points(text)
+    .map(at => max(regular.thousandths(text[..at].trim()), regular.thousandths(text[at..].trim())))
+  Measured {
+    text,
+    least_widths: [regular.thousandths(text), broken.min() else panic("text has an end")],
+  }
+}
+
+// The narrowest width at which the text wraps to no more than `max_lines`.
+pub fn Font.least_width(self, text: Measured, max_lines: Int) -> Int {
+  require not @is_bold, 1 <= max_lines <= 2
+
+  @pixels(text.least_widths[max_lines - 1])
 }

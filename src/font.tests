@@ -38,3 +38,12 @@ test "wrapping keeps every letter, within the width" (first: Word, rest: List<Wo
   expect lines.all(line => 0 < ten.width(line) <= width)
   expect lines.join("").replace(" ", "") == text.replace(" ", "")
 }
+
+test "the least width is just enough" {
+  text = each("May", "Yorkshire and the Humber", "Île de France", "東京都の売上")
+  font = Font { size: each(1, 10, 37) }
+  max_lines = each(1, 2)
+  width = font.least_width(Measured(text), max_lines)
+  expect font.wrap(text, width) is some(lines) and lines.size <= max_lines
+  if font.wrap(text, width - 1) is some(more) { expect more.size > max_lines }
+}

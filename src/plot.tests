@@ -1,4 +1,5 @@
 import ./detail { Stage }
+import ./font { Measured }
 import ./samples
 
 fn drawn(chart: Chart, stage: Stage, height: Int, position: Position = :beside) -> Drawing? {
@@ -97,7 +98,7 @@ test "a plot that's too low for two lines of names keeps some that fit on one" {
 
 test "a name reaches under the value labels only if the plot can spare the height" {
   var chart = samples.months()
-  chart.categories[0] = "Northamptonshire"
+  chart.categories[0] = Measured("Northamptonshire")
   expect thinned_names(chart, 79, :above) == "Northamptonshire|April|July|October"
   expect thinned_names(chart, 78, :above) == "April|July|October"
 }

@@ -1,6 +1,7 @@
 // A chart and sizes for the tests to share.
 import random
 import ./chart { AdSize, Chart, KeyValue, Series }
+import ./font { Measured }
 import ./geometry { Rect }
 import ./numbers { Amount, Unit }
 import ./palette
@@ -13,6 +14,8 @@ fn series(index: Int, name: Str, values: [Int]) -> Series {
   }
 }
 
+pub fn measured(names: [Text]) -> List<Measured> { names.map(name => Measured(name)) }
+
 pub fn sales() -> Chart {
   Chart {
     headline: "Online sales overtook our stores this year",
@@ -21,7 +24,7 @@ pub fn sales() -> Chart {
     notes: ["Net of returns.", "The last quarter is provisional."],
     kind: :lines,
     unit: Unit { prefix: "$" },
-    categories: ["Q1", "Q2", "Q3", "Q4"],
+    categories: measured(["Q1", "Q2", "Q3", "Q4"]),
     series: [
       series(0, "Online", [412_000, 603_500, 871_200, 1_284_500]),
       series(1, "Stores", [905_000, 948_000, 917_400, 962_300]),
@@ -40,10 +43,10 @@ pub fn months() -> Chart {
     notes: ["Monthly sales, net of returns.", "December figures are provisional."],
     kind: :bars,
     unit: Unit { prefix: "$" },
-    categories: [
+    categories: measured([
       "January", "February", "March", "April", "May", "June",
       "July", "August", "September", "October", "November", "December",
-    ],
+    ]),
     series: [
       series(0, "Online", [
         412_000, 438_500, 501_200, 547_800, 603_500, 668_000,
@@ -63,7 +66,7 @@ pub fn regions() -> Chart {
     notes: [],
     kind: :bars,
     unit: Unit { prefix: "$" },
-    categories: [
+    categories: measured([
       "North West",
       "Scotland",
       "Yorkshire and the Humber",
@@ -71,7 +74,7 @@ pub fn regions() -> Chart {
       "London",
       "South East",
       "Northern Ireland",
-    ],
+    ]),
     series: [
       series(0, "Sales", [
         2_449_000, 1_900_000, 1_720_000, 1_650_000, 1_551_000, 1_200_000, -240_000,
@@ -82,12 +85,11 @@ pub fn regions() -> Chart {
 }
 
 // Category names of one to three words, from much narrower than a bar to much wider.
-pub fn random_names(edit rng: random.Rng, count: Int) -> List<Text> {
+pub fn random_names(edit rng: random.Rng, count: Int) -> List<Measured> {
   words = ["I", "of", "May", "West", "Ireland", "September", "Northamptonshire"]
-  List.filled_by(
-    count,
-    _ => List.filled_by(1 + rng.below(3), _ => words[rng.below(words.size)]).join(" "),
-  )
+  List.filled_by(count, _ => {
+    Measured(List.filled_by(1 + rng.below(3), _ => words[rng.below(words.size)]).join(" "))
+  })
 }
 
 pub fn size(width: Int, height: Int, reserved: [Rect] = []) -> AdSize {

@@ -1,13 +1,8 @@
 # Notes
 
 ## Open questions about the spec
-- May more than numbers, ticks and minor notes be given up? The spec protects only the key
-  comparison and the source note. So before a size is refused, it also gives up the axes, the other
-  series, the plot and, last of all, the headline.
-- Does an early sacrifice come back once a later one has made room? No, the order is strict. A size
-  that thins its ticks has short numbers too, and one that can't hold the headline has no plot.
-- Who sets the minimum text size? The designer does, for the whole job or for one size.
-- What is a comparison? It's two values of the chart, each named by its series and its category.
+- May a category's name use the margin, to keep a size's axes? No. It may reach under the value
+  labels and the key figures, but stays inside the rectangle that the plot shares with them.
 
 ## Rules that must always hold
 1. Every ad shows both key values, what they are, and the whole source note. Otherwise that size is
@@ -15,10 +10,21 @@
 2. Two different key values never get the same label, and rounding never turns their order around.
 3. No text in an ad is smaller than the minimum.
 4. Nothing enters a reserved area or leaves the ad, and no text covers other text.
-5. Detail is given up in one set order, and only until things fit.
+5. Detail is given up in one set order, and only until things fit. The order is strict, so an
+   early sacrifice doesn't come back once a later one has made room. A size gives up the axes, the
+   other series, the plot and the headline before it's refused.
 6. The contact sheet lists everything that each size gave up.
+7. Each line of every category name is centered, within a pixel, on its bar, its group of bars or its
+   points.
 
 ## Other rules
+- The designer sets the minimum text size, for the whole job or for one size.
+- A comparison is two values of the chart, each named by its series and its category.
+- A category's name takes one or two lines. One that can't be centered doesn't fit, and thinning may
+  leave it out, even if it's a key value's.
+- Thinned names are evenly spaced from the first key value's category. Failing that, any two that can
+  stand in place above a large enough plot are shown, rather than give up the axes.
+- Where names are thinned, a short mark below the plot joins each one to its category.
 - The value axis always includes zero.
 - A value has at most four decimal places, and is within ±100 trillion. A length is at most
   1,000,000 px. Anything else is a mistake in the brief, as is an unknown field or a repeated name.

@@ -41,7 +41,8 @@ At each step it tries every arrangement: the title on top or at the left, the le
 at the right, and the key figures beside or above the plot. It stops at the first step where one fits.
 
 1. Shorten numbers to three digits, and then two. Close key values keep the digits that they need.
-2. Thin the ticks and the category labels.
+2. Thin the ticks and the category labels, down to two. Each label that's left stays centered on its
+   data, and a short mark joins it to the plot.
 3. Make the text smaller, down to the minimum.
 4. Drop the minor notes, last first.
 5. Use the short headline.
@@ -57,15 +58,17 @@ at the right, and the key figures beside or above the plot. It stops at the firs
 - The steps above come one at a time, and no note is released for dropping before its step. That the
   layout follows the steps is only tested.
 
-**Checked on every ad,** before any file is written. It's proved that no ad can skip the first check.
-If a check fails, that's a bug, and the program stops.
+**Checked on every ad,** before any file is written. It's proved that no ad can skip the first two
+checks. If a check fails, that's a bug, and the program stops.
 - No text is below the minimum, and the box of every text and mark is inside the ad and outside the
   reserved areas.
+- Each line of every category name is centered, within a pixel, on that category's bars or points.
 - Both key values, their captions and the whole source note are there.
 - Different key values have different labels, and no text covers other text.
 
 **Only tested:** measuring those boxes, plotting the data, choosing an arrangement, not refusing a size
-that has ample room, listing every sacrifice, reading the brief, and writing the SVGs and the files.
+that has ample room, keeping the axes where two names can stand, the marks that join thinned names to
+the plot, listing every sacrifice, reading the brief, and writing the SVGs and the files.
 
 Text is measured as Arial, and by estimate outside Western alphabets. The SVG holds each line to its
 measured width with `textLength`. Browsers honor that, but some drawing programs may not.

@@ -118,6 +118,28 @@ fn Plot.value_ticks(self, field: Rect, typography: Typography) -> List<Int>? {
 // What a frame has to fit in. The names may also use `foot`, if they're low enough to be inside it.
 data Limits { area: Rect, foot: Rect, min_area: Int }
 
+// Ends a field above names that start at `top`, leaving room for their marks. If they reach under
+// the value labels, the lowest of those has to end above them too. Returns none if too little is
+// left.
+fn Plot.field_above(
+  self,
+  field: Rect,
+  top: Int,
+  is_under_values: Bool,
+  typography: Typography,
+  min_area: Int,
+) -> Rect? {
+  var rest = Rect { ..field, bottom: top - max(typography.gap() * 2 / 3, 2) }
+  while @is_readable(rest, typography, min_area) {
+    ticks = try @value_ticks(rest, typography)
+    overlap = @y(rest, ticks[0]) + typography.small.line_height().ceil_div(2) - top
+    if overlap <= 0 or not is_under_values { return rest }
+    rest.bottom -= overlap
+  }
+
+  none
+}
+
 // The category names, and the field that's left above them.
 data NameRow { names: List<Name>, top: Int, field: Rect }
 
@@ -126,32 +148,27 @@ fn Plot.name_row(self, limits: Limits, field: Rect, typography: Typography) -> N
   Limits { area, foot, min_area } = limits
   font = typography.small
   values_right = field.left - typography.gap()
-
-  // The names are a mark's length below the field. To reach under the value labels they need a
-  // longer mark, since the lowest label may hang half a line below the field.
-  short_mark = max(typography.gap() * 2 / 3, 2)
-  long_mark = max(short_mark, font.line_height().ceil_div(2))
   var rows = List<NameRow>()
   for max_lines in [2, 1] {
     highest = area.bottom - max_lines * font.line_height()
-    longest_mark = [long_mark, short_mark].first_where(mark => {
-      rest = Rect { ..field, bottom: highest - mark }
-      @is_readable(rest, typography, min_area) and @value_ticks(rest, typography) is not none
-    }) else continue
+    left = [area.left, values_right].first_where(
+      x => @field_above(field, highest, x < values_right, typography, min_area) is not none
+    ) else continue
 
     strip = Strip {
       categories: @chart.categories,
       font,
       field,
-      left: if longest_mark == long_mark { area.left } else { values_right },
+      left,
       right: if highest >= foot.top { foot.right } else { area.right },
       max_lines,
     }
 
     names = strip.names(@chart.keys[0].category, @detail.has_reached(:thin_ticks)) else continue
     top = area.bottom - font.line_height() * try names.map(name => name.lines.size).max()
-    mark = if names[0].left() < values_right { long_mark } else { short_mark }
-    rows.push(NameRow { names, top, field: Rect { ..field, bottom: top - mark } })
+    rest = @field_above(field, top, names[0].left() < values_right, typography, min_area)
+      else panic("the names are inside the strip")
+    rows.push(NameRow { names, top, field: rest })
 
     // Fewer lines can only show more names by reaching further.
     if strip.left == area.left and strip.right == foot.right { break }

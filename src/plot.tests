@@ -101,6 +101,10 @@ test "a name reaches under the value labels only if the plot can spare the heigh
   chart.categories[0] = Measured("Northamptonshire")
   expect thinned_names(chart, 79, :above) == "Northamptonshire|April|July|October"
   expect thinned_names(chart, 78, :above) == "April|July|October"
+
+  // A loss lifts the lowest label out of the way.
+  chart.series[0].values[5] = -150_000 * numbers.one
+  expect thinned_names(chart, 77, :above) == "Northamptonshire|April|July|October"
 }
 
 test "a name reaches under the figures only if they can stay above it" {

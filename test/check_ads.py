@@ -7,6 +7,9 @@ import sys
 from pathlib import Path
 from xml.etree import ElementTree
 
+sys.dont_write_bytecode = True
+from check_space import check_space
+
 brief = json.loads(Path(sys.argv[1]).read_text(encoding="utf-8"))
 folder = Path(sys.argv[2])
 refused = sys.argv[3:]
@@ -33,17 +36,6 @@ def check_message(words):
         assert abs(read_number(label) - exact) <= abs(exact) / 20, (label, exact)
         labels.append(label)
     assert labels[0] != labels[1], labels
-
-
-def check_place(text, size):
-    left, baseline, width, em = (int(text.get(name)) for name in ("x", "y", "textLength", "font-size"))
-    right, top, bottom = left + width, baseline - 0.9 * em, baseline + 0.21 * em
-    where = (size["name"], text.text)
-    assert em >= size.get("min_text", brief["min_text"]), where
-    assert 0 <= left and right <= size["width"] and 0 <= top and bottom <= size["height"], where
-    for area in size.get("reserved", []):
-        assert (right <= area["x"] or area["x"] + area["width"] <= left
-                or bottom <= area["y"] or area["y"] + area["height"] <= top), where
 
 
 def middle(element):
@@ -88,5 +80,5 @@ for size in brief["sizes"]:
     texts = elements_of(size["name"], "text")
     check_message(" ".join(text.text for text in texts))
     check_names(size["name"], texts)
-    for text in texts:
-        check_place(text, size)
+    svg = ElementTree.parse(folder / f"{size['name']}.svg").getroot()
+    check_space(svg, size, size.get("min_text", brief["min_text"]))

@@ -1,0 +1,86 @@
+"""Checks where everything in a saved ad is, going by the SVG alone."""
+from collections import namedtuple
+from itertools import combinations
+
+Box = namedtuple("Box", "left top right bottom")
+
+# Any other element or attribute, such as a transform, could put ink where this doesn't look.
+ATTRIBUTES = {
+    "svg": "width height viewBox font-family style text-rendering stroke-linecap stroke-linejoin",
+    "title": "",
+    "rect": "x y width height fill",
+    "circle": "cx cy r fill",
+    "polyline": "points fill stroke stroke-width stroke-dasharray",
+    "text": "x y font-size font-weight fill textLength lengthAdjust",
+}
+
+
+def kind(element):
+    return element.tag.removeprefix("{http://www.w3.org/2000/svg}")
+
+
+def lengths(element, names):
+    return [int(element.get(name)) for name in names.split()]
+
+
+def overlap(a, b):
+    return a.left < b.right and b.left < a.right and a.top < b.bottom and b.top < a.bottom
+
+
+def rect_box(rect):
+    x, y, width, height = lengths(rect, "x y width height")
+    return Box(x, y, x + width, y + height)
+
+
+def text_box(text):
+    left, baseline, width, em = lengths(text, "x y textLength font-size")
+    return Box(left, baseline - 0.9 * em, left + width, baseline + 0.21 * em)
+
+
+def box_around(points, radius):
+    xs, ys = zip(*points)
+    return Box(min(xs) - radius, min(ys) - radius, max(xs) + radius, max(ys) + radius)
+
+
+def boxes(element):
+    """Boxes that hold all of an element's ink."""
+    if kind(element) == "text":
+        return [text_box(element)]
+    if kind(element) == "rect":
+        return [rect_box(element)]
+    if kind(element) == "circle":
+        return [box_around([lengths(element, "cx cy")], int(element.get("r")))]
+    assert element.get("fill") == "none", "unknown ink: a filled line"
+    points = [[int(number) for number in point.split(",")] for point in element.get("points").split()]
+    return [box_around(ends, int(element.get("stroke-width")) / 2) for ends in zip(points, points[1:])]
+
+
+def check_texts_apart(texts):
+    for (a, a_box), (b, b_box) in combinations([(text, text_box(text)) for text in texts], 2):
+        assert not overlap(a_box, b_box), f"text on text: {a.text} and {b.text}"
+
+
+def check_space(svg, size, min_text):
+    for element in svg.iter():
+        assert kind(element) in ATTRIBUTES, f"unknown ink: {element.tag}"
+        assert set(element.attrib) == set(ATTRIBUTES[kind(element)].split()), f"unknown ink: {element.attrib}"
+    # A mitered corner would reach further than half the line's width.
+    assert svg.get("stroke-linecap") == svg.get("stroke-linejoin") == "round", "unknown ink: sharp corners"
+
+    width, height = size["width"], size["height"]
+    _title, paper, *drawn = svg
+    assert lengths(svg, "width height") == [width, height], "wrong size: the picture"
+    assert svg.get("viewBox") == f"0 0 {width} {height}", "wrong size: the view"
+    assert rect_box(paper) == (0, 0, width, height) and paper.get("fill") == "#ffffff", "wrong size: the paper"
+
+    reserved = [rect_box(area) for area in size.get("reserved", [])]
+    for element in drawn:
+        for box in boxes(element):
+            is_inside = 0 <= box.left <= box.right <= width and 0 <= box.top <= box.bottom <= height
+            assert is_inside, f"outside the ad: {kind(element)} at {box}"
+            assert not any(overlap(box, area) for area in reserved), f"in a reserved area: {kind(element)} at {box}"
+
+    texts = [element for element in drawn if kind(element) == "text"]
+    for text in texts:
+        assert int(text.get("font-size")) >= min_text, f"too small: {text.text}"
+    check_texts_apart(texts)

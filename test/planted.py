@@ -1,0 +1,65 @@
+#!/usr/bin/env python3
+"""Plants faults in a saved ad, to show that check_space notices each, and allows a near miss."""
+import json
+import os
+import subprocess
+import sys
+from pathlib import Path
+from xml.etree import ElementTree
+
+sys.dont_write_bytecode = True
+from check_space import check_space
+
+# The logo leaves everything below y = 300 empty.
+SIZE = {"name": "ad", "width": 400, "height": 400, "reserved": [{"x": 30, "y": 310, "width": 340, "height": 60}]}
+brief = json.loads((Path(__file__).parent / "../examples/sales.json").read_text())
+Path("brief.json").write_text(json.dumps({**brief, "sizes": [SIZE]}))
+subprocess.run([os.environ["PROGRAM"], "brief.json", "ads"], check=True, stdout=subprocess.DEVNULL)
+SAVED = Path("ads/ad.svg").read_text(encoding="utf-8")
+
+
+def fault_in(svg):
+    try:
+        check_space(ElementTree.fromstring(svg), SIZE, min_text=10)
+    except AssertionError as error:
+        return str(error).split(":")[0]
+    return None
+
+
+def fault_with(*elements):
+    return fault_in(SAVED.replace("</svg>", "".join(elements) + "</svg>"))
+
+
+# Each of these has ink from x to x + 10, level with the logo.
+def bar(x):
+    return f'<rect x="{x}" y="330" width="10" height="20" fill="red"/>'
+
+
+def dot(x):
+    return f'<circle cx="{x + 5}" cy="340" r="5" fill="red"/>'
+
+
+def line(x):
+    return (f'<polyline points="{x + 2},330 {x + 8},340 {x + 2},350" fill="none" stroke="red"'
+            ' stroke-width="4" stroke-dasharray="none"/>')
+
+
+def text(x, y=340, em=10):
+    return (f'<text x="{x}" y="{y}" font-size="{em}" font-weight="400" fill="red" textLength="10"'
+            ' lengthAdjust="spacingAndGlyphs">W</text>')
+
+
+for shape in (bar, dot, line, text):
+    assert [fault_with(shape(x)) for x in (0, 20, 370, 390)] == [None] * 4, shape
+    assert [fault_with(shape(x)) for x in (-1, 391)] == ["outside the ad"] * 2, shape
+    assert [fault_with(shape(x)) for x in (21, 369)] == ["in a reserved area"] * 2, shape
+
+# This line crosses the logo, with no point inside it.
+assert fault_with(line(0).replace("8,340", "390,340")) == "in a reserved area"
+assert fault_with(text(0), text(10), text(0, y=352)) is None
+assert fault_with(text(0), text(9)) == fault_with(text(0), text(0, y=351)) == "text on text"
+assert fault_with(text(0, em=9)) == "too small"
+assert fault_with('<path d="M0 0H9"/>') == "unknown ink"
+assert fault_with(bar(0).replace("/>", ' transform="scale(9)"/>')) == "unknown ink"
+assert fault_in(SAVED.replace('linejoin="round"', 'linejoin="miter"')) == "unknown ink"
+assert fault_in(SAVED.replace('viewBox="0 0 400 400"', 'viewBox="0 0 800 800"')) == "wrong size"

@@ -1,4 +1,5 @@
 // Writes the chart's values in full or in short, and decides how far the key values may be rounded.
+import unicode
 
 // A value in ten-thousandths, so that all arithmetic on it is exact.
 pub type Amount = Int where -max_amount <= it <= max_amount
@@ -35,7 +36,7 @@ fn Scale.write(self, magnitude: Int) -> Text {
 // The largest scale that a magnitude reaches. A suffix such as "M" or "kg" would run into a scale's
 // letter, so it rules them out.
 fn Unit.scale_for(self, magnitude: Int) -> Scale {
-  if @suffix.get(0) is some(first) and first.is_letter() { return :ones }
+  if @suffix.decode_char(0) is some((first, _)) and unicode.is_letter(first) { return :ones }
   Scale.all.first_where(scale => magnitude >= 10.pow(scale.places)) else :ones
 }
 

@@ -37,6 +37,12 @@ test "a suffix that's a letter gets no second letter" {
   expect labels.join(" ") == "1,285M 962M"
 }
 
+test "a letter of any alphabet gets no second letter, but a symbol does" {
+  expect label(1_300_000 * one, Unit { suffix: "µg" }, :short(2)) == "1,300,000µg"
+  expect label(1_300_000 * one, Unit { suffix: "万円" }, :short(2)) == "1,300,000万円"
+  expect label(1_300_000 * one, Unit { suffix: "€" }, :short(2)) == "1.3M€"
+}
+
 test "close values keep the digits that tell them apart" {
   expect short(1_284_400, 1_281_200, 2) == "1.284M 1.281M"
   expect short(1_249_000, 1_251_000, 2) == "1.249M 1.251M"

@@ -62,6 +62,14 @@ fn is_file_name(text: Str) -> Bool {
 // SVG draws a run of spaces as one, so that's how it has to be measured and compared.
 fn tidy(text: Str) -> Text { unicode.nfc(text.words().list().join(" ")) }
 
+// A prefix or a suffix keeps one space on its number's side, if it has any there.
+fn read_unit(prefix: Str, suffix: Str) -> Unit {
+  var unit = Unit { prefix: tidy(prefix), suffix: tidy(suffix) }
+  if prefix.trim_start().ends_with(" ") { unit.prefix.add(" ") }
+  if suffix.trim_end().starts_with(" ") { unit.suffix.insert(0, " ") }
+  unit
+}
+
 fn refuse_repeats(list_name: Str, names: [Text]) {
   var seen = Set<Text>()
   for name in names {
@@ -115,7 +123,7 @@ fn read_chart(entry: BriefEntry) -> Chart {
     source: tidy(entry.source),
     notes: entry.notes.map(note => tidy(note)),
     kind: entry.kind,
-    unit: Unit { prefix: entry.prefix.trim_start(), suffix: entry.suffix.trim_end() },
+    unit: read_unit(entry.prefix, entry.suffix),
     categories: categories.map(name => Measured(name)),
     series,
     keys: [first, second],

@@ -22,6 +22,17 @@ test "a brief is read" {
   expect brief.sizes[1].reserved == [Rect { left: 240, top: 0, right: 300, bottom: 40 }]
 }
 
+fn label_with(prefix: Str, suffix: Str) -> Text {
+  fields = "\"prefix\": \"{prefix}\", \"suffix\": \"{suffix}\", \"source\""
+  parse(sample.replace(`"source"`, fields)).chart.key_labels(:full)[0]
+}
+
+test "a unit has only the spaces that SVG draws" {
+  expect label_with(" US  $  ", "  a  year ") == "US $ 3 a year"
+  expect label_with("$", "%") == "$3%"
+  expect label_with(" ", " ") == "3"
+}
+
 test "a mistake in the chart is named" {
   expect complaint("[1.5, 3]", "[1.5]") == `series: "Tea" needs 2 values, one for each category`
   expect complaint("Pie", "Tea ") == `series: "Tea" is there twice`

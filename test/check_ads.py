@@ -8,6 +8,7 @@ from pathlib import Path
 from xml.etree import ElementTree
 
 sys.dont_write_bytecode = True
+from check_message import check_message
 from check_space import check_space
 
 brief = json.loads(Path(sys.argv[1]).read_text(encoding="utf-8"))
@@ -21,23 +22,6 @@ def elements_of(name, tag):
     return list(ElementTree.parse(folder / f"{name}.svg").iter("{http://www.w3.org/2000/svg}" + tag))
 
 
-def read_number(label):
-    digits = label.replace("$", "").replace(",", "").replace("\u2212", "-")
-    return float(digits.rstrip("KMBT")) * 1000 ** ("KMBT".find(digits[-1]) + 1)
-
-
-def check_message(words):
-    assert brief["source"] in words, words
-    labels = []
-    for key in brief["comparison"]:
-        series = next(each for each in brief["series"] if each["name"] == key["series"])
-        exact = series["values"][brief["categories"].index(key["category"])]
-        label = words[:words.index(f" {key['series']}, {key['category']}")].split()[-1]
-        assert abs(read_number(label) - exact) <= abs(exact) / 20, (label, exact)
-        labels.append(label)
-    assert labels[0] != labels[1], labels
-
-
 def middle(element):
     return int(element.get("x")) + int(element.get("width") or element.get("textLength")) / 2
 
@@ -49,6 +33,8 @@ def category_middles(name):
         rects = [rect for rect in elements_of(name, "rect") if rect.get("fill") not in (PAPER, MUTED, AXIS, GRID)]
         bars = rects[-count * len(brief["series"]):]
         return [(middle(first) + middle(last)) / 2 for first, last in zip(bars, bars[-count:])]
+    if count == 1:
+        return [int(elements_of(name, "circle")[0].get("cx"))]
     line = next(each for each in elements_of(name, "polyline") if each.get("stroke-dasharray") == "none")
     return [int(point.split(",")[0]) for point in line.get("points").split()]
 
@@ -65,7 +51,7 @@ def check_names(name, texts):
             assert all(abs(middle(line) - places[category]) <= 1 for line in lines), (name, category)
             named.append(places[category])
     marks = [middle(rect) for rect in elements_of(name, "rect") if rect.get("fill") == MUTED]
-    assert len(named) >= 2, name
+    assert len(named) >= min(2, len(places)), name
     assert len(marks) == (len(named) if len(named) < len(places) else 0), name
     assert all(abs(mark - place) <= 1 for mark, place in zip(marks, sorted(named))), name
 
@@ -77,8 +63,9 @@ for size in brief["sizes"]:
     if size["name"] in refused:
         assert not (folder / f"{size['name']}.svg").exists(), size["name"]
         continue
+    print("checking", folder / size["name"])
     texts = elements_of(size["name"], "text")
-    check_message(" ".join(text.text for text in texts))
+    check_message(texts, brief)
     check_names(size["name"], texts)
     svg = ElementTree.parse(folder / f"{size['name']}.svg").getroot()
     check_space(svg, size, size.get("min_text", brief["min_text"]))

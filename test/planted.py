@@ -1,5 +1,5 @@
 #!/usr/bin/env python3
-"""Plants faults in a saved ad, to show that check_space notices each, and allows a near miss."""
+"""Plants faults in a saved ad, to show that the checks notice each, and allow a near miss."""
 import json
 import os
 import subprocess
@@ -8,19 +8,20 @@ from pathlib import Path
 from xml.etree import ElementTree
 
 sys.dont_write_bytecode = True
-from check_space import check_space
+from check_message import check_message
+from check_space import check_space, kind
 
 # The logo leaves everything below y = 300 empty.
-SIZE = {"name": "ad", "width": 400, "height": 400, "reserved": [{"x": 30, "y": 310, "width": 340, "height": 60}]}
+SIZE = {"name": "ad", "width": 600, "height": 400, "reserved": [{"x": 30, "y": 310, "width": 540, "height": 60}]}
 brief = json.loads((Path(__file__).parent / "../examples/sales.json").read_text())
 Path("brief.json").write_text(json.dumps({**brief, "sizes": [SIZE]}))
 subprocess.run([os.environ["PROGRAM"], "brief.json", "ads"], check=True, stdout=subprocess.DEVNULL)
 SAVED = Path("ads/ad.svg").read_text(encoding="utf-8")
 
 
-def fault_in(svg):
+def fault_in(svg, check=lambda root: check_space(root, SIZE, min_text=10)):
     try:
-        check_space(ElementTree.fromstring(svg), SIZE, min_text=10)
+        check(ElementTree.fromstring(svg))
     except AssertionError as error:
         return str(error).split(":")[0]
     return None
@@ -50,16 +51,29 @@ def text(x, y=340, em=10):
 
 
 for shape in (bar, dot, line, text):
-    assert [fault_with(shape(x)) for x in (0, 20, 370, 390)] == [None] * 4, shape
-    assert [fault_with(shape(x)) for x in (-1, 391)] == ["outside the ad"] * 2, shape
-    assert [fault_with(shape(x)) for x in (21, 369)] == ["in a reserved area"] * 2, shape
+    assert [fault_with(shape(x)) for x in (0, 20, 570, 590)] == [None] * 4, shape
+    assert [fault_with(shape(x)) for x in (-1, 591)] == ["outside the ad"] * 2, shape
+    assert [fault_with(shape(x)) for x in (21, 569)] == ["in a reserved area"] * 2, shape
 
 # This line crosses the logo, with no point inside it.
-assert fault_with(line(0).replace("8,340", "390,340")) == "in a reserved area"
+assert fault_with(line(0).replace("8,340", "590,340")) == "in a reserved area"
 assert fault_with(text(0), text(10), text(0, y=352)) is None
 assert fault_with(text(0), text(9)) == fault_with(text(0), text(0, y=351)) == "text on text"
 assert fault_with(text(0, em=9)) == "too small"
 assert fault_with('<path d="M0 0H9"/>') == "unknown ink"
 assert fault_with(bar(0).replace("/>", ' transform="scale(9)"/>')) == "unknown ink"
 assert fault_in(SAVED.replace('linejoin="round"', 'linejoin="miter"')) == "unknown ink"
-assert fault_in(SAVED.replace('viewBox="0 0 400 400"', 'viewBox="0 0 800 800"')) == "wrong size"
+assert fault_in(SAVED.replace('viewBox="0 0 600 400"', 'viewBox="0 0 1200 800"')) == "wrong size"
+
+
+def message_fault(right, wrong):
+    assert right in SAVED, right
+    return fault_in(SAVED.replace(right, wrong),
+                    lambda root: check_message([each for each in root if kind(each) == "text"], brief))
+
+
+assert message_fault("$1,284,500", "$1.3M") is None
+assert message_fault("$1,284,500", "$1.3K") == message_fault("$1,284,500", "\u2212$1.3M") == "wrong value"
+assert message_fault("$1,284,500", "1.3M") == message_fault("$1,284,500", "$1,284, 500") == "not a number"
+assert message_fault("Online, Dec", "Online, Nov") == "wrong caption"
+assert message_fault("Northwind accounts", "North windaccounts") == "no source"

@@ -1,0 +1,59 @@
+"""Reads the key comparison and the source note from a saved ad, going by the SVG alone."""
+import re
+from fractions import Fraction
+from itertools import groupby
+from unicodedata import east_asian_width
+
+from check_space import text_box
+
+
+def joined(lines):
+    """A pattern for the text that these lines show. A break is a space, except in Chinese or Japanese."""
+    pattern = re.escape(lines[0].text)
+    for above, line in zip(lines, lines[1:]):
+        is_wide = all(east_asian_width(c) in "WF" for c in (above.text[-1], line.text[0]))
+        pattern += (" ?" if is_wide else " ") + re.escape(line.text)
+    return pattern
+
+
+def says(lines, wording):
+    return re.fullmatch(joined(lines), " ".join(wording.split())) is not None
+
+
+def read_number(lines, brief):
+    """The number has to be on one line, with exactly the brief's unit around it."""
+    prefix, suffix = brief.get("prefix", "").lstrip(), brief.get("suffix", "")
+    letters = [""] if suffix[:1].isalpha() else ["", "K", "M", "B", "T"]
+    readings = {
+        sign * Fraction(number.replace(",", "")) * 1000**power
+        for line in lines
+        for number in re.findall(r"\d{1,3}(?:,\d{3})*(?:\.\d+)?", line.text)
+        for sign, minus in ((1, ""), (-1, "\u2212"))
+        for power, letter in enumerate(letters)
+        if says(lines, minus + prefix + number + letter + suffix)
+    }
+    assert len(readings) == 1, f"not a number: {[line.text for line in lines]}"
+    return readings.pop()
+
+
+def check_message(texts, brief):
+    # The footer is written first and the key figures last, and neighbors differ in weight or color.
+    footer, *runs = [list(run) for _, run in groupby(texts, lambda text: (text.get("font-weight"), text.get("fill")))]
+    assert any(says(footer[start:], brief["source"]) for start in range(len(footer))), "no source"
+
+    exact, shown = [], []
+    for key, value, caption in zip(brief["comparison"], runs[-4::2], runs[-3::2], strict=True):
+        assert says(caption, f"{key['series']}, {key['category']}"), f"wrong caption: {caption[0].text}"
+        lefts, tops, rights, bottoms = zip(*map(text_box, value))
+        start, em = text_box(caption[0]), int(caption[0].get("font-size"))
+        assert min(lefts) <= start.left <= max(rights) + em, f"stray caption: {caption[0].text}"
+        assert min(tops) <= start.top <= max(bottoms) + em, f"stray caption: {caption[0].text}"
+
+        series = next(each for each in brief["series"] if each["name"] == key["series"])
+        exact.append(Fraction(str(series["values"][brief["categories"].index(key["category"])])))
+        shown.append(read_number(value, brief))
+        assert abs(shown[-1] - exact[-1]) <= abs(exact[-1]) / 20, f"wrong value: {value[0].text}"
+
+    # So different values have different labels, in the right order.
+    gap = exact[0] - exact[1]
+    assert abs(shown[0] - shown[1] - gap) <= abs(gap) / 4, f"wrong gap: {shown}"

@@ -1,0 +1,59 @@
+#!/usr/bin/env python3
+"""odd_briefs.py [FIRST_SEED LAST_SEED]
+
+Runs the built program on odd units, values, wording and sizes, and checks the files that it saves.
+"""
+import json
+import os
+import random
+import shutil
+import subprocess
+import sys
+from pathlib import Path
+
+UNITS = [("", ""), ("$", ""), ("€", ""), ("", "%"), ("USD ", ""), ("Rs.", ""), ("£", "M"), ("", " kg"),
+         ("about $", " per store"), ("", "万円以上"), ("", "µg"), ("US  $", "  a  year")]
+WORDS = ["I", "of", "West", "A&B", "<2026>", "Crème", "September", "Northamptonshire"]
+
+
+def odd_size(rng, name):
+    width, height = rng.randint(1, rng.choice([200, 700, 3000])), rng.randint(1, rng.choice([100, 400, 3000]))
+    reserved = []
+    for _ in range(rng.randrange(4)):
+        x, y = rng.randrange(width), rng.randrange(height)
+        reserved.append({"x": x, "y": y, "width": rng.randint(1, width - x), "height": rng.randint(1, height - y)})
+    return {"name": name, "width": width, "height": height, "min_text": rng.randint(1, 20), "reserved": reserved}
+
+
+def odd_brief(seed):
+    rng = random.Random(seed)
+
+    def wording(words=(*WORDS, "売上高、前年比", "two  spaces")):
+        return " ".join(rng.choices(words, k=rng.randint(1, 3)))
+
+    # These are in ten-thousandths. Some are all alike, some very close, and some on both sides of zero.
+    low, high = rng.choice([(0, 0), (-3, 3), (0, 10**6), (10**10 - 9, 10**10 + 9), (-10**11, 0), (-10**14, 10**14)])
+    categories = [f"{wording(WORDS)} #{index}" for index in range(rng.choice([1, 2, 5, 12, 60]))]
+    series = [{"name": f"{wording()} {index}", "values": [rng.randint(low, high) / 10**4 for _ in categories]}
+              for index in range(rng.randint(1 if len(categories) > 1 else 2, 4))]
+    keys = [{"series": each["name"], "category": category} for each in series for category in categories]
+    prefix, suffix = UNITS[seed % len(UNITS)]
+    return {
+        "headline": f"{wording()} {wording()}", "short_headline": wording(), "source": f"Source: {wording()}",
+        "notes": [wording() for _ in range(rng.randrange(3))], "kind": rng.choice(["lines", "bars"]),
+        "prefix": prefix, "suffix": suffix, "categories": categories, "series": series,
+        "comparison": rng.sample(keys, 2), "min_text": 10,
+        "sizes": [odd_size(rng, f"size-{index}") for index in range(20)],
+    }
+
+
+first, last = map(int, sys.argv[1:] or (0, 47))
+for seed in range(first, last + 1):
+    brief, folder = f"{seed}.json", f"seed-{seed}"
+    Path(brief).write_text(json.dumps(odd_brief(seed)))
+    run = subprocess.run([os.environ["PROGRAM"], brief, folder], capture_output=True, encoding="utf-8")
+    refused = [line.split()[0] for line in run.stdout.splitlines() if ": REFUSED" in line]
+    assert run.returncode == (1 if refused else 0) and not run.stderr, (seed, run.stderr)
+    assert len(refused) < 20, seed
+    subprocess.run([sys.executable, Path(__file__).parent / "check_ads.py", brief, folder, *refused], check=True)
+    shutil.rmtree(folder)

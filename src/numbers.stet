@@ -1,6 +1,8 @@
 // Writes the chart's values in full or in short, and decides how far the key values may be rounded.
 import unicode
 
+part proofs/numbers
+
 // A value in ten-thousandths, so that all arithmetic on it is exact.
 pub type Amount = Int where -max_amount <= it <= max_amount
 
@@ -51,11 +53,22 @@ pub fn label(amount: Int, unit: Unit, style: Style) -> Text {
   "{sign}{unit.prefix}{scale.write(magnitude)}{unit.suffix}"
 }
 
+// Whether a value is as close as so many significant digits have to be: within 5% for two digits,
+// and 0.5% for three.
+pub spec fn is_near(shown: Int, exact: Int, digits: Int) -> Bool {
+  (shown - exact).abs() * pow10(digits) <= 5 * exact.abs()
+}
+
 // Rounds to significant digits, with halves going away from zero. It keeps a digit that would only
 // turn into a zero, since 960K is no shorter than 962K.
 fn round_to_digits(amount: Amount, digits: Digits, unit: Unit) -> Int {
+  claim is_near(result, amount, digits)
+
   magnitude = amount.abs()
-  step = 10.pow(("{magnitude}".size - digits).clamp(0, unit.scale_for(magnitude).places))
+  dropped = ("{magnitude}".size - digits).clamp(0, unit.scale_for(magnitude).places)
+  step = 10.pow(dropped)
+  proof power_is_pow10(dropped)
+  proof rounding_is_near(magnitude, digits, dropped, step)
   amount.sign() * ((magnitude + step / 2) / step * step)
 }
 
@@ -69,9 +82,13 @@ pub fn round_pair(first: Amount, second: Amount, fewest: Digits, unit: Unit) -> 
   // The gap that a reader works out is within a quarter of the real one.
   claim 4 * ((result.0 - result.1) - (first - second)).abs() <= (first - second).abs()
 
+  // Each stays near its own true value.
+  claim is_near(result.0, first, fewest) and is_near(result.1, second, fewest)
+
   gap = first - second
   for digits in fewest..19 {
     rounded = (round_to_digits(first, digits, unit), round_to_digits(second, digits, unit))
+    proof pow10_grows(fewest, digits)
     if (rounded.0 - rounded.1 - gap).abs() <= gap.abs() / 4 { return rounded }
   }
 

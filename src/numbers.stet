@@ -1,5 +1,6 @@
 // Writes the chart's values in full or in short, and decides how far the key values may be rounded.
 import unicode
+import ./reading
 
 part proofs/numbers
 
@@ -27,13 +28,28 @@ table Scale | letter: Str | places: Int {
 }
 
 fn Scale.write(self, magnitude: Int) -> Text {
+  require magnitude >= 0
+  claim reading.magnitude(result) == magnitude
+  claim result.size > 0 and '0' <= result[0] <= '9'
+
   step = 10.pow(@places)
   whole = (magnitude / step).with_commas()
   var fraction = (magnitude % step).zero_pad(@places)
-  while fraction.ends_with("0") { _ = fraction.pop() }
+  proof power_is_pow10(@places)
+  proof padding_reads_back(magnitude % step, @places)
+  while fraction.ends_with("0") {
+    invariant is_fraction(fraction, magnitude % step, @places)
 
+    proof last_zero_is_idle(fraction, magnitude % step, @places)
+    _ = fraction.pop()
+  }
+
+  proof number_is_read(magnitude, fraction, self)
   if fraction.is_empty() { "{whole}{@letter}" } else { "{whole}.{fraction}{@letter}" }
 }
+
+// The amount that a person reads in a label.
+pub spec fn Unit.reading(self, label: [u8]) -> Int? { reading.amount(label, @prefix, @suffix) }
 
 // The largest scale that a magnitude reaches. A suffix such as "M" or "kg" would run into a scale's
 // letter, so it rules them out.
@@ -44,13 +60,17 @@ fn Unit.scale_for(self, magnitude: Int) -> Scale {
 
 // Writes the amount exactly, in either style. Only `round_pair` loses digits.
 pub fn label(amount: Int, unit: Unit, style: Style) -> Text {
+  claim unit.reading(result) == amount
+
   magnitude = amount.abs()
 
   // A letter is only worth using if it saves a digit, so 1,234 doesn't become 1.234K.
   uses_letter = style is :short(_) and magnitude % (10 * one) == 0
   scale = if uses_letter { unit.scale_for(magnitude) } else { Scale.ones }
   sign = if amount < 0 { "−" } else { "" }
-  "{sign}{unit.prefix}{scale.write(magnitude)}{unit.suffix}"
+  number = scale.write(magnitude)
+  proof unit_is_read(number, unit.prefix, unit.suffix, magnitude)
+  "{sign}{unit.prefix}{number}{unit.suffix}"
 }
 
 // Whether a value is as close as so many significant digits have to be: within 5% for two digits,
@@ -95,7 +115,32 @@ pub fn round_pair(first: Amount, second: Amount, fewest: Digits, unit: Unit) -> 
   (first, second)
 }
 
+// What a reader may rely on in the labels of two key values. Each reads as its value, exactly or to
+// the style's digits, and together they have the right order and nearly the right gap.
+pub spec fn tell_truth(
+  labels: [Text; 2],
+  first: Int,
+  second: Int,
+  unit: Unit,
+  style: Style,
+) -> Bool {
+  a = unit.reading(labels[0]) else return false
+  b = unit.reading(labels[1]) else return false
+  are_accurate = match style {
+    :full => a == first and b == second
+    :short(digits) => is_near(a, first, digits) and is_near(b, second, digits)
+  }
+
+  are_accurate
+    and (a == b) == (first == second)
+    and (a < b) == (first < second)
+    and 4 * ((a - b) - (first - second)).abs() <= (first - second).abs()
+}
+
 pub fn key_labels(first: Amount, second: Amount, unit: Unit, style: Style) -> [Text; 2] {
+  claim tell_truth(result, first, second, unit, style)
+  claim if first != second { result[0] != result[1] }
+
   shown = match style {
     :full => (first, second)
     :short(fewest) => round_pair(first, second, fewest, unit)

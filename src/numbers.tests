@@ -3,8 +3,11 @@ fn short(first: Int, second: Int, digits: Digits) -> Text {
 }
 
 // Reads a label as a person would, sharing nothing with the code that wrote it.
-fn read_back(written: Str) -> Int {
-  var number = written.replace(",", "").replace("−", "-"), places = 4
+fn read_back(written: Str, unit: Unit = Unit {}) -> Int {
+  sign = if written.starts_with("−{unit.prefix}") { "−" } else { "" }
+  rest = written.strip_prefix("{sign}{unit.prefix}") else panic("no prefix")
+  bare = rest.strip_suffix(unit.suffix) else panic("no suffix")
+  var number = "{sign}{bare}".replace(",", "").replace("−", "-"), places = 4
   for at, letter in ["K", "M", "B", "T"] {
     if number.ends_with(letter) {
       _ = number.pop()
@@ -51,6 +54,18 @@ test "close values keep the digits that tell them apart" {
 
 test "a label says exactly its amount" (amount: Amount, style: Style) {
   expect read_back(label(amount, Unit {}, style)) == amount
+}
+
+test "a label says its amount in any unit" (
+  amount: Amount,
+  unit: Unit,
+  style: Style,
+  zeros: Digits,
+) {
+  // Only a round amount gets a letter.
+  for value in [Int(amount), amount - amount % 10.pow(zeros - 1)] {
+    expect read_back(label(value, unit, style), unit) == value
+  }
 }
 
 test "neighbors never share a label" (first: Amount, gap: i16, style: Style) {

@@ -1,6 +1,7 @@
 // A picture as data. Each piece says what it stands for, so that a finished picture can be checked
 // against the rules, and compared with the chart to see what's missing.
 import colors { Color }
+import unicode
 import ./font { Font }
 import ./geometry { Point, Rect }
 
@@ -78,7 +79,29 @@ pub fn Drawing.texts(self, role: Role) -> List<Text> {
   @labels.filter(label => label.role == role).map(label => label.text)
 }
 
-// Whether the lines in this role spell out all of the text, wherever they were broken.
-pub fn Drawing.says(self, role: Role, text: Str) -> Bool {
-  @texts(role).join("").replace(" ", "") == text.replace(" ", "")
+// Whether the lines in this role are exactly the text, wherever they were broken.
+pub fn Drawing.says(self, role: Role, text: Str) -> Bool { spells(@texts(role), text) }
+
+// Reads lines as a person does, taking each break for a space. This checks `Font.wrap`, so it
+// shares no code with that.
+fn spells(lines: [Text], text: Str) -> Bool {
+  var rest = text
+  for at, line in lines {
+    if at > 0 and not runs_on(lines[at - 1], rest) {
+      rest = rest.strip_prefix(" ") else return false
+    }
+
+    rest = rest.strip_prefix(line) else return false
+  }
+
+  rest.is_empty()
+}
+
+// Chinese and Japanese run on from one line to the next with no space.
+fn runs_on(line: Str, rest: Str) -> Bool {
+  last = line.char_list().last() else return false
+  (next, _) = rest.decode_char(0) else return false
+  unicode.char_width(last) == 2
+    and unicode.char_width(next) == 2
+    and unicode.script(next) is not :hangul
 }

@@ -43,6 +43,12 @@ test "no line of the message may be lost or changed" {
   expect fault_after(drawing => drawing.labels[line].text = "$2M") == :message_lost
 }
 
+test "the message's spaces count" {
+  expect fault_after(drawing => drawing.labels[0].text = "$1. 3M") == :message_lost
+  expect fault_after(drawing => drawing.labels[1].text = "Online, Q 4") == :message_lost
+  expect fault_after(drawing => drawing.labels[4].text = "Source:company") == :message_lost
+}
+
 test "different key values may not look alike" {
   expect fault_after(drawing => drawing.labels[2].text = "$1.3M") == :keys_look_alike
 }

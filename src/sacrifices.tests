@@ -37,6 +37,12 @@ test "a strip of one line lists everything but the message" {
   ]
 }
 
+test "a short headline is listed even if it only lacks a space" {
+  chart = Chart { ..samples.sales(), headline: "On line wins", short_headline: "Online wins" }
+  :made(composition) = compose.fit(chart, samples.size(320, 50)) else panic("it fits")
+  expect list(chart, composition.ad).has(:headline_shortened)
+}
+
 test "each piece of the chart is either on show or on the list, and never both" {
   chart = samples.sales()
   ad = ad_at(each(120, 200, 320, 728), each(60, 90, 125, 250, 600))

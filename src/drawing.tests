@@ -1,0 +1,42 @@
+test "a break stands for one space" {
+  expect spells(["Net of returns"], "Net of returns")
+  expect spells(["Net", "of returns"], "Net of returns")
+  expect spells(["USD", "1,284"], "USD 1,284")
+}
+
+test "no space may be lost, added or moved" {
+  expect not spells([each("Q12026", "Q1  2026", "Q12 026", " Q1 2026", "Q1 2026 ")], "Q1 2026")
+}
+
+test "a break may not cut a word or a number" {
+  expect not spells(["$1,2", "84"], "$1,284")
+  expect not spells(["−", "€12"], "−€12")
+  expect not spells(["매출", "액"], "매출액")
+}
+
+test "Japanese may break with or without a space" {
+  expect spells(["売上", "前年比"], each("売上前年比", "売上 前年比"))
+}
+
+test "every line has to be there, once and in order" {
+  expect not spells([], "Net of")
+  expect not spells(["Net"], "Net of")
+  expect not spells(["of", "Net"], "Net of")
+  expect not spells(["Net", "of", "of"], "Net of")
+}
+
+table Piece | text: Str {
+  space     | " "
+  word      | "café"
+  number    | "−1,284.5"
+  japanese  | "売上、"
+  korean    | "매출"
+  emoji     | "📈"
+  no_break  | "\u{a0}"
+}
+
+// The program would stop if it didn't.
+test "wrapped text spells what it did" (pieces: List<Piece>, other: Text, width: u8) {
+  text = (pieces.map(piece => piece.text).join("") + other).words().list().join(" ")
+  if Font { size: 10 }.wrap(text, width) is some(lines) { expect spells(lines, text) }
+}

@@ -43,6 +43,13 @@ fn why_refused(chart: Chart, space: Space, min_text: Int) -> Refusal {
 }
 
 pub fn fit(chart: Chart, size: AdSize) -> Outcome {
+  // An ad is of the size that was asked for, and has the true message to at least two digits.
+  claim if result is :made(composition) {
+    composition.ad.size == size
+      and preflight.tells_message(composition.ad.drawing, chart, composition.detail.number_style())
+      and composition.detail.number_style() is :full | :short(2..=3)
+  }
+
   space = Space(size)
   var detail = Detail.full(chart.notes.size)
   loop {

@@ -1,6 +1,6 @@
 // The last check of an ad. The layout may propose any drawing, but only `approve` can make an Ad,
 // and only an Ad can be written as SVG.
-import ./chart { AdSize, Chart }
+import ./chart { AdSize, Chart, KeyValue }
 import ./drawing { Drawing, Label }
 import ./geometry { Rect }
 import ./numbers { Style }
@@ -11,6 +11,10 @@ pub type Ad { pub readonly size: AdSize, pub readonly drawing: Drawing }
   // No pixel of any text or mark is in a reserved area, or outside the ad.
   claim every label in @drawing.labels { is_in_free_space(label.bounds(), @size) }
   claim every mark in @drawing.marks { is_in_free_space(mark.bounds(), @size) }
+  // No pixel belongs to two texts.
+  claim every at, label in @drawing.labels {
+    every earlier in 0..at { are_apart(@drawing.labels[earlier].bounds(), label.bounds()) }
+  }
   // Every line of a category's name is centered on the data that it names.
   claim every label in @drawing.labels { is_in_place(label, category_boxes(@drawing)) }
 
@@ -38,7 +42,15 @@ fn is_clear(rect: Rect, size: AdSize) -> Bool {
   size.bounds().contains(rect) and size.reserved.all(area => not area.overlaps(rect))
 }
 
+spec fn are_apart(a: Rect, b: Rect) -> Bool {
+  every x: Int, y: Int { not (a.covers(x, y) and b.covers(x, y)) }
+}
+
 fn has_collision(drawing: Drawing) -> Bool {
+  claim result or every at, label in drawing.labels {
+    every earlier in 0..at { are_apart(drawing.labels[earlier].bounds(), label.bounds()) }
+  }
+
   rects = drawing.labels.map(label => label.bounds())
   for at, rect in rects {
     if rects[..at].any(earlier => earlier.overlaps(rect)) { return true }
@@ -79,17 +91,45 @@ fn is_in_place(label: Label, categories: [Rect]) -> Bool {
   ((name.left + name.right) - (category.left + category.right)).abs() <= 2
 }
 
+// It words the caption itself, so that a slip in `Chart.caption` can't pass.
+fn has_caption(drawing: Drawing, chart: Chart, side: Int) -> Bool {
+  KeyValue { series, category } = chart.keys[side]
+  drawing.says(:key_caption(side), "{chart.series[series].name}, {chart.categories[category].text}")
+}
+
+// Whether the drawing has the source note, and these two labels with their captions.
+fn has_wording(drawing: Drawing, chart: Chart, labels: [Text; 2]) -> Bool {
+  drawing.says(:source, chart.source)
+    and [0, 1].all(
+      side => drawing.says(:key_value(side), labels[side]) and has_caption(drawing, chart, side)
+    )
+}
+
+// The message, as a reader takes it. This goes by the chart's own values and by how the labels
+// read, and not by the code that wrote them.
+pub spec fn tells_message(drawing: Drawing, chart: Chart, style: Style) -> Bool {
+  first = true_value(chart, chart.keys[0]) else return false
+  second = true_value(chart, chart.keys[1]) else return false
+  any labels: [Text; 2] {
+    numbers.tell_truth(labels, first, second, chart.unit, style)
+      and has_wording(drawing, chart, labels)
+  }
+}
+
+spec fn true_value(chart: Chart, key: KeyValue) -> Int? {
+  Int(try (try chart.series.get(key.series)).values.get(key.category))
+}
+
 fn carries_message(drawing: Drawing, chart: Chart, style: Style) -> Bool {
-  labels = chart.key_labels(style)
-  drawing.says(:source, chart.source) and [0, 1].all(side => {
-    drawing.says(:key_value(side), labels[side])
-      and drawing.says(:key_caption(side), chart.caption(chart.keys[side]))
-  })
+  claim if result { tells_message(drawing, chart, style) }
+
+  has_wording(drawing, chart, chart.key_labels(style))
 }
 
 pub fn approve(chart: Chart, size: AdSize, style: Style, take drawing: Drawing) -> Ad {
   claim if succeeds { result.size == size and result.drawing == old drawing }
   claim if succeeds { carries_message(result.drawing, chart, style) }
+  claim if succeeds { tells_message(result.drawing, chart, style) }
   claim if succeeds { not has_collision(result.drawing) }
   claim if succeeds and chart.amount(chart.keys[0]) != chart.amount(chart.keys[1]) {
     result.drawing.texts(:key_value(0)) != result.drawing.texts(:key_value(1))

@@ -49,6 +49,15 @@ test "the message's spaces count" {
   expect fault_after(drawing => drawing.labels[4].text = "Source:company") == :message_lost
 }
 
+test "the key values may not change places" {
+  fault = fault_after(drawing => {
+    drawing.labels[0].text = "$962K"
+    drawing.labels[2].text = "$1.3M"
+  })
+
+  expect fault == :message_lost
+}
+
 test "different key values may not look alike" {
   expect fault_after(drawing => drawing.labels[2].text = "$1.3M") == :keys_look_alike
 }

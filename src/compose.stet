@@ -21,6 +21,17 @@ pub table Refusal        | reason: Str {
 pub type Outcome = made(Composition) | refused(Refusal)
 
 fn best_layout(chart: Chart, detail: Detail, space: Space, min_text: Int) -> Layout? {
+  // Text is only made smaller at its step or later, and only if no natural size fits.
+  claim if space.largest() returns room {
+    if layout.best(chart, detail, space, typography.natural(room, min_text)) is some(natural) {
+      result == natural
+    } else if detail.has_reached(:small_text) {
+      result == layout.best(chart, detail, space, typography.shrunken(room, min_text))
+    } else {
+      result is none
+    }
+  }
+
   room = space.largest() catch NoRoom {} { return none }
   found = layout.best(chart, detail, space, typography.natural(room, min_text))
   if found is not none or not detail.has_reached(:small_text) { return found }
@@ -50,9 +61,34 @@ pub fn fit(chart: Chart, size: AdSize) -> Outcome {
       and composition.detail.number_style() is :full | :short(2..=3)
   }
 
+  // It stops at the first step that fits, and the ad is that step's layout.
+  claim if result is :made(composition) {
+    composition.detail.notes_given == chart.notes.size
+      and best_layout(chart, composition.detail, Space(size), size.min_text)?.drawing
+        == composition.ad.drawing
+  }
+
+  claim every step: Detail {
+    if result is :made(composition) and step.comes_before(composition.detail) {
+      best_layout(chart, step, Space(size), size.min_text) is none
+    }
+  }
+
+  // A size is refused only once every step has failed.
+  claim every step: Detail {
+    if result is :refused(_) and step.notes_given == chart.notes.size {
+      best_layout(chart, step, Space(size), size.min_text) is none
+    }
+  }
+
   space = Space(size)
   var detail = Detail.full(chart.notes.size)
   loop {
+    invariant detail.notes_given == chart.notes.size
+    invariant every step: Detail {
+      if step.comes_before(detail) { best_layout(chart, step, space, size.min_text) is none }
+    }
+
     if best_layout(chart, detail, space, size.min_text) is some(found) {
       ad = preflight.approve(chart, size, detail.number_style(), found.drawing) catch fault {
         panic("the layout broke a rule: {fault}")

@@ -27,10 +27,20 @@ pub type Detail {
   claim if Int(@stage) > Int(Stage.fewer_notes) { @notes_kept == 0 }
 
 pub fn Detail.full(notes_given: Size) -> Detail {
+  claim result.notes_given == notes_given
+  claim every other: Detail { not other.comes_before(result) }
+
   Detail { stage: :everything, notes_kept: notes_given, notes_given }
 }
 
 pub fn Detail.has_reached(self, stage: Stage) -> Bool { Int(@stage) >= Int(stage) }
+
+// Whether it's an earlier step than `later`, for the same number of notes.
+pub spec fn Detail.comes_before(self, later: Detail) -> Bool {
+  @notes_given == later.notes_given
+    and (Int(@stage) < Int(later.stage)
+      or (@stage == later.stage and @notes_kept > later.notes_kept))
+}
 
 // Gives up one more thing, if there's anything left to give up.
 pub fn Detail.reduced(self) -> Detail? {
@@ -38,6 +48,13 @@ pub fn Detail.reduced(self) -> Detail? {
   claim if result is some(next) {
     (Int(next.stage) == Int(@stage) + 1 and next.notes_kept == @notes_kept)
       or (next.stage == @stage and next.notes_kept == @notes_kept - 1)
+  }
+
+  // No step is skipped.
+  claim if result is some(next) {
+    every other: Detail {
+      other.comes_before(next) == (other == self or other.comes_before(self))
+    }
   }
 
   if @stage is :fewer_notes and @notes_kept > 0 {

@@ -42,6 +42,15 @@ fn arrangements(has_legend: Bool) -> List<Arrangement> {
   all
 }
 
+fn Content.new(chart: Chart, detail: Detail) -> Content {
+  Content {
+    chart,
+    detail,
+    key_labels: chart.key_labels(detail.number_style()),
+    plot: Plot(chart, detail),
+  }
+}
+
 fn Content.headline(self, typography: Typography, max_width: Int) -> Block? {
   short = @chart.short_headline else @chart.headline
   text = if @detail.has_reached(:short_headline) { short } else { @chart.headline }
@@ -148,22 +157,49 @@ fn Content.attempt(
   Candidate { layout, frame: none, merit: text_merit(typography) * F64(used.area()).pow(0.2) }
 }
 
-// Returns none if no arrangement fits, with any of these sizes of text.
-pub fn best(chart: Chart, detail: Detail, space: Space, choices: [Typography]) -> Layout? {
-  content = Content {
-    chart,
-    detail,
-    key_labels: chart.key_labels(detail.number_style()),
-    plot: Plot(chart, detail),
+fn Content.candidates(
+  self,
+  space: Space,
+  tried: [Arrangement],
+  choices: [Typography],
+) -> List<Candidate> {
+  claim result.is_empty() == every arrangement in tried {
+    every typography in choices { @attempt(space, arrangement, typography) fails NoRoom {} }
   }
 
   var candidates = List<Candidate>()
-  for arrangement in arrangements(content.plot.has_legend()) {
-    for typography in choices {
-      candidates.push(content.attempt(space, arrangement, typography) catch NoRoom {} { continue })
+  for at, arrangement in tried {
+    invariant candidates.is_empty() == every earlier in 0..at {
+      every typography in choices { @attempt(space, tried[earlier], typography) fails NoRoom {} }
+    }
+
+    for index, typography in choices {
+      invariant candidates.is_empty()
+        == ((every earlier in 0..at {
+          every choice in choices { @attempt(space, tried[earlier], choice) fails NoRoom {} }
+        })
+          and every earlier in 0..index {
+            @attempt(space, arrangement, choices[earlier]) fails NoRoom {}
+          })
+
+      candidates.push(@attempt(space, arrangement, typography) catch NoRoom {} { continue })
     }
   }
 
+  candidates
+}
+
+// Returns none if no arrangement fits, with any of these sizes of text.
+pub fn best(chart: Chart, detail: Detail, space: Space, choices: [Typography]) -> Layout? {
+  claim (result is none)
+    == every arrangement in arrangements(Content(chart, detail).plot.has_legend()) {
+      every typography in choices {
+        Content(chart, detail).attempt(space, arrangement, typography) fails NoRoom {}
+      }
+    }
+
+  content = Content(chart, detail)
+  candidates = content.candidates(space, arrangements(content.plot.has_legend()), choices)
   winner =
     try candidates.max_by(candidate => candidate.merit * candidate.layout.arrangement.appeal())
   var layout = winner.layout

@@ -12,3 +12,10 @@ test "a poster has its title on top, and a banner has it at the side" {
 }
 
 test "no arrangement fits everything into a phone banner" { expect in_full(320, 50) is none }
+
+test "every place for the title is tried with every place for the legend and the figures" {
+  legend: Edge? = each(none, :top, :bottom, :right)
+  title = each(Title.top, :column_with_footer(25), :column_over_footer(64))
+  wanted = Arrangement { title, legend, figures: each(Position.all), form: each(Form.all) }
+  expect arrangements(has_legend: legend is not none).has(wanted)
+}

@@ -1,6 +1,10 @@
 # Notes
 
 ## Open questions about the spec
+- Does rule 5's "doesn't come back" cover ticks and text size? Today it doesn't. From their steps on,
+  they're cut only as far as the layout needs, so an ad that drops a long note may have all its ticks
+  and full-size text, though its numbers stay short. Read strictly, it would have two ticks and the
+  smallest text, however much room was left.
 - May a category's name use the margin, to keep a size's axes? No. It may reach under the value
   labels and the key figures, but stays inside the rectangle that the plot shares with them.
 

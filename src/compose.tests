@@ -1,9 +1,9 @@
 import random
-import ./chart { KeyValue, Kind, Series }
+import ./axes { Scale }
+import ./chart { Kind }
 import ./detail { Stage }
-import ./font { Measured }
 import ./geometry { Rect }
-import ./numbers { Amount }
+import ./numbers
 import ./report { Entry }
 import ./samples
 
@@ -109,49 +109,12 @@ test "thinned regions stand under their own bars" {
   expect misplaced_names(samples.regions(), size) == []
 }
 
-// Includes losses, ties, all zeros, a single category and the largest values.
-fn random_chart(edit rng: random.Rng) -> Chart {
-  var chart = Chart {
-    ..samples.sales(),
-    series: [],
-    kind: if rng.below(2) == 0 { :lines } else { :bars },
-  }
-
-  count = [1, 2, 5, 12, 60][rng.below(5)]
-  chart.categories = List.filled_by(count, index => Measured("Week {index}"))
-  reach = [0, 3, 900 * numbers.one, 5_000_000 * numbers.one, numbers.max_amount][rng.below(5)]
-  low = -reach * rng.below(3) / 2
-  for index in 0..2 + rng.below(4) {
-    var values = List<Amount>()
-    for _ in 0..count { values.push(low + rng.below(reach + 1)) }
-    chart.series.push(Series { name: "Shop {index}", color: palette.series_color(index), values })
-  }
-
-  chart.keys = [
-    KeyValue { series: 0, category: rng.below(count) },
-    KeyValue { series: rng.below(2), category: rng.below(count) },
-  ]
-  chart
-}
-
-fn random_size(edit rng: random.Rng) -> AdSize {
-  width = 1 + rng.below([200, 700, 3000][rng.below(3)])
-  height = 1 + rng.below([100, 400, 3000][rng.below(3)])
-  var size = AdSize { ..samples.size(width, height), min_text: 1 + rng.below(20) }
-  for _ in 0..rng.below(4) {
-    (x, y) = (rng.below(width), rng.below(height))
-    size.reserved.push(Rect.at(x, y, 1 + rng.below(width - x), 1 + rng.below(height - y)))
-  }
-
-  size
-}
-
 // `fit` panics if a layout fails its preflight, so this tries every rule that's checked there.
 test "any chart in any size keeps its message, or is refused" (seed: u32) {
   set_time_limit(120s)
   var rng = random.new(seed)
-  chart = random_chart(edit rng)
-  size = random_size(edit rng)
+  chart = samples.random_chart(edit rng)
+  size = samples.random_size(edit rng)
   match fit(chart, size) {
     :made(composition) => expect composition.ad.drawing.texts(:source).join(" ") == chart.source
     :refused(_) => {
@@ -166,7 +129,93 @@ test "any chart in any size keeps its message, or is refused" (seed: u32) {
 test "names of any length pass the preflight" (seed: u32) {
   set_time_limit(120s)
   var rng = random.new(seed)
-  var chart = random_chart(edit rng)
+  var chart = samples.random_chart(edit rng)
   chart.categories = samples.random_names(edit rng, chart.categories.size)
   expect fit(chart, samples.size(200 + rng.below(600), 200 + rng.below(400))) is :made(_)
+}
+
+// What README.md says is left of a chart at each step.
+fn expect_follows(chart: Chart, step: Detail, drawing: Drawing) {
+  ticks = drawing.texts(:value_tick)
+  style: numbers.Style = if step.has_reached(:two_digits) {
+    :short(2)
+  } else if step.has_reached(:three_digits) {
+    :short(3)
+  } else {
+    :full
+  }
+
+  for side, label in chart.key_labels(style) {
+    expect drawing.texts(:key_value(side)).join(" ") == label
+  }
+
+  all_ticks = Scale(chart.series.flat_map(series => series.values))
+    .ticks()
+    .map(tick => numbers.label(tick, chart.unit, style))
+  var named = 0
+  for index, category in chart.categories {
+    if not drawing.has(:category_tick(index)) { continue }
+    expect drawing.texts(:category_tick(index)).join(" ") == category.text
+    named += 1
+  }
+
+  if step.has_reached(:no_axes) {
+    expect ticks.is_empty() and named == 0
+  } else if step.has_reached(:thin_ticks) {
+    expect ticks.size >= 2 and ticks == all_ticks.filter(tick => ticks.has(tick))
+    expect named >= min(2, chart.categories.size)
+  } else {
+    expect ticks == all_ticks and named == chart.categories.size
+  }
+
+  for index, note in chart.notes {
+    expect drawing.texts(:note(index)).join(" ") == if index < step.notes_kept { note } else { "" }
+  }
+
+  var headline = chart.headline
+  if step.has_reached(:short_headline) { headline = chart.short_headline else chart.headline }
+  if step.has_reached(:no_headline) { headline = "" }
+  expect drawing.texts(:headline).join(" ") == headline
+
+  var has_other_series = false
+  for index, _ in chart.series {
+    is_key = index == chart.keys[0].series or index == chart.keys[1].series
+    is_kept = not step.has_reached(if is_key { :two_bars } else { :key_series_only })
+    expect drawing.marks.any(mark => mark.subject == :series(index)) == is_kept
+    if is_kept and not is_key { has_other_series = true }
+  }
+
+  legend = if has_other_series { chart.series.map(series => series.name).join(" ") } else { "" }
+  expect drawing.texts(:legend).join(" ") == legend
+
+  key_bars = drawing.marks.count(mark => mark.subject is :key(_) and mark.shape is :block(_))
+  expect key_bars == if step.stage is :two_bars { 2 } else { 0 }
+}
+
+test "each step's layout gives up what that step says, and nothing more" (seed: u32) {
+  set_time_limit(120s)
+  var rng = random.new(seed)
+  chart = samples.varied_chart(edit rng)
+  space = Space(samples.size(150 + rng.below(900), 80 + rng.below(400)))
+  for step in samples.steps(chart) {
+    found = best_layout(chart, step, space, 10) else continue
+    expect_follows(chart, step, found.drawing)
+  }
+}
+
+test "a note that can never fit costs the digits, but not the ticks or the text's size" {
+  chart = Chart { ..samples.sales(), notes: ["w".repeat(300)] }
+  expect printed(chart, samples.size(1080, 1080)).lines()[1..] == [
+    "  Shortened $1,284,500 to $1.3M",
+    "  Shortened $962,300 to $962K",
+    "  Shortened the axis numbers",
+    "  Dropped the note “{chart.notes[0]}”",
+    "1 size made, 0 refused",
+  ]
+}
+
+test "a headline that can never fit costs the plot, but not the ad" {
+  chart = Chart { ..samples.sales(), headline: "w".repeat(300), short_headline: none }
+  drawing = drawn(chart, samples.size(1080, 1080))
+  expect drawing.marks.is_empty() and not drawing.has(:headline)
 }

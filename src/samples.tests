@@ -1,6 +1,7 @@
 // A chart and sizes for the tests to share.
 import random
 import ./chart { AdSize, Chart, KeyValue, Series }
+import ./detail { Detail }
 import ./font { Measured }
 import ./geometry { Rect }
 import ./numbers { Amount, Unit }
@@ -94,4 +95,67 @@ pub fn random_names(edit rng: random.Rng, count: Int) -> List<Measured> {
 
 pub fn size(width: Int, height: Int, reserved: [Rect] = []) -> AdSize {
   AdSize { name: "ad", width, height, min_text: 10, reserved }
+}
+
+// Includes losses, ties, all zeros, a single category and the largest values.
+pub fn random_chart(edit rng: random.Rng) -> Chart {
+  var chart = Chart { ..sales(), series: [], kind: if rng.below(2) == 0 { :lines } else { :bars } }
+
+  count = [1, 2, 5, 12, 60][rng.below(5)]
+  chart.categories = List.filled_by(count, index => Measured("Week {index}"))
+  reach = [0, 3, 900 * numbers.one, 5_000_000 * numbers.one, numbers.max_amount][rng.below(5)]
+  low = -reach * rng.below(3) / 2
+  for index in 0..2 + rng.below(4) {
+    var values = List<Amount>()
+    for _ in 0..count { values.push(low + rng.below(reach + 1)) }
+    chart.series.push(Series { name: "Shop {index}", color: palette.series_color(index), values })
+  }
+
+  chart.keys = [
+    KeyValue { series: 0, category: rng.below(count) },
+    KeyValue { series: rng.below(2), category: rng.below(count) },
+  ]
+  chart
+}
+
+pub fn random_size(edit rng: random.Rng) -> AdSize {
+  width = 1 + rng.below([200, 700, 3000][rng.below(3)])
+  height = 1 + rng.below([100, 400, 3000][rng.below(3)])
+  var made = AdSize { ..size(width, height), min_text: 1 + rng.below(20) }
+  for _ in 0..rng.below(4) {
+    (x, y) = (rng.below(width), rng.below(height))
+    made.reserved.push(Rect.at(x, y, 1 + rng.below(width - x), 1 + rng.below(height - y)))
+  }
+
+  made
+}
+
+// A random chart that also varies its unit, its notes, its names and its short headline.
+pub fn varied_chart(edit rng: random.Rng) -> Chart {
+  chart = random_chart(edit rng)
+  units = [
+    Unit {},
+    Unit { prefix: "€" },
+    Unit { suffix: "%" },
+    Unit { prefix: "£", suffix: "M" },
+    Unit { prefix: "USD ", suffix: " a year" },
+  ]
+
+  notes = chart.notes + ["Before tax."]
+  Chart {
+    ..chart,
+    unit: units[rng.below(units.size)],
+    notes: notes[..rng.below(4)],
+    short_headline: if rng.below(2) == 0 { chart.short_headline } else { none },
+    categories: random_names(edit rng, chart.categories.size),
+  }
+}
+
+// Every step for this chart, in order.
+pub fn steps(chart: Chart) -> List<Detail> {
+  var all = List<Detail>(), step = Detail.full(chart.notes.size)
+  loop {
+    all.push(step)
+    step = step.reduced() else return all
+  }
 }

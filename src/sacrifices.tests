@@ -1,4 +1,7 @@
+import random
+import ./axes { Scale }
 import ./compose
+import ./layout
 import ./samples
 
 fn ad_at(width: Int, height: Int) -> Ad {
@@ -56,4 +59,86 @@ test "each piece of the chart is either on show or on the list, and never both" 
   expect shown.contains("Trade") != listed.contains("Trade")
   expect shown.contains("Q1 Q2 Q3 Q4")
     != ["category", "axes", "plot"].any(word => listed.contains(word))
+}
+
+// The axes' losses. How far they're thinned is up to the layout, so that's counted in the drawing.
+fn expected_of_axes(chart: Chart, step: Detail, drawing: Drawing) -> List<Text> {
+  var lines = List<Text>()
+  ticks = Scale(chart.series.flat_map(series => series.values)).ticks()
+  kept = ticks
+    .map(
+      tick => (
+        numbers.label(tick, chart.unit, :full),
+        numbers.label(tick, chart.unit, step.number_style()),
+      )
+    )
+    .filter(((_, shown)) => drawing.texts(:value_tick).has(shown))
+  if kept.any(((exact, shown)) => exact != shown) { lines.push("Shortened the axis numbers") }
+  if kept.size < ticks.size {
+    lines.push("Thinned value ticks from {ticks.size} to {kept.size}")
+  }
+
+  total = chart.categories.size
+  named = List.filled_by(total, index => index).count(index => drawing.has(:category_tick(index)))
+  if named < total {
+    lines.push("Thinned category labels from {total} to {named}")
+  }
+
+  lines
+}
+
+// A model of the list. It goes by the step that was taken, where the real one goes by the drawing.
+fn expected(chart: Chart, step: Detail, is_shrunk: Bool, drawing: Drawing) -> List<Text> {
+  var lines = List<Text>()
+  for side, exact in chart.key_labels(:full) {
+    shown = chart.key_labels(step.number_style())[side]
+    if shown != exact { lines.push("Shortened {exact} to {shown}") }
+  }
+
+  if not step.has_reached(:no_axes) { lines += expected_of_axes(chart, step, drawing) }
+  if is_shrunk {
+    source = drawing.labels.first_where(label => label.role is :source) else panic("no source")
+    lines.push("Made text smaller (the smallest is {source.font.size} px)")
+  }
+
+  for note in chart.notes[step.notes_kept..] { lines.push("Dropped the note “{note}”") }
+  has_headline = not step.has_reached(:no_headline)
+  if has_headline and step.has_reached(:short_headline) and chart.short_headline is not none {
+    lines.push("Used the short headline")
+  }
+
+  if step.has_reached(:no_axes) { lines.push("Dropped the axes") }
+  key_names = chart.keys.map(key => chart.series[key.series].name)
+  others = chart.series.filter(series => not key_names.has(series.name))
+  if step.has_reached(:key_series_only) and not others.is_empty() {
+    for series in others { lines.push("Dropped the series “{series.name}”") }
+    lines.push("Dropped the legend")
+  }
+
+  if step.stage is :two_bars { lines.push("Reduced the plot to the two key bars") }
+  if step.has_reached(:no_plot) { lines.push("Dropped the plot") }
+  if not has_headline { lines.push("Dropped the headline") }
+
+  lines
+}
+
+test "any chart at any step lists all that it gave up, and nothing else" (seed: u32) {
+  set_time_limit(120s)
+  var rng = random.new(seed)
+  chart = samples.varied_chart(edit rng)
+  size = samples.size(150 + rng.below(900), 80 + rng.below(400))
+  space = Space(size)
+  for step in samples.steps(chart) {
+    is_shrunk = step.has_reached(:small_text) and rng.below(2) == 0
+    choices = if is_shrunk {
+      typography.shrunken(space.largest(), 10)
+    } else {
+      typography.natural(space.largest(), 10)
+    }
+
+    found = layout.best(chart, step, space, [choices[rng.below(choices.size)]]) else continue
+    ad = preflight.approve(chart, size, step.number_style(), found.drawing)
+    expect list(chart, ad).map(sacrifice => sacrifice.description())
+      == expected(chart, step, is_shrunk, ad.drawing)
+  }
 }

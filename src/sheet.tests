@@ -1,4 +1,6 @@
+import random
 import ./compose
+import ./sacrifices
 import ./samples
 
 fn entries_for(chart: Chart, sizes: [AdSize]) -> List<Entry> {
@@ -25,4 +27,27 @@ test "the sheet previews each ad, and lists each sacrifice and refusal under its
 test "a note that's wider than its card is still listed in full" {
   chart = Chart { ..samples.sales(), notes: ["w".repeat(300)] }
   expect draw(chart, entries_for(chart, [samples.size(300, 250)])).contains(chart.notes[0])
+}
+
+test "any chart's sheet and printed list have every sacrifice under its size" (seed: u32) {
+  set_time_limit(120s)
+  var rng = random.new(seed)
+  chart = samples.varied_chart(edit rng)
+  sizes = ["first", "second"].map(name => AdSize { ..samples.random_size(edit rng), name })
+  entries = entries_for(chart, sizes)
+  sheet = words_in(draw(chart, entries))
+  for entry in entries {
+    :made(composition) = entry.outcome else {
+      expect sheet.contains(entry.verdict())
+      continue
+    }
+
+    var losses = sacrifices.list(chart, composition.ad).map(sacrifice => sacrifice.description())
+    if losses.is_empty() { losses.push("Nothing given up") }
+
+    caption = "{entry.heading()} {entry.verdict()} • {losses.join(" • ")}"
+    expect sheet.replace(" (scaled down)", "").contains(caption)
+    expect report.text(chart, entries)
+      .contains("{entry.heading()}: {entry.verdict()}\n  {losses.join("\n  ")}\n")
+  }
 }

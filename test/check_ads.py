@@ -9,7 +9,7 @@ from xml.etree import ElementTree
 
 sys.dont_write_bytecode = True
 from check_message import check_message
-from check_space import check_space
+from check_space import check_sheet, check_space
 
 brief = json.loads(Path(sys.argv[1]).read_text(encoding="utf-8"))
 folder = Path(sys.argv[2])
@@ -56,6 +56,7 @@ def check_names(name, texts):
     assert all(abs(mark - place) <= 1 for mark, place in zip(marks, sorted(named))), name
 
 
+check_sheet(ElementTree.parse(folder / "contact-sheet.svg").getroot())
 sheet = " ".join(text.text for text in elements_of("contact-sheet", "text"))
 assert sheet.count("REFUSED") == len(refused)
 for size in brief["sizes"]:

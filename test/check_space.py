@@ -27,6 +27,10 @@ def overlap(a, b):
     return a.left < b.right and b.left < a.right and a.top < b.bottom and b.top < a.bottom
 
 
+def is_inside(box, width, height):
+    return 0 <= box.left <= box.right <= width and 0 <= box.top <= box.bottom <= height
+
+
 def rect_box(rect):
     x, y, width, height = lengths(rect, "x y width height")
     return Box(x, y, x + width, y + height)
@@ -76,11 +80,22 @@ def check_space(svg, size, min_text):
     reserved = [rect_box(area) for area in size.get("reserved", [])]
     for element in drawn:
         for box in boxes(element):
-            is_inside = 0 <= box.left <= box.right <= width and 0 <= box.top <= box.bottom <= height
-            assert is_inside, f"outside the ad: {kind(element)} at {box}"
+            assert is_inside(box, width, height), f"outside the ad: {kind(element)} at {box}"
             assert not any(overlap(box, area) for area in reserved), f"in a reserved area: {kind(element)} at {box}"
 
     texts = [element for element in drawn if kind(element) == "text"]
     for text in texts:
         assert int(text.get("font-size")) >= min_text, f"too small: {text.text}"
     check_texts_apart(texts)
+
+
+def check_sheet(svg):
+    """A sacrifice isn't listed if it's off the sheet, or under other text or a preview."""
+    width, height = lengths(svg, "width height")
+    texts = [element for element in svg if kind(element) == "text"]
+    previews = [rect_box(element) for element in svg if kind(element) == "svg"]
+    check_texts_apart(texts)
+    for text in texts:
+        box = text_box(text)
+        assert is_inside(box, width, height), f"outside the sheet: {text.text}"
+        assert not any(overlap(box, preview) for preview in previews), f"on a preview: {text.text}"

@@ -42,7 +42,15 @@ pub fn Sacrifice.description(self) -> Text {
   }
 }
 
+spec fn lists_shortened(found: [Sacrifice], label: Str) -> Bool {
+  any sacrifice in found { sacrifice is :key_shortened(exact, _) and exact == label }
+}
+
 fn of_keys(chart: Chart, drawing: Drawing) -> List<Sacrifice> {
+  claim every side, exact in chart.key_labels(:full) {
+    drawing.says(:key_value(side), exact) or lists_shortened(result, exact)
+  }
+
   var found = List<Sacrifice>()
   for side, exact in chart.key_labels(:full) {
     shown = drawing.texts(:key_value(side)).join(" ")
@@ -91,7 +99,18 @@ fn of_text_size(ad: Ad) -> Sacrifice? {
   :text_shrunk(ad.drawing.labels.map(label => label.font.size).min() else panic("an ad has text"))
 }
 
+spec fn is_plotted(drawing: Drawing, series: Int) -> Bool {
+  any mark in drawing.marks { mark.subject is :series(index) and index == series }
+}
+
 fn of_plot(chart: Chart, drawing: Drawing) -> List<Sacrifice> {
+  claim drawing.has(:value_tick) or result.has(:axes_dropped)
+  claim every index, series in chart.series {
+    is_plotted(drawing, index)
+      or result.has(:series_dropped(series.name))
+      or (chart.is_key_series(index) and (result.has(:plot_reduced) or result.has(:plot_dropped)))
+  }
+
   plotted = Set.of(drawing.marks.filter_map(mark => if mark.subject is :series(index) {
     index
   } else {
@@ -121,11 +140,33 @@ fn of_plot(chart: Chart, drawing: Drawing) -> List<Sacrifice> {
 
 // They're in the order in which they were given up.
 pub fn list(chart: Chart, ad: Ad) -> List<Sacrifice> {
+  // Each of these parts of the chart is in the ad, or on the list.
+  claim every side, exact in chart.key_labels(:full) {
+    ad.drawing.says(:key_value(side), exact) or lists_shortened(result, exact)
+  }
+
+  claim every index, note in chart.notes {
+    ad.drawing.says(:note(index), note) or result.has(:note_dropped(note))
+  }
+
+  claim ad.drawing.says(:headline, chart.headline)
+    or result.has(if ad.drawing.has(:headline) { :headline_shortened } else { :headline_dropped })
+  claim ad.drawing.has(:value_tick) or result.has(:axes_dropped)
+  claim every index, series in chart.series {
+    is_plotted(ad.drawing, index)
+      or result.has(:series_dropped(series.name))
+      or (chart.is_key_series(index) and (result.has(:plot_reduced) or result.has(:plot_dropped)))
+  }
+
   drawing = ad.drawing
   var found = of_keys(chart, drawing)
   if drawing.has(:value_tick) { found += of_ticks(chart, drawing) }
   if of_text_size(ad) is some(sacrifice) { found.push(sacrifice) }
   for index, note in chart.notes {
+    invariant every done in 0..index {
+      drawing.says(:note(done), chart.notes[done]) or found.has(:note_dropped(chart.notes[done]))
+    }
+
     if not drawing.says(:note(index), note) { found.push(:note_dropped(note)) }
   }
 

@@ -84,7 +84,7 @@ pub fn fit(chart: Chart, size: AdSize) -> Outcome {
   space = Space(size)
   var detail = Detail.full(chart.notes.size)
   loop {
-    invariant detail.notes_given == chart.notes.size
+    // Every step so far has failed.
     invariant every step: Detail {
       if step.comes_before(detail) { best_layout(chart, step, space, size.min_text) is none }
     }

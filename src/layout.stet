@@ -169,10 +169,6 @@ fn Content.candidates(
 
   var candidates = List<Candidate>()
   for at, arrangement in tried {
-    invariant candidates.is_empty() == every earlier in 0..at {
-      every typography in choices { @attempt(space, tried[earlier], typography) fails NoRoom {} }
-    }
-
     for index, typography in choices {
       invariant candidates.is_empty()
         == ((every earlier in 0..at {

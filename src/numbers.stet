@@ -87,7 +87,6 @@ fn round_to_digits(amount: Amount, digits: Digits, unit: Unit) -> Int {
   magnitude = amount.abs()
   dropped = ("{magnitude}".size - digits).clamp(0, unit.scale_for(magnitude).places)
   step = 10.pow(dropped)
-  proof power_is_pow10(dropped)
   proof rounding_is_near(magnitude, digits, dropped, step)
   amount.sign() * ((magnitude + step / 2) / step * step)
 }

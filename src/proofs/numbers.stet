@@ -17,9 +17,6 @@ proof fn rounding_is_near(magnitude: Int, digits: Int, dropped: Int, step: Int) 
     digits_bound(magnitude)
     pow10_of_sum(dropped, digits)
     pow10_grows(dropped + digits, decimal(magnitude).size)
-    error = ((magnitude + step / 2) / step * step - magnitude).abs()
-    prove 2 * error <= step
-    prove 2 * error * pow10(digits) <= step * pow10(digits)
   }
 }
 
@@ -35,18 +32,11 @@ proof fn padding_reads_back(remainder: Int, places: Int) {
   claim is_fraction(zero_padded(remainder, places), remainder, places)
 
   number_reads_back(remainder, places)
-  if decimal(remainder).size > places {
-    digits_bound(remainder)
-    pow10_grows(places + 1, decimal(remainder).size)
-  }
 }
 
 proof fn last_zero_is_idle(digits: [u8], remainder: Int, places: Int) {
   require is_fraction(digits, remainder, places), digits.last() == '0'
   claim is_fraction(digits[..digits.size - 1], remainder, places)
-
-  prove value_of_digits(digits, 10) == 10 * value_of_digits(digits[..digits.size - 1], 10)
-  prove pow10(places - (digits.size - 1)) == 10 * pow10(places - digits.size)
 }
 
 spec fn with_fraction(whole: Int, fraction: [u8]) -> [u8] {
@@ -62,9 +52,7 @@ proof fn point_is_read(whole: Int, fraction: [u8], remainder: Int, places: Int) 
   claim reading.shifted(with_fraction(whole, fraction), places) == whole * pow10(places) + remainder
 
   decimal_without_commas(whole)
-  decimal_back(whole)
   cut_join(decimal_with_commas(whole), '.', fraction)
-  prove reading.digits(decimal(whole)) == whole
 }
 
 proof fn number_is_read(magnitude: Int, fraction: [u8], scale: Scale) {
@@ -75,10 +63,6 @@ proof fn number_is_read(magnitude: Int, fraction: [u8], scale: Scale) {
   claim reading.magnitude(with_fraction(magnitude / step, fraction) + scale.letter) == magnitude
 
   point_is_read(magnitude / step, fraction, magnitude % step, scale.places)
-  number = with_fraction(magnitude / step, fraction)
-  prove reading.shifted(number, scale.places) == magnitude
-  prove number.size > 0 and number[number.size - 1] <= '9'
-  prove (number + scale.letter)[..number.size] == number
 }
 
 // Even a prefix that starts with minus signs can't make a positive number look negative.
@@ -86,8 +70,6 @@ proof fn no_false_minus(text: [u8], prefix: [u8], at: Int) {
   require text.starts_with(prefix), text.starts_with(reading.minus + prefix), 0 <= at <= prefix.size
   decreases at
   claim text[at] >= 128
-
-  prove text[at] == (reading.minus + prefix)[at]
 
   if at >= 3 { no_false_minus(text, prefix, at - 3) }
 }
@@ -100,10 +82,4 @@ proof fn unit_is_read(number: [u8], prefix: [u8], suffix: [u8], magnitude: Int) 
   if (prefix + number).starts_with(reading.minus + prefix) {
     no_false_minus(prefix + number, prefix, prefix.size)
   }
-
-  prove (prefix + number + suffix).strip_suffix(suffix) == prefix + number
-  prove (prefix + number).strip_prefix(prefix) == number
-  prove (reading.minus + prefix + number + suffix).strip_suffix(suffix)
-    == reading.minus + prefix + number
-  prove (reading.minus + prefix + number).strip_prefix(reading.minus + prefix) == number
 }

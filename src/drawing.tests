@@ -1,3 +1,5 @@
+import ./palette
+
 test "a break stands for one space" {
   expect spells(["Net of returns"], "Net of returns")
   expect spells(["Net", "of returns"], "Net of returns")
@@ -39,4 +41,16 @@ table Piece | text: Str {
 test "wrapped text spells what it did" (pieces: List<Piece>, other: Text, width: u8) {
   text = (pieces.map(piece => piece.text).join("") + other).words().list().join(" ")
   if Font { size: 10 }.wrap(text, width) is some(lines) { expect spells(lines, text) }
+}
+
+fn box_of(take shape: Shape) -> Rect {
+  Mark { subject: :guide, shape, color: palette.ink }.bounds()
+}
+
+// The claims on an Ad are about these boxes.
+test "a mark's box holds all of its ink" {
+  expect box_of(:dot(Point { x: 20, y: 30 }, 6)) == Rect.at(14, 24, 12, 12)
+
+  peak: List<Point> = [Point { x: 10, y: 50 }, Point { x: 20, y: 10 }, Point { x: 30, y: 40 }]
+  expect box_of(:line(peak, each(5, 6), false)) == Rect { left: 7, top: 7, right: 33, bottom: 53 }
 }

@@ -19,3 +19,22 @@ test "every place for the title is tried with every place for the legend and the
   wanted = Arrangement { title, legend, figures: each(Position.all), form: each(Form.all) }
   expect arrangements(has_legend: legend is not none).has(wanted)
 }
+
+test "notes may squeeze the data to a seventh of the room, and no further" {
+  space = Space(samples.size(600, 600))
+  var chart = samples.sales(), field = space.largest()
+  loop {
+    chart.notes.push("One more note.")
+    step = samples.steps(chart).first_where(each => each.stage is :thin_ticks) else panic("no step")
+    arrangement = Arrangement { title: :top, legend: :top, figures: :beside, form: :stacked }
+    candidate = Content(chart, step)
+        .attempt(space, arrangement, Typography(10, 100, 10)) catch NoRoom {} {
+      break
+    }
+
+    field = candidate.frame?.field else panic("it has a plot")
+  }
+
+  // Each note takes 12 px.
+  expect 7 * field.width() * (field.height() - 12) < space.largest().area() <= 7 * field.area()
+}

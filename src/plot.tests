@@ -119,3 +119,14 @@ test "a name reaches under the figures only if they can stay above it" {
   expect captions.map(label => label.bounds().bottom).max() == name.at.y
   expect drawn(chart, :thin_ticks, 61)?.has(:category_tick(11)) == false
 }
+
+test "a plot fits with bars of 2 px, but not 1 px" {
+  plot = Plot(
+    Chart { ..samples.months(), series: List.filled(3, samples.months().series[0]) },
+    Detail.full(0),
+  )
+  (wide, narrow) = (Rect.at(0, 0, 90, 100), Rect.at(0, 0, 89, 100))
+  fonts = Typography(10, 100, 10)
+  expect plot.bar_width(wide) == 2 and plot.is_readable(wide, fonts, 0)
+  expect plot.bar_width(narrow) == 1 and not plot.is_readable(narrow, fonts, 0)
+}

@@ -46,6 +46,20 @@ test "a short headline is listed even if it only lacks a space" {
   expect list(chart, composition.ad).has(:headline_shortened)
 }
 
+fn listed_without(text: Str) -> List<Sacrifice> {
+  whole = ad_at(1080, 1080)
+  labels = whole.drawing.labels.filter(label => label.text != text)
+  list(
+    samples.sales(),
+    preflight.approve(samples.sales(), whole.size, :full, Drawing { ..whole.drawing, labels }),
+  )
+}
+
+test "a single missing tick or name is listed" {
+  expect listed_without("$200,000") == [:value_ticks_thinned(6, 7)]
+  expect listed_without("Q2") == [:categories_thinned(3, 4)]
+}
+
 test "each piece of the chart is either on show or on the list, and never both" {
   chart = samples.sales()
   ad = ad_at(each(120, 200, 320, 728), each(60, 90, 125, 250, 600))

@@ -5,6 +5,8 @@
   they're cut only as far as the layout needs, so an ad that drops a long note may have all its ticks
   and full-size text, though its numbers stay short. Read strictly, it would have two ticks and the
   smallest text, however much room was left.
+- Should a prefix or a suffix be refused if it could be taken for part of the number? Today it's written
+  as given, so the suffix ",000" suits 962 but turns 1,284 into "1.3K,000".
 - May a category's name use the margin, to keep a size's axes? No. It may reach under the value
   labels and the key figures, but stays inside the rectangle that the plot shares with them.
 
@@ -32,9 +34,10 @@
 - The value axis always includes zero.
 - A value has at most four decimal places, and is within ±100 trillion. A length is at most
   1,000,000 px. Anything else is a mistake in the brief, as is an unknown field or a repeated name.
-- Numbers are written the English way, with K, M, B and T. A suffix that starts with a letter turns
-  those letters off.
-- Words are never cut or hyphenated. Text in the brief can't have line breaks.
+- Numbers are written the English way, with K, M, B and T. A suffix that starts with a letter, in
+  any script, turns those letters off.
+- Words are never cut or hyphenated. Text in the brief can't have line breaks, and a run of spaces in
+  it counts as one, even in a prefix or a suffix.
 - An ad is white, and keeps a margin at its edges and around each reserved area.
 - A plot doesn't count as fitting if its data gets less than a seventh of the largest free rectangle,
   or if a bar would be under 2 px wide.

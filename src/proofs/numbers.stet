@@ -8,6 +8,7 @@ proof fn digits_bound(n: Int) {
 
 proof fn power_is_pow10(n: Int) { claim 10.power(n) == pow10(n) }
 
+// Rounding moves a value by at most half a step, which is small beside the digits that are kept.
 proof fn rounding_is_near(magnitude: Int, digits: Int, dropped: Int, step: Int) {
   require magnitude >= 0, digits >= 1, dropped >= 0, step == pow10(dropped)
   require dropped == 0 or dropped + digits <= decimal(magnitude).size

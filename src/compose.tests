@@ -45,6 +45,14 @@ fn printed(chart: Chart, size: AdSize) -> Text {
   report.text(chart, [Entry { size, outcome: fit(chart, size) }])
 }
 
+test "a size that holds the key values in full isn't refused for their short forms" {
+  var chart = Chart { ..samples.sales(), source: "ONS" }
+  chart.series[0].values[3] = 12_340 * numbers.one
+  chart.series[1].values[3] = 12_350 * numbers.one
+  :made(composition) = fit(chart, samples.size(43, 200)) else panic("it fits")
+  expect composition.ad.drawing.texts(:key_value(0)) == ["$12,340"]
+}
+
 // The lines of names that are over a pixel from their bar or point, in a chart of one series.
 fn misplaced_names(chart: Chart, size: AdSize) -> List<Text> {
   drawing = drawn(chart, size)

@@ -35,6 +35,8 @@ test "key values are shortened" {
 
 test "a digit that would save no room is kept" { expect short(962, 145_400, 2) == "962 145K" }
 
+test "a digit isn't traded for a letter" { expect short(1_234, 1_262, 2) == "1,234 1,262" }
+
 test "a suffix that's a letter gets no second letter" {
   labels = key_labels(12_845_000, 9_623_000, Unit { suffix: "M" }, :short(2))
   expect labels.join(" ") == "1,285M 962M"

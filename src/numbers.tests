@@ -1,3 +1,6 @@
+import random
+import ./font { Font }
+
 fn short(first: Int, second: Int, digits: Digits) -> Text {
   key_labels(first * one, second * one, Unit {}, :short(digits)).join(" ")
 }
@@ -80,4 +83,30 @@ test "two digits are within 5% of the value" (first: Amount, second: Amount) {
   labels = key_labels(first, second, Unit {}, :short(2))
   expect (read_back(labels[0]) - first).abs() <= first.abs() / 20
   expect (read_back(labels[1]) - second).abs() <= second.abs() / 20
+}
+
+fn expect_no_wider(later: Str, earlier: Str) {
+  for is_bold in [false, true] {
+    font = Font { size: 1000, is_bold }
+    expect font.width(later) <= font.width(earlier)
+  }
+}
+
+// The pairs are of every length and closeness, and end in any number of zeros.
+test "no step makes a number wider" (seed: u32) {
+  var rng = random.new(seed)
+  unit = Unit { suffix: if rng.below(4) == 0 { "kg" } else { "" } }
+  for length in 1..=17 {
+    step = 10.pow(rng.below(length))
+    first = rng.below(10.pow(length)) / step * step
+    second = first - rng.below(10.pow(1 + rng.below(length))) / step * step
+    exact = key_labels(first, second, unit, :full)
+    three = key_labels(first, second, unit, :short(3))
+    two = key_labels(first, second, unit, :short(2))
+    expect_no_wider(label(first, unit, :short(2)), exact[0])
+    for side in 0..2 {
+      expect_no_wider(three[side], exact[side])
+      expect_no_wider(two[side], three[side])
+    }
+  }
 }

@@ -64,8 +64,8 @@ pub fn label(amount: Int, unit: Unit, style: Style) -> Text {
 
   magnitude = amount.abs()
 
-  // A letter is only worth using if it saves a digit, so 1,234 doesn't become 1.234K.
-  uses_letter = style is :short(_) and magnitude % (10 * one) == 0
+  // A letter is wider than a digit, so it has to save two. 1,230 doesn't become 1.23K.
+  uses_letter = style is :short(_) and magnitude % (100 * one) == 0
   scale = if uses_letter { unit.scale_for(magnitude) } else { Scale.ones }
   sign = if amount < 0 { "−" } else { "" }
   number = scale.write(magnitude)
@@ -85,7 +85,8 @@ fn round_to_digits(amount: Amount, digits: Digits, unit: Unit) -> Int {
   claim is_near(result, amount, digits)
 
   magnitude = amount.abs()
-  dropped = ("{magnitude}".size - digits).clamp(0, unit.scale_for(magnitude).places)
+  var dropped = ("{magnitude}".size - digits).clamp(0, unit.scale_for(magnitude).places)
+  if dropped == Scale.ones.places + 1 { dropped -= 1 }  // One zero doesn't earn a letter.
   step = 10.pow(dropped)
   proof rounding_is_near(magnitude, digits, dropped, step)
   amount.sign() * ((magnitude + step / 2) / step * step)

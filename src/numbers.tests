@@ -51,6 +51,18 @@ test "a letter of any alphabet gets no second letter, but a symbol does" {
   expect label(1_300_000 * one, Unit { suffix: "€" }, :short(2)) == "1.3M€"
 }
 
+test "no letter comes between a number and the digits in its suffix" {
+  suffix = each(",000", "'000", " 000", ".00")
+  expect key_labels(1_284 * one, 962 * one, Unit { suffix }, :short(2))[0] == "1,284{suffix}"
+  expect key_labels(1_284 * one, 962 * one, Unit { suffix: "/100g" }, :short(2))[0] == "1.3K/100g"
+}
+
+test "a prefix that runs from right to left gets no letter" {
+  prefix = each("ر.س ", "ש\u{05f4}ח ", "﷼")
+  expect label(1_300_000 * one, Unit { prefix }, :short(2)) == "{prefix}1,300,000"
+  expect label(1_300_000 * one, Unit { prefix: "₪" }, :short(2)) == "₪1.3M"
+}
+
 test "close values keep the digits that tell them apart" {
   expect short(1_284_400, 1_281_200, 2) == "1.284M 1.281M"
   expect short(1_249_000, 1_251_000, 2) == "1.249M 1.251M"

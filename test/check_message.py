@@ -2,7 +2,7 @@
 import re
 from fractions import Fraction
 from itertools import groupby
-from unicodedata import east_asian_width
+from unicodedata import bidirectional, east_asian_width
 
 from check_space import text_box
 
@@ -17,7 +17,7 @@ def joined(lines):
 
 
 def says(lines, wording):
-    return re.fullmatch(joined(lines), " ".join(wording.split())) is not None
+    return re.fullmatch(joined(lines), re.sub(" +", " ", wording).strip(" ")) is not None
 
 
 def read_number(lines, brief):
@@ -36,10 +36,22 @@ def read_number(lines, brief):
     return readings.pop()
 
 
+def check_in_one_piece(label):
+    """A person sees a number's digits and its letter together, and doesn't know where the unit starts."""
+    assert not re.search(r"\d[KMBT][\s,.'’]?\d", label), f"split number: {label}"
+    if number := re.search(r"\d[KMBT]", label):
+        # Digits join the right-to-left text before them, and leave a Latin letter behind.
+        strong = [way for way in map(bidirectional, label[:number.start()]) if way in ("L", "R", "AL")]
+        assert strong[-1:] in ([], ["L"]), f"split number: {label}"
+
+
 def check_message(texts, brief):
     # The footer is written first and the key figures last, and neighbors differ in weight or color.
     footer, *runs = [list(run) for _, run in groupby(texts, lambda text: (text.get("font-weight"), text.get("fill")))]
     assert any(says(footer[start:], brief["source"]) for start in range(len(footer))), "no source"
+
+    for text in texts:
+        check_in_one_piece(text.text)
 
     exact, shown = [], []
     for key, value, caption in zip(brief["comparison"], runs[-4::2], runs[-3::2], strict=True):

@@ -12,7 +12,8 @@ import sys
 from pathlib import Path
 
 UNITS = [("", ""), ("$", ""), ("€", ""), ("", "%"), ("USD ", ""), ("Rs.", ""), ("£", "M"), ("", " kg"),
-         ("about $", " per store"), ("", "万円以上"), ("", "µg"), ("US  $", "  a  year")]
+         ("about $", " per store"), ("", "万円以上"), ("", "µg"), ("US  $", "  a  year"),
+         ("$", "'000"), ("", "\u202f000 €"), ("ر.س ", ""), ("ש״ח ", ""), ("", " ر.س"), ("$", "/100g")]
 WORDS = ["I", "of", "West", "A&B", "<2026>", "Crème", "September", "Northamptonshire"]
 
 
@@ -47,7 +48,7 @@ def odd_brief(seed):
     }
 
 
-first, last = map(int, sys.argv[1:] or (0, 47))
+first, last = map(int, sys.argv[1:] or (0, 4 * len(UNITS) - 1))
 for seed in range(first, last + 1):
     brief, folder = f"{seed}.json", f"seed-{seed}"
     Path(brief).write_text(json.dumps(odd_brief(seed)))

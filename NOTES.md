@@ -6,7 +6,8 @@
   and full-size text, though its numbers stay short. Read strictly, it would have two ticks and the
   smallest text, however much room was left.
 - Should a prefix or a suffix be refused if it could be taken for part of the number? Today it's written
-  as given, so the suffix ",000" suits 962 but turns 1,284 into "1.3K,000".
+  as given, so the suffix ",000" suits whole numbers but turns 1.5 into "1.5,000", and " million" can
+  give "1.3K million".
 - May a category's name use the margin, to keep a size's axes? No. It may reach under the value
   labels and the key figures, but stays inside the rectangle that the plot shares with them.
 
@@ -34,8 +35,9 @@
 - The value axis always includes zero.
 - A value has at most four decimal places, and is within ±100 trillion. A length is at most
   1,000,000 px. Anything else is a mistake in the brief, as is an unknown field or a repeated name.
-- Numbers are written the English way, with K, M, B and T. A suffix that starts with a letter, in
-  any script, turns those letters off.
+- Numbers are written the English way, with K, M, B or T where that saves at least two digits. Those
+  letters are turned off by a suffix that starts with a letter, in any script, by one that continues
+  the number, such as ",000", and by a prefix that runs from right to left.
 - Words are never cut or hyphenated. Text in the brief can't have line breaks, and a run of spaces in
   it counts as one, even in a prefix or a suffix.
 - An ad is white, and keeps a margin at its edges and around each reserved area.

@@ -51,10 +51,29 @@ fn Scale.write(self, magnitude: Int) -> Text {
 // The amount that a person reads in a label.
 pub spec fn Unit.reading(self, label: [u8]) -> Int? { reading.amount(label, @prefix, @suffix) }
 
-// The largest scale that a magnitude reaches. A suffix such as "M" or "kg" would run into a scale's
-// letter, so it rules them out.
+// The blocks that Unicode keeps for Hebrew, Arabic and other such scripts.
+fn is_right_to_left(c: Char) -> Bool {
+  Int(c) is 0x590..=0x8ff | 0xfb1d..=0xfdff | 0xfe70..=0xfefe | 0x10800..=0x10fff
+    | 0x1e800..=0x1efff
+}
+
+// Whether a scale's letter would read as the end of its number.
+fn Unit.allows_letter(self) -> Bool {
+  // Such a prefix is drawn between the digits and the letter.
+  if @prefix.chars.any(c => is_right_to_left(c)) { return false }
+
+  match @suffix.char_list() {
+    // The letter would split a number that ",000" continues, or run into "kg".
+    [',' | '.' | '\'' | '’' | ' ' | '\u{a0}' | '\u{2009}' | '\u{202f}', next, ..] =>
+      not unicode.is_digit(next)
+    [first, ..] => not unicode.is_digit(first) and not unicode.is_letter(first)
+    [] => true
+  }
+}
+
+// The largest scale that a magnitude reaches, if the unit allows it.
 fn Unit.scale_for(self, magnitude: Int) -> Scale {
-  if @suffix.decode_char(0) is some((first, _)) and unicode.is_letter(first) { return :ones }
+  if not @allows_letter() { return :ones }
   Scale.all.first_where(scale => magnitude >= 10.pow(scale.places)) else :ones
 }
 

@@ -9,6 +9,7 @@ import random
 import shutil
 import subprocess
 import sys
+from concurrent.futures import ThreadPoolExecutor
 from pathlib import Path
 
 UNITS = [("", ""), ("$", ""), ("€", ""), ("", "%"), ("USD ", ""), ("Rs.", ""), ("£", "M"), ("", " kg"),
@@ -48,8 +49,7 @@ def odd_brief(seed):
     }
 
 
-first, last = map(int, sys.argv[1:] or (0, 4 * len(UNITS) - 1))
-for seed in range(first, last + 1):
+def check(seed):
     brief, folder = f"{seed}.json", f"seed-{seed}"
     Path(brief).write_text(json.dumps(odd_brief(seed)))
     run = subprocess.run([os.environ["PROGRAM"], brief, folder], capture_output=True, encoding="utf-8")
@@ -58,3 +58,8 @@ for seed in range(first, last + 1):
     assert len(refused) < 20, seed
     subprocess.run([sys.executable, Path(__file__).parent / "check_ads.py", brief, folder, *refused], check=True)
     shutil.rmtree(folder)
+
+
+first, last = map(int, sys.argv[1:] or (0, 4 * len(UNITS) - 1))
+with ThreadPoolExecutor(4) as pool:
+    list(pool.map(check, range(first, last + 1)))

@@ -46,6 +46,18 @@ test "a short headline is listed even if it only lacks a space" {
   expect list(chart, composition.ad).has(:headline_shortened)
 }
 
+test "a key value that takes several lines is listed as it reads" {
+  chart = Chart {
+    ..samples.sales(),
+    source: "ONS",
+    unit: numbers.Unit { suffix: " 万円以上の売上高" },
+  }
+
+  :made(composition) = compose.fit(chart, samples.size(45, 300)) else panic("it fits")
+  expect list(chart, composition.ad)[0]
+    == :key_shortened("1,284,500 万円以上の売上高", "1.3M 万円以上の売上高")
+}
+
 fn listed_without(text: Str) -> List<Sacrifice> {
   whole = ad_at(1080, 1080)
   labels = whole.drawing.labels.filter(label => label.text != text)

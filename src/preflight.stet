@@ -5,7 +5,13 @@ import ./drawing { Drawing, Label }
 import ./geometry { Rect }
 import ./numbers { Style }
 
-pub type Ad { pub readonly size: AdSize, pub readonly drawing: Drawing }
+pub type Ad {
+  pub readonly size: AdSize,
+  pub readonly drawing: Drawing,
+  pub readonly key_labels: [Text; 2],
+}
+  // The key labels are the ones that it shows, before they were broken into lines.
+  claim every side, label in @key_labels { @drawing.says(:key_value(side), label) }
   // No text is smaller than the minimum.
   claim every label in @drawing.labels { label.font.size >= @size.min_text }
   // No pixel of any text or mark is in a reserved area, or outside the ad.
@@ -128,6 +134,7 @@ fn carries_message(drawing: Drawing, chart: Chart, style: Style) -> Bool {
 
 pub fn approve(chart: Chart, size: AdSize, style: Style, take drawing: Drawing) -> Ad {
   claim if succeeds { result.size == size and result.drawing == old drawing }
+  claim if succeeds { result.key_labels == chart.key_labels(style) }
   claim if succeeds { carries_message(result.drawing, chart, style) }
   claim if succeeds { tells_message(result.drawing, chart, style) }
   claim if succeeds { not has_collision(result.drawing) }
@@ -149,5 +156,5 @@ pub fn approve(chart: Chart, size: AdSize, style: Style, take drawing: Drawing) 
   categories = category_boxes(drawing)
   if not drawing.labels.all(label => is_in_place(label, categories)) { fail Fault.name_misplaced }
 
-  Ad { size, drawing }
+  Ad { size, drawing, key_labels: chart.key_labels(style) }
 }

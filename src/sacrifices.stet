@@ -42,19 +42,15 @@ pub fn Sacrifice.description(self) -> Text {
   }
 }
 
-spec fn lists_shortened(found: [Sacrifice], label: Str) -> Bool {
-  any sacrifice in found { sacrifice is :key_shortened(exact, _) and exact == label }
-}
-
-fn of_keys(chart: Chart, drawing: Drawing) -> List<Sacrifice> {
+fn of_keys(chart: Chart, ad: Ad) -> List<Sacrifice> {
   claim every side, exact in chart.key_labels(:full) {
-    drawing.says(:key_value(side), exact) or lists_shortened(result, exact)
+    ad.key_labels[side] == exact or result.has(:key_shortened(exact, ad.key_labels[side]))
   }
 
   var found = List<Sacrifice>()
   for side, exact in chart.key_labels(:full) {
-    shown = drawing.texts(:key_value(side)).join(" ")
-    if not drawing.says(:key_value(side), exact) { found.push(:key_shortened(exact, shown)) }
+    shown = ad.drawing.texts(:key_value(side)).join(" ")
+    if not ad.drawing.says(:key_value(side), exact) { found.push(:key_shortened(exact, shown)) }
   }
 
   found
@@ -142,7 +138,7 @@ fn of_plot(chart: Chart, drawing: Drawing) -> List<Sacrifice> {
 pub fn list(chart: Chart, ad: Ad) -> List<Sacrifice> {
   // Each of these parts of the chart is in the ad, or on the list.
   claim every side, exact in chart.key_labels(:full) {
-    ad.drawing.says(:key_value(side), exact) or lists_shortened(result, exact)
+    ad.key_labels[side] == exact or result.has(:key_shortened(exact, ad.key_labels[side]))
   }
 
   claim every index, note in chart.notes {
@@ -159,7 +155,7 @@ pub fn list(chart: Chart, ad: Ad) -> List<Sacrifice> {
   }
 
   drawing = ad.drawing
-  var found = of_keys(chart, drawing)
+  var found = of_keys(chart, ad)
   if drawing.has(:value_tick) { found += of_ticks(chart, drawing) }
   if of_text_size(ad) is some(sacrifice) { found.push(sacrifice) }
   for index, note in chart.notes {

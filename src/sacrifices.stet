@@ -49,8 +49,8 @@ fn of_keys(chart: Chart, ad: Ad) -> List<Sacrifice> {
 
   var found = List<Sacrifice>()
   for side, exact in chart.key_labels(:full) {
-    shown = ad.drawing.texts(:key_value(side)).join(" ")
-    if not ad.drawing.says(:key_value(side), exact) { found.push(:key_shortened(exact, shown)) }
+    shown = ad.key_labels[side]
+    if shown != exact { found.push(:key_shortened(exact, shown)) }
   }
 
   found

@@ -227,3 +227,7 @@ test "a headline that can never fit costs the plot, but not the ad" {
   drawing = drawn(chart, samples.size(1080, 1080))
   expect drawing.marks.is_empty() and not drawing.has(:headline)
 }
+
+test "an ad with no headline isn't said to have a title" {
+  expect printed(samples.sales(), samples.size(468, 20)).lines()[0] == "ad 468×20: No title"
+}

@@ -1,7 +1,6 @@
 // What became of each size, in words, for the terminal and the contact sheet.
 import ./chart { AdSize, Chart }
-import ./compose { Outcome }
-import ./layout { Arrangement }
+import ./compose { Composition, Outcome }
 import ./sacrifices
 
 pub data Entry { size: AdSize, outcome: Outcome }
@@ -9,14 +8,17 @@ pub data Entry { size: AdSize, outcome: Outcome }
 pub fn Entry.is_refused(self) -> Bool { @outcome is :refused(_) }
 pub fn Entry.heading(self) -> Text { "{@size.name} {@size.width}×{@size.height}" }
 
-fn describe(arrangement: Arrangement) -> Text {
+fn describe(composition: Composition) -> Text {
+  if composition.detail.has_reached(:no_headline) { return "No title" }
+
+  arrangement = composition.arrangement
   title = if arrangement.title is :top { "Title on top" } else { "Title at the left" }
   if arrangement.legend is some(edge) { "{title}, legend at the {edge.name}" } else { title }
 }
 
 pub fn Entry.verdict(self) -> Text {
   match @outcome {
-    :made(composition) => describe(composition.arrangement)
+    :made(composition) => describe(composition)
     :refused(refusal) => "REFUSED: {refusal.reason} at {@size.min_text} px"
   }
 }

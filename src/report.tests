@@ -1,5 +1,6 @@
 import random
 import ./compose { Composition }
+import ./layout
 import ./preflight
 import ./samples
 import ./space { Space }

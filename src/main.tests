@@ -67,6 +67,19 @@ test "a run that can't finish leaves no contact sheet from an earlier one" with 
   })
 }
 
+test "the brief is never replaced or removed, and nothing is saved if it would be" with scenarios {
+  name = each("box", "strip", "contact-sheet")
+  with_tool(() => {
+    write_file("ads/{name}.svg", tea_brief(3456, 16))
+    run = run_command("ads/{name}.svg ./ads")
+    expect read_file("ads/{name}.svg") == tea_brief(3456, 16)
+    expect ["box", "strip", "contact-sheet"].count(file => read_file("ads/{file}.svg") is not none)
+      == 1
+    expect run
+      == CommandResult { exit_code: 2, stderr: "chartfit: the output would replace the brief\n" }
+  })
+}
+
 test "two runs into one folder don't mix their ads" with scenarios {
   with_tool(() => check_concurrent("fits.json ads", "tight.json ads"))
 }

@@ -48,5 +48,6 @@
   "contact-sheet". A reserved area has to be inside its size.
 - A refused size's file from an earlier run is removed. Files of sizes that are no longer in the brief
   are left alone.
+- Nothing is saved if one of the files would be the brief itself, or is a link out of the folder.
 - A run that stops while saving leaves no contact sheet. Two runs into one folder take turns.
 - The contact sheet scales large ads down, so text in those previews may be below the minimum.

@@ -6,7 +6,7 @@ import cli
 import io
 import system
 import ./brief
-import ./chart { Chart }
+import ./chart { AdSize, Chart }
 import ./compose
 import ./report { Entry }
 import ./sheet
@@ -18,6 +18,11 @@ data Options { brief: cli.File, folder: cli.File }
 Options is cli.Cli { brief as "BRIEF", folder as "FOLDER" }
 
 fn svg_path(folder: Path, name: Str) -> Path { "{folder}/{name}.svg" }
+
+fn is_an_output(file: Path, sizes: [AdSize], folder: Path) -> Bool {
+  io.is_same_file(file, svg_path(folder, brief.sheet_name))
+    or sizes.any(size => io.is_same_file(file, svg_path(folder, size.name)))
+}
 
 // The old contact sheet goes first and the new one comes last, so a sheet always describes the ads
 // beside it, even after a run that was cut short.
@@ -45,6 +50,12 @@ fn main() -> u8 {
   options = cli.read<Options>("chartfit") catch e { return cli.report(e) }
   source = io.read(options.brief.path()) catch e { return report_error(2, "{e}") }
   job = brief.parse(source) catch mistake { return report_error(2, mistake.message) }
+  is_in_the_way = is_an_output(options.brief.path(), job.sizes, options.folder.path()) catch e {
+    return report_error(3, "{e}")
+  }
+
+  if is_in_the_way { return report_error(2, "the output would replace the brief") }
+
   entries = job.sizes.map(size => Entry { size, outcome: compose.fit(job.chart, size) })
   deliver(job.chart, entries, options.folder.path()) catch e { return report_error(3, "{e}") }
 

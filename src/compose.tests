@@ -117,6 +117,14 @@ test "thinned regions stand under their own bars" {
   expect misplaced_names(samples.regions(), size) == []
 }
 
+test "a lone name may reach past the plot, rather than cost the axes" {
+  var chart = samples.sales()
+  chart.categories = samples.measured(["Yorkshire and the Humber region, all stores"])
+  for edit series in chart.series { series.values.truncate(1) }
+  for edit key in chart.keys { key.category = 0 }
+  expect drawn(chart, samples.size(170, 600)).has(:category_tick(0))
+}
+
 // `fit` panics if a layout fails its preflight, so this tries every rule that's checked there.
 test "any chart in any size keeps its message, or is refused" (seed: u32) {
   set_time_limit(120s)

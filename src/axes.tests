@@ -97,3 +97,10 @@ test "names are found exactly when two can stand in place" (seed: u32) {
     free_from = name.right() + 5
   }
 }
+
+test "a lone name is found exactly when it can stand in place" (seed: u32, may_thin: Bool) {
+  var rng = random.new(seed)
+  categories = samples.random_names(edit rng, 1)
+  room = Strip { ..strip(categories, 10 + rng.below(100), rng.below(20)), left: -rng.below(40) }
+  expect (room.names(0, may_thin) is none) == possible_places(room, 0).is_empty()
+}

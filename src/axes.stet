@@ -156,7 +156,10 @@ fn Strip.any_two(self) -> List<Name>? {
 // Names all the categories. If it `may_thin`, it settles for two or more that are evenly spaced
 // from `anchor`, and failing that, for any two.
 pub fn Strip.names(self, anchor: Int, may_thin: Bool) -> List<Name>? {
-  fewest = if may_thin { min(2, @categories.size) } else { @categories.size }
+  // A lone name has no neighbor to share the strip with.
+  if @categories.size == 1 { return [try @in_place(0)] }
+
+  fewest = if may_thin { 2 } else { @categories.size }
   widest_stride = if may_thin { max(anchor, @categories.size - 1 - anchor) } else { 1 }
   var stride = 1
   loop {

@@ -204,6 +204,9 @@ fn expect_follows(chart: Chart, step: Detail, drawing: Drawing) {
   legend = if has_other_series { chart.series.map(series => series.name).join(" ") } else { "" }
   expect drawing.texts(:legend).join(" ") == legend
 
+  // No text is too pale to read.
+  expect drawing.labels.all(label => palette.legible(label.color) == label.color)
+
   key_bars = drawing.marks.count(mark => mark.subject is :key(_) and mark.shape is :block(_))
   expect key_bars == if step.stage is :two_bars { 2 } else { 0 }
 }

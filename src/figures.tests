@@ -31,3 +31,14 @@ test "a caption keeps its category in one piece" {
   chart.categories[3] = Measured("Q4 2026")
   expect two_bars(chart, 95)?.drawing.texts(:key_caption(0)) == ["Online,", "Q4 2026"]
 }
+
+test "each of the two bars goes with its own figure" {
+  chart = samples.sales()
+  labels = chart.key_labels(:full)
+  figures = Figures { chart, labels, typography: Typography(10, 100, 10), form: each(Form.all) }
+  drawing = (figures.with_bars(each(Position.all), 300) else panic("it fits")).drawing
+  second = drawing.labels.first_where(label => label.text == "$962,300") else panic("no figure")
+  [shorter, longer] = drawing.marks.map(mark => mark.bounds()).sorted_by(bar => bar.width())
+    else panic("not two bars")
+  expect longer.bottom <= second.at.y <= shorter.top
+}

@@ -1,3 +1,4 @@
+import random
 import ./detail { Stage }
 import ./font { Measured }
 import ./samples
@@ -129,4 +130,68 @@ test "a plot fits with bars of 2 px, but not 1 px" {
   fonts = Typography(10, 100, 10)
   expect plot.bar_width(wide) == 2 and plot.is_readable(wide, fonts, 0)
   expect plot.bar_width(narrow) == 1 and not plot.is_readable(narrow, fonts, 0)
+}
+
+// Where a value is drawn: its bar, or its point as an empty box.
+fn value_box(drawing: Drawing, series: Int, category: Int) -> Rect {
+  marks = drawing.marks.filter(mark => mark.subject == :series(series))
+  match marks[0].shape {
+    :block(_) => marks[category].bounds()
+    :dot(center, _) => Rect.around(center, 0)
+    :line(points, _, _) => Rect.around(points[category], 0)
+  }
+}
+
+test "every value is drawn where the axis says, and every bar starts at zero" (seed: u32) {
+  var rng = random.new(seed)
+  chart = samples.varied_chart(edit rng)
+  drawing = drawn(chart, :thin_ticks, 100 + rng.below(400), each(Position.all)) else return
+
+  // It reads the axis by two of its labels: zero, and the one that's furthest from zero.
+  ticks = Scale(chart.series.flat_map(series => series.values)).ticks().filter_map(tick => {
+    text = numbers.label(tick, chart.unit, :short(2))
+    label =
+      try drawing.labels.first_where(label => label.role is :value_tick and label.text == text)
+    (tick, label.at.y + 6)
+  })
+
+  (_, zero_y) = ticks.first_where(tick => tick.0 == 0) else panic("no zero")
+  (far, far_y) = ticks.max_by(tick => tick.0.abs()) else panic("no ticks")
+  expect (zero_y - far_y).sign() == far.sign()
+
+  var heights = ticks
+  for index, series in chart.series {
+    for category, value in series.values {
+      box = value_box(drawing, index, category)
+      base = if chart.kind is :bars { 0 } else { value }
+      heights += [(max(value, base), box.top), (min(value, base), box.bottom)]
+    }
+  }
+
+  // Each of the three places is rounded to a pixel.
+  for (value, y) in heights {
+    share = F64(value) / F64(far)
+    rounding = (1.0 + share.abs() + (1.0 - share).abs()) / 2.0
+    expect (F64(y - zero_y) - share * F64(far_y - zero_y)).abs() <= rounding
+  }
+}
+
+test "the data has its legend's colors, and only the comparison is in full color" (seed: u32) {
+  var rng = random.new(seed)
+  chart = samples.varied_chart(edit rng)
+  drawing = drawn(chart, :no_axes, 300) else return
+  legend =
+    Plot(chart, Detail.full(0)).legend_entries(Typography(10, 100, 10), 400) else panic("it fits")
+  for index, series in chart.series {
+    expect legend[index].drawing.says(:legend, series.name)
+    for category, mark in drawing.marks.filter(mark => mark.subject == :series(index)) {
+      is_key = chart.keys.any(
+        key => key.series == index and (chart.kind is :lines or key.category == category)
+      )
+      expect mark.color == if is_key { series.color } else { palette.faded(series.color) }
+      if chart.kind is :lines or not is_key {
+        expect legend[index].drawing.marks[0].color == mark.color
+      }
+    }
+  }
 }

@@ -1,4 +1,5 @@
 import random
+import ./chart { KeyValue }
 import ./detail { Stage }
 import ./font { Measured }
 import ./samples
@@ -194,4 +195,23 @@ test "the data has its legend's colors, and only the comparison is in full color
       }
     }
   }
+}
+
+fn pointers(drawing: Drawing) -> List<List<Point>> {
+  drawing.marks.filter_map(mark => if mark.shape is :line(path, _, true) { path } else { none })
+}
+
+test "a narrow figure's pointer doesn't end under the other figure" {
+  var chart = Chart { ..samples.months(), unit: numbers.Unit { suffix: "kg" } }
+  chart.series.push(chart.series[0])
+  chart.series[0].name = "UK"
+  chart.series[0].values[0] = 0
+  chart.series[1].name = "North America and the Caribbean"
+  chart.categories[0] = Measured("Jan")
+  chart.keys[1] = KeyValue { series: 1, category: 0 }
+
+  drawing = drawn(chart, :thin_ticks, 300, :above) else panic("it fits")
+  [_, end] = pointers(drawing)[0] else panic("it's straight")
+  other = drawing.labels.first_where(label => label.role == :key_value(1)) else panic("no figure")
+  expect end.x < other.at.x
 }

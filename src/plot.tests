@@ -215,3 +215,35 @@ test "a narrow figure's pointer doesn't end under the other figure" {
   other = drawing.labels.first_where(label => label.role == :key_value(1)) else panic("no figure")
   expect end.x < other.at.x
 }
+
+test "each pointer leads from a key value to its own figure" (seed: u32) {
+  var rng = random.new(seed)
+  var chart = samples.varied_chart(edit rng)
+
+  // A zero has the narrowest figure, and early categories crowd the figures toward the axis.
+  if rng.below(2) == 0 {
+    for edit key in chart.keys { key.category /= 4 }
+  }
+
+  if rng.below(2) == 0 { chart.series[0].values[chart.keys[0].category] = 0 }
+
+  position = each(Position.all)
+  drawing = drawn(chart, each(:thin_ticks, :no_axes), 100 + rng.below(400), position) else return
+  for side, key in chart.keys {
+    [start, .., end] = pointers(drawing)[side] else panic("no ends")
+    box = value_box(drawing, key.series, key.category)
+    expect start == Point {
+      x: box.left + box.width() / 2,
+      y: if chart.amount(key) < 0 { box.bottom } else { box.top },
+    }
+
+    lines = drawing.labels.filter(
+      label => label.role == :key_value(side) or label.role == :key_caption(side)
+    )
+    figure = geometry.enclosing(lines.map(label => label.bounds())) else panic("no figure")
+    match position {
+      :beside => expect figure.top <= end.y <= figure.bottom
+      :above => expect figure.left <= end.x <= figure.right
+    }
+  }
+}

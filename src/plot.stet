@@ -277,11 +277,14 @@ fn Plot.fit_with_figures_above(self, room: Rect, figures: Figures, min_area: Int
     targets[lower] += if 2 * targets[lower] > room.left + room.right { -1 } else { 1 }
   }
 
-  lefts = try spread(targets, both.map(block => block.width), 2 * gap, room.left, room.right)
+  // A pointer mustn't cross the value labels, so the left figure has to reach the field.
+  left_width = both[if targets[0] < targets[1] { 0 } else { 1 }].width
+  low = max(room.left, frame.field.left - left_width)
+  lefts = try spread(targets, both.map(block => block.width), 2 * gap, low, room.right)
   for side, point in points {
     frame.text.add(both[side].drawing, lefts[side], room.top)
     x = point.x.clamp(lefts[side], lefts[side] + both[side].width)
-    frame.leaders.push([point, Point { x: max(x, frame.field.left), y: bottom + gap / 3 }])
+    frame.leaders.push([point, Point { x, y: bottom + gap / 3 }])
   }
 
   frame

@@ -8,6 +8,19 @@
 - Should a prefix or a suffix be refused if it could be taken for part of the number? Today it's written
   as given, so the suffix ",000" suits whole numbers but turns 1.5 into "1.5,000", and " million" can
   give "1.3K million".
+- May the full headline come back where the short one doesn't fit? Today it can't, by rule 5. So a short
+  headline with one word that's too wide can cost a narrow size its plot and its headline, which it
+  would have kept if the brief had no short one.
+- Should a series' color be refused if it can't be seen, or is another's? Today it's used as given, so
+  a white key line is invisible, and the sheet says "Nothing given up".
+- Does squeezed text count as below the minimum? Today only its height counts. Where widths are
+  estimated, a line of wide Cyrillic letters can be drawn at 83% of its width, and one of symbols such
+  as ‰ and № at 75%. The alternative is to carry the font's whole table of widths.
+- May a line break after a slash or a hyphen, or inside Thai? Today it can't, so a source note with a
+  long web address, or a Thai one with no spaces, gets a 160×600 size refused.
+- Should Arabic and Hebrew be laid out from the right? Today every line is set from the left.
+- Should more arrangements be tried before a size is refused? Today a source note beside the key figures
+  gets at most 64% of the width, so a one-line strip with a longer one is refused, even if both would fit.
 - May a category's name use the margin, to keep a size's axes? No. It may reach under the value
   labels and the key figures, but stays inside the rectangle that the plot shares with them.
 
@@ -32,6 +45,8 @@
 - Thinned names are evenly spaced from the first key value's category. Failing that, any two that can
   stand in place above a large enough plot are shown, rather than give up the axes.
 - Where names are thinned, a short mark below the plot joins each one to its category.
+- A dotted pointer joins each key value in a plot to its own figure. An arrangement where it would have
+  to cross the value labels doesn't fit.
 - The value axis always includes zero.
 - A value has at most four decimal places, and is within ±100 trillion. A length is at most
   1,000,000 px. Anything else is a mistake in the brief, as is an unknown field or a repeated name.

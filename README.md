@@ -55,9 +55,10 @@ at the right, and the key figures beside or above the plot. It stops at the firs
 **Proved.** The proofs start at the brief as it was read, and stop at the drawing and its list, before
 either is written out. They don't show that a run finishes.
 - Every number's label reads back as exactly that number, to someone who knows the prefix and the
-  suffix, whatever those are. Where its commas go is only tested.
+  suffix, whatever those are. Where its commas go, that its unit doesn't split it on the page, and that
+  each tick gets its own label, are only tested.
 - A key value's label reads as its true value: exactly, or within 0.5% at three digits and 5% at two.
-  That numbers really get shorter is only tested.
+  That numbers really get shorter, and never wider, is only tested.
 - Two different key values get different labels, which read in the same order, with a gap that's
   within a quarter of the real one.
 - The steps above come one at a time, none is skipped, and no note is released for dropping before its
@@ -65,9 +66,9 @@ either is written out. They don't show that a run finishes.
   any step. Which arrangements there are, whether one fits, and that it gives up just what its step
   says, are only tested.
 - Each key value's full label, each note and the full headline is in the ad or on its list of
-  sacrifices. A series that isn't plotted is listed, or for a key series, the loss of the plot is. So
-  are the axes, if no value tick is left. The rest of the list is only tested: shortened axis numbers,
-  thinned ticks and names, smaller text and the legend.
+  sacrifices, which quotes a shortened label as the ad has it. A series that isn't plotted is listed, or
+  for a key series, the loss of the plot is. So are the axes, if no value tick is left. The rest of the
+  list is only tested: shortened axis numbers, thinned ticks and names, smaller text and the legend.
 
 **Checked on every ad,** before any file is written. It's proved that no ad can skip these checks. If
 one fails, that's a bug, and the program stops.
@@ -79,11 +80,14 @@ one fails, that's a bug, and the program stops.
 
 **Only tested**
 - What those checks and the list rely on: measuring the boxes, and matching broken lines to their text.
-- Plotting the data, choosing among the arrangements that fit, not refusing a size that has ample room,
-  keeping the axes where two names can stand, and the marks that join thinned names to the plot.
+- That the picture is true: each value stands where the axis says, each pointer leads to its own key
+  figure, the legend has the data's colors, and no text is too pale to read.
+- Choosing among the arrangements that fit, not refusing a size that has ample room, keeping the axes
+  where two names or a lone one can stand, and the marks that join thinned names to the plot.
 - That the list has nothing extra, and that all of it reaches the contact sheet and can be read there.
 - Reading the brief, and writing the SVGs and the files. The scripts in test/ check the saved SVGs with
   none of the program's code: the message, the names, and where every text, bar, line, dot and mark is.
 
-Text is measured as Arial, and by estimate outside Western alphabets. The SVG holds each line to its
-measured width with `textLength`. Browsers honor that, but some drawing programs may not.
+Text is measured as Arial, and by estimate for rarer symbols and outside Western alphabets. The SVG
+holds each line to its measured width with `textLength`, which can squeeze or stretch such text.
+Browsers honor that, but some drawing programs may not.

@@ -83,3 +83,46 @@ test "the brief is never replaced or removed, and nothing is saved if it would b
 test "two runs into one folder don't mix their ads" with scenarios {
   with_tool(() => check_concurrent("fits.json ads", "tight.json ads"))
 }
+
+const tower = `{"name": "tower", "width": 160, "height": 600}`
+
+// A brief of two bars in one size. `fields` has the source and the unit, and `series` the values.
+fn two_bars(fields: Str, series: Str, size: Str) -> Text {
+  """
+    \{"headline": "Sales doubled", "kind": "bars", {fields},
+     "categories": ["2025", "2026"], "series": [\{"name": "Sales", {series}}],
+     "comparison": [\{"series": "Sales", "category": "2025"}, \{"series": "Sales", "category": "2026"}],
+     "sizes": [{size}]}
+    """
+}
+
+fn with_brief(text: Str, scene: fn()) {
+  scenarios.run(main, autostart: false, files: [("brief.json", text.bytes)], scene)
+}
+
+fn citing(address: Str) -> Text {
+  two_bars("\"source\": \"Source: {address}\", \"prefix\": \"$\"", `"values": [40, 80]`, tower)
+}
+
+// The lines of text in a saved ad.
+fn lines_in(svg: Str) -> List<Text> {
+  svg.lines().filter_map(line => Text((try line.strip_suffix("</text>")).cut('>').1 else ""))
+}
+
+const whole_tower = "tower 160×600: Title on top\n  Nothing given up\n1 size made, 0 refused\n"
+
+test "a tower holds the whole of a long web address" with scenarios {
+  address = "www.northwind.example/investors/annual-report-2026"
+  with_brief(citing(address), () => {
+    expect run_command("brief.json ads") == CommandResult { exit_code: 0, stdout: whole_tower }
+    expect lines_in(read_file("ads/tower.svg") else "").join("").contains(address)
+  })
+}
+
+test "a piece of an address that's still too wide doesn't fit" with scenarios {
+  with_brief(citing("www.northwindinternationalholdings.example/results"), () => {
+    printed =
+      "tower 160×600: REFUSED: the source note doesn't fit at 10 px\n0 sizes made, 1 refused\n"
+    expect run_command("brief.json ads") == CommandResult { exit_code: 1, stdout: printed }
+  })
+}

@@ -16,8 +16,8 @@
 - Does squeezed text count as below the minimum? Today only its height counts. Where widths are
   estimated, a line of wide Cyrillic letters can be drawn at 83% of its width, and one of symbols such
   as ‰ and № at 75%. The alternative is to carry the font's whole table of widths.
-- May a line break after a slash or a hyphen, or inside Thai? Today it can't, so a source note with a
-  long web address, or a Thai one with no spaces, gets a 160×600 size refused.
+- May a line break inside Thai? Today it can't, so a Thai source note with no spaces gets a 160×600
+  size refused.
 - Should Arabic and Hebrew be laid out from the right? Today every line is set from the left.
 - Should more arrangements be tried before a size is refused? Today a source note beside the key figures
   gets at most 64% of the width, so a one-line strip with a longer one is refused, even if both would fit.
@@ -25,8 +25,8 @@
   labels and the key figures, but stays inside the rectangle that the plot shares with them.
 
 ## Rules that must always hold
-1. Every ad shows both key values, what they are, and the whole source note. Otherwise that size is
-   refused, and has no file.
+1. Every ad shows both key values, what they are, and the whole source note, character for character,
+   however its lines are broken. Otherwise that size is refused, and has no file.
 2. Two different key values never get the same label, and rounding never turns their order around.
 3. No text in an ad is smaller than the minimum.
 4. Nothing enters a reserved area or leaves the ad, and no text covers other text.
@@ -53,8 +53,10 @@
 - Numbers are written the English way, with K, M, B or T where that saves at least two digits. Those
   letters are turned off by a suffix that starts with a letter, in any script, by one that continues
   the number, such as ",000", and by a prefix that runs from right to left.
-- Words are never cut or hyphenated. Text in the brief can't have line breaks, and a run of spaces in
-  it counts as one, even in a prefix or a suffix.
+- A word that's broken starts on the line before, if its first piece fits there. Only the plain / and -
+  allow a break, and not a dash or another kind of hyphen.
+- Text in the brief can't have line breaks, and a run of spaces in it counts as one, even in a prefix or
+  a suffix.
 - An ad is white, and keeps a margin at its edges and around each reserved area.
 - A plot doesn't count as fitting if its data gets less than a seventh of the largest free rectangle,
   or if a bar would be under 2 px wide.

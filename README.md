@@ -51,6 +51,12 @@ at the right, and the key figures beside or above the plot. It stops at the firs
 8. Reduce the plot to two bars, and then drop it.
 9. Drop the headline.
 
+## How text is set
+In the source note and the minor notes, a word that's too wide for a line of its own, such as a web
+address, may break after a slash or a hyphen. It never breaks after its first character or just before
+a slash, and no character is added or lost. A piece that's still too wide doesn't fit. A word that fits
+on a line stays whole, and so do the words of all other text.
+
 ## What's proved, checked and tested
 **Proved.** The proofs start at the brief as it was read, and stop at the drawing and its list, before
 either is written out. They don't show that a run finishes.
@@ -80,6 +86,7 @@ one fails, that's a bug, and the program stops.
 
 **Only tested**
 - What those checks and the list rely on: measuring the boxes, and matching broken lines to their text.
+- Which words are broken, and where.
 - That the picture is true: each value stands where the axis says, each pointer leads to its own key
   figure, the legend has the data's colors, and no text is too pale to read.
 - Choosing among the arrangements that fit, not refusing a size that has ample room, keeping the axes

@@ -16,7 +16,7 @@ pub fn Block.add(edit self, other: Block, x: Int, y: Int) {
 
 pub fn paragraph(role: Role, text: Str, font: Font, color: Color, max_width: Int) -> Block? {
   var block = Block {}
-  for line in try font.wrap(text, max_width) {
+  for line in try font.wrap(text, max_width, may_split_words: role.is_small_print()) {
     block.drawing.labels.push(Label {
       role,
       text: line,

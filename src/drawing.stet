@@ -16,6 +16,9 @@ pub type Role =
   | value_tick
   | category_tick(Int)
 
+// Only such text may have a word, such as a web address, that takes several lines.
+pub fn Role.is_small_print(self) -> Bool { self is :source | :note(_) }
+
 // One line of text, whose top left corner is `at`.
 pub data Label {
   role: Role,
@@ -80,14 +83,16 @@ pub fn Drawing.texts(self, role: Role) -> List<Text> {
 }
 
 // Whether the lines in this role are exactly the text, wherever they were broken.
-pub fn Drawing.says(self, role: Role, text: Str) -> Bool { spells(@texts(role), text) }
+pub fn Drawing.says(self, role: Role, text: Str) -> Bool {
+  spells(@texts(role), text, may_split_words: role.is_small_print())
+}
 
 // Reads lines as a person does, taking each break for a space. This checks `Font.wrap`, so it
 // shares no code with that.
-fn spells(lines: [Text], text: Str) -> Bool {
+fn spells(lines: [Text], text: Str, may_split_words: Bool = false) -> Bool {
   var rest = text
   for at, line in lines {
-    if at > 0 and not runs_on(lines[at - 1], rest) {
+    if at > 0 and not runs_on(lines[at - 1], rest, may_split_words) {
       rest = rest.strip_prefix(" ") else return false
     }
 
@@ -97,10 +102,12 @@ fn spells(lines: [Text], text: Str) -> Bool {
   rest.is_empty()
 }
 
-// Chinese and Japanese run on from one line to the next with no space.
-fn runs_on(line: Str, rest: Str) -> Bool {
+// Chinese and Japanese run on from one line to the next with no space, and so does a split word.
+fn runs_on(line: Str, rest: Str, may_split_words: Bool) -> Bool {
   last = line.char_list().last() else return false
   (next, _) = rest.decode_char(0) else return false
+  if last is '/' | '-' { return may_split_words and next != ' ' and next != '/' }
+
   unicode.char_width(last) == 2
     and unicode.char_width(next) == 2
     and unicode.script(next) is not :hangul

@@ -16,6 +16,15 @@ test "a break may not cut a word or a number" {
   expect not spells(["매출", "액"], "매출액")
 }
 
+test "a split word runs on after a slash or a hyphen, with no character added or lost" {
+  expect spells(["a.example/", "annual-", "report"], "a.example/annual-report", true)
+  expect spells(["pre-", "and post-tax"], "pre- and post-tax", true)
+  expect not spells(["annual-", "report"], each("annualreport", "annual report"), true)
+  expect not spells(["annual", each("report", "-report")], "annual-report", true)
+  expect not spells(["https:/", "/a.example"], "https://a.example", true)
+  expect not spells(["$1.3K/", "100g"], "$1.3K/100g")
+}
+
 test "Japanese may break with or without a space" {
   expect spells(["売上", "前年比"], each("売上前年比", "売上 前年比"))
 }
@@ -35,12 +44,17 @@ table Piece | text: Str {
   korean    | "매출"
   emoji     | "📈"
   no_break  | "\u{a0}"
+  slash     | "/"
+  hyphen    | "-"
 }
 
 // The program would stop if it didn't.
 test "wrapped text spells what it did" (pieces: List<Piece>, other: Text, width: u8) {
   text = (pieces.map(piece => piece.text).join("") + other).words().list().join(" ")
-  if Font { size: 10 }.wrap(text, width) is some(lines) { expect spells(lines, text) }
+  for may_split_words in [false, true] {
+    lines = Font { size: 10 }.wrap(text, width, may_split_words) else continue
+    expect spells(lines, text, may_split_words)
+  }
 }
 
 fn box_of(take shape: Shape) -> Rect {

@@ -80,12 +80,32 @@ fn break_points(text: Str) -> List<Int> {
   points + [at]
 }
 
-// Fills each line in turn. Returns none if a word is too wide, since words are never cut.
-pub fn Font.wrap(self, text: Str, max_width: Int) -> List<Text>? {
+// The same, and inside each word that's too wide, the offsets after its slashes and hyphens. None
+// of those is after the word's first character, or just before a slash.
+fn Font.split_points(self, text: Str, max_width: Int) -> List<Int> {
+  var points = List<Int>(), start = 0
+  for end in break_points(text) {
+    word = text[start..end].trim_start()
+    if (word.has('/') or word.has('-')) and @width(word) > max_width {
+      for at in 2..word.size {
+        if word[at - 1] is '/' | '-' and word[at] != '/' { points.push(end - word.size + at) }
+      }
+    }
+
+    points.push(end)
+    start = end
+  }
+
+  points
+}
+
+// Fills each line in turn. Returns none if a word is too wide, or a piece of one that's split.
+pub fn Font.wrap(self, text: Str, max_width: Int, may_split_words: Bool = false) -> List<Text>? {
   if @width(text) <= max_width { return [text] }
 
+  points = if may_split_words { @split_points(text, max_width) } else { break_points(text) }
   var lines = List<Text>(), start = 0, end = 0
-  for point in break_points(text) {
+  for point in points {
     if @width(text[start..point].trim()) > max_width {
       if @width(text[end..point].trim()) > max_width { return none }
       lines.push(text[start..end].trim())

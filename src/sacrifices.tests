@@ -58,6 +58,13 @@ test "a key value that takes several lines is listed as it reads" {
     == :key_shortened("1,284,500 万円以上の売上高", "1.3M 万円以上の売上高")
 }
 
+test "a note whose address is split isn't listed as dropped" {
+  chart = Chart { ..samples.sales(), notes: ["www.northwind.example/investors/annual-report-2026"] }
+  :made(composition) = compose.fit(chart, samples.size(160, 600)) else panic("it fits")
+  expect composition.ad.drawing.texts(:note(0)).join("") == chart.notes[0]
+  expect not list(chart, composition.ad).has(:note_dropped(chart.notes[0]))
+}
+
 fn listed_without(text: Str) -> List<Sacrifice> {
   whole = ad_at(1080, 1080)
   labels = whole.drawing.labels.filter(label => label.text != text)

@@ -7,17 +7,18 @@ from unicodedata import bidirectional, east_asian_width
 from check_space import text_box
 
 
-def joined(lines):
-    """A pattern for the text that these lines show. A break is a space, except in Chinese or Japanese."""
+def joined(lines, may_split_words):
+    """A pattern for the text that these lines show. A break is a space, except in Chinese, Japanese or a split word."""
     pattern = re.escape(lines[0].text)
     for above, line in zip(lines, lines[1:]):
         is_wide = all(east_asian_width(c) in "WF" for c in (above.text[-1], line.text[0]))
-        pattern += (" ?" if is_wide else " ") + re.escape(line.text)
+        is_split = may_split_words and above.text[-1] in "/-" and line.text[0] != "/"
+        pattern += (" ?" if is_wide or is_split else " ") + re.escape(line.text)
     return pattern
 
 
-def says(lines, wording):
-    return re.fullmatch(joined(lines), re.sub(" +", " ", wording).strip(" ")) is not None
+def says(lines, wording, may_split_words=False):
+    return re.fullmatch(joined(lines, may_split_words), re.sub(" +", " ", wording).strip(" ")) is not None
 
 
 def read_number(lines, brief):
@@ -48,7 +49,7 @@ def check_in_one_piece(label):
 def check_message(texts, brief):
     # The footer is written first and the key figures last, and neighbors differ in weight or color.
     footer, *runs = [list(run) for _, run in groupby(texts, lambda text: (text.get("font-weight"), text.get("fill")))]
-    assert any(says(footer[start:], brief["source"]) for start in range(len(footer))), "no source"
+    assert any(says(footer[start:], brief["source"], may_split_words=True) for start in range(len(footer))), "no source"
 
     for text in texts:
         check_in_one_piece(text.text)

@@ -16,6 +16,7 @@ UNITS = [("", ""), ("$", ""), ("€", ""), ("", "%"), ("USD ", ""), ("Rs.", ""),
          ("about $", " per store"), ("", "万円以上"), ("", "µg"), ("US  $", "  a  year"),
          ("$", "'000"), ("", "\u202f000 €"), ("ر.س ", ""), ("ש״ח ", ""), ("", " ر.س"), ("$", "/100g")]
 WORDS = ["I", "of", "West", "A&B", "<2026>", "Crème", "September", "Northamptonshire"]
+SMALL_PRINT = [*WORDS, "https://a.example/annual-report/2026/", "year-on-year", "pre-", "/", "-5%", "売上/前年-比"]
 
 
 def odd_size(rng, name):
@@ -33,6 +34,9 @@ def odd_brief(seed):
     def wording(words=(*WORDS, "売上高、前年比", "two  spaces")):
         return " ".join(rng.choices(words, k=rng.randint(1, 3)))
 
+    def small_print():
+        return wording(SMALL_PRINT) if rng.randrange(2) else wording()
+
     # These are in ten-thousandths. Some are all alike, some very close, and some on both sides of zero.
     low, high = rng.choice([(0, 0), (-3, 3), (0, 10**6), (10**10 - 9, 10**10 + 9), (-10**11, 0), (-10**14, 10**14)])
     categories = [f"{wording(WORDS)} #{index}" for index in range(rng.choice([1, 2, 5, 12, 60]))]
@@ -41,8 +45,9 @@ def odd_brief(seed):
     keys = [{"series": each["name"], "category": category} for each in series for category in categories]
     prefix, suffix = UNITS[seed % len(UNITS)]
     return {
-        "headline": f"{wording()} {wording()}", "short_headline": wording(), "source": f"Source: {wording()}",
-        "notes": [wording() for _ in range(rng.randrange(3))], "kind": rng.choice(["lines", "bars"]),
+        "headline": f"{wording()} {wording()}", "short_headline": wording(),
+        "source": f"Source: {small_print()}", "notes": [small_print() for _ in range(rng.randrange(3))],
+        "kind": rng.choice(["lines", "bars"]),
         "prefix": prefix, "suffix": suffix, "categories": categories, "series": series,
         "comparison": rng.sample(keys, 2), "min_text": 10,
         "sizes": [odd_size(rng, f"size-{index}") for index in range(20)],

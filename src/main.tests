@@ -126,3 +126,40 @@ test "a piece of an address that's still too wide doesn't fit" with scenarios {
     expect run_command("brief.json ads") == CommandResult { exit_code: 1, stdout: printed }
   })
 }
+
+const banner = `{"name": "banner", "width": 320, "height": 100}`
+
+fn in_unit(prefix: Str, suffix: Str, values: Str, size: Str) -> Text {
+  unit = "\"prefix\": \"{prefix}\", \"suffix\": \"{suffix}\""
+  two_bars("\"source\": \"Source: Northwind accounts\", {unit}", "\"values\": [{values}]", size)
+}
+
+test "a number of millions gets no K" with scenarios {
+  with_brief(in_unit("$", " million", "642, 1284", banner), () => {
+    printed = """
+      banner 320×100: Title at the left
+        Thinned value ticks from 7 to 2
+      1 size made, 0 refused
+
+      """
+
+    expect run_command("brief.json ads") == CommandResult { exit_code: 0, stdout: printed }
+    expect lines_in(read_file("ads/banner.svg") else "").has("$1,284 million")
+  })
+}
+
+test "a number of units is still shortened" with scenarios {
+  with_brief(in_unit("", " units", "642000, 1284500", banner), () => {
+    printed = """
+      banner 320×100: Title at the left
+        Shortened 642,000 units to 642K units
+        Shortened 1,284,500 units to 1.3M units
+        Shortened the axis numbers
+        Thinned value ticks from 7 to 2
+      1 size made, 0 refused
+
+      """
+
+    expect run_command("brief.json ads") == CommandResult { exit_code: 0, stdout: printed }
+  })
+}

@@ -63,6 +63,27 @@ test "a prefix that runs from right to left gets no letter" {
   expect label(1_300_000 * one, Unit { prefix: "₪" }, :short(2)) == "₪1.3M"
 }
 
+// Each letter is in upper or lower case at random.
+fn in_any_case(edit rng: random.Rng, word: Str) -> Text {
+  word.char_list().map(c => if rng.below(2) == 0 { "{c}".upper_ascii() } else { "{c}" }).join("")
+}
+
+test "a large number has one scale, in its suffix or as a letter, and never both" (seed: u32) {
+  var rng = random.new(seed)
+  scales = "thousand thousands million millions billion billions trillion trillions k m mn bn"
+  others = "units km mph ms b t kg millionaires thousandths mètres"
+  before = [" ", "\u{a0}", "\u{2009}", "\u{202f}", "€ ", " € "][rng.below(6)]
+  after = ["", ".", "²", "/year", " units", " million"][rng.below(6)]
+  amount = (1 + rng.below(99)) * 10.pow(3 + rng.below(10)) * one
+  for word in "{scales} {others}".words() {
+    unit = Unit { suffix: "{before}{in_any_case(edit rng, word)}{after}" }
+    for shown in key_labels(amount, -amount, unit, :short(2)) {
+      number = shown.strip_suffix(unit.suffix) else panic("no suffix")
+      expect number.bytes.any(c => c.is_letter()) != scales.words().has(word)
+    }
+  }
+}
+
 test "close values keep the digits that tell them apart" {
   expect short(1_284_400, 1_281_200, 2) == "1.284M 1.281M"
   expect short(1_249_000, 1_251_000, 2) == "1.249M 1.251M"

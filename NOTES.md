@@ -6,8 +6,7 @@
   and full-size text, though its numbers stay short. Read strictly, it would have two ticks and the
   smallest text, however much room was left.
 - Should a prefix or a suffix be refused if it could be taken for part of the number? Today it's written
-  as given, so the suffix ",000" suits whole numbers but turns 1.5 into "1.5,000", and " million" can
-  give "1.3K million".
+  as given, so the suffix ",000" suits whole numbers but turns 1.5 into "1.5,000".
 - May the full headline come back where the short one doesn't fit? Today it can't, by rule 5. So a short
   headline with one word that's too wide can cost a narrow size its plot and its headline, which it
   would have kept if the brief had no short one.
@@ -50,9 +49,9 @@
 - The value axis always includes zero.
 - A value has at most four decimal places, and is within ±100 trillion. A length is at most
   1,000,000 px. Anything else is a mistake in the brief, as is an unknown field or a repeated name.
-- Numbers are written the English way, with K, M, B or T where that saves at least two digits. Those
-  letters are turned off by a suffix that starts with a letter, in any script, by one that continues
-  the number, such as ",000", and by a prefix that runs from right to left.
+- A suffix that continues the number, such as ",000", turns off K, M, B and T.
+- The space before a suffix's scale word may be of any kind, and may follow a symbol, as in "€ million".
+  The word may be in mixed case.
 - A word that's broken starts on the line before, if its first piece fits there. Only the plain / and -
   allow a break, and not a dash or another kind of hyphen.
 - Text in the brief can't have line breaks, and a run of spaces in it counts as one, even in a prefix or

@@ -51,6 +51,14 @@ at the right, and the key figures beside or above the plot. It stops at the firs
 8. Reduce the plot to two bars, and then drop it.
 9. Drop the headline.
 
+## How numbers are written
+They're written the English way, with K, M, B or T where that saves at least two digits, as in
+"1.3M units". Those letters are turned off by:
+- a suffix that starts with a letter, in any script
+- a suffix whose first run of letters, after a space, is thousand, million, billion or trillion, a
+  plural of those, or k, m, mn or bn, in upper or lower case. So "$1,284 million" stays as it is.
+- a prefix that runs from right to left
+
 ## How text is set
 In the source note and the minor notes, a word that's too wide for a line of its own, such as a web
 address, may break after a slash or a hyphen. It never breaks after its first character or just before
@@ -61,8 +69,8 @@ on a line stays whole, and so do the words of all other text.
 **Proved.** The proofs start at the brief as it was read, and stop at the drawing and its list, before
 either is written out. They don't show that a run finishes.
 - Every number's label reads back as exactly that number, to someone who knows the prefix and the
-  suffix, whatever those are. Where its commas go, that its unit doesn't split it on the page, and that
-  each tick gets its own label, are only tested.
+  suffix, whatever those are. Where its commas go, that its unit doesn't split it on the page or give it
+  a second scale, and that each tick gets its own label, are only tested.
 - A key value's label reads as its true value: exactly, or within 0.5% at three digits and 5% at two.
   That numbers really get shorter, and never wider, is only tested.
 - Two different key values get different labels, which read in the same order, with a gap that's

@@ -57,10 +57,23 @@ fn is_right_to_left(c: Char) -> Bool {
     | 0x1e800..=0x1efff
 }
 
+const scale_words: List<Text> = [
+  "thousand", "million", "billion", "trillion", "thousands", "millions", "billions", "trillions",
+  "k", "m", "mn", "bn",
+]
+
+// Whether a suffix's first run of letters follows a space, and is a scale such as "million".
+fn names_a_scale(suffix: Str) -> Bool {
+  (before, rest) = unicode.split_prefix_where(suffix, c => not unicode.is_letter(c))
+  (word, _) = unicode.split_prefix_where(rest, c => unicode.is_letter(c))
+  scale_words.has(word.lower_ascii()) and before.char_list().last() is some(c) and c.is_space()
+}
+
 // Whether a scale's letter would read as the end of its number.
 fn Unit.allows_letter(self) -> Bool {
   // Such a prefix is drawn between the digits and the letter.
   if @prefix.chars.any(c => is_right_to_left(c)) { return false }
+  if names_a_scale(@suffix) { return false }
 
   match @suffix.char_list() {
     // The letter would split a number that ",000" continues, or run into "kg".

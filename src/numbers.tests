@@ -57,6 +57,10 @@ test "no letter comes between a number and the digits in its suffix" {
   expect key_labels(1_284 * one, 962 * one, Unit { suffix: "/100g" }, :short(2))[0] == "1.3K/100g"
 }
 
+test "a scale's word counts only after a space" {
+  expect label(1_300_000 * one, Unit { suffix: "€/m²" }, :short(2)) == "1.3M€/m²"
+}
+
 test "a prefix that runs from right to left gets no letter" {
   prefix = each("ر.س ", "ש\u{05f4}ח ", "﷼")
   expect label(1_300_000 * one, Unit { prefix }, :short(2)) == "{prefix}1,300,000"

@@ -163,3 +163,25 @@ test "a number of units is still shortened" with scenarios {
     expect run_command("brief.json ads") == CommandResult { exit_code: 0, stdout: printed }
   })
 }
+
+fn expect_mistake(text: Str, message: Str) {
+  with_brief(text, () => {
+    expect run_command("brief.json ads")
+      == CommandResult { exit_code: 2, stderr: "chartfit: {message}\n" }
+    expect read_file("ads/tower.svg") is none and read_file("ads/contact-sheet.svg") is none
+  })
+}
+
+test "a suffix that continues the number is a mistake" with scenarios {
+  expect_mistake(
+    in_unit("$", ",000", "642, 1284.5", tower),
+    "suffix: \",000\" would be read as part of the number",
+  )
+}
+
+test "a prefix that ends with a digit is a mistake" with scenarios {
+  expect_mistake(
+    in_unit("Q1", "", "642, 1284.5", tower),
+    "prefix: \"Q1\" would be read as part of the number",
+  )
+}

@@ -33,6 +33,26 @@ test "a unit has only the spaces that SVG draws" {
   expect label_with(" ", " ") == "3"
 }
 
+fn unit_mistake(prefix: Str, suffix: Str) -> Text? {
+  _ = label_with(prefix, suffix) catch e { return e.message }
+  none
+}
+
+// The brief's spaces are tidied first, so two before a digit count as one.
+test "a suffix is a mistake just if it continues the number" {
+  digits = each("000", "5 a day", "٠٠٠")
+  joined = each("", ",", ".", "'", "’", " ", "  ", "\u{a0}", "\u{2009}", "\u{202f}")
+  expect unit_mistake("", "{joined}{digits}")?.starts_with("suffix: ") == true
+  expect unit_mistake("", "{joined}x{digits}") is none
+  expect unit_mistake("", "{each("/", ", ", " (")}{digits}") is none
+}
+
+test "a prefix is a mistake just if it ends with a digit" {
+  prefix = each("1", " Q1", "US$2", "٣")
+  expect unit_mistake(prefix, "")?.starts_with("prefix: ") == true
+  expect unit_mistake("{prefix}{each(" ", ": $")}", "") is none
+}
+
 test "a mistake in the chart is named" {
   expect complaint("[1.5, 3]", "[1.5]") == `series: "Tea" needs 2 values, one for each category`
   expect complaint("Pie", "Tea ") == `series: "Tea" is there twice`

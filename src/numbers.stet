@@ -16,8 +16,22 @@ pub type Digits = Int where 1 <= it <= 19
 // `short` writes 1.28M for 1,284,500, and rounds a key value to no fewer than so many digits.
 pub type Style = full | short(Digits)
 
-// What's written around each number, such as "$" before it or "%" after it.
-pub data Unit { prefix: Text = "", suffix: Text = "" }
+// What's written around each number, such as "$" before it or "%" after it. A reader doesn't know
+// where a unit starts, so neither side may look like more of the number.
+pub data Unit { prefix: Prefix = "", suffix: Suffix = "" }
+pub type Prefix = Text where not ends_with_digit(it)
+pub type Suffix = Text where not continues_number(it)
+
+fn ends_with_digit(text: Str) -> Bool { text.char_list().last() is some(c) and unicode.is_digit(c) }
+
+fn continues_number(text: Str) -> Bool {
+  match text.char_list() {
+    [',' | '.' | '\'' | '’' | ' ' | '\u{a0}' | '\u{2009}' | '\u{202f}', next, ..] =>
+      unicode.is_digit(next)
+    [first, ..] => unicode.is_digit(first)
+    [] => false
+  }
+}
 
 table Scale | letter: Str | places: Int {
   trillions | "T"         | 16

@@ -51,9 +51,7 @@ test "a letter of any alphabet gets no second letter, but a symbol does" {
   expect label(1_300_000 * one, Unit { suffix: "€" }, :short(2)) == "1.3M€"
 }
 
-test "no letter comes between a number and the digits in its suffix" {
-  suffix = each(",000", "'000", " 000", ".00")
-  expect key_labels(1_284 * one, 962 * one, Unit { suffix }, :short(2))[0] == "1,284{suffix}"
+test "digits later in a suffix leave the number its letter" {
   expect key_labels(1_284 * one, 962 * one, Unit { suffix: "/100g" }, :short(2))[0] == "1.3K/100g"
 }
 

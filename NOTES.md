@@ -5,8 +5,6 @@
   they're cut only as far as the layout needs, so an ad that drops a long note may have all its ticks
   and full-size text, though its numbers stay short. Read strictly, it would have two ticks and the
   smallest text, however much room was left.
-- Should a prefix or a suffix be refused if it could be taken for part of the number? Today it's written
-  as given, so the suffix ",000" suits whole numbers but turns 1.5 into "1.5,000".
 - May the full headline come back where the short one doesn't fit? Today it can't, by rule 5. So a short
   headline with one word that's too wide can cost a narrow size its plot and its headline, which it
   would have kept if the brief had no short one.
@@ -49,7 +47,7 @@
 - The value axis always includes zero.
 - A value has at most four decimal places, and is within ±100 trillion. A length is at most
   1,000,000 px. Anything else is a mistake in the brief, as is an unknown field or a repeated name.
-- A suffix that continues the number, such as ",000", turns off K, M, B and T.
+- A digit of any script counts where a prefix or a suffix would run into its number.
 - The space before a suffix's scale word may be of any kind, and may follow a symbol, as in "€ million".
   The word may be in mixed case.
 - A word that's broken starts on the line before, if its first piece fits there. Only the plain / and -

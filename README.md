@@ -59,6 +59,10 @@ They're written the English way, with K, M, B or T where that saves at least two
   plural of those, or k, m, mn or bn, in upper or lower case. So "$1,284 million" stays as it is.
 - a prefix that runs from right to left
 
+A prefix that ends with a digit is a mistake in the brief. So is a suffix that continues the number,
+such as ",000": one that starts with a digit, or with a separator and then a digit. The separators are
+the comma, the point, the apostrophes ' and ’, and the plain, no-break, thin and narrow no-break spaces.
+
 ## How text is set
 In the source note and the minor notes, a word that's too wide for a line of its own, such as a web
 address, may break after a slash or a hyphen. It never breaks after its first character or just before
@@ -69,7 +73,7 @@ on a line stays whole, and so do the words of all other text.
 **Proved.** The proofs start at the brief as it was read, and stop at the drawing and its list, before
 either is written out. They don't show that a run finishes.
 - Every number's label reads back as exactly that number, to someone who knows the prefix and the
-  suffix, whatever those are. Where its commas go, that its unit doesn't split it on the page or give it
+  suffix, for any that a brief may have. Where its commas go, that its unit doesn't split it on the page or give it
   a second scale, and that each tick gets its own label, are only tested.
 - A key value's label reads as its true value: exactly, or within 0.5% at three digits and 5% at two.
   That numbers really get shorter, and never wider, is only tested.

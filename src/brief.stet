@@ -5,7 +5,7 @@ import unicode
 import ./chart { AdSize, Chart, KeyValue, Kind, Series }
 import ./font { Measured }
 import ./geometry { Rect }
-import ./numbers { Unit }
+import ./numbers { Prefix, Suffix, Unit }
 import ./palette
 
 pub data Brief { chart: Chart, sizes: List<AdSize> }
@@ -62,12 +62,20 @@ fn is_file_name(text: Str) -> Bool {
 // SVG draws a run of spaces as one, so that's how it has to be measured and compared.
 fn tidy(text: Str) -> Text { unicode.nfc(text.words().list().join(" ")) }
 
+fn runs_into_number(field: Str, text: Str) -> Mistake {
+  Mistake { message: "{field}: \"{text}\" would be read as part of the number" }
+}
+
 // A prefix or a suffix keeps one space on its number's side, if it has any there.
 fn read_unit(prefix: Str, suffix: Str) -> Unit {
-  var unit = Unit { prefix: tidy(prefix), suffix: tidy(suffix) }
-  if prefix.trim_start().ends_with(" ") { unit.prefix.add(" ") }
-  if suffix.trim_end().starts_with(" ") { unit.suffix.insert(0, " ") }
-  unit
+  var before = tidy(prefix), after = tidy(suffix)
+  if prefix.trim_start().ends_with(" ") { before.add(" ") }
+  if suffix.trim_end().starts_with(" ") { after.insert(0, " ") }
+
+  Unit {
+    prefix: Prefix.of(before) else fail runs_into_number("prefix", prefix),
+    suffix: Suffix.of(after) else fail runs_into_number("suffix", suffix),
+  }
 }
 
 fn refuse_repeats(list_name: Str, names: [Text]) {

@@ -89,13 +89,8 @@ fn Unit.allows_letter(self) -> Bool {
   if @prefix.chars.any(c => is_right_to_left(c)) { return false }
   if names_a_scale(@suffix) { return false }
 
-  match @suffix.char_list() {
-    // The letter would split a number that ",000" continues, or run into "kg".
-    [',' | '.' | '\'' | '’' | ' ' | '\u{a0}' | '\u{2009}' | '\u{202f}', next, ..] =>
-      not unicode.is_digit(next)
-    [first, ..] => not unicode.is_digit(first) and not unicode.is_letter(first)
-    [] => true
-  }
+  // The letter would run into "kg".
+  not (@suffix.char_list().first() is some(first) and unicode.is_letter(first))
 }
 
 // The largest scale that a magnitude reaches, if the unit allows it.

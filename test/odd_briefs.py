@@ -14,7 +14,7 @@ from pathlib import Path
 
 UNITS = [("", ""), ("$", ""), ("€", ""), ("", "%"), ("USD ", ""), ("Rs.", ""), ("£", "M"), ("", " kg"),
          ("about $", " per store"), ("", "万円以上"), ("", "µg"), ("US  $", "  a  year"),
-         ("$", "'000"), ("", "\u202f000 €"), ("ر.س ", ""), ("ש״ח ", ""), ("", " ر.س"), ("$", "/100g"),
+         ("Q1 ", ""), ("", "\u202f€"), ("ر.س ", ""), ("ש״ח ", ""), ("", " ر.س"), ("$", "/100g"),
          ("$", " million"), ("", "\u00a0Bn €")]
 WORDS = ["I", "of", "West", "A&B", "<2026>", "Crème", "September", "Northamptonshire"]
 SMALL_PRINT = [*WORDS, "https://a.example/annual-report/2026/", "year-on-year", "pre-", "/", "-5%", "売上/前年-比"]

@@ -185,3 +185,40 @@ test "a prefix that ends with a digit is a mistake" with scenarios {
     "prefix: \"Q1\" would be read as part of the number",
   )
 }
+
+const german_brief = """
+  \{"headline": "Online liegt nun vor den Filialen im Jahr 2026",
+   "short_headline": "Rekordjahresonlineumsatz", "source": "Source: Northwind accounts, 2026",
+   "notes": ["Monthly sales, net of returns.", "December figures are provisional."], "prefix": "$",
+   "categories": ["Jan", "Feb", "Mar", "Apr", "May", "Jun", "Jul", "Aug", "Sep", "Oct", "Nov", "Dec"],
+   "series": [
+     \{"name": "Online", "values": [412000, 438500, 501200, 547800, 603500, 668000,
+       702400, 781900, 871200, 986000, 1152300, 1284500]},
+     \{"name": "Stores", "values": [905000, 872400, 931000, 948000, 972600, 955100,
+       917400, 894000, 908800, 921500, 940200, 962300]},
+     \{"name": "Wholesale", "values": [210000, 224000, 232000, 219500, 241000, 251000,
+       238000, 246500, 262000, 255000, 249000, 240000]}],
+   "comparison": [\{"series": "Online", "category": "Dec"}, \{"series": "Stores", "category": "Dec"}],
+   "min_text": 10, "sizes": [\{"name": "button", "width": 125, "height": 125}]}
+  """
+
+test "the full headline is kept where the short one is too wide" with scenarios {
+  with_brief(german_brief, () => {
+    printed = """
+      button 125×125: Title at the left
+        Shortened $1,284,500 to $1.3M
+        Shortened $962,300 to $962K
+        Made text smaller (the smallest is 10 px)
+        Dropped the note “Monthly sales, net of returns.”
+        Dropped the note “December figures are provisional.”
+        Dropped the axes
+        Dropped the series “Wholesale”
+        Dropped the legend
+        Reduced the plot to the two key bars
+      1 size made, 0 refused
+
+      """
+
+    expect run_command("brief.json ads") == CommandResult { exit_code: 0, stdout: printed }
+  })
+}

@@ -28,6 +28,8 @@ pub data AdSize { name: Text, width: Int, height: Int, min_text: Int, reserved: 
 
 pub fn AdSize.bounds(self) -> Rect { Rect.at(0, 0, @width, @height) }
 
+pub fn Chart.without_short_headline(self) -> Chart { Chart { ..self, short_headline: none } }
+
 pub fn Chart.amount(self, key: KeyValue) -> Amount { @series[key.series].values[key.category] }
 pub fn Chart.color(self, key: KeyValue) -> Color { @series[key.series].color }
 

@@ -100,3 +100,10 @@ pub fn fit(chart: Chart, size: AdSize) -> Outcome {
     detail = detail.reduced() else return :refused(why_refused(chart, space, size.min_text))
   }
 }
+
+// Adding a short headline to a brief never makes a size stop at a later step, or be refused.
+pub proof fn short_headline_does_no_harm(chart: Chart, size: AdSize) {
+  claim if fit(chart.without_short_headline(), size) is :made(without) {
+    fit(chart, size) is :made(composition) and not without.detail.comes_before(composition.detail)
+  }
+}

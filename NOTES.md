@@ -5,9 +5,6 @@
   they're cut only as far as the layout needs, so an ad that drops a long note may have all its ticks
   and full-size text, though its numbers stay short. Read strictly, it would have two ticks and the
   smallest text, however much room was left.
-- May the full headline come back where the short one doesn't fit? Today it can't, by rule 5. So a short
-  headline with one word that's too wide can cost a narrow size its plot and its headline, which it
-  would have kept if the brief had no short one.
 - Should a series' color be refused if it can't be seen, or is another's? Today it's used as given, so
   a white key line is invisible, and the sheet says "Nothing given up".
 - Does squeezed text count as below the minimum? Today only its height counts. Where widths are
@@ -30,12 +27,16 @@
 5. Detail is given up in one set order, and only until things fit. The order is strict, so an
    early sacrifice doesn't come back once a later one has made room. A size gives up the axes, the
    other series, the plot and the headline before it's refused.
+   - The full headline is an exception. From the short headline's step until the headline is dropped,
+     each step tries the short one first, and then the full one if no arrangement fits with the short.
 6. The contact sheet lists everything that each size gave up.
 7. Each line of every category name is centered, within a pixel, on its bar, its group of bars or its
    points.
+8. Adding a short headline to a brief never makes a size stop at a later step, or be refused.
 
 ## Other rules
 - The designer sets the minimum text size, for the whole job or for one size.
+- The short headline is tried at every size of text, down to the minimum, before the full one is.
 - A comparison is two values of the chart, each named by its series and its category.
 - A category's name takes one or two lines. One that can't be centered doesn't fit, and thinning may
   leave it out, even if it's a key value's.

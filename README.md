@@ -45,7 +45,8 @@ at the right, and the key figures beside or above the plot. It stops at the firs
    data, and a short mark joins it to the plot.
 3. Make the text smaller, down to the minimum.
 4. Drop the minor notes, last first.
-5. Use the short headline.
+5. Use the short headline. From here on, each step tries the short one first, and then the full one if no
+   arrangement fits with the short. An ad that shows the full one doesn't list this sacrifice.
 6. Drop the axes.
 7. Drop the series that aren't compared, and the legend.
 8. Reduce the plot to two bars, and then drop it.
@@ -83,6 +84,7 @@ either is written out. They don't show that a run finishes.
   step. A size stops at the first step where an arrangement fits, and is refused only if none fits at
   any step. Which arrangements there are, whether one fits, and that it gives up just what its step
   says, are only tested.
+- Adding a short headline to a brief never makes a size stop at a later step, or be refused.
 - Each key value's full label, each note and the full headline is in the ad or on its list of
   sacrifices, which quotes a shortened label as the ad has it. A series that isn't plotted is listed, or
   for a key series, the loss of the plot is. So are the axes, if no value tick is left. The rest of the

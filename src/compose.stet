@@ -20,7 +20,7 @@ pub table Refusal        | reason: Str {
 
 pub type Outcome = made(Composition) | refused(Refusal)
 
-fn best_layout(chart: Chart, detail: Detail, space: Space, min_text: Int) -> Layout? {
+fn sized_layout(chart: Chart, detail: Detail, space: Space, min_text: Int) -> Layout? {
   // Text is only made smaller at its step or later, and only if no natural size fits.
   claim if space.largest() returns room {
     if layout.best(chart, detail, space, typography.natural(room, min_text)) is some(natural) {
@@ -36,6 +36,25 @@ fn best_layout(chart: Chart, detail: Detail, space: Space, min_text: Int) -> Lay
   found = layout.best(chart, detail, space, typography.natural(room, min_text))
   if found is not none or not detail.has_reached(:small_text) { return found }
   layout.best(chart, detail, space, typography.shrunken(room, min_text))
+}
+
+// A short headline may have a wider word than the full one, so the full one is tried next.
+fn best_layout(chart: Chart, detail: Detail, space: Space, min_text: Int) -> Layout? {
+  // From its step until the headline is dropped, the short one is used wherever it fits. Anywhere
+  // else, the layout is what it would be with no short headline.
+  claim if detail.has_reached(:short_headline)
+      and detail.stage is not :no_headline
+      and sized_layout(chart, detail, space, min_text) is some(short) {
+    result == short
+  } else {
+    result == sized_layout(chart.without_short_headline(), detail, space, min_text)
+  }
+
+  tries_short = chart.short_headline is not none
+    and detail.has_reached(:short_headline)
+    and not detail.has_reached(:no_headline)
+  if tries_short and sized_layout(chart, detail, space, min_text) is some(found) { return found }
+  sized_layout(chart.without_short_headline(), detail, space, min_text)
 }
 
 fn why_refused(chart: Chart, space: Space, min_text: Int) -> Refusal {
@@ -81,12 +100,24 @@ pub fn fit(chart: Chart, size: AdSize) -> Outcome {
     }
   }
 
+  // It did try each of those steps, so a proof may compare two runs.
+  claim Space(size) returns _
+  claim every step: Detail {
+    if step.notes_given == chart.notes.size
+        and not (result is :made(composition) and composition.detail.comes_before(step)) {
+      best_layout(chart, step, Space(size), size.min_text) returns _
+    }
+  }
+
   space = Space(size)
   var detail = Detail.full(chart.notes.size)
   loop {
     // Every step so far has failed.
     invariant every step: Detail {
-      if step.comes_before(detail) { best_layout(chart, step, space, size.min_text) is none }
+      if step.comes_before(detail) {
+        best_layout(chart, step, space, size.min_text) returns _
+          and best_layout(chart, step, space, size.min_text) is none
+      }
     }
 
     if best_layout(chart, detail, space, size.min_text) is some(found) {
@@ -103,7 +134,8 @@ pub fn fit(chart: Chart, size: AdSize) -> Outcome {
 
 // Adding a short headline to a brief never makes a size stop at a later step, or be refused.
 pub proof fn short_headline_does_no_harm(chart: Chart, size: AdSize) {
-  claim if fit(chart.without_short_headline(), size) is :made(without) {
-    fit(chart, size) is :made(composition) and not without.detail.comes_before(composition.detail)
+  claim if fit(chart.without_short_headline(), size) returns :made(without)
+      and fit(chart, size) returns outcome {
+    outcome is :made(composition) and not without.detail.comes_before(composition.detail)
   }
 }

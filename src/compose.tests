@@ -218,8 +218,18 @@ test "each step's layout gives up what that step says, and nothing more" (seed: 
   space = Space(samples.size(150 + rng.below(900), 80 + rng.below(400)))
   for step in samples.steps(chart) {
     found = best_layout(chart, step, space, 10) else continue
-    expect_follows(chart, step, found.drawing)
+    is_short_too_big = sized_layout(chart, step, space, 10) is none
+    shown = if is_short_too_big { chart.without_short_headline() } else { chart }
+    expect_follows(shown, step, found.drawing)
   }
+}
+
+test "a short headline that can never fit changes nothing" (seed: u32) {
+  set_time_limit(120s)
+  var rng = random.new(seed)
+  chart = Chart { ..samples.varied_chart(edit rng), short_headline: none }
+  size = samples.size(60 + rng.below(300), 30 + rng.below(150))
+  expect printed(Chart { ..chart, short_headline: "w".repeat(300) }, size) == printed(chart, size)
 }
 
 test "a note that can never fit costs the digits, but not the ticks or the text's size" {

@@ -222,3 +222,21 @@ test "the full headline is kept where the short one is too wide" with scenarios 
     expect run_command("brief.json ads") == CommandResult { exit_code: 0, stdout: printed }
   })
 }
+
+fn in_color(color: Str) -> Text {
+  fields = `"source": "Source: Northwind accounts", "prefix": "$"`
+  two_bars(fields, "\"color\": \"{color}\", \"values\": [40, 80]", tower)
+}
+
+test "a color that can't be seen is a mistake" with scenarios {
+  expect_mistake(
+    in_color(each("white", "#ebebeb")),
+    "series: the color of \"Sales\" is too pale to see on white",
+  )
+}
+
+test "the palest gray that can be seen is allowed" with scenarios {
+  with_brief(in_color("#eaeaea"), () => {
+    expect run_command("brief.json ads") == CommandResult { exit_code: 0, stdout: whole_tower }
+  })
+}

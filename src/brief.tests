@@ -53,6 +53,28 @@ test "a prefix is a mistake just if it ends with a digit" {
   expect unit_mistake("{prefix}{each(" ", ": $")}", "") is none
 }
 
+// WCAG 2's formula, with none of the program's code.
+fn luminance(red: u8, green: u8, blue: u8) -> F64 {
+  light = [red, green, blue].map(channel => {
+    level = F64(channel) / 255.0
+    if level <= 0.04045 { level / 12.92 } else { ((level + 0.055) / 1.055).pow(2.4) }
+  })
+
+  0.2126 * light[0] + 0.7152 * light[1] + 0.0722 * light[2]
+}
+
+test "a color is a mistake just if its contrast with white is under 1.2" (red: u8, blue: u8) {
+  for green in [u8(0), 220, 230, 234, 235, 240, 250, 255] {
+    is_too_pale = 1.05 / (luminance(255 - red, green, 255 - blue) + 0.05) < 1.2
+    expect complaint(`"red"`, "\"rgb({255 - red} {green} {255 - blue})\"")
+      == if is_too_pale {
+        `series: the color of "Pie" is too pale to see on white`
+      } else {
+        "accepted"
+      }
+  }
+}
+
 test "a mistake in the chart is named" {
   expect complaint("[1.5, 3]", "[1.5]") == `series: "Tea" needs 2 values, one for each category`
   expect complaint("Pie", "Tea ") == `series: "Tea" is there twice`

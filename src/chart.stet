@@ -3,11 +3,12 @@ import colors { Color }
 import ./font { Measured }
 import ./geometry { Rect }
 import ./numbers { Amount, Unit }
+import ./palette { Visible }
 
 pub type Kind = lines | bars
 
 // It has one value for each of the chart's categories.
-pub data Series { name: Text, color: Color, values: List<Amount> }
+pub data Series { name: Text, color: Visible, values: List<Amount> }
 
 // One side of the key comparison, as positions in the chart's lists.
 pub data KeyValue { series: Size, category: Size }

@@ -7,6 +7,9 @@ pub const muted = colors.rgb(92, 100, 114)
 pub const axis = colors.rgb(150, 157, 168)
 pub const grid = colors.rgb(228, 231, 236)
 
+// A color that can be told from the paper.
+pub type Visible = Color where contrast(it) >= 1.2
+
 const series_colors = [
   colors.rgb(20, 96, 214),
   colors.rgb(222, 84, 24),
@@ -53,6 +56,10 @@ pub fn legible(color: Color) -> Color {
 test "only pale colors are darkened" {
   expect legible(series_color(0)) == series_color(0)
   expect legible(paper).green() < 120
+}
+
+test "any series that's given no color can be seen" (index: u16) {
+  expect Visible.of(series_color(index)) is not none
 }
 
 test "forty series have forty colors" {

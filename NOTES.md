@@ -5,8 +5,7 @@
   they're cut only as far as the layout needs, so an ad that drops a long note may have all its ticks
   and full-size text, though its numbers stay short. Read strictly, it would have two ticks and the
   smallest text, however much room was left.
-- Should a series' color be refused if it can't be seen, or is another's? Today it's used as given, so
-  a white key line is invisible, and the sheet says "Nothing given up".
+- Should a series' color be refused if it's another's? Today it's used as given.
 - Does squeezed text count as below the minimum? Today only its height counts. Where widths are
   estimated, a line of wide Cyrillic letters can be drawn at 83% of its width, and one of symbols such
   as ‰ and № at 75%. The alternative is to carry the font's whole table of widths.

@@ -36,6 +36,9 @@ It's a JSON file, like [examples/sales.json](examples/sales.json). Lengths are w
 | `prefix`, `suffix` | Optional. What goes around each number, such as `"$"` or `"%"`. |
 | `min_text` | Optional. The smallest text size, 10 by default. |
 
+A color whose WCAG contrast ratio against white is under 1.2 is a mistake in the brief, since its series
+couldn't be seen. So `#ebebeb` is refused, and `#eaeaea` is allowed.
+
 ## The order of sacrifices
 At each step it tries every arrangement: the title on top or at the left, the legend above, below or
 at the right, and the key figures beside or above the plot. It stops at the first step where one fits.

@@ -6,7 +6,7 @@ import ./chart { AdSize, Chart, KeyValue, Kind, Series }
 import ./font { Measured }
 import ./geometry { Rect }
 import ./numbers { Prefix, Suffix, Unit }
-import ./palette
+import ./palette { Visible }
 
 pub data Brief { chart: Chart, sizes: List<AdSize> }
 pub data Mistake { message: Text }
@@ -95,9 +95,13 @@ fn read_series(entry: SeriesEntry, index: Int, category_count: Int) -> Series {
     fail Mistake { message: "series: \"{entry.name}\" needs {wanted}, one for each category" }
   }
 
+  color = Visible.of(entry.color else palette.series_color(index)) else fail Mistake {
+    message: "series: the color of \"{entry.name}\" is too pale to see on white",
+  }
+
   Series {
     name: tidy(entry.name),
-    color: entry.color else palette.series_color(index),
+    color,
     values: entry.values.map(value => numbers.Amount(value.units)),
   }
 }

@@ -1,33 +1,21 @@
 # Notes
 
 ## Open questions about the spec
-- Does rule 5's "doesn't come back" cover ticks and text size? Today it doesn't. From their steps on,
-  they're cut only as far as the layout needs, so an ad that drops a long note may have all its ticks
-  and full-size text, though its numbers stay short. Read strictly, it would have two ticks and the
-  smallest text, however much room was left.
-- Should a series' color be refused if it's another's? Today it's used as given.
-- Does squeezed text count as below the minimum? Today only its height counts. Where widths are
-  estimated, a line of wide Cyrillic letters can be drawn at 83% of its width, and one of symbols such
-  as ‰ and № at 75%. The alternative is to carry the font's whole table of widths.
-- May a line break inside Thai? Today it can't, so a Thai source note with no spaces gets a 160×600
-  size refused.
-- Should Arabic and Hebrew be laid out from the right? Today every line is set from the left.
-- Should more arrangements be tried before a size is refused? Today a source note beside the key figures
-  gets at most 64% of the width, so a one-line strip with a longer one is refused, even if both would fit.
-- May a category's name use the margin, to keep a size's axes? No. It may reach under the value
-  labels and the key figures, but stays inside the rectangle that the plot shares with them.
+None.
 
 ## Rules that must always hold
 1. Every ad shows both key values, what they are, and the whole source note, character for character,
    however its lines are broken. Otherwise that size is refused, and has no file.
 2. Two different key values never get the same label, and rounding never turns their order around.
-3. No text in an ad is smaller than the minimum.
+3. No text in an ad is smaller than the minimum. Only its height counts.
 4. Nothing enters a reserved area or leaves the ad, and no text covers other text.
 5. Detail is given up in one set order, and only until things fit. The order is strict, so an
    early sacrifice doesn't come back once a later one has made room. A size gives up the axes, the
    other series, the plot and the headline before it's refused.
-   - The full headline is an exception. From the short headline's step until the headline is dropped,
-     each step tries the short one first, and then the full one if no arrangement fits with the short.
+   - Ticks and text size are an exception. From their steps on, they're cut only as far as the layout
+     needs, so an ad that drops a long note may have all its ticks and full-size text.
+   - The full headline is another. From the short headline's step until the headline is dropped, each
+     step tries the short one first, and then the full one if no arrangement fits with the short.
 6. The contact sheet lists everything that each size gave up.
 7. Each line of every category name is centered, within a pixel, on its bar, its group of bars or its
    points.
@@ -39,11 +27,14 @@
 - A comparison is two values of the chart, each named by its series and its category.
 - A category's name takes one or two lines. One that can't be centered doesn't fit, and thinning may
   leave it out, even if it's a key value's.
+- A category's name may not use the margin. It may reach under the value labels and the key figures, but
+  stays inside the rectangle that the plot shares with them.
 - Thinned names are evenly spaced from the first key value's category. Failing that, any two that can
   stand in place above a large enough plot are shown, rather than give up the axes.
 - Where names are thinned, a short mark below the plot joins each one to its category.
 - A dotted pointer joins each key value in a plot to its own figure. An arrangement where it would have
   to cross the value labels doesn't fit.
+- Series may share a color.
 - The value axis always includes zero.
 - A value has at most four decimal places, and is within ±100 trillion. A length is at most
   1,000,000 px. Anything else is a mistake in the brief, as is an unknown field or a repeated name.

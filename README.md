@@ -55,6 +55,9 @@ at the right, and the key figures beside or above the plot. It stops at the firs
 8. Reduce the plot to two bars, and then drop it.
 9. Drop the headline.
 
+Ticks and text size are cut only as far as the layout needs, so they may come back once a later step has
+made room.
+
 ## How numbers are written
 They're written the English way, with K, M, B or T where that saves at least two digits, as in
 "1.3M units". Those letters are turned off by:
@@ -72,6 +75,11 @@ In the source note and the minor notes, a word that's too wide for a line of its
 address, may break after a slash or a hyphen. It never breaks after its first character or just before
 a slash, and no character is added or lost. A piece that's still too wide doesn't fit. A word that fits
 on a line stays whole, and so do the words of all other text.
+
+There are three limits:
+- Thai breaks only at spaces.
+- Every line is set from the left, even in Arabic or Hebrew.
+- A source note beside the key figures gets at most 64% of the width.
 
 ## What's proved, checked and tested
 **Proved.** The proofs start at the brief as it was read, and stop at the drawing and its list, before
@@ -109,8 +117,9 @@ one fails, that's a bug, and the program stops.
 - Choosing among the arrangements that fit, not refusing a size that has ample room, keeping the axes
   where two names or a lone one can stand, and the marks that join thinned names to the plot.
 - That the list has nothing extra, and that all of it reaches the contact sheet and can be read there.
-- Reading the brief, and writing the SVGs and the files. The scripts in test/ check the saved SVGs with
-  none of the program's code: the message, the names, and where every text, bar, line, dot and mark is.
+- Reading the brief, which includes refusing a unit that runs into its number or a color that's too pale.
+- Writing the SVGs and the files. The scripts in test/ check the saved SVGs with none of the program's
+  code: the message, the names, and where every text, bar, line, dot and mark is.
 
 Text is measured as Arial, and by estimate for rarer symbols and outside Western alphabets. The SVG
 holds each line to its measured width with `textLength`, which can squeeze or stretch such text.

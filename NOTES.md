@@ -1,7 +1,12 @@
 # Notes
 
 ## Open questions about the spec
-None.
+- Should a scale's word count when a symbol comes between it and the space? Today the space has to be
+  just before the word, so " €/m²" keeps its K, but " €m" and " (millions)" can give "1.3K €m".
+- Should a prefix that ends with a digit and then a separator be a mistake, as such a suffix is? Today
+  it's allowed, which suits "Q1 ", but "1," turns 284 into "1,284".
+- Should the contrast limit cover a color's faded form? Today only the given color is judged. Data outside
+  the comparison is drawn halfway to white, so #eaeaea gives #f4f4f4 there.
 
 ## Rules that must always hold
 1. Every ad shows both key values, what they are, and the whole source note, character for character,

@@ -85,8 +85,8 @@ There are three limits:
 **Proved.** The proofs start at the brief as it was read, and stop at the drawing and its list, before
 either is written out. They don't show that a run finishes.
 - Every number's label reads back as exactly that number, to someone who knows the prefix and the
-  suffix, for any that a brief may have. Where its commas go, that its unit doesn't split it on the page or give it
-  a second scale, and that each tick gets its own label, are only tested.
+  suffix, for any that a brief may have. Where its commas go, that its unit doesn't split it on the
+  page or give it a second scale, and that each tick gets its own label, are only tested.
 - A key value's label reads as its true value: exactly, or within 0.5% at three digits and 5% at two.
   That numbers really get shorter, and never wider, is only tested.
 - Two different key values get different labels, which read in the same order, with a gap that's

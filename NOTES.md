@@ -1,12 +1,7 @@
 # Notes
 
 ## Open questions about the spec
-- Should a scale's word count when a symbol comes between it and the space? Today the space has to be
-  just before the word, so " €/m²" keeps its K, but " €m" and " (millions)" can give "1.3K €m".
-- Should a prefix that ends with a digit and then a separator be a mistake, as such a suffix is? Today
-  it's allowed, which suits "Q1 ", but "1," turns 284 into "1,284".
-- Should the contrast limit cover a color's faded form? Today only the given color is judged. Data outside
-  the comparison is drawn halfway to white, so #eaeaea gives #f4f4f4 there.
+None.
 
 ## Rules that must always hold
 1. Every ad shows both key values, what they are, and the whole source note, character for character,
@@ -21,10 +16,18 @@
      needs, so an ad that drops a long note may have all its ticks and full-size text.
    - The full headline is another. From the short headline's step until the headline is dropped, each
      step tries the short one first, and then the full one if no arrangement fits with the short.
+   - A ranking's names are never thinned. After the short headline and before the axes, it drops
+     categories one at a time, the last in the ranking first. Dropping its axes takes only the value axis.
 6. The contact sheet lists everything that each size gave up.
 7. Each line of every category name is centered, within a pixel, on its bar, its group of bars or its
-   points.
+   points. Where a ranking's bars run sideways, a name instead stands left of the plot, centered on its
+   bars' height within a pixel, or just above its bars, nearer to them than to any others. One ad uses
+   only one of those ways.
 8. Adding a short headline to a brief never makes a size stop at a later step, or be refused.
+9. Every bar in a ranking's plot has its category's whole name and its true place among all the brief's
+   categories, in ranking order, whatever was dropped.
+10. Every category of a ranking is in the ad or on its list of sacrifices, and a key value's is never
+    dropped.
 
 ## Other rules
 - The designer sets the minimum text size, for the whole job or for one size.
@@ -44,8 +47,11 @@
 - A value has at most four decimal places, and is within ±100 trillion. A length is at most
   1,000,000 px. Anything else is a mistake in the brief, as is an unknown field or a repeated name.
 - A digit of any script counts where a prefix or a suffix would run into its number.
-- The space before a suffix's scale word may be of any kind, and may follow a symbol, as in "€ million".
-  The word may be in mixed case.
+- A suffix's scale word counts after a space of any kind, or any symbol but a slash. A digit isn't a
+  symbol, so "/100m" keeps its K, and ⁄, ∕ and ／ are slashes too. The word may be in mixed case.
+- A prefix may end with a digit and then a separator, as "Q1 " and "1," do.
+- Only a series' given color is judged for contrast, and not its faded form.
+- A ranking's place never stands alone on a line, and none of its bars or pointers crosses text.
 - A word that's broken starts on the line before, if its first piece fits there. Only the plain / and -
   allow a break, and not a dash or another kind of hyphen.
 - Text in the brief can't have line breaks, and a run of spaces in it counts as one, even in a prefix or

@@ -85,6 +85,7 @@ test "two runs into one folder don't mix their ads" with scenarios {
 }
 
 const tower = `{"name": "tower", "width": 160, "height": 600}`
+const wide_tower = `{"name": "tower", "width": 240, "height": 600}`
 
 // A brief of two bars in one size. `fields` has the source and the unit, and `series` the values.
 fn two_bars(fields: Str, series: Str, size: Str) -> Text {
@@ -145,6 +146,23 @@ test "a number of millions gets no K" with scenarios {
 
     expect run_command("brief.json ads") == CommandResult { exit_code: 0, stdout: printed }
     expect lines_in(read_file("ads/banner.svg") else "").has("$1,284 million")
+  })
+}
+
+const village = "Llanfairpwllgwyngyllgogerychwyrndrobwllllantysiliogogogoch"
+
+test "a number of €m gets no K" with scenarios {
+  fields = "\"source\": \"Source: Northwind accounts\", \"notes\": [\"See {village}\"]"
+  with_brief(two_bars("{fields}, \"suffix\": \" €m\"", `"values": [642, 1284]`, wide_tower), () => {
+    printed = """
+      tower 240×600: Title on top
+        Dropped the note “See {village}”
+      1 size made, 0 refused
+
+      """
+
+    expect run_command("brief.json ads") == CommandResult { exit_code: 0, stdout: printed }
+    expect lines_in(read_file("ads/tower.svg") else "").has("1,284 €m")
   })
 }
 

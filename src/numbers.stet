@@ -76,11 +76,19 @@ const scale_words: List<Text> = [
   "k", "m", "mn", "bn",
 ]
 
-// Whether a suffix's first run of letters follows a space, and is a scale such as "million".
+// After a slash comes a unit of measure, as in "€/m²".
+fn can_precede_scale(c: Char) -> Bool {
+  c.is_space()
+    or (unicode.is_punctuation_or_symbol(c) and c is not '/' | '\u{2044}' | '\u{2215}' | '\u{ff0f}')
+}
+
+// Whether a suffix's first run of letters is a scale, as in " million" or " €m".
 fn names_a_scale(suffix: Str) -> Bool {
   (before, rest) = unicode.split_prefix_where(suffix, c => not unicode.is_letter(c))
   (word, _) = unicode.split_prefix_where(rest, c => unicode.is_letter(c))
-  scale_words.has(word.lower_ascii()) and before.char_list().last() is some(c) and c.is_space()
+  scale_words.has(word.lower_ascii())
+    and before.char_list().last() is some(c)
+    and can_precede_scale(c)
 }
 
 // Whether a scale's letter would read as the end of its number.

@@ -55,8 +55,9 @@ test "digits later in a suffix leave the number its letter" {
   expect key_labels(1_284 * one, 962 * one, Unit { suffix: "/100g" }, :short(2))[0] == "1.3K/100g"
 }
 
-test "a scale's word counts only after a space" {
-  expect label(1_300_000 * one, Unit { suffix: "€/m²" }, :short(2)) == "1.3M€/m²"
+test "a scale's word doesn't count after a slash or a digit" {
+  suffix = each("€/m²", " €/m²", " €\u{ff0f}m²", "/100m")
+  expect label(1_300_000 * one, Unit { suffix }, :short(2)) == "1.3M{suffix}"
 }
 
 test "a prefix that runs from right to left gets no letter" {
@@ -74,7 +75,7 @@ test "a large number has one scale, in its suffix or as a letter, and never both
   var rng = random.new(seed)
   scales = "thousand thousands million millions billion billions trillion trillions k m mn bn"
   others = "units km mph ms b t kg millionaires thousandths mètres"
-  before = [" ", "\u{a0}", "\u{2009}", "\u{202f}", "€ ", " € "][rng.below(6)]
+  before = [" ", "\u{a0}", "\u{2009}", "\u{202f}", "€ ", " € ", " €", "$", " (", "-"][rng.below(10)]
   after = ["", ".", "²", "/year", " units", " million"][rng.below(6)]
   amount = (1 + rng.below(99)) * 10.pow(3 + rng.below(10)) * one
   for word in "{scales} {others}".words() {

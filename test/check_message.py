@@ -41,7 +41,7 @@ def check_in_one_piece(label):
     """A person sees a number's digits and its letter together, and doesn't know where the unit starts."""
     assert not re.search(r"\d[KMBT][\s,.'’]?\d", label), f"split number: {label}"
     scale = r"(?i:(thousand|million|billion|trillion)s?|k|m|mn|bn)"
-    assert not re.search(rf"\d[KMBT]\W*\s{scale}\b", label), f"two scales: {label}"
+    assert not re.search(rf"\d[KMBT]\W*[^\w/]{scale}\b", label), f"two scales: {label}"
     if number := re.search(r"\d[KMBT]", label):
         # Digits join the right-to-left text before them, and leave a Latin letter behind.
         strong = [way for way in map(bidirectional, label[:number.start()]) if way in ("L", "R", "AL")]

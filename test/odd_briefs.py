@@ -15,7 +15,7 @@ from pathlib import Path
 UNITS = [("", ""), ("$", ""), ("€", ""), ("", "%"), ("USD ", ""), ("Rs.", ""), ("£", "M"), ("", " kg"),
          ("about $", " per store"), ("", "万円以上"), ("", "µg"), ("US  $", "  a  year"),
          ("Q1 ", ""), ("", "\u202f€"), ("ر.س ", ""), ("ש״ח ", ""), ("", " ر.س"), ("$", "/100g"),
-         ("$", " million"), ("", "\u00a0Bn €")]
+         ("$", " million"), ("", "\u00a0Bn €"), ("", " €m"), ("$", " (millions)")]
 WORDS = ["I", "of", "West", "A&B", "<2026>", "Crème", "September", "Northamptonshire"]
 SMALL_PRINT = [*WORDS, "https://a.example/annual-report/2026/", "year-on-year", "pre-", "/", "-5%", "売上/前年-比"]
 

@@ -79,3 +79,4 @@ assert message_fault("Online, Dec", "Online, Nov") == "wrong caption"
 assert message_fault("Northwind accounts", "North windaccounts") == "no source"
 assert message_fault("$1,200,000", "$1.2K,000") == message_fault("$1,200,000", "ر.س 1.2M") == "split number"
 assert message_fault("$1,200,000", "$1.2K million") == "two scales"
+assert message_fault("$1,200,000", "1.2K €m") == "two scales"

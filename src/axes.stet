@@ -86,8 +86,7 @@ fn Strip.gap(self) -> Int { @font.size / 2 }
 fn Strip.center(self, category: Int) -> Int { band_center(category, @categories.size, @field) }
 
 fn Strip.wrapped(self, category: Int, max_width: Int) -> Name? {
-  lines = try @font.wrap(@categories[category].text, max_width)
-  if lines.size > @max_lines { return none }
+  lines = try @font.wrap_measured(@categories[category], max_width, @max_lines)
   width = try lines.map(line => @font.width(line)).max()
   Name { category, center: @center(category), width, lines }
 }

@@ -137,9 +137,12 @@ pub fn Font.balanced_width(self, text: Str, max_width: Int) -> Int? {
 // line and on two, in thousandths of the size.
 pub type Measured { pub readonly text: Text, least_widths: [Int; 2] }
 
-pub fn Measured.new(text: Str) -> Measured {
+// A `lead` goes before the words, and never stands alone on a line.
+pub fn Measured.new(words: Str, lead: Str = "") -> Measured {
   regular = Font { size: 1 }
+  text = "{lead}{words}"
   broken = break_points(text)
+    .filter(at => at >= lead.size)
     .map(at => max(regular.thousandths(text[..at].trim()), regular.thousandths(text[at..].trim())))
   Measured {
     text,
@@ -152,4 +155,10 @@ pub fn Font.least_width(self, text: Measured, max_lines: Int) -> Int {
   require not @is_bold, 1 <= max_lines <= 2
 
   @pixels(text.least_widths[max_lines - 1])
+}
+
+// Returns none if the text needs more than `max_lines`, or its lead would stand alone.
+pub fn Font.wrap_measured(self, text: Measured, max_width: Int, max_lines: Int) -> List<Text>? {
+  if @least_width(text, max_lines) > max_width { return none }
+  @wrap(text.text, max_width)
 }

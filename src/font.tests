@@ -47,3 +47,16 @@ test "the least width is just enough" {
   expect font.wrap(text, width) is some(lines) and lines.size <= max_lines
   if font.wrap(text, width - 1) is some(more) { expect more.size > max_lines }
 }
+
+test "a lead never stands alone on a line" {
+  font = Font { size: 10 }
+  (words, narrowest) = each(
+    ("London", "12. London"),
+    ("Northamptonshire West", "12. Northamptonshire|West"),
+    ("東京", "12. 東|京"),
+  )
+  name = Measured(words, lead: "12. ")
+  width = font.least_width(name, 2)
+  expect font.wrap_measured(name, width, 2)?.join("|") == narrowest
+  expect font.wrap_measured(name, width - 1, 2) is none
+}

@@ -60,9 +60,10 @@ pub data Name { category: Int, center: Int, width: Int, lines: List<Text> }
 pub fn Name.left(self) -> Int { @center - @width / 2 }
 fn Name.right(self) -> Int { @left() + @width }
 
-pub fn Name.labels(self, font: Font, top: Int) -> List<Label> {
+// A ranking's strip isn't in the chart's order, so this is told the position in the chart.
+pub fn Name.labels(self, in_chart: Int, font: Font, top: Int) -> List<Label> {
   List.filled_by(@lines.size, row => Label {
-    role: :category_tick(@category),
+    role: :category_tick(in_chart),
     text: @lines[row],
     font,
     color: palette.muted,

@@ -2,11 +2,12 @@
 import colors { Color }
 import json { Json }
 import unicode
-import ./chart { AdSize, Chart, KeyValue, Kind, Series }
+import ./chart { AdSize, Chart, KeyValue, Series }
 import ./font { Measured }
 import ./geometry { Rect }
 import ./numbers { Prefix, Suffix, Unit }
 import ./palette { Visible }
+import ./ranking { Best }
 
 pub data Brief { chart: Chart, sizes: List<AdSize> }
 pub data Mistake { message: Text }
@@ -27,7 +28,8 @@ data BriefEntry is Json {
   short_headline: Wording?,
   source: Wording,
   notes: List<Wording> = [],
-  kind: Kind = :lines,
+  kind: KindEntry = :lines,
+  best: Best?,
   prefix: OneLine = "",
   suffix: OneLine = "",
   categories: List<Wording>,
@@ -37,6 +39,7 @@ data BriefEntry is Json {
   sizes: List<SizeEntry>,
 }
 
+type KindEntry = lines | bars | ranking
 data SeriesEntry { name: Wording, color: Opaque?, values: List<Value> }
 data KeyEntry { series: Wording, category: Wording }
 data AreaEntry { x: Offset, y: Offset, width: Length, height: Length }
@@ -129,17 +132,23 @@ fn read_chart(entry: BriefEntry) -> Chart {
     fail Mistake { message: "comparison: it compares a value with itself" }
   }
 
-  Chart {
+  if entry.best is not none and entry.kind is not :ranking {
+    fail Mistake { message: "best: it can only be used with the kind \"ranking\"" }
+  }
+
+  chart = Chart {
     headline: tidy(entry.headline),
     short_headline: entry.short_headline.map(text => tidy(text)),
     source: tidy(entry.source),
     notes: entry.notes.map(note => tidy(note)),
-    kind: entry.kind,
+    kind: if entry.kind is :lines { :lines } else { :bars },
     unit: read_unit(entry.prefix, entry.suffix),
     categories: categories.map(name => Measured(name)),
     series,
     keys: [first, second],
   }
+
+  if entry.kind is :ranking { chart.ranked(entry.best else :highest) } else { chart }
 }
 
 fn read_size(entry: SizeEntry, min_text: Int) -> AdSize {

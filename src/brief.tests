@@ -88,6 +88,28 @@ test "a mistake in the chart is named" {
   expect complaint("1.5", each("1.50001", "100000000000001")).contains("series[0].values[0]")
 }
 
+fn ranking_order(fields: Str) -> List<Int>? {
+  text = sample.replace(`"source"`, "\"kind\": \"ranking\", {fields} \"source\"")
+  if parse(text).chart.kind is :ranking(found) { found.order } else { none }
+}
+
+test "a ranking has the highest first, unless the lowest is best" {
+  expect ranking_order(each("", `"best": "highest",`)) == [1, 0]
+  expect ranking_order(`"best": "lowest",`) == [0, 1]
+}
+
+test "only a ranking has a best, which is the highest or the lowest" {
+  fields = each(
+    `"best": "highest"`,
+    `"kind": "lines", "best": "lowest"`,
+    `"kind": "bars", "best": "lowest"`,
+    `"kind": "ranking", "best": "fastest"`,
+    `"kind": "ranking", "best": "Lowest"`,
+    `"kind": "ranking", "best": 1`,
+  )
+  expect complaint(`"source"`, "{fields}, \"source\"").contains("best")
+}
+
 test "a mistake in a size is named" {
   expect complaint("wide", "BOX") == `sizes: "box" is there twice`
   expect complaint("wide", "Contact-Sheet") == `sizes: the name "contact-sheet" is taken`

@@ -4,8 +4,9 @@ import ./font { Measured }
 import ./geometry { Rect }
 import ./numbers { Amount, Unit }
 import ./palette { Visible }
+import ./ranking { Best, Ranking }
 
-pub type Kind = lines | bars
+pub type Kind = lines | bars | ranking(Ranking)
 
 // It has one value for each of the chart's categories.
 pub data Series { name: Text, color: Visible, values: List<Amount> }
@@ -30,6 +31,11 @@ pub data AdSize { name: Text, width: Int, height: Int, min_text: Int, reserved: 
 pub fn AdSize.bounds(self) -> Rect { Rect.at(0, 0, @width, @height) }
 
 pub fn Chart.without_short_headline(self) -> Chart { Chart { ..self, short_headline: none } }
+
+// Makes it a ranking, by the first key value's series.
+pub fn Chart.ranked(self, best: Best) -> Chart {
+  Chart { ..self, kind: :ranking(Ranking(@categories, @series[@keys[0].series].values, best)) }
+}
 
 pub fn Chart.amount(self, key: KeyValue) -> Amount { @series[key.series].values[key.category] }
 pub fn Chart.color(self, key: KeyValue) -> Color { @series[key.series].color }

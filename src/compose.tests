@@ -1,6 +1,5 @@
 import random
 import ./axes { Scale }
-import ./chart { Kind }
 import ./detail { Stage }
 import ./geometry { Rect }
 import ./numbers
@@ -71,7 +70,7 @@ fn misplaced_names(chart: Chart, size: AdSize) -> List<Text> {
 }
 
 test "months stand under their own bars or points in a tower" {
-  chart = Chart { ..samples.months(), kind: each(Kind.all) }
+  chart = Chart { ..samples.months(), kind: each(:lines, :bars) }
   size = samples.size(160, 600)
   expect printed(chart, size) == """
     ad 160×600: Title on top

@@ -36,7 +36,8 @@ pub type Shape =
   | dot(center: Point, radius: Int)
   | line(points: List<Point>, thickness: Int, is_dashed: Bool)
 
-pub data Mark { subject: Subject, shape: Shape, color: Color }
+// A plot's bar also has its position in the chart's categories.
+pub data Mark { subject: Subject, shape: Shape, color: Color, category: Int? = none }
 
 // Marks are painted in order, and the labels over them.
 pub data Drawing { marks: List<Mark> = [], labels: List<Label> = [] }
@@ -72,7 +73,7 @@ pub fn Drawing.paint(edit self, subject: Subject, take shape: Shape, color: Colo
 
 // Adds another drawing, with its origin at x and y.
 pub fn Drawing.add(edit self, other: Drawing, x: Int, y: Int) {
-  for mark in other.marks { @paint(mark.subject, mark.shape.moved(x, y), mark.color) }
+  for mark in other.marks { @marks.push(Mark { ..mark, shape: mark.shape.moved(x, y) }) }
   for label in other.labels { @labels.push(Label { ..label, at: label.at.moved(x, y) }) }
 }
 

@@ -4,8 +4,9 @@ import ./axes { Name, Scale, Strip }
 import ./blocks { Block }
 import ./chart { Chart }
 import ./detail { Detail }
-import ./drawing { Drawing, Label }
+import ./drawing { Drawing, Label, Mark }
 import ./figures { Figures, Position }
+import ./font { Measured }
 import ./geometry { Point, Rect }
 import ./numbers
 import ./palette
@@ -16,6 +17,9 @@ pub type Plot {
   chart: read Chart,
   detail: Detail,
   shown: List<Int>,
+  categories: List<Int>,  // The category in each band of the field.
+  names: List<Measured>,  // The name of each band.
+  key_bands: List<Int>,   // The band of each key value.
   scale: Scale,
   tick_labels: Map<Int, Text>,
 }
@@ -36,7 +40,15 @@ pub fn Plot.new(chart: Chart, detail: Detail) -> Plot {
   scale = Scale(shown.flat_map(index => chart.series[index].values))
   tick_labels =
     Map.of(scale.ticks(), tick => (tick, numbers.label(tick, chart.unit, detail.number_style())))
-  Plot { chart, detail, shown, scale, tick_labels }
+  (categories, names) = match chart.kind {
+    :ranking(ranking) =>
+      (ranking.order, ranking.order.map(category => ranking.standings[category].name))
+    :lines | :bars => (List.filled_by(chart.categories.size, index => index), chart.categories)
+  }
+
+  key_bands =
+    chart.keys.map(key => Int(categories.find(key.category) else panic("it's never dropped")))
+  Plot { chart, detail, shown, categories, names, key_bands, scale, tick_labels }
 }
 
 // The value ticks before any are thinned.
@@ -75,7 +87,7 @@ pub fn Plot.legend_entries(self, typography: Typography, max_width: Int) -> List
 
 // How far apart the bars of one category start.
 fn Plot.bar_pitch(self, field: Rect) -> Int {
-  field.width() * 4 / 5 / @chart.categories.size / @shown.size
+  field.width() * 4 / 5 / @categories.size / @shown.size
 }
 
 fn Plot.bar_width(self, field: Rect) -> Int {
@@ -88,16 +100,16 @@ fn Plot.y(self, field: Rect, value: Int) -> Int {
 }
 
 // A point on a line, or the middle of a bar's tip.
-fn Plot.point(self, field: Rect, series: Int, category: Int) -> Point {
-  var x = axes.band_center(category, @chart.categories.size, field)
-  if @chart.kind is :bars {
+fn Plot.point(self, field: Rect, series: Int, band: Int) -> Point {
+  var x = axes.band_center(band, @categories.size, field)
+  if @chart.kind is not :lines {
     slot = @shown.find(series) else panic("the series is shown")
     (pitch, width) = (@bar_pitch(field), @bar_width(field))
     group_width = (@shown.size - 1) * pitch + width
     x += slot * pitch + width / 2 - group_width / 2
   }
 
-  Point { x, y: @y(field, @chart.series[series].values[category]) }
+  Point { x, y: @y(field, @chart.series[series].values[@categories[band]]) }
 }
 
 // Whether a field is large enough to read the data in.
@@ -110,6 +122,8 @@ fn Plot.is_readable(self, field: Rect, typography: Typography, min_area: Int) ->
 }
 
 fn Plot.value_ticks(self, field: Rect, typography: Typography) -> List<Int>? {
+  if @detail.has_reached(:no_axes) { return [] }
+
   ticks = try @scale.spaced_ticks(field.height(), typography.small.line_height() * 5 / 4)
   if ticks.size < @tick_labels.size and not @detail.has_reached(:thin_ticks) { return none }
   ticks
@@ -132,7 +146,8 @@ fn Plot.field_above(
   var rest = Rect { ..field, bottom: top - max(typography.gap() * 2 / 3, 2) }
   while @is_readable(rest, typography, min_area) {
     ticks = try @value_ticks(rest, typography)
-    overlap = @y(rest, ticks[0]) + typography.small.line_height().ceil_div(2) - top
+    lowest = ticks.first() else return rest
+    overlap = @y(rest, lowest) + typography.small.line_height().ceil_div(2) - top
     if overlap <= 0 or not is_under_values { return rest }
     rest.bottom -= overlap
   }
@@ -148,6 +163,7 @@ fn Plot.name_row(self, limits: Limits, field: Rect, typography: Typography) -> N
   Limits { area, foot, min_area } = limits
   font = typography.small
   values_right = field.left - typography.gap()
+  may_thin = @detail.has_reached(:thin_ticks) and @chart.kind is not :ranking(_)
   var rows = List<NameRow>()
   for max_lines in [2, 1] {
     highest = area.bottom - max_lines * font.line_height()
@@ -156,7 +172,7 @@ fn Plot.name_row(self, limits: Limits, field: Rect, typography: Typography) -> N
     ) else continue
 
     strip = Strip {
-      categories: @chart.categories,
+      categories: @names,
       font,
       field,
       left,
@@ -164,7 +180,7 @@ fn Plot.name_row(self, limits: Limits, field: Rect, typography: Typography) -> N
       max_lines,
     }
 
-    names = strip.names(@chart.keys[0].category, @detail.has_reached(:thin_ticks)) else continue
+    names = strip.names(@key_bands[0], may_thin) else continue
     top = area.bottom - font.line_height() * try names.map(name => name.lines.size).max()
     rest = @field_above(field, top, names[0].left() < values_right, typography, min_area)
       else panic("the names are inside the strip")
@@ -183,18 +199,25 @@ fn Plot.frame_in(self, limits: Limits, typography: Typography) -> Frame? {
 
   // A dot or a tick's label at the field's edge sticks out by half a line.
   var inner = area.grown(-typography.body.line_height().ceil_div(2))
-  if @detail.has_reached(:no_axes) {
+  has_value_axis = not @detail.has_reached(:no_axes)
+  if not has_value_axis and @chart.kind is not :ranking(_) {
     return if @is_readable(inner, typography, min_area) { Frame { field: inner } } else { none }
   }
 
   font = typography.small
   gap = typography.gap()
-  inner.left = area.left + gap + try @tick_labels.map((_, text) => font.width(text)).max()
+  if has_value_axis {
+    inner.left = area.left + gap + try @tick_labels.map((_, text) => font.width(text)).max()
+  }
+
   NameRow { names, top, field } = try @name_row(limits, inner, typography)
   ticks = try @value_ticks(field, typography)
 
   var text = Drawing {}
-  for name in names { text.labels.append(name.labels(font, top)) }
+  for name in names {
+    text.labels.append(name.labels(@categories[name.category], font, top))
+  }
+
   for tick in ticks {
     label = @tick_labels.get(tick) else panic("every tick has a label")
     at = Point {
@@ -206,7 +229,7 @@ fn Plot.frame_in(self, limits: Limits, typography: Typography) -> Frame? {
   }
 
   var frame = Frame { field, ticks, text }
-  if names.size < @chart.categories.size {
+  if names.size < @categories.size {
     frame.name_marks = names.map(name => Point { x: name.center, y: top })
   }
 
@@ -228,7 +251,7 @@ fn spread(targets: [Int], lengths: [Int], gap: Int, low: Int, high: Int) -> [Int
 }
 
 fn Plot.key_points(self, field: Rect) -> List<Point> {
-  @chart.keys.map(key => @point(field, key.series, key.category))
+  [0, 1].map(side => @point(field, @chart.keys[side].series, @key_bands[side]))
 }
 
 fn Plot.fit_with_figures_beside(self, room: Rect, figures: Figures, min_area: Int) -> Frame? {
@@ -303,12 +326,12 @@ fn Plot.draw_bars(self, edit drawing: Drawing, field: Rect) {
   width = @bar_width(field)
   zero = @y(field, 0)
   for series in @shown {
-    for category in 0..@chart.categories.size {
-      tip = @point(field, series, category)
+    for band, category in @categories {
+      tip = @point(field, series, band)
       bar = Rect.at(tip.x - width / 2, min(tip.y, zero), width, (tip.y - zero).abs())
       is_key = @chart.keys.any(key => key.series == series and key.category == category)
       color = if is_key { @chart.series[series].color } else { @tint(series) }
-      drawing.paint(:series(series), :block(bar), color)
+      drawing.marks.push(Mark { subject: :series(series), shape: :block(bar), color, category })
     }
   }
 }
@@ -316,7 +339,7 @@ fn Plot.draw_bars(self, edit drawing: Drawing, field: Rect) {
 fn Plot.draw_lines(self, edit drawing: Drawing, field: Rect, em: Int) {
   // The key lines come last, to be on top.
   for series in @shown.sorted_by(index => @chart.is_key_series(index)) {
-    points = List.filled_by(@chart.categories.size, category => @point(field, series, category))
+    points = List.filled_by(@categories.size, band => @point(field, series, band))
     drawing.paint(
       :series(series),
       if points is [only] { :dot(only, em / 4 + 1) } else { :line(points, em / 6 + 1, false) },
@@ -343,7 +366,7 @@ pub fn Plot.draw(self, edit drawing: Drawing, frame: Frame, typography: Typograp
   }
 
   match @chart.kind {
-    :bars => @draw_bars(edit drawing, field)
+    :bars | :ranking(_) => @draw_bars(edit drawing, field)
     :lines => @draw_lines(edit drawing, field, typography.body.size)
   }
 

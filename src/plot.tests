@@ -247,3 +247,21 @@ test "each pointer leads from a key value to its own figure" (seed: u32) {
     }
   }
 }
+
+fn names_in(drawing: Drawing) -> Text {
+  drawing.labels.filter(label => label.role is :category_tick(_)).map(label => label.text).join("|")
+}
+
+test "an upright ranking keeps its names when it drops the value axis" {
+  stage = each(Stage.everything, :thin_ticks)
+  chart = samples.sales().ranked(:highest)
+  drawing = drawn(chart, stage, 300, each(Position.all)) else panic("it fits")
+  expect names_in(drawing) == "1. Q4|2. Q3|3. Q2|4. Q1"
+
+  bare = drawn(chart, :no_axes, 300) else panic("it fits")
+  expect bare.says(:category_tick(3), "1. Q4") and not bare.has(:value_tick)
+}
+
+test "a ranking's names are never thinned" {
+  expect drawn(samples.months().ranked(:highest), :thin_ticks, 300, each(Position.all)) is none
+}

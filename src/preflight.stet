@@ -66,31 +66,29 @@ fn has_collision(drawing: Drawing) -> Bool {
 }
 
 // The box around each category's bars or points. It goes by what was drawn, and not by where the
-// layout meant them to be. A series is drawn in the order of the categories.
-fn category_boxes(drawing: Drawing) -> List<Rect> {
-  var by_series = Map<Int, List<Rect>>()
+// layout meant them to be. A line has a point for each category, and is a dot if there's just one.
+fn category_boxes(drawing: Drawing) -> Map<Int, Rect> {
+  var values = List<(Int, Rect)>()
   for mark in drawing.marks {
-    :series(series) = mark.subject else continue
-    edit values = by_series.get_or_insert(series, [])
+    if mark.subject is not :series(_) { continue }
     match mark.shape {
-      :line(points, _, _) => values.append(points.map(point => Rect.around(point, 0)))
-      :block(_) | :dot(_, _) => values.push(mark.bounds())
+      :line(points, _, _) => for at, point in points { values.push((at, Rect.around(point, 0))) }
+      :dot(_, _) => values.push((0, mark.bounds()))
+      :block(bar) => values.push((mark.category else panic("a bar has a category"), bar))
     }
   }
 
-  var boxes = List<Rect>()
-  for _, values in by_series {
-    for category, value in values {
-      if category == boxes.size { boxes.push(value) }
-      boxes[category] = boxes[category].union(value)
-    }
+  var boxes = Map<Int, Rect>()
+  for (category, value) in values {
+    edit box = boxes.get_or_insert(category, value)
+    box = box.union(value)
   }
 
   boxes
 }
 
 // A name's middle has to be within a pixel of its category's. Other text may be anywhere.
-fn is_in_place(label: Label, categories: [Rect]) -> Bool {
+fn is_in_place(label: Label, categories: Map<Int, Rect>) -> Bool {
   :category_tick(index) = label.role else return true
   category = categories.get(index) else return false
   name = label.bounds()

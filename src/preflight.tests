@@ -1,4 +1,4 @@
-import ./drawing { Label, Role }
+import ./drawing { Label, Mark, Role }
 import ./font { Font }
 import ./geometry { Point }
 import ./palette
@@ -86,12 +86,14 @@ test "a name may be one pixel from the middle of its bars or points, but not two
   fault = fault_after(drawing => {
     for series in 0..2 {
       if has_bars {
-        for left in [100, 140] {
-          drawing.paint(
-            :series(series),
-            :block(Rect.at(left + 11 * series, 20, 9, 50)),
-            palette.ink,
-          )
+        for category, left in [100, 140] {
+          bar = Rect.at(left + 11 * series, 20, 9, 50)
+          drawing.marks.push(Mark {
+            subject: :series(series),
+            shape: :block(bar),
+            color: palette.ink,
+            category,
+          })
         }
       } else {
         points: List<Point> = [Point { x: 110, y: 20 }, Point { x: 150, y: 30 + series }]

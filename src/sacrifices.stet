@@ -17,6 +17,7 @@ pub type Sacrifice =
   | text_shrunk(smallest: Int)
   | note_dropped(Text)
   | headline_shortened
+  | value_axis_dropped
   | axes_dropped
   | series_dropped(Text)
   | legend_dropped
@@ -33,6 +34,7 @@ pub fn Sacrifice.description(self) -> Text {
     :text_shrunk(smallest) => "Made text smaller (the smallest is {smallest} px)"
     :note_dropped(note) => "Dropped the note “{note}”"
     :headline_shortened => "Used the short headline"
+    :value_axis_dropped => "Dropped the value axis"
     :axes_dropped => "Dropped the axes"
     :series_dropped(name) => "Dropped the series “{name}”"
     :legend_dropped => "Dropped the legend"
@@ -70,7 +72,7 @@ fn of_ticks(chart: Chart, drawing: Drawing) -> List<Sacrifice> {
     none
   }))
 
-  if labeled.size < chart.categories.size {
+  if chart.kind is not :ranking(_) and labeled.size < chart.categories.size {
     found.push(:categories_thinned(labeled.size, chart.categories.size))
   }
 
@@ -99,8 +101,18 @@ spec fn is_plotted(drawing: Drawing, series: Int) -> Bool {
   any mark in drawing.marks { mark.subject is :series(index) and index == series }
 }
 
+// The loss of the value axis alone is only listed for a ranking that still has a plot.
+spec fn accounts_for_axes(chart: Chart, drawing: Drawing, listed: [Sacrifice]) -> Bool {
+  drawing.has(:value_tick)
+    or listed.has(if has_ranked_plot(chart, drawing) { :value_axis_dropped } else { :axes_dropped })
+}
+
+fn has_ranked_plot(chart: Chart, drawing: Drawing) -> Bool {
+  chart.kind is :ranking(_) and drawing.marks.any(mark => mark.subject is :series(_))
+}
+
 fn of_plot(chart: Chart, drawing: Drawing) -> List<Sacrifice> {
-  claim drawing.has(:value_tick) or result.has(:axes_dropped)
+  claim accounts_for_axes(chart, drawing, result)
   claim every index, series in chart.series {
     is_plotted(drawing, index)
       or result.has(:series_dropped(series.name))
@@ -114,7 +126,9 @@ fn of_plot(chart: Chart, drawing: Drawing) -> List<Sacrifice> {
   }))
 
   var found = List<Sacrifice>()
-  if not drawing.has(:value_tick) { found.push(:axes_dropped) }
+  if not drawing.has(:value_tick) {
+    found.push(if has_ranked_plot(chart, drawing) { :value_axis_dropped } else { :axes_dropped })
+  }
 
   // A key series only ever goes with the plot itself.
   for index, series in chart.series {
@@ -147,7 +161,7 @@ pub fn list(chart: Chart, ad: Ad) -> List<Sacrifice> {
 
   claim ad.drawing.says(:headline, chart.headline)
     or result.has(if ad.drawing.has(:headline) { :headline_shortened } else { :headline_dropped })
-  claim ad.drawing.has(:value_tick) or result.has(:axes_dropped)
+  claim accounts_for_axes(chart, ad.drawing, result)
   claim every index, series in chart.series {
     is_plotted(ad.drawing, index)
       or result.has(:series_dropped(series.name))

@@ -52,3 +52,35 @@ pub fn Chart.key_labels(self, style: numbers.Style) -> [Text; 2] {
 }
 
 pub fn Chart.is_key_series(self, series: Int) -> Bool { @keys.any(key => key.series == series) }
+
+pub fn Chart.is_key_category(self, category: Int) -> Bool {
+  @keys.any(key => key.category == category)
+}
+
+// How many categories may be dropped. Only a ranking's may, and never a key value's.
+pub fn Chart.spare_categories(self) -> Size {
+  :ranking(ranking) = @kind else return 0
+  ranking.order.count(category => not @is_key_category(category))
+}
+
+// The categories in the order that they're plotted, without the last so many of the spare ones.
+pub fn Chart.categories_without(self, dropped: Size) -> List<Int> {
+  :ranking(ranking) = @kind else return List.filled_by(@categories.size, category => category)
+
+  var kept = List<Int>(), room = @spare_categories() - dropped
+  for category in ranking.order {
+    if not @is_key_category(category) {
+      if room == 0 { continue }
+      room -= 1
+    }
+
+    kept.push(category)
+  }
+
+  kept
+}
+
+// A category's name as a plot has it.
+pub fn Chart.plotted_name(self, category: Int) -> Measured {
+  if @kind is :ranking(ranking) { ranking.standings[category].name } else { @categories[category] }
+}

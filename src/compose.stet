@@ -72,6 +72,10 @@ fn why_refused(chart: Chart, space: Space, min_text: Int) -> Refusal {
   :no_room_for_comparison
 }
 
+spec fn is_step_of(chart: Chart, step: Detail) -> Bool {
+  step.notes_given == chart.notes.size and step.spare_categories == chart.spare_categories()
+}
+
 pub fn fit(chart: Chart, size: AdSize) -> Outcome {
   // An ad is of the size that was asked for, and has the true message to at least two digits.
   claim if result is :made(composition) {
@@ -82,7 +86,7 @@ pub fn fit(chart: Chart, size: AdSize) -> Outcome {
 
   // It stops at the first step that fits, and the ad is that step's layout.
   claim if result is :made(composition) {
-    composition.detail.notes_given == chart.notes.size
+    is_step_of(chart, composition.detail)
       and best_layout(chart, composition.detail, Space(size), size.min_text)?.drawing
         == composition.ad.drawing
   }
@@ -95,7 +99,7 @@ pub fn fit(chart: Chart, size: AdSize) -> Outcome {
 
   // A size is refused only once every step has failed.
   claim every step: Detail {
-    if result is :refused(_) and step.notes_given == chart.notes.size {
+    if result is :refused(_) and is_step_of(chart, step) {
       best_layout(chart, step, Space(size), size.min_text) is none
     }
   }
@@ -103,14 +107,14 @@ pub fn fit(chart: Chart, size: AdSize) -> Outcome {
   // It did try each of those steps, so a proof may compare two runs.
   claim Space(size) returns _
   claim every step: Detail {
-    if step.notes_given == chart.notes.size
+    if is_step_of(chart, step)
         and not (result is :made(composition) and composition.detail.comes_before(step)) {
       best_layout(chart, step, Space(size), size.min_text) returns _
     }
   }
 
   space = Space(size)
-  var detail = Detail.full(chart.notes.size)
+  var detail = Detail.full(chart.notes.size, chart.spare_categories())
   loop {
     // Every step so far has failed.
     invariant every step: Detail {

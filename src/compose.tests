@@ -149,6 +149,38 @@ test "names of any length pass the preflight" (seed: u32) {
   expect fit(chart, samples.size(200 + rng.below(600), 200 + rng.below(400))) is :made(_)
 }
 
+fn expect_names(chart: Chart, step: Detail, drawing: Drawing) {
+  var named = 0
+  for index, category in chart.categories {
+    if not drawing.has(:category_tick(index)) { continue }
+    expect drawing.texts(:category_tick(index)).join(" ") == category.text
+    named += 1
+  }
+
+  if step.has_reached(:no_axes) {
+    expect named == 0
+  } else if step.has_reached(:thin_ticks) {
+    expect named >= min(2, chart.categories.size)
+  } else {
+    expect named == chart.categories.size
+  }
+}
+
+fn expect_ranked_names(chart: Chart, step: Detail, drawing: Drawing) {
+  var rows = samples.model_kept(chart, step)
+  if step.has_reached(:no_axes) {
+    expect Set.of(rows.map(row => row.0)) == Set.of(chart.keys.map(key => Int(key.category)))
+  }
+
+  if step.has_reached(:two_bars) { rows.clear() }
+
+  names = drawing.labels.filter(label => label.role is :category_tick(_))
+  expect names.map(label => label.text).join(" ") == rows.map(row => row.1).join(" ")
+
+  bars = drawing.marks.filter(mark => mark.subject == :series(chart.keys[0].series))
+  expect bars.filter_map(bar => bar.category) == rows.map(row => row.0)
+}
+
 // What README.md says is left of a chart at each step.
 fn expect_follows(chart: Chart, step: Detail, drawing: Drawing) {
   ticks = drawing.texts(:value_tick)
@@ -167,20 +199,18 @@ fn expect_follows(chart: Chart, step: Detail, drawing: Drawing) {
   all_ticks = Scale(chart.series.flat_map(series => series.values))
     .ticks()
     .map(tick => numbers.label(tick, chart.unit, style))
-  var named = 0
-  for index, category in chart.categories {
-    if not drawing.has(:category_tick(index)) { continue }
-    expect drawing.texts(:category_tick(index)).join(" ") == category.text
-    named += 1
-  }
-
   if step.has_reached(:no_axes) {
-    expect ticks.is_empty() and named == 0
+    expect ticks.is_empty()
   } else if step.has_reached(:thin_ticks) {
     expect ticks.size >= 2 and ticks == all_ticks.filter(tick => ticks.has(tick))
-    expect named >= min(2, chart.categories.size)
   } else {
-    expect ticks == all_ticks and named == chart.categories.size
+    expect ticks == all_ticks
+  }
+
+  if chart.kind is :ranking(_) {
+    expect_ranked_names(chart, step, drawing)
+  } else {
+    expect_names(chart, step, drawing)
   }
 
   for index, note in chart.notes {
@@ -210,10 +240,7 @@ fn expect_follows(chart: Chart, step: Detail, drawing: Drawing) {
   expect key_bars == if step.stage is :two_bars { 2 } else { 0 }
 }
 
-test "each step's layout gives up what that step says, and nothing more" (seed: u32) {
-  set_time_limit(120s)
-  var rng = random.new(seed)
-  chart = samples.varied_chart(edit rng)
+fn expect_each_step_follows(chart: Chart, edit rng: random.Rng) {
   space = Space(samples.size(150 + rng.below(900), 80 + rng.below(400)))
   for step in samples.steps(chart) {
     found = best_layout(chart, step, space, 10) else continue
@@ -221,6 +248,20 @@ test "each step's layout gives up what that step says, and nothing more" (seed: 
     shown = if is_short_too_big { chart.without_short_headline() } else { chart }
     expect_follows(shown, step, found.drawing)
   }
+}
+
+test "each step's layout gives up what that step says, and nothing more" (seed: u32) {
+  set_time_limit(120s)
+  var rng = random.new(seed)
+  chart = samples.varied_chart(edit rng)
+  expect_each_step_follows(chart, edit rng)
+}
+
+test "each step of a ranking gives up what that step says, and nothing more" (seed: u32) {
+  set_time_limit(120s)
+  var rng = random.new(seed)
+  chart = samples.varied_ranking(edit rng)
+  expect_each_step_follows(chart, edit rng)
 }
 
 test "a short headline that can never fit changes nothing" (seed: u32) {

@@ -40,12 +40,8 @@ pub fn Plot.new(chart: Chart, detail: Detail) -> Plot {
   scale = Scale(shown.flat_map(index => chart.series[index].values))
   tick_labels =
     Map.of(scale.ticks(), tick => (tick, numbers.label(tick, chart.unit, detail.number_style())))
-  (categories, names) = match chart.kind {
-    :ranking(ranking) =>
-      (ranking.order, ranking.order.map(category => ranking.standings[category].name))
-    :lines | :bars => (List.filled_by(chart.categories.size, index => index), chart.categories)
-  }
-
+  categories = chart.categories_without(detail.categories_dropped)
+  names = categories.map(category => chart.plotted_name(category))
   key_bands =
     chart.keys.map(key => Int(categories.find(key.category) else panic("it's never dropped")))
   Plot { chart, detail, shown, categories, names, key_bands, scale, tick_labels }

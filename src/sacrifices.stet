@@ -17,6 +17,7 @@ pub type Sacrifice =
   | text_shrunk(smallest: Int)
   | note_dropped(Text)
   | headline_shortened
+  | categories_dropped(names: List<Text>, total: Int)
   | value_axis_dropped
   | axes_dropped
   | series_dropped(Text)
@@ -34,6 +35,8 @@ pub fn Sacrifice.description(self) -> Text {
     :text_shrunk(smallest) => "Made text smaller (the smallest is {smallest} px)"
     :note_dropped(note) => "Dropped the note “{note}”"
     :headline_shortened => "Used the short headline"
+    :categories_dropped(names, total) =>
+      "Dropped {names.size} of {total} categories: “{names.join("”, “")}”"
     :value_axis_dropped => "Dropped the value axis"
     :axes_dropped => "Dropped the axes"
     :series_dropped(name) => "Dropped the series “{name}”"
@@ -95,6 +98,23 @@ fn of_text_size(ad: Ad) -> Sacrifice? {
   }
 
   :text_shrunk(ad.drawing.labels.map(label => label.font.size).min() else panic("an ad has text"))
+}
+
+// A key value's category is in its caption, even if there's no plot.
+fn of_ranking(chart: Chart, drawing: Drawing) -> Sacrifice? {
+  :ranking(ranking) = chart.kind else return none
+  missing = List
+    .filled_by(chart.categories.size, category => category)
+    .filter(
+      category => not chart.is_key_category(category) and not drawing.has(:category_tick(category))
+    )
+    .sorted_by(category => ranking.standings[category].place)
+  if missing.is_empty() { return none }
+
+  :categories_dropped(
+    missing.map(category => chart.categories[category].text),
+    chart.categories.size,
+  )
 }
 
 spec fn is_plotted(drawing: Drawing, series: Int) -> Bool {
@@ -184,6 +204,7 @@ pub fn list(chart: Chart, ad: Ad) -> List<Sacrifice> {
     found.push(:headline_shortened)
   }
 
+  if of_ranking(chart, drawing) is some(sacrifice) { found.push(sacrifice) }
   found += of_plot(chart, drawing)
   if not drawing.has(:headline) { found.push(:headline_dropped) }
 

@@ -113,7 +113,7 @@ fn expected_of_axes(chart: Chart, step: Detail, drawing: Drawing) -> List<Text> 
 
   total = chart.categories.size
   named = List.filled_by(total, index => index).count(index => drawing.has(:category_tick(index)))
-  if named < total {
+  if named < total and chart.kind is :lines | :bars {
     lines.push("Thinned category labels from {total} to {named}")
   }
 
@@ -140,7 +140,21 @@ fn expected(chart: Chart, step: Detail, is_shrunk: Bool, drawing: Drawing) -> Li
     lines.push("Used the short headline")
   }
 
-  if step.has_reached(:no_axes) { lines.push("Dropped the axes") }
+  if step.categories_dropped > 0 {
+    kept = samples.model_kept(chart, step)
+    names = samples.model_ranking(chart)
+      .filter(row => not kept.has(row))
+      .map(row => "“{chart.categories[row.0].text}”")
+    lines.push(
+      "Dropped {step.categories_dropped} of {chart.categories.size} categories: {names.join(", ")}"
+    )
+  }
+
+  if step.has_reached(:no_axes) {
+    has_names = chart.kind is :ranking(_) and not step.has_reached(:two_bars)
+    lines.push(if has_names { "Dropped the value axis" } else { "Dropped the axes" })
+  }
+
   key_names = chart.keys.map(key => chart.series[key.series].name)
   others = chart.series.filter(series => not key_names.has(series.name))
   if step.has_reached(:key_series_only) and not others.is_empty() {
@@ -155,10 +169,7 @@ fn expected(chart: Chart, step: Detail, is_shrunk: Bool, drawing: Drawing) -> Li
   lines
 }
 
-test "any chart at any step lists all that it gave up, and nothing else" (seed: u32) {
-  set_time_limit(120s)
-  var rng = random.new(seed)
-  chart = samples.varied_chart(edit rng)
+fn expect_true_lists(chart: Chart, edit rng: random.Rng) {
   size = samples.size(150 + rng.below(900), 80 + rng.below(400))
   space = Space(size)
   for step in samples.steps(chart) {
@@ -174,4 +185,18 @@ test "any chart at any step lists all that it gave up, and nothing else" (seed: 
     expect list(chart, ad).map(sacrifice => sacrifice.description())
       == expected(chart, step, is_shrunk, ad.drawing)
   }
+}
+
+test "any chart at any step lists all that it gave up, and nothing else" (seed: u32) {
+  set_time_limit(120s)
+  var rng = random.new(seed)
+  chart = samples.varied_chart(edit rng)
+  expect_true_lists(chart, edit rng)
+}
+
+test "any ranking at any step lists all that it gave up, and nothing else" (seed: u32) {
+  set_time_limit(120s)
+  var rng = random.new(seed)
+  chart = samples.varied_ranking(edit rng)
+  expect_true_lists(chart, edit rng)
 }

@@ -151,9 +151,51 @@ pub fn varied_chart(edit rng: random.Rng) -> Chart {
   }
 }
 
+// It has few enough categories for a test to try each of its steps.
+pub fn varied_ranking(edit rng: random.Rng) -> Chart {
+  var chart = varied_chart(edit rng)
+  chart.categories.truncate(9)
+  for edit each in chart.series { each.values.truncate(9) }
+  for edit key in chart.keys { key.category %= 9 }
+  if rng.below(2) == 0 { chart.series.truncate(chart.keys[1].series + 1) }
+  if rng.below(2) == 0 { chart.keys.reverse() }
+  chart.ranked(if rng.below(2) == 0 { :highest } else { :lowest })
+}
+
+// A slow model of a ranking, from the ticket's words. It gives each category's position in the
+// chart and its name, the best first.
+pub fn model_ranking(chart: Chart) -> List<(Int, Text)> {
+  :ranking(real) = chart.kind else panic("it's a ranking")
+  values = chart.series[chart.keys[0].series].values
+  var left = List.filled_by(values.size, category => category), rows = List<(Int, Text)>()
+  while not left.is_empty() {
+    rest = left.map(category => values[category])
+    best = if real.best is :highest { rest.max() } else { rest.min() }
+    place = rows.size + 1
+    for category in left.filter(category => best == values[category]) {
+      rows.push((category, "{place}. {chart.categories[category].text}"))
+    }
+
+    left.retain(category => best != values[category])
+  }
+
+  rows
+}
+
+// The rows of the model that a step keeps.
+pub fn model_kept(chart: Chart, step: Detail) -> List<(Int, Text)> {
+  var rows = model_ranking(chart)
+  for _ in 0..step.categories_dropped {
+    last = rows.find_last_where(row => chart.keys.all(key => key.category != row.0))
+    _ = rows.remove(last else panic("there's one to drop"))
+  }
+
+  rows
+}
+
 // Every step for this chart, in order.
 pub fn steps(chart: Chart) -> List<Detail> {
-  var all = List<Detail>(), step = Detail.full(chart.notes.size)
+  var all = List<Detail>(), step = Detail.full(chart.notes.size, chart.spare_categories())
   loop {
     all.push(step)
     step = step.reduced() else return all

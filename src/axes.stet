@@ -48,6 +48,9 @@ pub fn Scale.spaced_ticks(self, length: Int, spacing: Int) -> List<Int>? {
   none
 }
 
+// Where the names stand, relative to their data. Unless they're below, the bars run sideways.
+pub type NameSide = below | left
+
 // Each category has an equal band of the field's width. Its data and its name are centered here.
 pub fn band_center(category: Int, count: Int, field: Rect) -> Int {
   field.left + (2 * category + 1) * field.width() / (2 * count)

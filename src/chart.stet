@@ -1,5 +1,6 @@
 // What the designer wants to say, and the sizes to say it in.
 import colors { Color }
+import ./axes { NameSide }
 import ./font { Measured }
 import ./geometry { Rect }
 import ./numbers { Amount, Unit }
@@ -83,4 +84,9 @@ pub fn Chart.categories_without(self, dropped: Size) -> List<Int> {
 // A category's name as a plot has it.
 pub fn Chart.plotted_name(self, category: Int) -> Measured {
   if @kind is :ranking(ranking) { ranking.standings[category].name } else { @categories[category] }
+}
+
+// Only a ranking's bars may run sideways.
+pub fn Chart.name_sides(self) -> List<NameSide> {
+  if @kind is :ranking(_) { NameSide.all } else { [:below] }
 }

@@ -1,4 +1,5 @@
 // Tries the arrangements of title, legend and plot at one level of detail, and keeps the best.
+import ./axes { NameSide }
 import ./blocks { Block, paragraph }
 import ./chart { Chart }
 import ./detail { Detail }
@@ -105,10 +106,13 @@ fn text_merit(typography: Typography) -> F64 {
 
 // A plot gains little from being a long strip, and its pointers are clearest when they don't run
 // along the same line.
-fn plot_merit(chart: Chart, frame: Frame, figures: Position) -> F64 {
+fn plot_merit(chart: Chart, frame: Frame, figures: Position, name_side: NameSide) -> F64 {
   (width, height) = (frame.field.width(), frame.field.height())
-  useful_area = min(width, 6 * height) * min(height, 3 * width / 2)
-  are_pointers_clear = (figures is :beside) == (chart.keys[0].category == chart.keys[1].category)
+  is_sideways = name_side is not :below
+  useful_area =
+    min(width, 6 * height) * min(height, if is_sideways { 6 * width } else { 3 * width / 2 })
+  are_pointers_clear =
+    (figures is :beside) == (is_sideways or chart.keys[0].category == chart.keys[1].category)
   F64(useful_area).sqrt() * if are_pointers_clear { 1.3 } else { 1.0 }
 }
 
@@ -137,12 +141,13 @@ fn Content.attempt(
   if not @detail.has_reached(:two_bars) {
     // Rather than squeeze the data into a corner, it's time to give something up.
     min_area = whole.largest().area().ceil_div(7)
-    frame = @plot.fit(room, figures, arrangement.figures, min_area) else fail NoRoom {}
-    return Candidate {
-      layout,
-      frame,
-      merit: text_merit(typography) * plot_merit(@chart, frame, arrangement.figures),
-    }
+    options = @chart.name_sides().filter_map(side => {
+      fitted = try @plot.fit(room, figures, arrangement.figures, min_area, side)
+      (fitted, plot_merit(@chart, fitted, arrangement.figures, side))
+    })
+
+    (frame, merit) = options.max_by(option => option.1) else fail NoRoom {}
+    return Candidate { layout, frame, merit: text_merit(typography) * merit }
   }
 
   has_bars = not @detail.has_reached(:no_plot)

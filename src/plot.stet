@@ -1,16 +1,19 @@
 // The plot: its axes, its lines or bars, and the key figures that point into it.
 import colors { Color }
-import ./axes { Name, Scale, Strip }
+import ./axes { Name, NameSide, Scale, Strip }
 import ./blocks { Block }
 import ./chart { Chart }
 import ./detail { Detail }
 import ./drawing { Drawing, Label, Mark }
 import ./figures { Figures, Position }
-import ./font { Measured }
+import ./font { Font, Measured }
 import ./geometry { Point, Rect }
 import ./numbers
 import ./palette
+import ./rows { Load, Rows }
 import ./typography { Typography }
+
+part sideways
 
 // What's plotted at one level of detail. `shown` has positions in the chart's series.
 pub type Plot {
@@ -27,6 +30,7 @@ pub type Plot {
 // A plot fitted to a room. Many are tried, so it leaves drawing the data to `Plot.draw`.
 pub type Frame {
   pub readonly field: Rect,  // Where the data goes.
+  rows: Rows? = none,        // Only sideways bars have these.
   ticks: List<Int> = [],
   text: Drawing = Drawing {},
   name_marks: List<Point> = [],     // Where each mark from the field to a name ends.
@@ -91,6 +95,13 @@ fn Plot.bar_width(self, field: Rect) -> Int {
   pitch - pitch / 10
 }
 
+fn Plot.value(self, series: Int, band: Int) -> Int {
+  @chart.series[series].values[@categories[band]]
+}
+
+// Which of a category's bars is this series'.
+fn Plot.slot(self, series: Int) -> Int { @shown.find(series) else panic("the series is shown") }
+
 fn Plot.y(self, field: Rect, value: Int) -> Int {
   field.bottom - @scale.offset(value, field.height())
 }
@@ -99,30 +110,36 @@ fn Plot.y(self, field: Rect, value: Int) -> Int {
 fn Plot.point(self, field: Rect, series: Int, band: Int) -> Point {
   var x = axes.band_center(band, @categories.size, field)
   if @chart.kind is not :lines {
-    slot = @shown.find(series) else panic("the series is shown")
     (pitch, width) = (@bar_pitch(field), @bar_width(field))
     group_width = (@shown.size - 1) * pitch + width
-    x += slot * pitch + width / 2 - group_width / 2
+    x += @slot(series) * pitch + width / 2 - group_width / 2
   }
 
-  Point { x, y: @y(field, @chart.series[series].values[@categories[band]]) }
+  Point { x, y: @y(field, @value(series, band)) }
 }
 
-// Whether a field is large enough to read the data in.
-fn Plot.is_readable(self, field: Rect, typography: Typography, min_area: Int) -> Bool {
+fn is_large_enough(field: Rect, typography: Typography, min_area: Int) -> Bool {
   em = typography.body.size
-  field.width() >= 6 * em
-    and field.height() >= 5 * em / 2
-    and field.area() >= min_area
-    and (@chart.kind is :lines or @bar_width(field) >= 2)
+  field.width() >= 6 * em and field.height() >= 5 * em / 2 and field.area() >= min_area
+}
+
+// Whether a field is large enough to read lines or upright bars in.
+fn Plot.is_readable(self, field: Rect, typography: Typography, min_area: Int) -> Bool {
+  is_large_enough(field, typography, min_area) and (@chart.kind is :lines or @bar_width(field) >= 2)
+}
+
+// The ticks of a value axis of this length. Returns none if they need more thinning than is
+// allowed.
+fn Plot.spaced_ticks(self, length: Int, spacing: Int) -> List<Int>? {
+  if @detail.has_reached(:no_axes) { return [] }
+
+  ticks = try @scale.spaced_ticks(length, spacing)
+  if ticks.size < @tick_labels.size and not @detail.has_reached(:thin_ticks) { return none }
+  ticks
 }
 
 fn Plot.value_ticks(self, field: Rect, typography: Typography) -> List<Int>? {
-  if @detail.has_reached(:no_axes) { return [] }
-
-  ticks = try @scale.spaced_ticks(field.height(), typography.small.line_height() * 5 / 4)
-  if ticks.size < @tick_labels.size and not @detail.has_reached(:thin_ticks) { return none }
-  ticks
+  @spaced_ticks(field.height(), typography.small.line_height() * 5 / 4)
 }
 
 // What a frame has to fit in. The names may also use `foot`, if they're low enough to be inside it.
@@ -160,7 +177,7 @@ fn Plot.name_row(self, limits: Limits, field: Rect, typography: Typography) -> N
   font = typography.small
   values_right = field.left - typography.gap()
   may_thin = @detail.has_reached(:thin_ticks) and @chart.kind is not :ranking(_)
-  var rows = List<NameRow>()
+  var choices = List<NameRow>()
   for max_lines in [2, 1] {
     highest = area.bottom - max_lines * font.line_height()
     left = [area.left, values_right].first_where(
@@ -180,13 +197,13 @@ fn Plot.name_row(self, limits: Limits, field: Rect, typography: Typography) -> N
     top = area.bottom - font.line_height() * try names.map(name => name.lines.size).max()
     rest = @field_above(field, top, names[0].left() < values_right, typography, min_area)
       else panic("the names are inside the strip")
-    rows.push(NameRow { names, top, field: rest })
+    choices.push(NameRow { names, top, field: rest })
 
     // Fewer lines can only show more names by reaching further.
     if strip.left == area.left and strip.right == foot.right { break }
   }
 
-  rows.max_by(row => row.names.size)
+  choices.max_by(row => row.names.size)
 }
 
 // Takes room for the axes' labels from the left and the bottom of an area.
@@ -311,20 +328,34 @@ fn Plot.fit_with_figures_above(self, room: Rect, figures: Figures, min_area: Int
 
 // Returns none if the labels don't fit, or leave too little of the room to read the data in, which
 // needs at least `min_area`.
-pub fn Plot.fit(self, room: Rect, figures: Figures, position: Position, min_area: Int) -> Frame? {
+pub fn Plot.fit(
+  self,
+  room: Rect,
+  figures: Figures,
+  position: Position,
+  min_area: Int,
+  name_side: NameSide = :below,
+) -> Frame? {
+  if name_side is not :below { return @fit_sideways(room, figures, position, min_area) }
+
   match position {
     :beside => @fit_with_figures_beside(room, figures, min_area)
     :above => @fit_with_figures_above(room, figures, min_area)
   }
 }
 
-fn Plot.draw_bars(self, edit drawing: Drawing, field: Rect) {
-  width = @bar_width(field)
-  zero = @y(field, 0)
+fn Plot.bar(self, frame: Frame, series: Int, band: Int) -> Rect {
+  field = frame.field
+  if frame.rows is some(bands) { return @sideways_bar(field, bands, series, band) }
+
+  (width, zero, tip) = (@bar_width(field), @y(field, 0), @point(field, series, band))
+  Rect.at(tip.x - width / 2, min(tip.y, zero), width, (tip.y - zero).abs())
+}
+
+fn Plot.draw_bars(self, edit drawing: Drawing, frame: Frame) {
   for series in @shown {
     for band, category in @categories {
-      tip = @point(field, series, band)
-      bar = Rect.at(tip.x - width / 2, min(tip.y, zero), width, (tip.y - zero).abs())
+      bar = @bar(frame, series, band)
       is_key = @chart.keys.any(key => key.series == series and key.category == category)
       color = if is_key { @chart.series[series].color } else { @tint(series) }
       drawing.marks.push(Mark { subject: :series(series), shape: :block(bar), color, category })
@@ -352,7 +383,12 @@ pub fn Plot.draw(self, edit drawing: Drawing, frame: Frame, typography: Typograp
   field = frame.field
   hairline = typography.body.size / 20 + 1
   for tick in frame.ticks.filter(tick => tick != 0) + [0] {
-    rule = Rect.at(field.left, @y(field, tick), field.width(), hairline)
+    rule = if frame.rows is none {
+      Rect.at(field.left, @y(field, tick), field.width(), hairline)
+    } else {
+      Rect.at(@x(field, tick), field.top, hairline, field.height())
+    }
+
     drawing.paint(:guide, :block(rule), if tick == 0 { palette.axis } else { palette.grid })
   }
 
@@ -362,7 +398,7 @@ pub fn Plot.draw(self, edit drawing: Drawing, frame: Frame, typography: Typograp
   }
 
   match @chart.kind {
-    :bars | :ranking(_) => @draw_bars(edit drawing, field)
+    :bars | :ranking(_) => @draw_bars(edit drawing, frame)
     :lines => @draw_lines(edit drawing, field, typography.body.size)
   }
 

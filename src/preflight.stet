@@ -1,5 +1,6 @@
 // The last check of an ad. The layout may propose any drawing, but only `approve` can make an Ad,
 // and only an Ad can be written as SVG.
+import ./axes { NameSide }
 import ./chart { AdSize, Chart, KeyValue }
 import ./drawing { Drawing, Label }
 import ./geometry { Rect }
@@ -9,6 +10,7 @@ pub type Ad {
   pub readonly size: AdSize,
   pub readonly drawing: Drawing,
   pub readonly key_labels: [Text; 2],
+  pub readonly name_side: NameSide,
 }
   // The key labels are the ones that it shows, before they were broken into lines.
   claim every side, label in @key_labels { @drawing.says(:key_value(side), label) }
@@ -21,8 +23,10 @@ pub type Ad {
   claim every at, label in @drawing.labels {
     every earlier in 0..at { are_apart(@drawing.labels[earlier].bounds(), label.bounds()) }
   }
-  // Every line of a category's name is centered on the data that it names.
-  claim every label in @drawing.labels { is_in_place(label, category_boxes(@drawing)) }
+  // Every category's name stands by the data that it names, and they all do so in the same way.
+  claim every label in @drawing.labels {
+    is_in_place(label, @name_side, @drawing, category_boxes(@drawing))
+  }
 
 pub type Fault =
   | message_lost
@@ -87,12 +91,27 @@ fn category_boxes(drawing: Drawing) -> Map<Int, Rect> {
   boxes
 }
 
-// A name's middle has to be within a pixel of its category's. Other text may be anywhere.
-fn is_in_place(label: Label, categories: Map<Int, Rect>) -> Bool {
+// The box around all the lines of the text that a label is part of.
+fn whole_box(label: Label, drawing: Drawing) -> Rect {
+  var whole = label.bounds()
+  for other in drawing.labels {
+    if other.role == label.role { whole = whole.union(other.bounds()) }
+  }
+
+  whole
+}
+
+// A name that's centered has its middle within a pixel of its category's. Other text may be
+// anywhere.
+fn is_in_place(label: Label, side: NameSide, drawing: Drawing, categories: Map<Int, Rect>) -> Bool {
   :category_tick(index) = label.role else return true
-  category = categories.get(index) else return false
-  name = label.bounds()
-  ((name.left + name.right) - (category.left + category.right)).abs() <= 2
+  own = categories.get(index) else return false
+  name = if side is :below { label.bounds() } else { whole_box(label, drawing) }
+  match side {
+    :below => ((name.left + name.right) - (own.left + own.right)).abs() <= 2
+    :left => ((name.top + name.bottom) - (own.top + own.bottom)).abs() <= 2
+      and categories.all((_, box) => name.right <= box.left)
+  }
 }
 
 // It words the caption itself, so that a slip in `Chart.caption` can't pass.
@@ -135,6 +154,7 @@ pub fn approve(chart: Chart, size: AdSize, style: Style, take drawing: Drawing) 
   claim if succeeds { result.key_labels == chart.key_labels(style) }
   claim if succeeds { carries_message(result.drawing, chart, style) }
   claim if succeeds { tells_message(result.drawing, chart, style) }
+  claim if succeeds { chart.kind is :ranking(_) or result.name_side is :below }
   claim if succeeds { not has_collision(result.drawing) }
   claim if succeeds and chart.amount(chart.keys[0]) != chart.amount(chart.keys[1]) {
     result.drawing.texts(:key_value(0)) != result.drawing.texts(:key_value(1))
@@ -152,7 +172,9 @@ pub fn approve(chart: Chart, size: AdSize, style: Style, take drawing: Drawing) 
   if has_collision(drawing) { fail Fault.text_collides }
 
   categories = category_boxes(drawing)
-  if not drawing.labels.all(label => is_in_place(label, categories)) { fail Fault.name_misplaced }
+  name_side = chart.name_sides().first_where(
+    side => drawing.labels.all(label => is_in_place(label, side, drawing, categories))
+  ) else fail Fault.name_misplaced
 
-  Ad { size, drawing, key_labels: chart.key_labels(style) }
+  Ad { size, drawing, key_labels: chart.key_labels(style), name_side }
 }

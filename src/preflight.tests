@@ -14,9 +14,8 @@ fn row(number: Int, role: Role, text: Str) -> Label {
   }
 }
 
-// Judges a sound drawing, which just touches a logo below it, after one change.
-fn fault_after(change: fn(edit Drawing)) -> Fault? {
-  var drawing = Drawing {
+fn message() -> Drawing {
+  Drawing {
     labels: [
       row(0, :key_value(0), "$1.3M"),
       row(1, :key_caption(0), "Online, Q4"),
@@ -26,7 +25,11 @@ fn fault_after(change: fn(edit Drawing)) -> Fault? {
       row(5, :source, "accounts"),
     ],
   }
+}
 
+// Judges a sound drawing, which just touches a logo below it, after one change.
+fn fault_after(change: fn(edit Drawing)) -> Fault? {
+  var drawing = message()
   change(edit drawing)
   size = samples.size(200, 100, [Rect.at(0, 72, 50, 28)])
   _ = approve(samples.sales(), size, :short(2), drawing) catch fault { return fault }
@@ -105,6 +108,55 @@ test "a name may be one pixel from the middle of its bars or points, but not two
   })
 
   expect fault == if 149 <= x <= 151 { none } else { Fault.name_misplaced }
+}
+
+// Sideways bars are 10 px thick, and start every 50 px from y = 100.
+fn add_ranked(edit drawing: Drawing, band: Int, category: Int, name: Str) {
+  bar = Rect.at(60, 100 + 50 * band, 90 - 20 * band, 10)
+  drawing.marks.push(Mark { subject: :series(0), shape: :block(bar), color: palette.ink, category })
+  drawing.labels.push(Label {
+    ..row(0, :category_tick(category), name),
+    at: Point { x: 30, y: bar.top - 1 },
+  })
+}
+
+// Judges a sound ranking, whose names are left of its bars, after one change. Q1 and Q2 are tied,
+// and the names are the last four labels.
+fn ranking_fault_after(change: fn(edit Drawing)) -> Fault? {
+  var chart = samples.sales(), drawing = message()
+  chart.series[0].values[1] = chart.series[0].values[0]
+  for band, (category, name) in [(3, "1. Q4"), (2, "2. Q3"), (0, "3. Q1"), (1, "3. Q2")] {
+    add_ranked(edit drawing, band, category, name)
+  }
+
+  change(edit drawing)
+  _ = approve(chart.ranked(:highest), samples.size(200, 300), :short(2), drawing) catch fault {
+    return fault
+  }
+
+  none
+}
+
+test "a name at the left may be one pixel from the middle of its bar, but not two" {
+  shift = each(-2, -1, 0, 1, 2)
+  expect ranking_fault_after(drawing => drawing.labels[7].at.y += shift)
+    == if shift.abs() <= 1 { none } else { Fault.name_misplaced }
+}
+
+test "a name at the left may not reach the bars" {
+  expect ranking_fault_after(drawing => drawing.labels[7].at.x = 35) is none
+  expect ranking_fault_after(drawing => drawing.labels[7].at.x = 36) == :name_misplaced
+}
+
+test "only a ranking may have its names at the left" {
+  var drawing = message()
+  add_ranked(edit drawing, 0, 3, "Q4")
+  expect approve(
+    Chart { ..samples.sales(), kind: :bars },
+    samples.size(200, 300),
+    :short(2),
+    drawing,
+  ) fails :name_misplaced
 }
 
 test "a name may not stand under nothing" {

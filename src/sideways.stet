@@ -1,0 +1,170 @@
+// A ranking whose bars run sideways. The best is at the top, and the value axis is at the bottom.
+part of plot
+
+fn Plot.x(self, field: Rect, value: Int) -> Int { field.left + @scale.offset(value, field.width()) }
+
+fn Plot.sideways_bar(self, field: Rect, bands: Rows, series: Int, band: Int) -> Rect {
+  (zero, tip) = (@x(field, 0), @x(field, @value(series, band)))
+  Rect.at(min(zero, tip), bands.bar_top(band, @slot(series)), (tip - zero).abs(), bands.thickness)
+}
+
+// The middle of a key bar's thickness.
+fn Plot.key_level(self, bands: Rows, side: Int) -> Int {
+  bands.bar_top(@key_bands[side], @slot(@chart.keys[side].series)) + bands.thickness / 2
+}
+
+fn Plot.key_tip(self, field: Rect, bands: Rows, side: Int) -> Point {
+  Point { x: @x(field, @chart.amount(@chart.keys[side])), y: @key_level(bands, side) }
+}
+
+// The rows get all of an area's height that the value labels don't need.
+fn Plot.rows_in(self, area: Rect, load: Load, typography: Typography) -> Rows? {
+  axis_height = if @detail.has_reached(:no_axes) {
+    0
+  } else {
+    typography.small.line_height() + typography.gap() / 3
+  }
+
+  rows.fit(load, area.top, area.bottom - axis_height, typography)
+}
+
+// Puts the value labels along the bottom of an area. The field starts at `left`, and is narrowed
+// until the labels at its ends are inside the area.
+fn Plot.frame_over_ticks(
+  self,
+  limits: Limits,
+  left: Int,
+  bands: Rows,
+  typography: Typography,
+) -> Frame? {
+  Limits { area, min_area, .. } = limits
+  font = typography.small
+  spacing = font.size / 2 + try @tick_labels.map((_, text) => font.width(text)).max()
+  var field = Rect { left, top: bands.top, right: area.right, bottom: bands.bottom }
+  while is_large_enough(field, typography, min_area) {
+    ticks = try @spaced_ticks(field.width(), spacing)
+    labels = ticks.map(tick => {
+      text = @tick_labels.get(tick) else panic("every tick has a label")
+      at = Point { x: @x(field, tick) - font.width(text) / 2, y: area.bottom - font.line_height() }
+      Label { role: :value_tick, text, font, color: palette.muted, at }
+    })
+
+    var reach = area
+    for label in labels { reach = reach.union(label.bounds()) }
+    if reach == area {
+      return Frame { field, rows: bands, ticks, text: Drawing { labels } }
+    }
+
+    field.left += area.left - reach.left
+    field.right -= reach.right - area.right
+  }
+
+  none
+}
+
+// `left_of` says where a line of a given width starts.
+fn Plot.name_labels(
+  self,
+  bands: Rows,
+  band: Int,
+  lines: [Text],
+  font: Font,
+  left_of: fn(Int) -> Int,
+) -> List<Label> {
+  top = bands.name_top(band, lines.size * font.line_height())
+  List.filled_by(lines.size, row => Label {
+    role: :category_tick(@categories[band]),
+    text: lines[row],
+    font,
+    color: palette.muted,
+    at: Point { x: left_of(font.width(lines[row])), y: top + row * font.line_height() },
+  })
+}
+
+// The names are set flush right, so that a short one isn't far from its bars.
+fn Plot.frame_with_names_left(self, limits: Limits, bands: Rows, typography: Typography) -> Frame? {
+  font = typography.small
+  width = try @names.map(name => font.least_width(name, bands.max_lines)).max()
+  right = limits.area.left + width
+  var frame = try @frame_over_ticks(limits, right + typography.gap(), bands, typography)
+  for band, name in @names {
+    lines = font.wrap_measured(name, width, bands.max_lines) else panic("its least width is enough")
+    frame.text.labels += @name_labels(bands, band, lines, font, length => right - length)
+  }
+
+  frame
+}
+
+// Each key value is level with its bar, if the other leaves it room.
+fn Plot.frame_beside(
+  self,
+  room: Rect,
+  bands: Rows,
+  both: [Block; 2],
+  typography: Typography,
+  min_area: Int,
+) -> Frame? {
+  gap = typography.gap()
+  left = room.right - max(both[0].width, both[1].width)
+  half_line = typography.figure.line_height() / 2
+  tops = try spread(
+    [0, 1].map(side => @key_level(bands, side) - half_line + both[side].height / 2),
+    both.map(block => block.height),
+    gap / 3,
+    room.top,
+    room.bottom,
+  )
+
+  // A pointer only turns between this area and the figures, where there's no text.
+  area = Rect { ..room, right: left - 2 * gap }
+  var frame = try @frame_with_names_left(Limits { area, foot: area, min_area }, bands, typography)
+  for side, block in both {
+    frame.text.add(block.drawing, left, tops[side])
+    tip = @key_tip(frame.field, bands, side)
+    y = tip.y.clamp(tops[side] + half_line, tops[side] + block.height - half_line)
+    turn = Point { ..tip, x: area.right + gap.ceil_div(2) }
+    frame.leaders.push([tip, turn, Point { x: left - gap.ceil_div(2), y }])
+  }
+
+  frame
+}
+
+fn Plot.fit_sideways_beside(
+  self,
+  room: Rect,
+  load: Load,
+  figures: Figures,
+  min_area: Int,
+) -> Frame? {
+  bands = try @rows_in(room, load, figures.typography)
+
+  // A caption that follows its value would have a line for each word in a narrow column.
+  percents: List<Int> = if figures.form is :inline { [50] } else { [30, 20, 40, 50] }
+  for percent in percents {
+    both = figures.blocks(room.width() * percent / 100) else continue
+    if @frame_beside(room, bands, both, figures.typography, min_area) is some(frame) {
+      return frame
+    }
+  }
+
+  none
+}
+
+fn Plot.fit_sideways(
+  self,
+  room: Rect,
+  figures: Figures,
+  position: Position,
+  min_area: Int,
+) -> Frame? {
+  if position is :above { return none }
+
+  // Names take two lines where that's worth it for longer bars, or where they don't fit on one.
+  widest = try @names.map(name => figures.typography.small.least_width(name, 1)).max()
+  for max_lines in if widest > room.width() / 4 { [2, 1] } else { [1, 2] } {
+    load = Load { categories: @categories.size, series: @shown.size, max_lines }
+    if @fit_sideways_beside(room, load, figures, min_area) is some(frame) { return frame }
+  }
+
+  none
+}

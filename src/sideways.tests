@@ -1,0 +1,175 @@
+import random
+import ./figures { Form }
+import ./samples
+
+// A ranking's plot, as it was fitted and drawn.
+data Picture { chart: Chart, room: Rect, field: Rect, side: NameSide, drawing: Drawing }
+
+fn picture(
+  chart: Chart,
+  step: Detail,
+  room: Rect,
+  side: NameSide,
+  position: Position,
+  form: Form = :stacked,
+  em: Int = 10,
+) -> Picture? {
+  fonts = Typography(em, 160, 1)
+  labels = chart.key_labels(step.number_style())
+  plot = Plot(chart, step)
+  frame = try plot.fit(room, Figures { chart, labels, typography: fonts, form }, position, 0, side)
+  var drawing = Drawing {}
+  plot.draw(edit drawing, frame, fonts)
+  Picture { chart, room, field: frame.field, side, drawing }
+}
+
+// A random ranking at each step that has a plot, in each way that fits.
+fn pictures(seed: u32) -> List<Picture> {
+  var rng = random.new(seed), all = List<Picture>()
+  chart = samples.varied_ranking(edit rng)
+  for step in samples.steps(chart).filter(step => not step.has_reached(:two_bars)) {
+    em = 1 + rng.below(40)
+    room = Rect.at(7, 9, 8 * em + rng.below(60 * em), 4 * em + rng.below(60 * em))
+    for side in NameSide.all {
+      for position in Position.all {
+        all.push(
+          picture(chart, step, room, side, position, Form.all[rng.below(2)], em) else continue
+        )
+      }
+    }
+  }
+
+  all
+}
+
+fn Picture.bar(self, series: Int, category: Int) -> Rect? {
+  @drawing.marks
+    .first_where(mark => mark.subject == :series(series) and mark.category == category)
+    ?.bounds()
+}
+
+test "sideways bars are of even thickness, and run from zero on an axis that keeps its range" (
+  seed: u32,
+) {
+  for shown in pictures(seed).filter(shown => shown.side is not :below) {
+    Picture { chart, field, drawing, .. } = shown
+    var values: List<Int> = [0]
+    for index, series in chart.series {
+      if drawing.marks.any(mark => mark.subject == :series(index)) {
+        values += series.values.map(value => Int(value))
+      }
+    }
+
+    values.sort()
+    (low, high) = (values[0], values[values.size - 1])
+    range = if low == high { numbers.one } else { high - low }
+
+    // Each of these pairs a value with where it's drawn.
+    var places = List<(Int, Int)>(), thicknesses = Set<Int>()
+    for index, series in chart.series {
+      for category, value in series.values {
+        bar = shown.bar(index, category) else continue
+        places += [(min(value, 0), bar.left), (max(value, 0), bar.right)]
+        thicknesses.add(bar.height())
+        expect bar.height() >= 2 and field.contains(bar)
+      }
+    }
+
+    for label in drawing.labels.filter(label => label.role is :value_tick) {
+      tick = Scale([low, high])
+          .ticks()
+          .first_where(
+            tick => [numbers.Style.full, :short(2)].any(
+              style => numbers.label(tick, chart.unit, style) == label.text
+            )
+          )
+        else panic("it's a tick")
+      places.push((tick, label.at.x + label.bounds().width() / 2))
+      expect label.at.y >= field.bottom
+    }
+
+    expect thicknesses.size == 1
+    for (value, x) in places {
+      expect (F64(x - field.left) - F64(value - low) / F64(range) * F64(field.width())).abs()
+        < 0.501
+    }
+  }
+}
+
+// Whether a line passes through a box, going by points on it that are under a pixel apart.
+fn crosses(from: Point, to: Point, box: Rect) -> Bool {
+  if not Rect.around(from, 1).union(Rect.around(to, 1)).overlaps(box) { return false }
+
+  steps = 1 + (to.x - from.x).abs() + (to.y - from.y).abs()
+  for step in 0..=steps {
+    x = from.x * steps + (to.x - from.x) * step
+    y = from.y * steps + (to.y - from.y) * step
+    if box.left * steps < x < box.right * steps and box.top * steps < y < box.bottom * steps {
+      return true
+    }
+  }
+
+  false
+}
+
+test "a ranking stays in its room, and nothing in it crosses text" (seed: u32) {
+  for shown in pictures(seed) {
+    texts = shown.drawing.labels.map(label => label.bounds())
+    for at, text in texts {
+      expect shown.room.contains(text) and not texts[..at].any(other => other.overlaps(text))
+    }
+
+    for mark in shown.drawing.marks {
+      expect shown.room.contains(mark.bounds())
+      if mark.shape is :line(path, _, _) {
+        for at in 1..path.size {
+          expect not texts.any(text => crosses(path[at - 1], path[at], text))
+        }
+      } else {
+        expect not texts.any(text => text.overlaps(mark.bounds()))
+      }
+    }
+  }
+}
+
+test "each pointer leads from the tip of a sideways bar to its own figure" (seed: u32) {
+  for shown in pictures(seed).filter(shown => shown.side is not :below) {
+    paths = shown.drawing.marks.filter_map(mark => if mark.shape is :line(path, _, true) {
+      path
+    } else {
+      none
+    })
+
+    for side, key in shown.chart.keys {
+      [start, .., end] = paths[side] else panic("no ends")
+      bar = shown.bar(key.series, key.category) else panic("no bar")
+      expect start == Point {
+        x: if shown.chart.amount(key) < 0 { bar.left } else { bar.right },
+        y: bar.top + bar.height() / 2,
+      }
+
+      lines = shown.drawing.labels.filter(
+        label => label.role == :key_value(side) or label.role == :key_caption(side)
+      )
+      figure = geometry.enclosing(lines.map(label => label.bounds())) else panic("no figure")
+      em = lines[0].font.size
+      expect figure.top <= end.y <= figure.bottom and figure.left - em <= end.x <= figure.right + em
+    }
+  }
+}
+
+fn ranked_regions(
+  width: Int,
+  height: Int,
+  side: NameSide,
+  position: Position = :beside,
+) -> Picture? {
+  var chart = samples.regions()
+  for edit value in chart.series[0].values { value /= 100_000 }
+  picture(chart.ranked(:highest), Detail.full(0), Rect.at(0, 0, width, height), side, position)
+}
+
+test "a name at the left takes two lines if the plot is narrow, and its rows are high enough" {
+  (width, height, lines) = each((600, 300, 1), (300, 300, 2), (300, 100, 1))
+  expect ranked_regions(width, height, :left)?.drawing.texts(:category_tick(2)).size == lines
+}

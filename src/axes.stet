@@ -49,7 +49,7 @@ pub fn Scale.spaced_ticks(self, length: Int, spacing: Int) -> List<Int>? {
 }
 
 // Where the names stand, relative to their data. Unless they're below, the bars run sideways.
-pub type NameSide = below | left
+pub type NameSide = below | left | above
 
 // Each category has an equal band of the field's width. Its data and its name are centered here.
 pub fn band_center(category: Int, count: Int, field: Rect) -> Int {

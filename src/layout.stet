@@ -107,7 +107,7 @@ fn text_merit(typography: Typography) -> F64 {
 // A plot gains little from being a long strip, and its pointers are clearest when they don't run
 // along the same line.
 fn plot_merit(chart: Chart, frame: Frame, figures: Position, name_side: NameSide) -> F64 {
-  (width, height) = (frame.field.width(), frame.field.height())
+  (width, height) = (frame.field.width(), frame.data_room().height())
   is_sideways = name_side is not :below
   useful_area =
     min(width, 6 * height) * min(height, if is_sideways { 6 * width } else { 3 * width / 2 })

@@ -335,6 +335,33 @@ fn ranked_regions(sizes: Str) -> Text {
     """
 }
 
+test "every region has its place and name, from a poster to a tower" with scenarios {
+  sizes = """
+    \{"name": "poster", "width": 1600, "height": 2400, "min_text": 24,
+     "reserved": [\{"x": 1250, "y": 2180, "width": 270, "height": 140}]},
+    \{"name": "half-page", "width": 300, "height": 600,
+     "reserved": [\{"x": 200, "y": 548, "width": 88, "height": 40}]}, {tower}
+    """
+
+  with_brief(ranked_regions(sizes), () => {
+    printed = """
+      poster 1600×2400: Title on top
+        Nothing given up
+      half-page 300×600: Title on top
+        Nothing given up
+      tower 160×600: Title on top
+        Nothing given up
+      3 sizes made, 0 refused
+
+      """
+
+    expect run_command("brief.json ads") == CommandResult { exit_code: 0, stdout: printed }
+    names = "1. North West 2. Scotland 3. Yorkshire and the Humber 3. West Midlands 5. London"
+      + " 6. South East 7. Northern Ireland"
+    for size in ["poster", "half-page", "tower"] { expect_reads("ads/{size}.svg", names) }
+  })
+}
+
 test "a ranking with no plot lists its categories and its axes" with scenarios {
   sizes = """
     \{"name": "button", "width": 120, "height": 60}, \{"name": "micro-bar", "width": 88, "height": 31}

@@ -37,6 +37,11 @@ pub type Frame {
   leaders: List<List<Point>> = [],  // From each key value to its figure.
 }
 
+// The field, less the height of any names that are inside it.
+pub fn Frame.data_room(self) -> Rect {
+  Rect { ..@field, top: @field.top + (@rows?.names_height() else 0) }
+}
+
 pub fn Plot.new(chart: Chart, detail: Detail) -> Plot {
   var shown = List.filled_by(chart.series.size, index => index)
   if detail.has_reached(:key_series_only) { shown.retain(index => chart.is_key_series(index)) }
@@ -336,7 +341,9 @@ pub fn Plot.fit(
   min_area: Int,
   name_side: NameSide = :below,
 ) -> Frame? {
-  if name_side is not :below { return @fit_sideways(room, figures, position, min_area) }
+  if name_side is not :below {
+    return @fit_sideways(room, figures, position, min_area, has_names_above: name_side is :above)
+  }
 
   match position {
     :beside => @fit_with_figures_beside(room, figures, min_area)
@@ -381,15 +388,17 @@ fn Plot.draw_lines(self, edit drawing: Drawing, field: Rect, em: Int) {
 
 pub fn Plot.draw(self, edit drawing: Drawing, frame: Frame, typography: Typography) {
   field = frame.field
-  hairline = typography.body.size / 20 + 1
+  hairline = typography.hairline()
   for tick in frame.ticks.filter(tick => tick != 0) + [0] {
-    rule = if frame.rows is none {
-      Rect.at(field.left, @y(field, tick), field.width(), hairline)
+    pieces: List<Rect> = if frame.rows is none {
+      [Rect.at(field.left, @y(field, tick), field.width(), hairline)]
     } else {
-      Rect.at(@x(field, tick), field.top, hairline, field.height())
+      frame.around_names(Rect.at(@x(field, tick), field.top, hairline, field.height()))
     }
 
-    drawing.paint(:guide, :block(rule), if tick == 0 { palette.axis } else { palette.grid })
+    for piece in pieces {
+      drawing.paint(:guide, :block(piece), if tick == 0 { palette.axis } else { palette.grid })
+    }
   }
 
   for end in frame.name_marks {

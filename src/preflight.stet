@@ -111,6 +111,13 @@ fn is_in_place(label: Label, side: NameSide, drawing: Drawing, categories: Map<I
     :below => ((name.left + name.right) - (own.left + own.right)).abs() <= 2
     :left => ((name.top + name.bottom) - (own.top + own.bottom)).abs() <= 2
       and categories.all((_, box) => name.right <= box.left)
+    :above => name.left <= own.right
+      and own.left <= name.right
+      and 0 <= own.top - name.bottom <= label.font.size / 2
+      and categories.all(
+        (other, box) => other == index
+          or max(box.top - name.bottom, name.top - box.bottom) > own.top - name.bottom
+      )
   }
 }
 

@@ -148,6 +148,36 @@ test "a name at the left may not reach the bars" {
   expect ranking_fault_after(drawing => drawing.labels[7].at.x = 36) == :name_misplaced
 }
 
+fn move_names_above(edit drawing: Drawing) {
+  for edit label in drawing.labels[6..] { label.at = label.at.moved(30, -11) }
+}
+
+test "a name above has to be just above its own bar" {
+  (x, y, is_sound) =
+    each((0, 0, true), (0, -5, true), (0, -6, false), (0, 1, false), (71, 0, false))
+  fault = ranking_fault_after(drawing => {
+    move_names_above(edit drawing)
+    drawing.labels[7].at = drawing.labels[7].at.moved(x, y)
+  })
+
+  expect fault == if is_sound { none } else { Fault.name_misplaced }
+}
+
+test "a name above has to be nearer to its own bar than to the one before" {
+  thickness = each(37, 38)
+  fault = ranking_fault_after(drawing => {
+    move_names_above(edit drawing)
+    drawing.marks[0].shape = :block(Rect.at(60, 100, 90, thickness))
+  })
+
+  expect fault == if thickness == 37 { none } else { Fault.name_misplaced }
+}
+
+test "one ad may not have names both above and at the left" {
+  fault = ranking_fault_after(drawing => drawing.labels[7].at = drawing.labels[7].at.moved(30, -11))
+  expect fault == :name_misplaced
+}
+
 test "only a ranking may have its names at the left" {
   var drawing = message()
   add_ranked(edit drawing, 0, 3, "Q4")

@@ -5,45 +5,51 @@ import ./typography { Typography }
 pub type Rows {
   pub readonly top: Int,
   pub readonly bottom: Int,
-  pub readonly max_lines: Int,  // How many lines a name may take.
+  pub readonly load: Load,
   pub readonly thickness: Int,  // Every bar has the same.
-  count: Int,
-  pitch: Int,         // How far apart the bars of one band start.
-  group_height: Int,  // From the top of a band's first bar to the bottom of its last.
-  lead: Int,          // How far down its band the first bar starts.
+  pitch: Int,                   // How far apart the bars of one band start.
+  group_height: Int,            // From the top of a band's first bar to the bottom of its last.
+  lead: Int,                    // How far down its band the first bar starts.
 }
 
-// What the rows have to hold.
-pub data Load { categories: Int, series: Int, max_lines: Int }
+// What the rows have to hold. Each has room for a name of `max_lines`, so that they're evenly
+// spaced.
+pub data Load { categories: Int, series: Int, max_lines: Int, has_names_above: Bool }
 
 // Returns none if the names don't fit, or a bar would be under 2 px thick.
 pub fn fit(load: Load, top: Int, bottom: Int, typography: Typography) -> Rows? {
   band = (bottom - top) / load.categories
   name_height = load.max_lines * typography.small.line_height()
-  pitch = band * 4 / 5 / load.series
+
+  // A name above rests on its own bars, and a gap parts it from those before.
+  rest = band - name_height
+  bars_height = if load.has_names_above {
+    rest - max(band / 6, typography.gap() / 3 + 2)
+  } else {
+    band * 4 / 5
+  }
+
+  pitch = bars_height / load.series
   thickness = pitch - pitch / 10
-  if band < name_height or thickness < 2 { return none }
+  if rest < 0 or thickness < 2 { return none }
 
   group_height = (load.series - 1) * pitch + thickness
-  lead = (band - group_height) / 2
-  Rows {
-    top,
-    bottom,
-    max_lines: load.max_lines,
-    thickness,
-    count: load.categories,
-    pitch,
-    group_height,
-    lead,
-  }
+  lead = if load.has_names_above { name_height } else { (band - group_height) / 2 }
+  Rows { top, bottom, load, thickness, pitch, group_height, lead }
 }
 
 // `slot` counts the bars of a band from its top.
 pub fn Rows.bar_top(self, band: Int, slot: Int) -> Int {
-  @top + band * (@bottom - @top) / @count + @lead + slot * @pitch
+  @top + band * (@bottom - @top) / @load.categories + @lead + slot * @pitch
 }
 
 // Where a band's name starts, if it's this high.
 pub fn Rows.name_top(self, band: Int, height: Int) -> Int {
-  @bar_top(band, 0) + (@group_height - height).ceil_div(2)
+  @bar_top(band, 0)
+    + if @load.has_names_above { -height } else { (@group_height - height).ceil_div(2) }
+}
+
+// How much of the height goes to names, and not to data.
+pub fn Rows.names_height(self) -> Int {
+  if @load.has_names_above { @load.categories * @lead } else { 0 }
 }

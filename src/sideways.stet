@@ -1,6 +1,10 @@
 // A ranking whose bars run sideways. The best is at the top, and the value axis is at the bottom.
 part of plot
 
+// What a sideways frame has to fit in. A name above its bars may reach past the area as far as
+// `right`, unless it's level with what a figure or its pointer has `taken`.
+data Bounds { area: Rect, min_area: Int, right: Int, taken: [Rect] }
+
 fn Plot.x(self, field: Rect, value: Int) -> Int { field.left + @scale.offset(value, field.width()) }
 
 fn Plot.sideways_bar(self, field: Rect, bands: Rows, series: Int, band: Int) -> Rect {
@@ -32,16 +36,16 @@ fn Plot.rows_in(self, area: Rect, load: Load, typography: Typography) -> Rows? {
 // until the labels at its ends are inside the area.
 fn Plot.frame_over_ticks(
   self,
-  limits: Limits,
+  bounds: Bounds,
   left: Int,
   bands: Rows,
   typography: Typography,
 ) -> Frame? {
-  Limits { area, min_area, .. } = limits
+  Bounds { area, min_area, .. } = bounds
   font = typography.small
   spacing = font.size / 2 + try @tick_labels.map((_, text) => font.width(text)).max()
   var field = Rect { left, top: bands.top, right: area.right, bottom: bands.bottom }
-  while is_large_enough(field, typography, min_area) {
+  while is_large_enough(Frame { field, rows: bands }.data_room(), typography, min_area) {
     ticks = try @spaced_ticks(field.width(), spacing)
     labels = ticks.map(tick => {
       text = @tick_labels.get(tick) else panic("every tick has a label")
@@ -82,17 +86,60 @@ fn Plot.name_labels(
 }
 
 // The names are set flush right, so that a short one isn't far from its bars.
-fn Plot.frame_with_names_left(self, limits: Limits, bands: Rows, typography: Typography) -> Frame? {
+fn Plot.frame_with_names_left(self, bounds: Bounds, bands: Rows, typography: Typography) -> Frame? {
   font = typography.small
-  width = try @names.map(name => font.least_width(name, bands.max_lines)).max()
-  right = limits.area.left + width
-  var frame = try @frame_over_ticks(limits, right + typography.gap(), bands, typography)
+  width = try @names.map(name => font.least_width(name, bands.load.max_lines)).max()
+  right = bounds.area.left + width
+  var frame = try @frame_over_ticks(bounds, right + typography.gap(), bands, typography)
   for band, name in @names {
-    lines = font.wrap_measured(name, width, bands.max_lines) else panic("its least width is enough")
+    lines =
+      font.wrap_measured(name, width, bands.load.max_lines) else panic("its least width is enough")
     frame.text.labels += @name_labels(bands, band, lines, font, length => right - length)
   }
 
   frame
+}
+
+// Each name reaches the zero line, where its bars start, and runs along the longer side of it.
+fn Plot.frame_with_names_above(
+  self,
+  bounds: Bounds,
+  bands: Rows,
+  typography: Typography,
+) -> Frame? {
+  font = typography.small
+  left = bounds.area.left
+
+  // A pointer that starts at the field's edge sticks out by half its thickness.
+  var frame =
+    try @frame_over_ticks(bounds, left + typography.hairline().ceil_div(2), bands, typography)
+  zero = @x(frame.field, 0)
+  runs_right = 2 * zero <= frame.field.left + frame.field.right
+  for band, name in @names {
+    height = bands.load.max_lines * font.line_height()
+    strip = Rect.at(left, bands.name_top(band, height), bounds.right - left, height)
+    right = if bounds.taken.any(rect => rect.overlaps(strip)) {
+      bounds.area.right
+    } else {
+      bounds.right
+    }
+
+    lines = try font.wrap_measured(name, right - left, bands.load.max_lines)
+    width = try lines.map(line => font.width(line)).max()
+    frame.text.labels += @name_labels(bands, band, lines, font, length => {
+      if runs_right { min(zero, right - width) } else { max(zero, left + width) - length }
+    })
+  }
+
+  frame
+}
+
+fn Plot.frame_with_names(self, bounds: Bounds, bands: Rows, typography: Typography) -> Frame? {
+  if bands.load.has_names_above {
+    @frame_with_names_above(bounds, bands, typography)
+  } else {
+    @frame_with_names_left(bounds, bands, typography)
+  }
 }
 
 // Each key value is level with its bar, if the other leaves it room.
@@ -117,7 +164,13 @@ fn Plot.frame_beside(
 
   // A pointer only turns between this area and the figures, where there's no text.
   area = Rect { ..room, right: left - 2 * gap }
-  var frame = try @frame_with_names_left(Limits { area, foot: area, min_area }, bands, typography)
+  taken = [0, 1].map(side => {
+    figure = Rect.at(left, tops[side], both[side].width, both[side].height)
+    figure.union(Rect.at(area.right, @key_level(bands, side), 0, 0)).grown(gap)
+  })
+
+  var frame =
+    try @frame_with_names(Bounds { area, min_area, right: room.right, taken }, bands, typography)
   for side, block in both {
     frame.text.add(block.drawing, left, tops[side])
     tip = @key_tip(frame.field, bands, side)
@@ -156,15 +209,28 @@ fn Plot.fit_sideways(
   figures: Figures,
   position: Position,
   min_area: Int,
+  has_names_above: Bool,
 ) -> Frame? {
   if position is :above { return none }
 
   // Names take two lines where that's worth it for longer bars, or where they don't fit on one.
   widest = try @names.map(name => figures.typography.small.least_width(name, 1)).max()
-  for max_lines in if widest > room.width() / 4 { [2, 1] } else { [1, 2] } {
-    load = Load { categories: @categories.size, series: @shown.size, max_lines }
+  for max_lines in if not has_names_above and widest > room.width() / 4 { [2, 1] } else { [1, 2] } {
+    load = Load { categories: @categories.size, series: @shown.size, max_lines, has_names_above }
     if @fit_sideways_beside(room, load, figures, min_area) is some(frame) { return frame }
   }
 
   none
+}
+
+// A rule down the field, in pieces that leave out the names in its way.
+fn Frame.around_names(self, rule: Rect) -> List<Rect> {
+  var pieces = List<Rect>(), rest = rule
+  for label in @text.labels {
+    if label.role is not :category_tick(_) or not label.bounds().overlaps(rule) { continue }
+    pieces.push(Rect { ..rest, bottom: label.at.y })
+    rest.top = label.bounds().bottom
+  }
+
+  (pieces + [rest]).filter(piece => piece.height() > 0)
 }

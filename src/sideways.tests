@@ -164,12 +164,20 @@ fn ranked_regions(
   side: NameSide,
   position: Position = :beside,
 ) -> Picture? {
-  var chart = samples.regions()
+  var chart = samples.regions().ranked(:highest)
   for edit value in chart.series[0].values { value /= 100_000 }
-  picture(chart.ranked(:highest), Detail.full(0), Rect.at(0, 0, width, height), side, position)
+  step = samples.steps(chart).first_where(each => each.stage is :thin_ticks) else panic("no step")
+  picture(chart, step, Rect.at(0, 0, width, height), side, position)
 }
 
 test "a name at the left takes two lines if the plot is narrow, and its rows are high enough" {
   (width, height, lines) = each((600, 300, 1), (300, 300, 2), (300, 100, 1))
   expect ranked_regions(width, height, :left)?.drawing.texts(:category_tick(2)).size == lines
+}
+
+test "a name above may reach over the figures' column, where no figure is" {
+  shown = ranked_regions(144, 500, :above) else panic("it fits")
+  name =
+    shown.drawing.labels.first_where(label => label.role == :category_tick(2)) else panic("no name")
+  expect name.text == "3. Yorkshire and the Humber" and name.bounds().right > shown.field.right
 }

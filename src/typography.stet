@@ -12,6 +12,9 @@ pub data Typography {
 // The usual space between two things.
 pub fn Typography.gap(self) -> Int { @body.size / 2 + 1 }
 
+// The thickness of a rule or a pointer.
+pub fn Typography.hairline(self) -> Int { @body.size / 20 + 1 }
+
 pub fn Typography.new(body: Int, headline_percent: Int, min_text: Int) -> Typography {
   require body >= min_text >= 0, headline_percent >= 100
   claim result.headline.size >= min_text and result.figure.size >= min_text

@@ -203,6 +203,51 @@ fn Plot.fit_sideways_beside(
   none
 }
 
+// Only the upper bar's figure goes above the plot, and the other goes below. So their pointers can
+// share a lane at the right, without crossing each other or a name.
+fn Plot.fit_sideways_between(
+  self,
+  room: Rect,
+  load: Load,
+  figures: Figures,
+  min_area: Int,
+) -> Frame? {
+  typography = figures.typography
+  gap = typography.gap()
+  both = try figures.blocks(room.width() - 2 * gap)
+  ranks = [0, 1].map(side => (@key_bands[side], @slot(@chart.keys[side].series)))
+  upper = if ranks[0] <= ranks[1] { 0 } else { 1 }
+  area = Rect {
+    left: room.left,
+    top: room.top + both[upper].height + gap,
+    right: room.right - 2 * gap,
+    bottom: room.bottom - both[1 - upper].height - gap,
+  }
+
+  bands = try @rows_in(area, load, typography)
+  var frame = try @frame_with_names(
+    Bounds { area, min_area, right: area.right, taken: [] },
+    bands,
+    typography,
+  )
+  lane = room.right - gap.ceil_div(2)
+  for side, block in both {
+    top = if side == upper { room.top } else { area.bottom + gap }
+    frame.text.add(block.drawing, room.left, top)
+
+    first_line = block.drawing.labels.filter(label => label.at.y < typography.figure.line_height())
+    end = Point {
+      x: room.left + gap.ceil_div(2) + try first_line.map(label => label.bounds().right).max(),
+      y: top + typography.figure.line_height() / 2,
+    }
+
+    tip = @key_tip(frame.field, bands, side)
+    frame.leaders.push([tip, Point { ..tip, x: lane }, Point { ..end, x: lane }, end])
+  }
+
+  frame
+}
+
 fn Plot.fit_sideways(
   self,
   room: Rect,
@@ -211,13 +256,16 @@ fn Plot.fit_sideways(
   min_area: Int,
   has_names_above: Bool,
 ) -> Frame? {
-  if position is :above { return none }
-
   // Names take two lines where that's worth it for longer bars, or where they don't fit on one.
   widest = try @names.map(name => figures.typography.small.least_width(name, 1)).max()
   for max_lines in if not has_names_above and widest > room.width() / 4 { [2, 1] } else { [1, 2] } {
     load = Load { categories: @categories.size, series: @shown.size, max_lines, has_names_above }
-    if @fit_sideways_beside(room, load, figures, min_area) is some(frame) { return frame }
+    found = match position {
+      :beside => @fit_sideways_beside(room, load, figures, min_area)
+      :above => @fit_sideways_between(room, load, figures, min_area)
+    }
+
+    if found is not none { return found }
   }
 
   none

@@ -181,3 +181,10 @@ test "a name above may reach over the figures' column, where no figure is" {
     shown.drawing.labels.first_where(label => label.role == :category_tick(2)) else panic("no name")
   expect name.text == "3. Yorkshire and the Humber" and name.bounds().right > shown.field.right
 }
+
+test "a plot that's too narrow for figures beside it stands between them" {
+  expect ranked_regions(100, 500, :above, :beside) is none
+  shown = ranked_regions(100, 500, :above, :above) else panic("it fits")
+  tops = shown.drawing.labels.filter(label => label.role is :key_value(_)).map(label => label.at.y)
+  expect tops[0] < shown.field.top and tops[1] > shown.field.bottom
+}

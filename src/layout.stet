@@ -113,7 +113,10 @@ fn plot_merit(chart: Chart, frame: Frame, figures: Position, name_side: NameSide
     min(width, 6 * height) * min(height, if is_sideways { 6 * width } else { 3 * width / 2 })
   are_pointers_clear =
     (figures is :beside) == (is_sideways or chart.keys[0].category == chart.keys[1].category)
-  F64(useful_area).sqrt() * if are_pointers_clear { 1.3 } else { 1.0 }
+
+  // A ranking shouldn't lightly lose ticks that it could keep by running the other way.
+  tick_merit = if chart.kind is :ranking(_) { F64(max(frame.ticks.size, 1)).sqrt() } else { 1.0 }
+  F64(useful_area).sqrt() * tick_merit * if are_pointers_clear { 1.3 } else { 1.0 }
 }
 
 fn Content.attempt(

@@ -31,7 +31,7 @@ pub type Plot {
 pub type Frame {
   pub readonly field: Rect,  // Where the data goes.
   rows: Rows? = none,        // Only sideways bars have these.
-  ticks: List<Int> = [],
+  pub readonly ticks: List<Int> = [],
   text: Drawing = Drawing {},
   name_marks: List<Point> = [],     // Where each mark from the field to a name ends.
   leaders: List<List<Point>> = [],  // From each key value to its figure.

@@ -21,20 +21,18 @@ pub fn fit(load: Load, top: Int, bottom: Int, typography: Typography) -> Rows? {
   band = (bottom - top) / load.categories
   name_height = load.max_lines * typography.small.line_height()
 
-  // A name above rests on its own bars, and a gap parts it from those before.
-  rest = band - name_height
-  bars_height = if load.has_names_above {
-    rest - max(band / 6, typography.gap() / 3 + 2)
-  } else {
-    band * 4 / 5
-  }
-
+  // A name above rests on its own bars, and this parts it from those before.
+  parting = max(band / 5, typography.gap() / 3 + 2)
+  bars_height = if load.has_names_above { band - parting - name_height } else { band * 4 / 5 }
   pitch = bars_height / load.series
   thickness = pitch - pitch / 10
-  if rest < 0 or thickness < 2 { return none }
+  if band < name_height or thickness < 2 { return none }
+
+  // Any less would look like a line under the name.
+  if bars_height < typography.small.size / 2 { return none }
 
   group_height = (load.series - 1) * pitch + thickness
-  lead = if load.has_names_above { name_height } else { (band - group_height) / 2 }
+  lead = if load.has_names_above { parting / 2 + name_height } else { (band - group_height) / 2 }
   Rows { top, bottom, load, thickness, pitch, group_height, lead }
 }
 
@@ -52,4 +50,16 @@ pub fn Rows.name_top(self, band: Int, height: Int) -> Int {
 // How much of the height goes to names, and not to data.
 pub fn Rows.names_height(self) -> Int {
   if @load.has_names_above { @load.categories * @lead } else { 0 }
+}
+
+test "a bar under its name is at least half as thick as the text is high" {
+  load = Load { categories: 1, series: 1, max_lines: 1, has_names_above: true }
+  expect fit(load, 0, 21, Typography(10, 100, 10))?.thickness == 5
+  expect fit(load, 0, 20, Typography(10, 100, 10)) is none
+}
+
+test "rows fit with bars of 2 px, but not 1 px" {
+  load = Load { categories: 1, series: 8, max_lines: 1, has_names_above: false }
+  expect fit(load, 0, 20, Typography(10, 100, 10))?.thickness == 2
+  expect fit(load, 0, 19, Typography(10, 100, 10)) is none
 }

@@ -114,7 +114,7 @@ fn Plot.frame_with_names_above(
   var frame =
     try @frame_over_ticks(bounds, left + typography.hairline().ceil_div(2), bands, typography)
   zero = @x(frame.field, 0)
-  runs_right = 2 * zero <= frame.field.left + frame.field.right
+  var wrapped = List<(List<Text>, Int)>(), start = zero, end = zero
   for band, name in @names {
     height = bands.load.max_lines * font.line_height()
     strip = Rect.at(left, bands.name_top(band, height), bounds.right - left, height)
@@ -126,8 +126,21 @@ fn Plot.frame_with_names_above(
 
     lines = try font.wrap_measured(name, right - left, bands.load.max_lines)
     width = try lines.map(line => font.width(line)).max()
+    wrapped.push((lines, width))
+    start = min(start, right - width)
+    end = max(end, left + width)
+  }
+
+  // The names line up with each other, as far as they can while each reaches zero.
+  runs_right = 2 * zero <= frame.field.left + frame.field.right
+  end = min(end, bounds.area.right)
+  for band, (lines, width) in wrapped {
     frame.text.labels += @name_labels(bands, band, lines, font, length => {
-      if runs_right { min(zero, right - width) } else { max(zero, left + width) - length }
+      if runs_right {
+        max(start, zero - width)
+      } else {
+        end.clamp(left + width, zero + width) - length
+      }
     })
   }
 
@@ -191,10 +204,13 @@ fn Plot.fit_sideways_beside(
 ) -> Frame? {
   bands = try @rows_in(room, load, figures.typography)
 
-  // A caption that follows its value would have a line for each word in a narrow column.
-  percents: List<Int> = if figures.form is :inline { [50] } else { [30, 20, 40, 50] }
-  for percent in percents {
-    both = figures.blocks(room.width() * percent / 100) else continue
+  // Narrow figures leave longer bars, but a caption shouldn't have a line for each word unless it
+  // must.
+  half = room.width() / 2
+  usual = min(max(room.width() * 3 / 10, 6 * figures.typography.body.size), half)
+  widths: List<Int> = if figures.form is :inline { [half] } else { [usual, room.width() / 5, half] }
+  for width in widths {
+    both = figures.blocks(width) else continue
     if @frame_beside(room, bands, both, figures.typography, min_area) is some(frame) {
       return frame
     }

@@ -188,3 +188,10 @@ test "a plot that's too narrow for figures beside it stands between them" {
   tops = shown.drawing.labels.filter(label => label.role is :key_value(_)).map(label => label.at.y)
   expect tops[0] < shown.field.top and tops[1] > shown.field.bottom
 }
+
+test "names above line up, even if a long one has to start left of zero" {
+  shown = ranked_regions(120, 500, :above, :above) else panic("it fits")
+  names = shown.drawing.labels.filter(label => label.role is :category_tick(_))
+  zero = shown.bar(0, 0)?.left else panic("no bar")
+  expect names.size == 7 and names.all(name => name.at.x == names[0].at.x) and names[0].at.x < zero
+}

@@ -125,6 +125,9 @@ fn Content.attempt(
   arrangement: Arrangement,
   typography: Typography,
 ) -> Candidate {
+  has_plot = not @detail.has_reached(:two_bars)
+  if has_plot and not @plot.might_fit(whole.extent(), typography) { fail NoRoom {} }
+
   var layout = Layout { arrangement, typography, drawing: Drawing {} }
   var space = @place_text(edit layout.drawing, whole, arrangement.title, typography)
   if arrangement.legend is some(edge) {
@@ -141,7 +144,7 @@ fn Content.attempt(
 
   room = space.largest()
   figures = Figures { chart: @chart, labels: @key_labels, typography, form: arrangement.form }
-  if not @detail.has_reached(:two_bars) {
+  if has_plot {
     // Rather than squeeze the data into a corner, it's time to give something up.
     min_area = whole.largest().area().ceil_div(7)
     options = @chart.name_sides().filter_map(side => {

@@ -23,6 +23,7 @@ pub type Plot {
   categories: List<Int>,  // The category in each band of the field.
   names: List<Measured>,  // The name of each band.
   key_bands: List<Int>,   // The band of each key value.
+  widest_band: Int,       // The band whose name is widest on two lines.
   scale: Scale,
   tick_labels: Map<Int, Text>,
 }
@@ -53,7 +54,9 @@ pub fn Plot.new(chart: Chart, detail: Detail) -> Plot {
   names = categories.map(category => chart.plotted_name(category))
   key_bands =
     chart.keys.map(key => Int(categories.find(key.category) else panic("it's never dropped")))
-  Plot { chart, detail, shown, categories, names, key_bands, scale, tick_labels }
+  widest_band =
+    names.find_max_by(name => Font { size: 1000 }.least_width(name, 2)) else panic("it has a key")
+  Plot { chart, detail, shown, categories, names, key_bands, widest_band, scale, tick_labels }
 }
 
 // The value ticks before any are thinned.
@@ -329,6 +332,24 @@ fn Plot.fit_with_figures_above(self, room: Rect, figures: Figures, min_area: Int
   }
 
   frame
+}
+
+// It's false only if no room inside these bounds can hold a ranking's names and bars. A long
+// ranking has a step for each category, and this rules out most of them before any text is set.
+pub fn Plot.might_fit(self, bounds: Rect, typography: Typography) -> Bool {
+  if @chart.kind is not :ranking(_) { return true }
+
+  widest = typography.small.least_width(@names[@widest_band], 2)
+  load = Load {
+    categories: @categories.size,
+    series: @shown.size,
+    max_lines: 1,
+    has_names_above: false,
+  }
+
+  (widest * @categories.size <= bounds.width() and @bar_width(bounds) >= 2)
+    or (widest <= bounds.width()
+      and rows.fit(load, bounds.top, bounds.bottom, typography) is not none)
 }
 
 // Returns none if the labels don't fit, or leave too little of the room to read the data in, which

@@ -195,3 +195,20 @@ test "names above line up, even if a long one has to start left of zero" {
   zero = shown.bar(0, 0)?.left else panic("no bar")
   expect names.size == 7 and names.all(name => name.at.x == names[0].at.x) and names[0].at.x < zero
 }
+
+test "the quick test of a room never rules out a ranking that fits" (seed: u32) {
+  var rng = random.new(seed)
+  chart = samples.varied_ranking(edit rng)
+  for step in samples.steps(chart) {
+    for _ in 0..10 {
+      em = 1 + rng.below(14)
+      room = Rect.at(0, 0, rng.below(50 * em), rng.below(15 * em))
+      if Plot(chart, step).might_fit(room, Typography(em, 160, 1)) { continue }
+      for side in NameSide.all {
+        expect Position.all.all(
+          position => picture(chart, step, room, side, position, em: em) is none
+        )
+      }
+    }
+  }
+}

@@ -18,7 +18,7 @@ pub fn Space.new(size: AdSize) -> Space {
 
 pub fn Space.largest(self) -> Rect { @clearings.max_by(room => room.area()) else fail NoRoom {} }
 
-fn Space.extent(self) -> Rect { geometry.enclosing(@clearings) else fail NoRoom {} }
+pub fn Space.extent(self) -> Rect { geometry.enclosing(@clearings) else fail NoRoom {} }
 
 fn Space.inside(self, area: Rect) -> Space {
   Space { clearings: @clearings.filter_map(room => room.intersection(area)) }

@@ -84,6 +84,12 @@ pub fn fit(chart: Chart, size: AdSize) -> Outcome {
       and composition.detail.number_style() is :full | :short(2..=3)
   }
 
+  // A ranking's bars have their names and true places, and no other chart runs sideways.
+  claim if result is :made(composition) {
+    preflight.tells_ranking(composition.ad.drawing, chart, composition.ad.name_side)
+      and (chart.kind is :ranking(_) or composition.ad.name_side is :below)
+  }
+
   // It stops at the first step that fits, and the ad is that step's layout.
   claim if result is :made(composition) {
     is_step_of(chart, composition.detail)

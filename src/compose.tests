@@ -140,6 +140,18 @@ test "any chart in any size keeps its message, or is refused" (seed: u32) {
   }
 }
 
+test "any ranking in any size passes the preflight, and is refused only if its bars would be" (
+  seed: u32,
+) {
+  set_time_limit(120s)
+  var rng = random.new(seed)
+  chart = samples.varied_ranking(edit rng)
+  size = samples.random_size(edit rng)
+  if fit(chart, size) is :refused(_) {
+    expect fit(Chart { ..chart, kind: :bars }, size) is :refused(_)
+  }
+}
+
 // These sizes are tight enough to thin the names, and large enough that they're never refused.
 test "names of any length pass the preflight" (seed: u32) {
   set_time_limit(120s)

@@ -5,6 +5,7 @@ import ./chart { AdSize, Chart, KeyValue }
 import ./drawing { Drawing, Label }
 import ./geometry { Rect }
 import ./numbers { Style }
+import ./ranking { Best }
 
 pub type Ad {
   pub readonly size: AdSize,
@@ -35,6 +36,7 @@ pub type Fault =
   | out_of_bounds
   | text_collides
   | name_misplaced
+  | ranking_untrue
 
 spec fn is_in_free_space(rect: Rect, size: AdSize) -> Bool {
   every x: Int, y: Int {
@@ -121,6 +123,68 @@ fn is_in_place(label: Label, side: NameSide, drawing: Drawing, categories: Map<I
   }
 }
 
+// These checks of a ranking go by the chart's values, so that a slip in `Ranking` can't pass.
+fn beats(chart: Chart, best: Best, winner: Int, loser: Int) -> Bool {
+  values = chart.series[chart.keys[0].series].values
+  if best is :highest { values[winner] > values[loser] } else { values[winner] < values[loser] }
+}
+
+// Whether the drawing has a category's whole name after its place, which isn't alone on its line.
+fn has_ranked_name(drawing: Drawing, chart: Chart, best: Best, category: Int) -> Bool {
+  var place = 1
+  for other in 0..chart.categories.size {
+    if beats(chart, best, other, category) { place += 1 }
+  }
+
+  drawing.says(:category_tick(category), "{place}. {chart.categories[category].text}")
+    and drawing.texts(:category_tick(category)).first() != "{place}."
+}
+
+// Whether each category's bars come wholly before those of any that it beats, or that it ties with
+// and precedes in the brief.
+fn is_in_ranking_order(drawing: Drawing, chart: Chart, best: Best, side: NameSide) -> Bool {
+  boxes = category_boxes(drawing)
+  boxes.all((a, first) => boxes.all((b, second) => {
+    is_ahead = beats(chart, best, a, b) or (a < b and not beats(chart, best, b, a))
+    not is_ahead
+      or if side is :below { first.right <= second.left } else { first.bottom <= second.top }
+  }))
+}
+
+// Every bar of a ranking's plot has its name and true place, in order, and so has each key value.
+pub spec fn tells_ranking(drawing: Drawing, chart: Chart, side: NameSide) -> Bool {
+  :ranking(ranking) = chart.kind else return true
+  is_in_ranking_order(drawing, chart, ranking.best, side) and every mark in drawing.marks {
+    if mark.subject is :series(_) {
+      mark.category is some(category)
+        and has_ranked_name(drawing, chart, ranking.best, category)
+        and has_key_bars(drawing, chart)
+    }
+  }
+}
+
+fn has_key_bars(drawing: Drawing, chart: Chart) -> Bool {
+  chart.keys.all(
+    key => drawing.marks.any(
+      mark => mark.subject == :series(key.series) and mark.category == key.category
+    )
+  )
+}
+
+fn carries_ranking(drawing: Drawing, chart: Chart, side: NameSide) -> Bool {
+  claim if result { tells_ranking(drawing, chart, side) }
+
+  :ranking(ranking) = chart.kind else return true
+  has_keys = has_key_bars(drawing, chart)
+  is_in_ranking_order(drawing, chart, ranking.best, side)
+    and drawing.marks.all(
+      mark => mark.subject is not :series(_)
+        or (has_keys
+          and mark.category is some(category)
+          and has_ranked_name(drawing, chart, ranking.best, category))
+    )
+}
+
 // It words the caption itself, so that a slip in `Chart.caption` can't pass.
 fn has_caption(drawing: Drawing, chart: Chart, side: Int) -> Bool {
   KeyValue { series, category } = chart.keys[side]
@@ -162,6 +226,7 @@ pub fn approve(chart: Chart, size: AdSize, style: Style, take drawing: Drawing) 
   claim if succeeds { carries_message(result.drawing, chart, style) }
   claim if succeeds { tells_message(result.drawing, chart, style) }
   claim if succeeds { chart.kind is :ranking(_) or result.name_side is :below }
+  claim if succeeds { tells_ranking(result.drawing, chart, result.name_side) }
   claim if succeeds { not has_collision(result.drawing) }
   claim if succeeds and chart.amount(chart.keys[0]) != chart.amount(chart.keys[1]) {
     result.drawing.texts(:key_value(0)) != result.drawing.texts(:key_value(1))
@@ -179,9 +244,13 @@ pub fn approve(chart: Chart, size: AdSize, style: Style, take drawing: Drawing) 
   if has_collision(drawing) { fail Fault.text_collides }
 
   categories = category_boxes(drawing)
-  name_side = chart.name_sides().first_where(
-    side => drawing.labels.all(label => is_in_place(label, side, drawing, categories))
-  ) else fail Fault.name_misplaced
+  sides = chart.name_sides()
+    .filter(side => drawing.labels.all(label => is_in_place(label, side, drawing, categories)))
+  if sides.is_empty() { fail Fault.name_misplaced }
+
+  // Names above their bars may happen to be centered on them too.
+  name_side =
+    sides.first_where(side => carries_ranking(drawing, chart, side)) else fail Fault.ranking_untrue
 
   Ad { size, drawing, key_labels: chart.key_labels(style), name_side }
 }

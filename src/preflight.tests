@@ -129,6 +129,7 @@ fn ranking_fault_after(change: fn(edit Drawing)) -> Fault? {
     add_ranked(edit drawing, band, category, name)
   }
 
+  drawing.marks.push(Mark { ..drawing.marks[0], subject: :series(1) })  // The second key value.
   change(edit drawing)
   _ = approve(chart.ranked(:highest), samples.size(200, 300), :short(2), drawing) catch fault {
     return fault
@@ -173,6 +174,15 @@ test "a name above has to be nearer to its own bar than to the one before" {
   expect fault == if thickness == 37 { none } else { Fault.name_misplaced }
 }
 
+test "names above may be just as long as their bars" {
+  fault = ranking_fault_after(drawing => {
+    move_names_above(edit drawing)
+    for edit mark in drawing.marks { mark.shape = :block(Rect { ..mark.bounds(), right: 85 }) }
+  })
+
+  expect fault is none
+}
+
 test "one ad may not have names both above and at the left" {
   fault = ranking_fault_after(drawing => drawing.labels[7].at = drawing.labels[7].at.moved(30, -11))
   expect fault == :name_misplaced
@@ -187,6 +197,45 @@ test "only a ranking may have its names at the left" {
     :short(2),
     drawing,
   ) fails :name_misplaced
+}
+
+test "a ranked bar needs its whole name and its true place" {
+  name = each("Q2", "3.", "3. Q", "4. Q2", "3. Q1")
+  expect ranking_fault_after(drawing => drawing.labels[9].text = name) == :ranking_untrue
+  expect ranking_fault_after(drawing => drawing.labels.truncate(9)) == :ranking_untrue
+}
+
+test "a place may not stand alone on a line" {
+  fault = ranking_fault_after(drawing => {
+    whole = drawing.labels.remove(9)
+    drawing.labels.push(Label { ..whole, text: "3.", at: whole.at.moved(0, -6) })
+    drawing.labels.push(Label { ..whole, text: "Q2", at: whole.at.moved(0, 6) })
+  })
+
+  expect fault == :ranking_untrue
+}
+
+fn remove_ranked(edit drawing: Drawing, category: Int) {
+  drawing.marks.retain(mark => mark.category != category)
+  drawing.labels.retain(label => label.role != :category_tick(category))
+}
+
+test "two categories may not change places, even if they're tied" {
+  (band, category, name) = each((1, 2, "2. Q3"), (2, 0, "3. Q1"))
+  fault = ranking_fault_after(drawing => {
+    remove_ranked(edit drawing, category)
+    remove_ranked(edit drawing, 1)
+    add_ranked(edit drawing, band, 1, "3. Q2")
+    add_ranked(edit drawing, 3, category, name)
+  })
+
+  expect fault == :ranking_untrue
+}
+
+test "any category may be dropped but a key value's" {
+  category = each(0..4)
+  expect ranking_fault_after(drawing => remove_ranked(edit drawing, category))
+    == if category == 3 { Fault.ranking_untrue } else { none }
 }
 
 test "a name may not stand under nothing" {

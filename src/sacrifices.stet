@@ -101,7 +101,21 @@ fn of_text_size(ad: Ad) -> Sacrifice? {
 }
 
 // A key value's category is in its caption, even if there's no plot.
+spec fn is_in_ad(chart: Chart, drawing: Drawing, category: Int) -> Bool {
+  drawing.has(:category_tick(category)) or any key in chart.keys { key.category == category }
+}
+
+spec fn Sacrifice.drops_category(self, name: Text) -> Bool {
+  self is :categories_dropped(names, _) and names.has(name)
+}
+
 fn of_ranking(chart: Chart, drawing: Drawing) -> Sacrifice? {
+  claim every index, category in chart.categories {
+    if chart.kind is :ranking(_) and not is_in_ad(chart, drawing, index) {
+      result is some(line) and line.drops_category(category.text)
+    }
+  }
+
   :ranking(ranking) = chart.kind else return none
   missing = List
     .filled_by(chart.categories.size, category => category)
@@ -177,6 +191,12 @@ pub fn list(chart: Chart, ad: Ad) -> List<Sacrifice> {
 
   claim every index, note in chart.notes {
     ad.drawing.says(:note(index), note) or result.has(:note_dropped(note))
+  }
+
+  claim every index, category in chart.categories {
+    if chart.kind is :ranking(_) and not is_in_ad(chart, ad.drawing, index) {
+      any line in result { line.drops_category(category.text) }
+    }
   }
 
   claim ad.drawing.says(:headline, chart.headline)

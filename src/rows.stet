@@ -2,6 +2,9 @@
 // for a bar of each series.
 import ./typography { Typography }
 
+// How far a name stands above its bars, so that no descender touches them.
+const clearance = 1
+
 pub type Rows {
   pub readonly top: Int,
   pub readonly bottom: Int,
@@ -20,8 +23,9 @@ pub data Load { categories: Int, series: Int, max_lines: Int, has_names_above: B
 pub fn fit(load: Load, top: Int, bottom: Int, typography: Typography) -> Rows? {
   band = (bottom - top) / load.categories
   name_height = load.max_lines * typography.small.line_height()
+    + if load.has_names_above { clearance } else { 0 }
 
-  // A name above rests on its own bars, and this parts it from those before.
+  // This parts a name above from the bars before its own.
   parting = max(band / 5, typography.gap() / 3 + 2)
   bars_height = if load.has_names_above { band - parting - name_height } else { band * 4 / 5 }
   pitch = bars_height / load.series
@@ -44,7 +48,7 @@ pub fn Rows.bar_top(self, band: Int, slot: Int) -> Int {
 // Where a band's name starts, if it's this high.
 pub fn Rows.name_top(self, band: Int, height: Int) -> Int {
   @bar_top(band, 0)
-    + if @load.has_names_above { -height } else { (@group_height - height).ceil_div(2) }
+    + if @load.has_names_above { -height - clearance } else { (@group_height - height).ceil_div(2) }
 }
 
 // How much of the height goes to names, and not to data.
@@ -54,12 +58,19 @@ pub fn Rows.names_height(self) -> Int {
 
 test "a bar under its name is at least half as thick as the text is high" {
   load = Load { categories: 1, series: 1, max_lines: 1, has_names_above: true }
-  expect fit(load, 0, 21, Typography(10, 100, 10))?.thickness == 5
-  expect fit(load, 0, 20, Typography(10, 100, 10)) is none
+  expect fit(load, 0, 22, Typography(10, 100, 10))?.thickness == 5
+  expect fit(load, 0, 21, Typography(10, 100, 10)) is none
 }
 
 test "rows fit with bars of 2 px, but not 1 px" {
   load = Load { categories: 1, series: 8, max_lines: 1, has_names_above: false }
   expect fit(load, 0, 20, Typography(10, 100, 10))?.thickness == 2
   expect fit(load, 0, 19, Typography(10, 100, 10)) is none
+}
+
+// Text of 5 px has descenders that just leave their line.
+test "a name above doesn't touch its bars" {
+  load = Load { categories: 2, series: 1, max_lines: 1, has_names_above: true }
+  rows = fit(load, 0, 30, Typography(5, 100, 5)) else panic("it fits")
+  expect rows.name_top(1, 6) + 6 < rows.bar_top(1, 0)
 }

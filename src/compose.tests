@@ -304,3 +304,13 @@ test "a headline that can never fit costs the plot, but not the ad" {
 test "an ad with no headline isn't said to have a title" {
   expect printed(samples.sales(), samples.size(468, 20)).lines()[0] == "ad 468×20: No title"
 }
+
+test "a name of 1 px may stand above its bar" {
+  chart = samples.regions().ranked(:highest)
+  :made(composition) =
+    fit(chart, AdSize { ..samples.size(20, 90), min_text: 1 }) else panic("it fits")
+  expect composition.ad.name_side is :above
+  expect composition.ad.drawing.labels.any(
+    label => label.role is :category_tick(_) and label.font.size == 1
+  )
+}

@@ -115,7 +115,7 @@ fn is_in_place(label: Label, side: NameSide, drawing: Drawing, categories: Map<I
       and categories.all((_, box) => name.right <= box.left)
     :above => name.left <= own.right
       and own.left <= name.right
-      and 0 <= own.top - name.bottom <= label.font.size / 2
+      and 0 <= own.top - name.bottom <= label.font.size.ceil_div(2)
       and categories.all(
         (other, box) => other == index
           or max(box.top - name.bottom, name.top - box.bottom) > own.top - name.bottom

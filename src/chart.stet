@@ -81,11 +81,6 @@ pub fn Chart.categories_without(self, dropped: Size) -> List<Int> {
   kept
 }
 
-// A category's name as a plot has it.
-pub fn Chart.plotted_name(self, category: Int) -> Measured {
-  if @kind is :ranking(ranking) { ranking.standings[category].name } else { @categories[category] }
-}
-
 // Only a ranking's bars may run sideways.
 pub fn Chart.name_sides(self) -> List<NameSide> {
   if @kind is :ranking(_) { NameSide.all } else { [:below] }

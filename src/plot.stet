@@ -20,10 +20,10 @@ pub type Plot {
   chart: read Chart,
   detail: Detail,
   shown: List<Int>,
-  categories: List<Int>,  // The category in each band of the field.
-  names: List<Measured>,  // The name of each band.
-  key_bands: List<Int>,   // The band of each key value.
-  widest_band: Int,       // The band whose name is widest on two lines.
+  categories: List<Int>,         // The category in each band of the field.
+  key_bands: List<Int>,          // The band of each key value.
+  ranked_names: List<Measured>,  // A ranking's name for each band, with its place.
+  widest_ranked: Int?,           // Which of those is widest on two lines.
   scale: Scale,
   tick_labels: Map<Int, Text>,
 }
@@ -51,12 +51,26 @@ pub fn Plot.new(chart: Chart, detail: Detail) -> Plot {
   tick_labels =
     Map.of(scale.ticks(), tick => (tick, numbers.label(tick, chart.unit, detail.number_style())))
   categories = chart.categories_without(detail.categories_dropped)
-  names = categories.map(category => chart.plotted_name(category))
   key_bands =
     chart.keys.map(key => Int(categories.find(key.category) else panic("it's never dropped")))
-  widest_band =
-    names.find_max_by(name => Font { size: 1000 }.least_width(name, 2)) else panic("it has a key")
-  Plot { chart, detail, shown, categories, names, key_bands, widest_band, scale, tick_labels }
+  ranked_names = if chart.kind is :ranking(ranking) {
+    categories.map(category => ranking.standings[category].name)
+  } else {
+    []
+  }
+
+  widest_ranked = ranked_names.find_max_by(name => Font { size: 1000 }.least_width(name, 2))
+  Plot {
+    chart,
+    detail,
+    shown,
+    categories,
+    key_bands,
+    ranked_names,
+    widest_ranked,
+    scale,
+    tick_labels,
+  }
 }
 
 // The value ticks before any are thinned.
@@ -193,7 +207,11 @@ fn Plot.name_row(self, limits: Limits, field: Rect, typography: Typography) -> N
     ) else continue
 
     strip = Strip {
-      categories: @names,
+      categories: if @chart.kind is :ranking(_) {
+        @ranked_names[..]
+      } else {
+        @chart.categories[..]
+      },
       font,
       field,
       left,
@@ -337,9 +355,8 @@ fn Plot.fit_with_figures_above(self, room: Rect, figures: Figures, min_area: Int
 // It's false only if no room inside these bounds can hold a ranking's names and bars. A long
 // ranking has a step for each category, and this rules out most of them before any text is set.
 pub fn Plot.might_fit(self, bounds: Rect, typography: Typography) -> Bool {
-  if @chart.kind is not :ranking(_) { return true }
-
-  widest = typography.small.least_width(@names[@widest_band], 2)
+  band = @widest_ranked else return true
+  widest = typography.small.least_width(@ranked_names[band], 2)
   load = Load {
     categories: @categories.size,
     series: @shown.size,

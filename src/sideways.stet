@@ -88,10 +88,10 @@ fn Plot.name_labels(
 // The names are set flush right, so that a short one isn't far from its bars.
 fn Plot.frame_with_names_left(self, bounds: Bounds, bands: Rows, typography: Typography) -> Frame? {
   font = typography.small
-  width = try @names.map(name => font.least_width(name, bands.load.max_lines)).max()
+  width = try @ranked_names.map(name => font.least_width(name, bands.load.max_lines)).max()
   right = bounds.area.left + width
   var frame = try @frame_over_ticks(bounds, right + typography.gap(), bands, typography)
-  for band, name in @names {
+  for band, name in @ranked_names {
     lines =
       font.wrap_measured(name, width, bands.load.max_lines) else panic("its least width is enough")
     frame.text.labels += @name_labels(bands, band, lines, font, length => right - length)
@@ -115,7 +115,7 @@ fn Plot.frame_with_names_above(
     try @frame_over_ticks(bounds, left + typography.hairline().ceil_div(2), bands, typography)
   zero = @x(frame.field, 0)
   var wrapped = List<(List<Text>, Int)>(), start = zero, end = zero
-  for band, name in @names {
+  for band, name in @ranked_names {
     height = bands.load.max_lines * font.line_height()
     strip = Rect.at(left, bands.name_top(band, height), bounds.right - left, height)
     right = if bounds.taken.any(rect => rect.overlaps(strip)) {
@@ -273,7 +273,7 @@ fn Plot.fit_sideways(
   has_names_above: Bool,
 ) -> Frame? {
   // Names take two lines where that's worth it for longer bars, or where they don't fit on one.
-  widest = try @names.map(name => figures.typography.small.least_width(name, 1)).max()
+  widest = try @ranked_names.map(name => figures.typography.small.least_width(name, 1)).max()
   for max_lines in if not has_names_above and widest > room.width() / 4 { [2, 1] } else { [1, 2] } {
     load = Load { categories: @categories.size, series: @shown.size, max_lines, has_names_above }
     found = match position {

@@ -9,6 +9,7 @@ from xml.etree import ElementTree
 
 sys.dont_write_bytecode = True
 from check_message import check_message
+from check_ranking import check_ranking
 from check_space import check_sheet, check_space
 
 brief = json.loads(Path(sys.argv[1]).read_text(encoding="utf-8"))
@@ -60,13 +61,17 @@ check_sheet(ElementTree.parse(folder / "contact-sheet.svg").getroot())
 sheet = " ".join(text.text for text in elements_of("contact-sheet", "text"))
 assert sheet.count("REFUSED") == len(refused)
 for size in brief["sizes"]:
-    assert f"{size['name']} {size['width']}\u00d7{size['height']}" in sheet, size["name"]
+    heading = f" {size['name']} {size['width']}\u00d7{size['height']}"
+    assert heading in sheet, size["name"]
     if size["name"] in refused:
         assert not (folder / f"{size['name']}.svg").exists(), size["name"]
         continue
     print("checking", folder / size["name"])
     texts = elements_of(size["name"], "text")
     check_message(texts, brief)
-    check_names(size["name"], texts)
     svg = ElementTree.parse(folder / f"{size['name']}.svg").getroot()
+    if brief.get("kind") == "ranking":
+        check_ranking(svg, brief, listed=sheet.partition(heading)[2].partition("\u00d7")[0])
+    else:
+        check_names(size["name"], texts)
     check_space(svg, size, size.get("min_text", brief["min_text"]))

@@ -10,6 +10,7 @@ import shutil
 import subprocess
 import sys
 from concurrent.futures import ThreadPoolExecutor
+from functools import partial
 from pathlib import Path
 
 UNITS = [("", ""), ("$", ""), ("€", ""), ("", "%"), ("USD ", ""), ("Rs.", ""), ("£", "M"), ("", " kg"),
@@ -55,9 +56,13 @@ def odd_brief(seed):
     }
 
 
-def check(seed):
-    brief, folder = f"{seed}.json", f"seed-{seed}"
-    Path(brief).write_text(json.dumps(odd_brief(seed)))
+def odd_ranking(seed):
+    return {**odd_brief(seed), "kind": "ranking", "best": "lowest" if seed % 3 == 0 else "highest"}
+
+
+def check(make_brief, seed):
+    brief, folder = f"{seed}.json", f"{make_brief.__name__}-{seed}"
+    Path(brief).write_text(json.dumps(make_brief(seed)))
     run = subprocess.run([os.environ["PROGRAM"], brief, folder], capture_output=True, encoding="utf-8")
     refused = [line.split()[0] for line in run.stdout.splitlines() if ": REFUSED" in line]
     assert run.returncode == (1 if refused else 0) and not run.stderr, (seed, run.stderr)
@@ -68,4 +73,5 @@ def check(seed):
 
 first, last = map(int, sys.argv[1:] or (0, 4 * len(UNITS) - 1))
 with ThreadPoolExecutor(4) as pool:
-    list(pool.map(check, range(first, last + 1)))
+    for make_brief in (odd_brief, odd_ranking):
+        list(pool.map(partial(check, make_brief), range(first, last + 1)))

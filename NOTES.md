@@ -34,7 +34,7 @@ None.
 - The short headline is tried at every size of text, down to the minimum, before the full one is.
 - A comparison is two values of the chart, each named by its series and its category.
 - A category's name takes one or two lines. One that can't be centered doesn't fit, and thinning may
-  leave it out, even if it's a key value's.
+  leave it out of lines or bars, even if it's a key value's.
 - A category's name may not use the margin. It may reach under the value labels and the key figures, but
   stays inside the rectangle that the plot shares with them.
 - Thinned names are evenly spaced from the first key value's category. Failing that, any two that can
@@ -42,6 +42,9 @@ None.
 - Where names are thinned, a short mark below the plot joins each one to its category.
 - A dotted pointer joins each key value in a plot to its own figure. An arrangement where it would have
   to cross the value labels doesn't fit.
+- None of a ranking's bars or pointers crosses text, and its grid lines leave out the names in their way.
+- Sideways rows are all the same height, so if one name takes two lines, each row has room for two.
+- A name left of the plot is set flush right. One above its bars reaches the zero line, where they start.
 - Series may share a color.
 - The value axis always includes zero.
 - A value has at most four decimal places, and is within ±100 trillion. A length is at most
@@ -51,14 +54,13 @@ None.
   symbol, so "/100m" keeps its K, and ⁄, ∕ and ／ are slashes too. The word may be in mixed case.
 - A prefix may end with a digit and then a separator, as "Q1 " and "1," do.
 - Only a series' given color is judged for contrast, and not its faded form.
-- A ranking's place never stands alone on a line, and none of its bars or pointers crosses text.
 - A word that's broken starts on the line before, if its first piece fits there. Only the plain / and -
   allow a break, and not a dash or another kind of hyphen.
 - Text in the brief can't have line breaks, and a run of spaces in it counts as one, even in a prefix or
   a suffix.
 - An ad is white, and keeps a margin at its edges and around each reserved area.
 - A plot doesn't count as fitting if its data gets less than a seventh of the largest free rectangle,
-  or if a bar would be under 2 px wide.
+  or if a bar would be under 2 px thick. The bars under a name together need half its text's size.
 - There's a legend only if some series isn't in the comparison, since the key figures name their own.
 - A size's name is its file's name: letters, digits, - and _, distinct whatever the case, and not
   "contact-sheet". A reserved area has to be inside its size.

@@ -26,18 +26,28 @@ It's a JSON file, like [examples/sales.json](examples/sales.json). Lengths are w
 | Field | What it is |
 |-|-|
 | `headline`, `source` | The headline and the source note. |
-| `categories` | The names along the bottom axis. |
+| `categories` | The names along the bottom axis, or those that a ranking puts in order. |
 | `series` | Each has a `name`, its `values`, one for each category, and optionally a CSS `color`. |
 | `comparison` | The two key values, each named by its `series` and `category`. |
 | `sizes` | Each has a `name`, `width` and `height`. It may have its own `min_text`, and a list of `reserved` areas, each with `x`, `y`, `width` and `height` from the top left. |
 | `notes` | Optional. Minor notes, the most important first. |
 | `short_headline` | Optional. A headline for tight sizes. |
-| `kind` | Optional. `"lines"`, the default, or `"bars"`. |
+| `kind` | Optional. `"lines"`, the default, `"bars"` or `"ranking"`. |
+| `best` | Optional, and only for a ranking. `"highest"`, the default, or `"lowest"`. |
 | `prefix`, `suffix` | Optional. What goes around each number, such as `"$"` or `"%"`. |
 | `min_text` | Optional. The smallest text size, 10 by default. |
 
 A color whose WCAG contrast ratio against white is under 1.2 is a mistake in the brief, since its series
 couldn't be seen. So `#ebebeb` is refused, and `#eaeaea` is allowed.
+
+## Rankings
+A ranking is a bar chart in which every bar keeps its name. Its categories are sorted by their exact
+values in the first key value's series, best first, and each name follows its place, as in "5. London".
+Equal values keep the brief's order and share a place: 1, 2, 2, 4.
+
+Each step tries the bars upright and sideways, and the printed arrangement doesn't say which won.
+Sideways, the best is at the top, and the names stand either left of the plot or just above their bars.
+The key figures stand at the right, or one above the plot and one below, each with a pointer to its bar.
 
 ## The order of sacrifices
 At each step it tries every arrangement: the title on top or at the left, the legend above, below or
@@ -45,15 +55,17 @@ at the right, and the key figures beside or above the plot. It stops at the firs
 
 1. Shorten numbers to three digits, and then two. Close key values keep the digits that they need.
 2. Thin the ticks and the category labels, down to two. Each label that's left stays centered on its
-   data, and a short mark joins it to the plot.
+   data, and a short mark joins it to the plot. A ranking's names are never thinned.
 3. Make the text smaller, down to the minimum.
 4. Drop the minor notes, last first.
 5. Use the short headline. From here on, each step tries the short one first, and then the full one if no
    arrangement fits with the short. An ad that shows the full one doesn't list this sacrifice.
-6. Drop the axes.
-7. Drop the series that aren't compared, and the legend.
-8. Reduce the plot to two bars, and then drop it.
-9. Drop the headline.
+6. Drop a ranking's categories one at a time, the last in the ranking first, and never a key value's. The
+   others keep their places, and the value axis keeps its range.
+7. Drop the axes. A ranking drops only its value axis, and keeps its names.
+8. Drop the series that aren't compared, and the legend.
+9. Reduce the plot to two bars, and then drop it. From here on, a ranking is drawn as any other chart is.
+10. Drop the headline.
 
 Ticks and text size are cut only as far as the layout needs, so they may come back once a later step has
 made room.
@@ -62,8 +74,9 @@ made room.
 They're written the English way, with K, M, B or T where that saves at least two digits, as in
 "1.3M units". Those letters are turned off by:
 - a suffix that starts with a letter, in any script
-- a suffix whose first run of letters, after a space, is thousand, million, billion or trillion, a
-  plural of those, or k, m, mn or bn, in upper or lower case. So "$1,284 million" stays as it is.
+- a suffix whose first run of letters, after a space or any symbol but a slash, is thousand, million,
+  billion or trillion, a plural of those, or k, m, mn or bn, in upper or lower case. So "$1,284 million"
+  and "1,284 €m" stay as they are, but "1,284 €/m²" may get a K.
 - a prefix that runs from right to left
 
 A prefix that ends with a digit is a mistake in the brief. So is a suffix that continues the number,
@@ -91,22 +104,29 @@ either is written out. They don't show that a run finishes.
   That numbers really get shorter, and never wider, is only tested.
 - Two different key values get different labels, which read in the same order, with a gap that's
   within a quarter of the real one.
-- The steps above come one at a time, none is skipped, and no note is released for dropping before its
-  step. A size stops at the first step where an arrangement fits, and is refused only if none fits at
-  any step. Which arrangements there are, whether one fits, and that it gives up just what its step
-  says, are only tested.
+- The steps above come one at a time, none is skipped, and no note or category is released for dropping
+  before its step. A size stops at the first step where an arrangement fits, and is refused only if none
+  fits at any step. Which arrangements there are, whether one fits, and that it gives up just what its
+  step says, are only tested.
 - Adding a short headline to a brief never makes a size stop at a later step, or be refused.
 - Each key value's full label, each note and the full headline is in the ad or on its list of
   sacrifices, which quotes a shortened label as the ad has it. A series that isn't plotted is listed, or
-  for a key series, the loss of the plot is. So are the axes, if no value tick is left. The rest of the
-  list is only tested: shortened axis numbers, thinned ticks and names, smaller text and the legend.
+  for a key series, the loss of the plot is. So are the axes, if no value tick is left, or just the value
+  axis if a ranking still has its plot. The rest of the list is only tested: shortened axis numbers,
+  thinned ticks and names, smaller text and the legend.
+- Each category of a ranking is named in the plot or in a key value's caption, or is on the list. That
+  line's order and wording are only tested.
 
 **Checked on every ad,** before any file is written. It's proved that no ad can skip these checks. If
 one fails, that's a bug, and the program stops.
 - No text is below the minimum, and the box of every text and mark is inside the ad and outside the
   reserved areas.
 - No two texts' boxes share a pixel.
-- Each line of every category name is centered, within a pixel, on that category's bars or points.
+- Each line of every category name is centered, within a pixel, on that category's bars or points. Or
+  else, in a ranking, every name is left of the plot and centered on its bars' height, or every name is
+  just above its bars and nearer to them than to any others.
+- Every bar in a ranking's plot has its category's whole name and its true place among all the brief's
+  categories, in ranking order. No place is alone on a line, and both key values have their bars.
 - Both key values' labels, their captions and the whole source note are there, space for space.
 
 **Only tested**
@@ -114,12 +134,13 @@ one fails, that's a bug, and the program stops.
 - Which words are broken, and where.
 - That the picture is true: each value stands where the axis says, each pointer leads to its own key
   figure, the legend has the data's colors, and no text is too pale to read.
+- That a ranking's bars are evenly thick and evenly spaced, and that no bar or pointer crosses its text.
 - Choosing among the arrangements that fit, not refusing a size that has ample room, keeping the axes
   where two names or a lone one can stand, and the marks that join thinned names to the plot.
 - That the list has nothing extra, and that all of it reaches the contact sheet and can be read there.
 - Reading the brief, which includes refusing a unit that runs into its number or a color that's too pale.
 - Writing the SVGs and the files. The scripts in test/ check the saved SVGs with none of the program's
-  code: the message, the names, and where every text, bar, line, dot and mark is.
+  code: the message, the names and places, and where every text, bar, line, dot and mark is.
 
 Text is measured as Arial, and by estimate for rarer symbols and outside Western alphabets. The SVG
 holds each line to its measured width with `textLength`, which can squeeze or stretch such text.

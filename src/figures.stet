@@ -6,7 +6,8 @@ import ./geometry { Rect }
 import ./palette
 import ./typography { Typography }
 
-// Where the key figures are, relative to the plot or to their bars.
+// Where the key figures are, relative to the plot or to their bars. A sideways plot has just one
+// of them `above`, and the other below.
 pub type Position = beside | above
 
 // Whether a caption is below its value, or follows it.

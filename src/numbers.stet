@@ -76,7 +76,8 @@ const scale_words: List<Text> = [
   "k", "m", "mn", "bn",
 ]
 
-// After a slash comes a unit of measure, as in "€/m²".
+// After a slash comes a unit of measure, as in "€/m²". Fraction, division and full-width slashes
+// count too.
 fn can_precede_scale(c: Char) -> Bool {
   c.is_space()
     or (unicode.is_punctuation_or_symbol(c) and c is not '/' | '\u{2044}' | '\u{2215}' | '\u{ff0f}')

@@ -256,7 +256,9 @@ fn expect_each_step_follows(chart: Chart, edit rng: random.Rng) {
   space = Space(samples.size(150 + rng.below(900), 80 + rng.below(400)))
   for step in samples.steps(chart) {
     found = best_layout(chart, step, space, 10) else continue
-    is_short_too_big = sized_layout(chart, step, space, 10) is none
+    is_short_too_big = chart.short_headline is not none
+      and step.has_reached(:short_headline)
+      and sized_layout(chart, step, space, 10) is none
     shown = if is_short_too_big { chart.without_short_headline() } else { chart }
     expect_follows(shown, step, found.drawing)
   }

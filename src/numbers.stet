@@ -13,8 +13,12 @@ pub const max_amount = 100_000_000_000_000 * one
 // A count of significant digits. An Amount has at most 19.
 pub type Digits = Int where 1 <= it <= 19
 
+// A count of decimal places. An Amount has at most 4.
+pub type Places = Int where 0 <= it <= 4
+
 // `short` writes 1.28M for 1,284,500, and rounds a key value to no fewer than so many digits.
-pub type Style = full | short(Digits)
+// `fixed` writes 92.40 for 92.4, and rounds a key value to no fewer than so many places.
+pub type Style = full | short(Digits) | fixed(Places)
 
 // What's written around each number, such as "$" before it or "%" after it. A reader doesn't know
 // where a unit starts, so neither side may look like more of the number.
@@ -41,7 +45,7 @@ table Scale | letter: Str | places: Int {
   ones      | ""          | 4
 }
 
-fn Scale.write(self, magnitude: Int) -> Text {
+fn Scale.write(self, magnitude: Int, min_places: Places) -> Text {
   require magnitude >= 0
   claim reading.magnitude(result) == magnitude
   claim result.size > 0 and '0' <= result[0] <= '9'
@@ -51,7 +55,7 @@ fn Scale.write(self, magnitude: Int) -> Text {
   var fraction = (magnitude % step).zero_pad(@places)
   proof power_is_pow10(@places)
   proof padding_reads_back(magnitude % step, @places)
-  while fraction.ends_with("0") {
+  while fraction.size > min_places and fraction.ends_with("0") {
     invariant is_fraction(fraction, magnitude % step, @places)
 
     proof last_zero_is_idle(fraction, magnitude % step, @places)
@@ -108,7 +112,7 @@ fn Unit.scale_for(self, magnitude: Int) -> Scale {
   Scale.all.first_where(scale => magnitude >= 10.pow(scale.places)) else :ones
 }
 
-// Writes the amount exactly, in either style. Only `round_pair` loses digits.
+// Writes the amount exactly, in any style. Only `key_labels` loses digits.
 pub fn label(amount: Int, unit: Unit, style: Style) -> Text {
   claim unit.reading(result) == amount
 
@@ -118,7 +122,7 @@ pub fn label(amount: Int, unit: Unit, style: Style) -> Text {
   uses_letter = style is :short(_) and magnitude % (100 * one) == 0
   scale = if uses_letter { unit.scale_for(magnitude) } else { Scale.ones }
   sign = if amount < 0 { "−" } else { "" }
-  number = scale.write(magnitude)
+  number = scale.write(magnitude, if style is :fixed(places) { places } else { 0 })
   proof unit_is_read(number, unit.prefix, unit.suffix, magnitude)
   "{sign}{unit.prefix}{number}{unit.suffix}"
 }
@@ -165,8 +169,35 @@ pub fn round_pair(first: Amount, second: Amount, fewest: Digits, unit: Unit) -> 
   (first, second)
 }
 
+// Whether a value is the nearest that has so many places. Of two that are as near, it's the one
+// farther from zero.
+spec fn is_rounded(shown: Int, exact: Int, places: Int) -> Bool {
+  step = pow10(4 - places)
+  error = (shown - exact).abs()
+  shown % step == 0 and (2 * error < step or (2 * error == step and shown.abs() > exact.abs()))
+}
+
+fn round_to_places(amount: Amount, places: Places) -> Int {
+  claim is_rounded(result, amount, places)
+
+  step = 10.pow(4 - places)
+  amount.sign() * ((amount.abs() + step / 2) / step * step)
+}
+
+// The fewest places, from `fewest` up, at which different values stay different. So 74.991 and
+// 74.994 don't become 74.99 twice.
+fn places_apart(first: Amount, second: Amount, fewest: Places) -> Places {
+  if first == second { return fewest }
+  for places in fewest..4 {
+    if round_to_places(first, places) != round_to_places(second, places) { return places }
+  }
+
+  4
+}
+
 // What a reader may rely on in the labels of two key values. Each reads as its value, exactly or to
-// the style's digits, and together they have the right order and nearly the right gap.
+// the style's digits or places, and together they have the right order. Shortened ones also have
+// nearly the right gap.
 pub spec fn tell_truth(
   labels: [Text; 2],
   first: Int,
@@ -178,13 +209,22 @@ pub spec fn tell_truth(
   b = unit.reading(labels[1]) else return false
   are_accurate = match style {
     :full => a == first and b == second
-    :short(digits) => is_near(a, first, digits) and is_near(b, second, digits)
+    :short(digits) => is_near(a, first, digits)
+      and is_near(b, second, digits)
+      and 4 * ((a - b) - (first - second)).abs() <= (first - second).abs()
+    :fixed(fewest) => any places in fewest..=4 {
+      is_rounded(a, first, places) and is_rounded(b, second, places)
+    }
   }
 
-  are_accurate
-    and (a == b) == (first == second)
-    and (a < b) == (first < second)
-    and 4 * ((a - b) - (first - second)).abs() <= (first - second).abs()
+  are_accurate and (a == b) == (first == second) and (a < b) == (first < second)
+}
+
+fn fixed_labels(first: Amount, second: Amount, unit: Unit, places: Places) -> [Text; 2] {
+  [
+    label(round_to_places(first, places), unit, :fixed(places)),
+    label(round_to_places(second, places), unit, :fixed(places)),
+  ]
 }
 
 pub fn key_labels(first: Amount, second: Amount, unit: Unit, style: Style) -> [Text; 2] {
@@ -194,6 +234,7 @@ pub fn key_labels(first: Amount, second: Amount, unit: Unit, style: Style) -> [T
   shown = match style {
     :full => (first, second)
     :short(fewest) => round_pair(first, second, fewest, unit)
+    :fixed(fewest) => return fixed_labels(first, second, unit, places_apart(first, second, fewest))
   }
 
   [label(shown.0, unit, style), label(shown.1, unit, style)]

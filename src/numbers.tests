@@ -146,3 +146,62 @@ test "no step makes a number wider" (seed: u32) {
     }
   }
 }
+
+// The values are in ten-thousandths.
+fn fixed(first: Amount, second: Amount, places: Places) -> Text {
+  key_labels(first, second, Unit { prefix: "£" }, :fixed(places)).join(" ")
+}
+
+test "fixed places get their zeros, and no letter" {
+  expect fixed(924_000, 749_900, 2) == "£92.40 £74.99"
+  expect fixed(0, -1_300_000 * one, 1) == "£0.0 −£1,300,000.0"
+  expect fixed(max_amount, 1, 4) == "£100,000,000,000,000.0000 £0.0001"
+  expect fixed(100 * one, 0, 0) == "£100 £0"
+}
+
+test "halves go away from zero, and zero has no sign" {
+  expect fixed(-23_450, 9_999_950, 2) == "−£2.35 £1,000.00"
+  expect fixed(-23_449, 9_999_949, 2) == "−£2.34 £999.99"
+  expect fixed(-40, -50, 2) == "£0.00 −£0.01"
+  expect fixed(14_000, 16_000, 0) == "£1 £2"
+}
+
+test "values that would look alike get the fewest places that tell them apart" {
+  expect fixed(749_912, 749_938, 2) == "£74.991 £74.994"
+  expect fixed(749_900, 749_901, 0) == "£74.9900 £74.9901"
+  expect fixed(-40, 40, 2) == "−£0.004 £0.004"
+  expect fixed(749_912, 749_912, 2) == "£74.99 £74.99"
+
+  // These look alike at two places, but not at one.
+  expect fixed(4_490, 4_510, 1) == "£0.4 £0.5"
+  expect fixed(4_490, 4_510, 2) == "£0.449 £0.451"
+}
+
+// A slow model, from the ticket's words. It rounds as on paper, by the first digit that's cut off.
+fn model_fixed(amount: Amount, unit: Unit, places: Int) -> Text {
+  all = "{amount.abs().zero_pad(5)}0"
+  cut = all.size - 5 + places
+  var kept = all[..cut].to_int() else panic("not a number")
+  if all[cut] >= '5' { kept += 1 }
+
+  sign = if amount < 0 and kept > 0 { "−" } else { "" }
+  fraction = if places == 0 { "" } else { ".{kept.zero_pad(places).last_bytes(places)}" }
+  "{sign}{unit.prefix}{(kept / 10.pow(places)).with_commas()}{fraction}{unit.suffix}"
+}
+
+test "fixed labels are the model's" (amount: Amount, gap: i16, unit: Unit, fewest: Places) {
+  // The pairs are of every closeness, and some are halves or near zero.
+  for first in [Int(amount), amount - amount % 50, amount % one] {
+    for distance in [Int(gap), gap / 10, gap / 100, gap / 1000, 0] {
+      second = Amount.of(first + distance) else continue
+      var places = Int(fewest)
+      while first != second
+          and model_fixed(first, unit, places) == model_fixed(second, unit, places) {
+        places += 1
+      }
+
+      expect key_labels(first, second, unit, :fixed(fewest))
+        == [model_fixed(first, unit, places), model_fixed(second, unit, places)]
+    }
+  }
+}

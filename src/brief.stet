@@ -5,7 +5,7 @@ import unicode
 import ./chart { AdSize, Chart, KeyValue, Series }
 import ./font { Measured }
 import ./geometry { Rect }
-import ./numbers { Prefix, Suffix, Unit }
+import ./numbers { Places, Prefix, Suffix, Unit }
 import ./palette { Visible }
 import ./ranking { Best }
 
@@ -32,6 +32,7 @@ data BriefEntry is Json {
   best: Best?,
   prefix: OneLine = "",
   suffix: OneLine = "",
+  decimals: Places?,
   categories: List<Wording>,
   series: List<SeriesEntry>,
   comparison: [KeyEntry; 2],
@@ -143,6 +144,7 @@ fn read_chart(entry: BriefEntry) -> Chart {
     notes: entry.notes.map(note => tidy(note)),
     kind: if entry.kind is :lines { :lines } else { :bars },
     unit: read_unit(entry.prefix, entry.suffix),
+    decimals: entry.decimals,
     categories: categories.map(name => Measured(name)),
     series,
     keys: [first, second],

@@ -110,6 +110,21 @@ test "only a ranking has a best, which is the highest or the lowest" {
   expect complaint(`"source"`, "{fields}, \"source\"").contains("best")
 }
 
+fn decimals_of(value: Str) -> Places? {
+  parse(sample.replace(`"source"`, "\"decimals\": {value}, \"source\"")).chart.decimals
+}
+
+test "decimals are a whole number from 0 to 4, or are left out" {
+  places = each(0..=4)
+  expect decimals_of("{places}") == places
+  expect decimals_of("null") is none and parse(sample).chart.decimals is none
+}
+
+test "any other decimals are a mistake that names the field" {
+  value = each("-1", "5", "1.5", "1e30", "99999999999999999999", `"2"`, "true", "[2]", `{}`)
+  expect complaint(`"source"`, "\"decimals\": {value}, \"source\"").contains("decimals")
+}
+
 test "a mistake in a size is named" {
   expect complaint("wide", "BOX") == `sizes: "box" is there twice`
   expect complaint("wide", "Contact-Sheet") == `sizes: the name "contact-sheet" is taken`

@@ -3,7 +3,7 @@ import colors { Color }
 import ./axes { NameSide }
 import ./font { Measured }
 import ./geometry { Rect }
-import ./numbers { Amount, Unit }
+import ./numbers { Amount, Places, Unit }
 import ./palette { Visible }
 import ./ranking { Best, Ranking }
 
@@ -22,6 +22,7 @@ pub data Chart {
   notes: List<Text>,  // The most important comes first.
   kind: Kind,
   unit: Unit,
+  decimals: Places? = none,  // Only the key figures have them.
   categories: List<Measured>,
   series: List<Series>,
   keys: [KeyValue; 2],
@@ -48,9 +49,14 @@ pub fn Chart.caption_parts(self, key: KeyValue) -> [Text; 2] {
 // Says what a key value is, as in "Online, Dec".
 pub fn Chart.caption(self, key: KeyValue) -> Text { @caption_parts(key).join(" ") }
 
-pub fn Chart.key_labels(self, style: numbers.Style) -> [Text; 2] {
+// The designer's decimals take the place of any step's style.
+pub fn Chart.key_labels(self, step_style: numbers.Style) -> [Text; 2] {
+  style: numbers.Style = if @decimals is some(places) { :fixed(places) } else { step_style }
   numbers.key_labels(@amount(@keys[0]), @amount(@keys[1]), @unit, style)
 }
+
+// A key value with all its digits, and no added zeros.
+pub fn Chart.exact_label(self, key: KeyValue) -> Text { numbers.label(@amount(key), @unit, :full) }
 
 pub fn Chart.is_key_series(self, series: Int) -> Bool { @keys.any(key => key.series == series) }
 

@@ -77,7 +77,8 @@ spec fn is_step_of(chart: Chart, step: Detail) -> Bool {
 }
 
 pub fn fit(chart: Chart, size: AdSize) -> Outcome {
-  // An ad is of the size that was asked for, and has the true message to at least two digits.
+  // An ad is of the size that was asked for, and has the true message to the chart's decimals, or
+  // else to at least two digits.
   claim if result is :made(composition) {
     composition.ad.size == size
       and preflight.tells_message(composition.ad.drawing, chart, composition.detail.number_style())

@@ -392,3 +392,116 @@ test "a best is a mistake with bars, or if it's neither highest nor lowest" with
     expect run.exit_code == 2 and run.stdout == "" and run.stderr.contains("best")
   })
 }
+
+const poster = `{"name": "poster", "width": 1600, "height": 2400, "min_text": 24}`
+const hopeless_note = "See {village}{village}{village}"
+
+fn expect_figures(file: Str, figures: [Str]) {
+  lines = lines_in(read_file(file) else "")
+  for figure in figures { expect lines.has(figure) }
+}
+
+test "prices keep their pence in each size, and added zeros aren't listed" with scenarios {
+  text = """
+    \{"headline": "Fizzwell is the cheapest weekly shop", "source": "Source: Basket survey, 2026",
+     "notes": ["{hopeless_note}"], "kind": "ranking", "best": "lowest", "prefix": "£", "decimals": 2,
+     "categories": ["Greenway", "Fizzwell", "SaveMore"],
+     "series": [\{"name": "Basket", "values": [92.4, 74.99, 79.5]}],
+     "comparison": [\{"series": "Basket", "category": "Fizzwell"}, \{"series": "Basket", "category": "Greenway"}],
+     "sizes": [{poster}, \{"name": "tower", "width": 300, "height": 600}]}
+    """
+
+  with_brief(text, () => {
+    printed = """
+      poster 1600×2400: Title on top
+        Dropped the note “{hopeless_note}”
+      tower 300×600: Title on top
+        Dropped the note “{hopeless_note}”
+      2 sizes made, 0 refused
+
+      """
+
+    expect run_command("brief.json ads") == CommandResult { exit_code: 0, stdout: printed }
+    for size in ["poster", "tower"] { expect_figures("ads/{size}.svg", ["£74.99", "£92.40"]) }
+  })
+}
+
+fn year_of_change(fields: Str, values: Str, size: Str = poster) -> Text {
+  two_bars("\"source\": \"Source: Accounts\", {fields}", "\"values\": [{values}]", size)
+    .replace("Sales doubled", "A year of change")
+}
+
+fn expect_poster(text: Str, figures: [Str], losses: [Text]) {
+  with_brief(text, () => {
+    printed = "poster 1600×2400: Title on top\n  {losses.join("\n  ")}\n1 size made, 0 refused\n"
+    expect run_command("brief.json ads") == CommandResult { exit_code: 0, stdout: printed }
+    expect_figures("ads/poster.svg", figures)
+    expect_figures("ads/contact-sheet.svg", [losses[0]])
+  })
+}
+
+test "one key figure of a line is rounded, and the other gets a zero" with scenarios {
+  expect_poster(
+    year_of_change(`"suffix": "%", "decimals": 1`, "41.25, 46").replace(`"bars"`, `"lines"`),
+    ["41.3%", "46.0%"],
+    ["Rounded 41.25% to 41.3%"],
+  )
+}
+
+test "halves are rounded away from zero" with scenarios {
+  expect_poster(
+    year_of_change(`"prefix": "$", "decimals": 2`, "-2.345, 999.995"),
+    ["−$2.35", "$1,000.00"],
+    ["Rounded −$2.345 to −$2.35", "Rounded $999.995 to $1,000.00"],
+  )
+}
+
+test "the axis numbers are shortened, but not key figures that have decimals" with scenarios {
+  fields = "\"prefix\": \"$\", \"decimals\": 0, \"notes\": [\"{hopeless_note}\"]"
+  expect_poster(
+    year_of_change(fields, "1284500.5, 962300"),
+    ["$1,284,501", "$962,300", "$1.2M"],
+    [
+      "Rounded $1,284,500.5 to $1,284,501",
+      "Shortened the axis numbers",
+      "Dropped the note “{hopeless_note}”",
+    ],
+  )
+}
+
+test "a value that rounds to zero has no minus sign" with scenarios {
+  expect_poster(
+    year_of_change(`"suffix": "%", "decimals": 2`, "-0.004, 3.5"),
+    ["0.00%", "3.50%"],
+    ["Rounded −0.004% to 0.00%"],
+  )
+}
+
+test "different key values get extra places, rather than the same label" with scenarios {
+  expect_poster(
+    year_of_change(`"prefix": "£", "decimals": 2`, "74.99, 74.9938"),
+    ["£74.990", "£74.994"],
+    ["Rounded £74.9938 to £74.994"],
+  )
+}
+
+test "a size with no room for the decimals is refused" with scenarios {
+  strip = `{"name": "strip", "width": 90, "height": 600}`
+  text = year_of_change(`"prefix": "$", "decimals": 4`, "120000000000, 240000000000", strip)
+  with_brief(text, () => {
+    printed = """
+      strip 90×600: REFUSED: the key comparison doesn't fit with the source note at 10 px
+      0 sizes made, 1 refused
+
+      """
+
+    expect run_command("brief.json ads") == CommandResult { exit_code: 1, stdout: printed }
+  })
+}
+
+test "too many decimals, or part of one, are a mistake" with scenarios {
+  with_brief(year_of_change("\"decimals\": {each("5", "1.5")}", "3, 4"), () => {
+    run = run_command("brief.json ads")
+    expect run.exit_code == 2 and run.stdout == "" and run.stderr.contains("decimals")
+  })
+}

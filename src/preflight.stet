@@ -201,7 +201,8 @@ fn has_wording(drawing: Drawing, chart: Chart, labels: [Text; 2]) -> Bool {
 
 // The message, as a reader takes it. This goes by the chart's own values and by how the labels
 // read, and not by the code that wrote them.
-pub spec fn tells_message(drawing: Drawing, chart: Chart, style: Style) -> Bool {
+pub spec fn tells_message(drawing: Drawing, chart: Chart, step_style: Style) -> Bool {
+  style: Style = if chart.decimals is some(places) { :fixed(places) } else { step_style }
   first = true_value(chart, chart.keys[0]) else return false
   second = true_value(chart, chart.keys[1]) else return false
   any labels: [Text; 2] {

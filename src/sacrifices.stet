@@ -1,6 +1,6 @@
 // Lists what an ad gave up. It compares the finished drawing with the chart, and doesn't go by what
 // the layout was allowed to drop, so it lists all that's missing and nothing that isn't.
-import ./chart { Chart }
+import ./chart { Chart, KeyValue }
 import ./detail { Detail }
 import ./drawing { Drawing }
 import ./numbers
@@ -11,6 +11,7 @@ import ./typography { Typography }
 
 pub type Sacrifice =
   | key_shortened(exact: Text, shown: Text)
+  | key_rounded(exact: Text, shown: Text)
   | axis_numbers_shortened
   | value_ticks_thinned(kept: Int, total: Int)
   | categories_thinned(kept: Int, total: Int)
@@ -29,6 +30,7 @@ pub type Sacrifice =
 pub fn Sacrifice.description(self) -> Text {
   match self {
     :key_shortened(exact, shown) => "Shortened {exact} to {shown}"
+    :key_rounded(exact, shown) => "Rounded {exact} to {shown}"
     :axis_numbers_shortened => "Shortened the axis numbers"
     :value_ticks_thinned(kept, total) => "Thinned value ticks from {total} to {kept}"
     :categories_thinned(kept, total) => "Thinned category labels from {total} to {kept}"
@@ -47,15 +49,42 @@ pub fn Sacrifice.description(self) -> Text {
   }
 }
 
+spec fn accounts_for_key(
+  chart: Chart,
+  key: KeyValue,
+  exact: Text,
+  shown: Text,
+  listed: [Sacrifice],
+) -> Bool {
+  if chart.decimals is none {
+    shown == exact or listed.has(:key_shortened(exact, shown))
+  } else {
+    chart.unit.reading(shown) == chart.amount(key) or listed.has(:key_rounded(exact, shown))
+  }
+}
+
+// Whether a label is the exact value, with or without added zeros.
+fn is_unrounded(chart: Chart, key: KeyValue, shown: Text) -> Bool {
+  for places in 0..=4 {
+    if shown == numbers.label(chart.amount(key), chart.unit, :fixed(places)) { return true }
+  }
+
+  false
+}
+
 fn of_keys(chart: Chart, ad: Ad) -> List<Sacrifice> {
-  claim every side, exact in chart.key_labels(:full) {
-    ad.key_labels[side] == exact or result.has(:key_shortened(exact, ad.key_labels[side]))
+  claim every side, key in chart.keys {
+    accounts_for_key(chart, key, chart.exact_label(key), ad.key_labels[side], result)
   }
 
   var found = List<Sacrifice>()
-  for side, exact in chart.key_labels(:full) {
-    shown = ad.key_labels[side]
-    if shown != exact { found.push(:key_shortened(exact, shown)) }
+  for side, key in chart.keys {
+    (exact, shown) = (chart.exact_label(key), ad.key_labels[side])
+    if chart.decimals is none {
+      if shown != exact { found.push(:key_shortened(exact, shown)) }
+    } else if not is_unrounded(chart, key, shown) {
+      found.push(:key_rounded(exact, shown))
+    }
   }
 
   found
@@ -185,8 +214,8 @@ fn of_plot(chart: Chart, drawing: Drawing) -> List<Sacrifice> {
 // They're in the order in which they were given up.
 pub fn list(chart: Chart, ad: Ad) -> List<Sacrifice> {
   // Each of these parts of the chart is in the ad, or on the list.
-  claim every side, exact in chart.key_labels(:full) {
-    ad.key_labels[side] == exact or result.has(:key_shortened(exact, ad.key_labels[side]))
+  claim every side, key in chart.keys {
+    accounts_for_key(chart, key, chart.exact_label(key), ad.key_labels[side], result)
   }
 
   claim every index, note in chart.notes {

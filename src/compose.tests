@@ -278,6 +278,27 @@ test "each step of a ranking gives up what that step says, and nothing more" (se
   expect_each_step_follows(chart, edit rng)
 }
 
+test "decimals don't change what else each step gives up" (seed: u32) {
+  set_time_limit(120s)
+  var rng = random.new(seed)
+  chart = samples.varied_with_decimals(edit rng)
+  expect_each_step_follows(chart, edit rng)
+}
+
+test "with decimals, the plot is still drawn from the exact values" {
+  var chart = Chart { ..samples.months(), decimals: 0 }
+  chart.categories.truncate(2)
+  chart.series[0].values = [14_000, 16_000]
+  chart.keys[1].category = 1
+  drawing = drawn(chart, samples.size(1080, 1080))
+  expect drawing.texts(:key_value(0)) == ["$1"] and drawing.texts(:key_value(1)) == ["$2"]
+  expect drawing.texts(:value_tick).has("$1.5")
+
+  heights =
+    drawing.marks.filter(mark => mark.subject is :series(_)).map(mark => mark.bounds().height())
+  expect (16 * heights[0] - 14 * heights[1]).abs() <= 16
+}
+
 test "a short headline that can never fit changes nothing" (seed: u32) {
   set_time_limit(120s)
   var rng = random.new(seed)

@@ -65,6 +65,19 @@ test "different key values may not look alike" {
   expect fault_after(drawing => drawing.labels[2].text = "$1.3M") == :keys_look_alike
 }
 
+test "with decimals, a key figure may not be shortened or lose its zeros" {
+  label = each("$1,284,500.0", "$1,284,500", "$1,284,500.00", "$1.3M")
+  var drawing = message()
+  drawing.labels[0].text = label
+  drawing.labels[2].text = "$962,300.0"
+  chart = Chart { ..samples.sales(), decimals: 1 }
+  if label == "$1,284,500.0" {
+    expect approve(chart, samples.size(200, 100), :short(2), drawing).key_labels[0] == label
+  } else {
+    expect approve(chart, samples.size(200, 100), :short(2), drawing) fails :message_lost
+  }
+}
+
 test "text may not be one pixel too small, or one pixel out of place" {
   expect fault_after(drawing => drawing.labels[4].font.size = 9) == :text_too_small
   expect fault_after(drawing => drawing.labels[5].at.y += 1) == :out_of_bounds

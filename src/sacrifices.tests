@@ -120,14 +120,27 @@ fn expected_of_axes(chart: Chart, step: Detail, drawing: Drawing) -> List<Text> 
   lines
 }
 
-// A model of the list. It goes by the step that was taken, where the real one goes by the drawing.
-fn expected(chart: Chart, step: Detail, is_shrunk: Bool, drawing: Drawing) -> List<Text> {
+// With decimals, a label was rounded if it has fewer places than its value.
+fn expected_of_keys(chart: Chart, step: Detail) -> List<Text> {
   var lines = List<Text>()
-  for side, exact in chart.key_labels(:full) {
-    shown = chart.key_labels(step.number_style())[side]
-    if shown != exact { lines.push("Shortened {exact} to {shown}") }
+  for side, shown in chart.key_labels(step.number_style()) {
+    exact = numbers.label(chart.amount(chart.keys[side]), chart.unit, :full)
+    if chart.decimals is none {
+      if shown != exact { lines.push("Shortened {exact} to {shown}") }
+    } else if places_in(shown) < places_in(exact) {
+      lines.push("Rounded {exact} to {shown}")
+    }
   }
 
+  lines
+}
+
+// None of the samples' units has a digit or a point.
+fn places_in(label: Str) -> Int { (label.cut('.').1 else "").bytes.count(c => c.is_digit()) }
+
+// A model of the list. It goes by the step that was taken, where the real one goes by the drawing.
+fn expected(chart: Chart, step: Detail, is_shrunk: Bool, drawing: Drawing) -> List<Text> {
+  var lines = expected_of_keys(chart, step)
   if not step.has_reached(:no_axes) { lines += expected_of_axes(chart, step, drawing) }
   if is_shrunk {
     source = drawing.labels.first_where(label => label.role is :source) else panic("no source")
@@ -198,5 +211,12 @@ test "any ranking at any step lists all that it gave up, and nothing else" (seed
   set_time_limit(120s)
   var rng = random.new(seed)
   chart = samples.varied_ranking(edit rng)
+  expect_true_lists(chart, edit rng)
+}
+
+test "any chart with decimals lists all that it gave up, and nothing else" (seed: u32) {
+  set_time_limit(120s)
+  var rng = random.new(seed)
+  chart = samples.varied_with_decimals(edit rng)
   expect_true_lists(chart, edit rng)
 }

@@ -4,7 +4,7 @@ import ./chart { AdSize, Chart, KeyValue, Series }
 import ./detail { Detail }
 import ./font { Measured }
 import ./geometry { Rect }
-import ./numbers { Amount, Unit }
+import ./numbers { Amount, Places, Unit }
 import ./palette
 
 fn series(index: Int, name: Str, values: [Int]) -> Series {
@@ -160,6 +160,13 @@ pub fn varied_ranking(edit rng: random.Rng) -> Chart {
   if rng.below(2) == 0 { chart.series.truncate(chart.keys[1].series + 1) }
   if rng.below(2) == 0 { chart.keys.reverse() }
   chart.ranked(if rng.below(2) == 0 { :highest } else { :lowest })
+}
+
+// A chart of any kind that has decimals.
+pub fn varied_with_decimals(edit rng: random.Rng) -> Chart {
+  var chart = if rng.below(3) == 0 { varied_ranking(edit rng) } else { varied_chart(edit rng) }
+  chart.decimals = Places(rng.below(5))
+  chart
 }
 
 // A slow model of a ranking, from the ticket's words. It gives each category's position in the

@@ -68,10 +68,11 @@ for size in brief["sizes"]:
         continue
     print("checking", folder / size["name"])
     texts = elements_of(size["name"], "text")
-    check_message(texts, brief)
+    listed = sheet.partition(heading)[2].partition("\u00d7")[0]
+    check_message(texts, brief, listed)
     svg = ElementTree.parse(folder / f"{size['name']}.svg").getroot()
     if brief.get("kind") == "ranking":
-        check_ranking(svg, brief, listed=sheet.partition(heading)[2].partition("\u00d7")[0])
+        check_ranking(svg, brief, listed)
     else:
         check_names(size["name"], texts)
     check_space(svg, size, size.get("min_text", brief["min_text"]))

@@ -1,5 +1,6 @@
 """Reads the key comparison and the source note from a saved ad, going by the SVG alone."""
 import re
+from decimal import ROUND_HALF_UP, Decimal
 from fractions import Fraction
 from itertools import groupby
 from unicodedata import bidirectional, east_asian_width
@@ -48,7 +49,35 @@ def check_in_one_piece(label):
         assert strong[-1:] in ([], ["L"]), f"split number: {label}"
 
 
-def check_message(texts, brief):
+def key_value(key, brief):
+    series = next(each for each in brief["series"] if each["name"] == key["series"])
+    return Decimal(str(series["values"][brief["categories"].index(key["category"])]))
+
+
+def written(value, brief):
+    minus = "\u2212" if value < 0 else ""
+    return f"{minus}{brief.get('prefix', '').lstrip()}{abs(value):,f}{brief.get('suffix', '')}"
+
+
+def check_decimals(figures, brief, listed):
+    """The figures depend on the brief alone. They get extra places only if different values would look alike."""
+    exact = [key_value(key, brief) for key in brief["comparison"]]
+    choices = ([value.quantize(Decimal(10) ** -places, ROUND_HALF_UP) for value in exact]
+               for places in range(brief["decimals"], 5))
+    rounded = next(pair for pair in choices if len(set(pair)) == len(set(exact)))
+    for lines, value in zip(figures, rounded):
+        assert says(lines, written(value, brief)), f"wrong decimals: {lines[0].text}"
+
+    # The contact sheet may break a line at any space, or inside Japanese.
+    losses = [f"Rounded {written(before.normalize(), brief)} to {written(after, brief)}"
+              for before, after in zip(exact, rounded) if before != after]
+    assert listed.count("Rounded") == len(losses), f"wrong list: {listed}"
+    assert "•".join(losses).replace(" ", "") in listed.replace(" ", ""), f"wrong list: {listed}"
+    assert listed.count("Shortened") == listed.count("Shortened the axis numbers"), f"wrong list: {listed}"
+
+
+def check_message(texts, brief, listed=""):
+    """`listed` is what the contact sheet says about this ad."""
     # The footer is written first and the key figures last, and neighbors differ in weight or color.
     footer, *runs = [list(run) for _, run in groupby(texts, lambda text: (text.get("font-weight"), text.get("fill")))]
     assert any(says(footer[start:], brief["source"], may_split_words=True) for start in range(len(footer))), "no source"
@@ -56,16 +85,20 @@ def check_message(texts, brief):
     for text in texts:
         check_in_one_piece(text.text)
 
-    exact, shown = [], []
-    for key, value, caption in zip(brief["comparison"], runs[-4::2], runs[-3::2], strict=True):
+    figures = runs[-4::2]
+    for key, value, caption in zip(brief["comparison"], figures, runs[-3::2], strict=True):
         assert says(caption, f"{key['series']}, {key['category']}"), f"wrong caption: {caption[0].text}"
         lefts, tops, rights, bottoms = zip(*map(text_box, value))
         start, em = text_box(caption[0]), int(caption[0].get("font-size"))
         assert min(lefts) <= start.left <= max(rights) + em, f"stray caption: {caption[0].text}"
         assert min(tops) <= start.top <= max(bottoms) + em, f"stray caption: {caption[0].text}"
 
-        series = next(each for each in brief["series"] if each["name"] == key["series"])
-        exact.append(Fraction(str(series["values"][brief["categories"].index(key["category"])])))
+    if brief.get("decimals") is not None:
+        return check_decimals(figures, brief, listed)
+
+    exact, shown = [], []
+    for key, value in zip(brief["comparison"], figures):
+        exact.append(Fraction(key_value(key, brief)))
         shown.append(read_number(value, brief))
         assert abs(shown[-1] - exact[-1]) <= abs(exact[-1]) / 20, f"wrong value: {value[0].text}"
 

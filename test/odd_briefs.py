@@ -71,7 +71,8 @@ def check(make_brief, seed):
     shutil.rmtree(folder)
 
 
-first, last = map(int, sys.argv[1:] or (0, 4 * len(UNITS) - 1))
-with ThreadPoolExecutor(4) as pool:
-    for make_brief in (odd_brief, odd_ranking):
-        list(pool.map(partial(check, make_brief), range(first, last + 1)))
+if __name__ == "__main__":
+    first, last = map(int, sys.argv[1:] or (0, 4 * len(UNITS) - 1))
+    with ThreadPoolExecutor(4) as pool:
+        for make_brief in (odd_brief, odd_ranking):
+            list(pool.map(partial(check, make_brief), range(first, last + 1)))

@@ -17,3 +17,12 @@ code=0
 "$PROGRAM" address.json cited > printed || code=$?
 test "$code" = 1
 python3 "$here/check_ads.py" address.json cited skyscraper micro-bar
+
+# With decimals, every size has the same two figures, though one is rounded and the other gets a zero.
+sed 's|"prefix"|"decimals": 2, "prefix"|; s|1284500|74.985|; s|962300|92.4|' \
+  "$here/../examples/sales.json" > decimals.json
+code=0
+"$PROGRAM" decimals.json fixed > printed || code=$?
+test "$code" = 1
+test "$(grep -cxF '  Rounded $74.985 to $74.99' printed)" = 19
+python3 "$here/check_ads.py" decimals.json fixed micro-bar

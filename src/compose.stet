@@ -85,6 +85,11 @@ pub fn fit(chart: Chart, size: AdSize) -> Outcome {
       and composition.detail.number_style() is :full | :short(2..=3)
   }
 
+  // With decimals, the key figures don't depend on the size or on the step that it stopped at.
+  claim if chart.decimals is not none and result is :made(composition) {
+    composition.ad.key_labels == chart.key_labels(:full)
+  }
+
   // A ranking's bars have their names and true places, and no other chart runs sideways.
   claim if result is :made(composition) {
     preflight.tells_ranking(composition.ad.drawing, chart, composition.ad.name_side)
@@ -148,5 +153,16 @@ pub proof fn short_headline_does_no_harm(chart: Chart, size: AdSize) {
   claim if fit(chart.without_short_headline(), size) returns :made(without)
       and fit(chart, size) returns outcome {
     outcome is :made(composition) and not without.detail.comes_before(composition.detail)
+  }
+}
+
+// With decimals, a key figure reads the same in every size that's made.
+pub proof fn key_figures_agree(chart: Chart, one: AdSize, other: AdSize) {
+  require chart.decimals is not none
+  claim if fit(chart, one) returns :made(first) and fit(chart, other) returns :made(second) {
+    every side, label in first.ad.key_labels {
+      first.ad.drawing.says(:key_value(side), label)
+        and second.ad.drawing.says(:key_value(side), label)
+    }
   }
 }

@@ -45,10 +45,16 @@ table Scale | letter: Str | places: Int {
   ones      | ""          | 4
 }
 
+// Whether so many decimal places are enough to write an amount exactly.
+spec fn has_places(amount: Int, places: Int) -> Bool { amount.abs() % pow10(4 - places) == 0 }
+
 fn Scale.write(self, magnitude: Int, min_places: Places) -> Text {
   require magnitude >= 0
   claim reading.magnitude(result) == magnitude
   claim result.size > 0 and '0' <= result[0] <= '9'
+  claim if self is :ones and has_places(magnitude, min_places) {
+    reading.places_in(result) == Int(min_places)
+  }
 
   step = 10.pow(@places)
   whole = (magnitude / step).with_commas()
@@ -57,17 +63,21 @@ fn Scale.write(self, magnitude: Int, min_places: Places) -> Text {
   proof padding_reads_back(magnitude % step, @places)
   while fraction.size > min_places and fraction.ends_with("0") {
     invariant is_fraction(fraction, magnitude % step, @places)
+    invariant fraction.size >= min_places
 
     proof last_zero_is_idle(fraction, magnitude % step, @places)
     _ = fraction.pop()
   }
 
   proof number_is_read(magnitude, fraction, self)
+  proof places_are_read(magnitude, fraction, self, min_places)
   if fraction.is_empty() { "{whole}{@letter}" } else { "{whole}.{fraction}{@letter}" }
 }
 
 // The amount that a person reads in a label.
 pub spec fn Unit.reading(self, label: [u8]) -> Int? { reading.amount(label, @prefix, @suffix) }
+
+spec fn Unit.decimals(self, label: [u8]) -> Int? { reading.decimals(label, @prefix, @suffix) }
 
 // The blocks that Unicode keeps for Hebrew, Arabic and other such scripts.
 fn is_right_to_left(c: Char) -> Bool {
@@ -115,6 +125,9 @@ fn Unit.scale_for(self, magnitude: Int) -> Scale {
 // Writes the amount exactly, in any style. Only `key_labels` loses digits.
 pub fn label(amount: Int, unit: Unit, style: Style) -> Text {
   claim unit.reading(result) == amount
+  claim if style is :fixed(places) and has_places(amount, places) {
+    unit.decimals(result) == Int(places)
+  }
 
   magnitude = amount.abs()
 
@@ -174,7 +187,8 @@ pub fn round_pair(first: Amount, second: Amount, fewest: Digits, unit: Unit) -> 
 spec fn is_rounded(shown: Int, exact: Int, places: Int) -> Bool {
   step = pow10(4 - places)
   error = (shown - exact).abs()
-  shown % step == 0 and (2 * error < step or (2 * error == step and shown.abs() > exact.abs()))
+  has_places(shown, places)
+    and (2 * error < step or (2 * error == step and shown.abs() > exact.abs()))
 }
 
 fn round_to_places(amount: Amount, places: Places) -> Int {
@@ -184,9 +198,22 @@ fn round_to_places(amount: Amount, places: Places) -> Int {
   amount.sign() * ((amount.abs() + step / 2) / step * step)
 }
 
+// Whether different values round to the same one.
+spec fn look_alike(first: Int, second: Int, places: Int) -> Bool {
+  first != second and any shown: Int {
+    is_rounded(shown, first, places) and is_rounded(shown, second, places)
+  }
+}
+
 // The fewest places, from `fewest` up, at which different values stay different. So 74.991 and
 // 74.994 don't become 74.99 twice.
 fn places_apart(first: Amount, second: Amount, fewest: Places) -> Places {
+  claim result >= fewest
+  claim every fewer in fewest..result { look_alike(first, second, fewer) }
+  claim if first != second {
+    round_to_places(first, result) != round_to_places(second, result)
+  }
+
   if first == second { return fewest }
   for places in fewest..4 {
     if round_to_places(first, places) != round_to_places(second, places) { return places }
@@ -197,7 +224,7 @@ fn places_apart(first: Amount, second: Amount, fewest: Places) -> Places {
 
 // What a reader may rely on in the labels of two key values. Each reads as its value, exactly or to
 // the style's digits or places, and together they have the right order. Shortened ones also have
-// nearly the right gap.
+// nearly the right gap. Fixed ones have just the style's places, unless they'd then look alike.
 pub spec fn tell_truth(
   labels: [Text; 2],
   first: Int,
@@ -213,7 +240,11 @@ pub spec fn tell_truth(
       and is_near(b, second, digits)
       and 4 * ((a - b) - (first - second)).abs() <= (first - second).abs()
     :fixed(fewest) => any places in fewest..=4 {
-      is_rounded(a, first, places) and is_rounded(b, second, places)
+      is_rounded(a, first, places)
+        and is_rounded(b, second, places)
+        and unit.decimals(labels[0]) == places
+        and unit.decimals(labels[1]) == places
+        and every fewer in fewest..places { look_alike(first, second, fewer) }
     }
   }
 

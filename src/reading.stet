@@ -11,6 +11,21 @@ pub spec fn amount(label: [u8], prefix: [u8], suffix: [u8]) -> Int? {
   magnitude(try signed.strip_prefix(prefix))
 }
 
+// How many decimal places a label has, counting zeros.
+pub spec fn decimals(label: [u8], prefix: [u8], suffix: [u8]) -> Int? {
+  signed = try label.strip_suffix(suffix)
+  if signed.strip_prefix(minus + prefix) is some(number) { return places_in(number) }
+  places_in(try signed.strip_prefix(prefix))
+}
+
+// It's 2 for "92.40" and 0 for "1,250". It's none if the number ends with a letter or a point.
+pub spec fn places_in(number: [u8]) -> Int? {
+  if (try number.last()) is not '0'..='9' { return none }
+  (_, after_point) = number.cut('.')
+  fraction = after_point else return 0
+  fraction.size
+}
+
 // Reads "1,250" or "1.25M".
 pub spec fn magnitude(number: [u8]) -> Int? {
   zeros = match try number.last() {

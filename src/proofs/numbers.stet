@@ -66,6 +66,21 @@ proof fn number_is_read(magnitude: Int, fraction: [u8], scale: Scale) {
   point_is_read(magnitude / step, fraction, magnitude % step, scale.places)
 }
 
+// Once its idle zeros are gone, a fraction has no more places than it was asked to keep.
+proof fn places_are_read(magnitude: Int, fraction: [u8], scale: Scale, min_places: Places) {
+  spec step = pow10(scale.places)
+
+  require magnitude >= 0, is_fraction(fraction, magnitude % step, scale.places)
+  require fraction.size == min_places or (fraction.size > min_places and fraction.last() != '0')
+
+  claim if scale is :ones and has_places(magnitude, min_places) {
+    reading.places_in(with_fraction(magnitude / step, fraction)) == Int(min_places)
+  }
+
+  decimal_without_commas(magnitude / step)
+  cut_join(decimal_with_commas(magnitude / step), '.', fraction)
+}
+
 // Even a prefix that starts with minus signs can't make a positive number look negative.
 proof fn no_false_minus(text: [u8], prefix: [u8], at: Int) {
   require text.starts_with(prefix), text.starts_with(reading.minus + prefix), 0 <= at <= prefix.size
@@ -79,6 +94,9 @@ proof fn unit_is_read(number: [u8], prefix: [u8], suffix: [u8], magnitude: Int) 
   require number.size > 0, '0' <= number[0] <= '9', reading.magnitude(number) == magnitude
   claim reading.amount(prefix + number + suffix, prefix, suffix) == magnitude
   claim reading.amount(reading.minus + prefix + number + suffix, prefix, suffix) == -magnitude
+  claim reading.decimals(prefix + number + suffix, prefix, suffix) == reading.places_in(number)
+  claim reading.decimals(reading.minus + prefix + number + suffix, prefix, suffix)
+    == reading.places_in(number)
 
   if (prefix + number).starts_with(reading.minus + prefix) {
     no_false_minus(prefix + number, prefix, prefix.size)

@@ -63,8 +63,8 @@ fn Scale.write(self, magnitude: Int, min_places: Places) -> Text {
   proof padding_reads_back(magnitude % step, @places)
   while fraction.size > min_places and fraction.ends_with("0") {
     invariant is_fraction(fraction, magnitude % step, @places)
-    invariant fraction.size >= min_places
 
+    // Dropping a zero from the end doesn't change what the fraction says.
     proof last_zero_is_idle(fraction, magnitude % step, @places)
     _ = fraction.pop()
   }

@@ -59,6 +59,7 @@
 - The value axis always includes zero.
 - A value has at most four decimal places, and is within ±100 trillion. A length is at most
   1,000,000 px. Anything else is a mistake in the brief, as is an unknown field or a repeated name.
+- A whole number, such as `decimals` or a length, has no point or exponent, so 2.0 is a mistake.
 - A digit of any script counts where a prefix or a suffix would run into its number.
 - A suffix's scale word counts after a space of any kind, or any symbol but a slash. A digit isn't a
   symbol, so "/100m" keeps its K, and ⁄, ∕ and ／ are slashes too. The word may be in mixed case.

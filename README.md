@@ -35,6 +35,7 @@ It's a JSON file, like [examples/sales.json](examples/sales.json). Lengths are w
 | `kind` | Optional. `"lines"`, the default, `"bars"` or `"ranking"`. |
 | `best` | Optional, and only for a ranking. `"highest"`, the default, or `"lowest"`. |
 | `prefix`, `suffix` | Optional. What goes around each number, such as `"$"` or `"%"`. |
+| `decimals` | Optional. The key figures' decimal places, a whole number from 0 to 4. |
 | `min_text` | Optional. The smallest text size, 10 by default. |
 
 A color whose WCAG contrast ratio against white is under 1.2 is a mistake in the brief, since its series
@@ -54,6 +55,7 @@ At each step it tries every arrangement: the title on top or at the left, the le
 at the right, and the key figures beside or above the plot. It stops at the first step where one fits.
 
 1. Shorten numbers to three digits, and then two. Close key values keep the digits that they need.
+   With `decimals`, only the axis numbers are shortened.
 2. Thin the ticks and the category labels, down to two. Each label that's left stays centered on its
    data, and a short mark joins it to the plot. A ranking's names are never thinned.
 3. Make the text smaller, down to the minimum.
@@ -83,6 +85,17 @@ A prefix that ends with a digit is a mistake in the brief. So is a suffix that c
 such as ",000": one that starts with a digit, or with a separator and then a digit. The separators are
 the comma, the point, the apostrophes ' and ’, and the plain, no-break, thin and narrow no-break spaces.
 
+### The key figures' decimals
+With `decimals`, the two key figures have that many places, and read the same in every size. At 2, 92.4 is
+"£92.40". They get no K, M, B or T, so a size that's short of room gives up something else, or is refused.
+The axis numbers and the plot still go by the exact values.
+
+A value with more places is rounded, with halves going away from zero, and has no minus sign if that makes
+it zero. Every size that's made lists it, as in "Rounded £3.456 to £3.46". Added zeros aren't listed.
+
+Different key values never get the same label. Where they would, both get the fewest extra places that tell
+them apart, in every size. So at 2, 74.9912 and 74.9938 are "£74.991" and "£74.994".
+
 ## How text is set
 In the source note and the minor notes, a word that's too wide for a line of its own, such as a web
 address, may break after a slash or a hyphen. It never breaks after its first character or just before
@@ -100,20 +113,25 @@ either is written out. They don't show that a run finishes.
 - Every number's label reads back as exactly that number, to someone who knows the prefix and the
   suffix, for any that a brief may have. Where its commas go, that its unit doesn't split it on the
   page or give it a second scale, and that each tick gets its own label, are only tested.
-- A key value's label reads as its true value: exactly, or within 0.5% at three digits and 5% at two.
-  That numbers really get shorter, and never wider, is only tested.
-- Two different key values get different labels, which read in the same order, with a gap that's
-  within a quarter of the real one.
+- Without `decimals`, a key value's label reads as its true value: exactly, or within 0.5% at three digits
+  and 5% at two. That numbers really get shorter, and never wider, is only tested.
+- With `decimals`, it reads as its true value rounded to that many places, with halves going away from
+  zero. It has just those places and no K, M, B or T, and has more places only where fewer would make
+  different key values look alike. That a zero has no minus sign is only tested.
+- With `decimals`, a key figure reads the same in every size that's made.
+- Two different key values get different labels, which read in the same order. Without `decimals`, their
+  gap is within a quarter of the real one.
 - The steps above come one at a time, none is skipped, and no note or category is released for dropping
   before its step. A size stops at the first step where an arrangement fits, and is refused only if none
   fits at any step. Which arrangements there are, whether one fits, and that it gives up just what its
   step says, are only tested.
 - Adding a short headline to a brief never makes a size stop at a later step, or be refused.
 - Each key value's full label, each note and the full headline is in the ad or on its list of
-  sacrifices, which quotes a shortened label as the ad has it. A series that isn't plotted is listed, or
-  for a key series, the loss of the plot is. So are the axes, if no value tick is left, or just the value
-  axis if a ranking still has its plot. The rest of the list is only tested: shortened axis numbers,
-  thinned ticks and names, smaller text and the legend.
+  sacrifices, which quotes a shortened or rounded label as the ad has it. With `decimals`, any label that
+  reads as the exact value counts as full. A series that isn't plotted is listed, or for a key series, the
+  loss of the plot is. So are the axes, if no value tick is left, or just the value axis if a ranking
+  still has its plot. The rest of the list is only tested: shortened axis numbers, thinned ticks and
+  names, smaller text and the legend.
 - Each category of a ranking is named in the plot or in a key value's caption, or is on the list. That
   line's order and wording are only tested.
 
@@ -137,7 +155,8 @@ one fails, that's a bug, and the program stops.
 - That a ranking's bars are evenly thick and evenly spaced, and that no bar or pointer crosses its text.
 - Choosing among the arrangements that fit, not refusing a size that has ample room, keeping the axes
   where two names or a lone one can stand, and the marks that join thinned names to the plot.
-- That the list has nothing extra, and that all of it reaches the contact sheet and can be read there.
+- That the list has nothing extra, such as added zeros, and that all of it reaches the contact sheet and
+  can be read there.
 - Reading the brief, which includes refusing a unit that runs into its number or a color that's too pale.
 - Writing the SVGs and the files. The scripts in test/ check the saved SVGs with none of the program's
   code: the message, the names and places, and where every text, bar, line, dot and mark is.

@@ -56,7 +56,11 @@ pub fn Chart.key_labels(self, step_style: numbers.Style) -> [Text; 2] {
 }
 
 // A key value with all its digits, and no added zeros.
-pub fn Chart.exact_label(self, key: KeyValue) -> Text { numbers.label(@amount(key), @unit, :full) }
+pub fn Chart.exact_label(self, key: KeyValue) -> Text {
+  claim @unit.reading(result) == @amount(key)
+
+  numbers.label(@amount(key), @unit, :full)
+}
 
 pub fn Chart.is_key_series(self, series: Int) -> Bool { @keys.any(key => key.series == series) }
 

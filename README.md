@@ -110,30 +110,29 @@ There are three limits:
 ## What's proved, checked and tested
 **Proved.** The proofs start at the brief as it was read, and stop at the drawing and its list, before
 either is written out. They don't show that a run finishes.
-- Every number's label reads back as exactly that number, to someone who knows the prefix and the
-  suffix, for any that a brief may have. Where its commas go, that its unit doesn't split it on the
-  page or give it a second scale, and that each tick gets its own label, are only tested.
-- Without `decimals`, a key value's label reads as its true value: exactly, or within 0.5% at three digits
-  and 5% at two. That numbers really get shorter, and never wider, is only tested.
-- With `decimals`, it reads as its true value rounded to that many places, with halves going away from
-  zero. It has just those places and no K, M, B or T, and has more places only where fewer would make
-  different key values look alike. That a zero has no minus sign is only tested.
-- With `decimals`, a key figure reads the same in every size that's made.
-- Two different key values get different labels, which read in the same order. Without `decimals`, their
-  gap is within a quarter of the real one.
-- The steps above come one at a time, none is skipped, and no note or category is released for dropping
-  before its step. A size stops at the first step where an arrangement fits, and is refused only if none
-  fits at any step. Which arrangements there are, whether one fits, and that it gives up just what its
-  step says, are only tested.
+
+These are about the labels as text. That an ad shows its key labels is checked on every ad, as below.
+- A number's label reads back as exactly that number, to someone who knows the prefix and the suffix.
+- Two different key values get different labels, and the larger value reads as larger.
+- Without `decimals`, a key label is exact, or within 0.5% at three digits and 5% at two. The gap between
+  the two labels is within a quarter of the real one.
+- With `decimals`, a key label is its value rounded to that many places, with halves going away from zero,
+  and has no K, M, B or T. It has more places only where two different key values would look alike.
+- With `decimals`, a key label is the same in every size that's made, though its lines may break
+  differently.
+
+These are about the steps.
+- A size skips no step, stops at the first where an arrangement fits, and is refused only if none fits at
+  any step. That covers just the arrangements that the program tries, so a refused size may still have room.
+- No step before their own allows notes or a ranking's categories to be dropped.
 - Adding a short headline to a brief never makes a size stop at a later step, or be refused.
-- Each key value's full label, each note and the full headline is in the ad or on its list of
-  sacrifices, which quotes a shortened or rounded label as the ad has it. With `decimals`, any label that
-  reads as the exact value counts as full. A series that isn't plotted is listed, or for a key series, the
-  loss of the plot is. So are the axes, if no value tick is left, or just the value axis if a ranking
-  still has its plot. The rest of the list is only tested: shortened axis numbers, thinned ticks and
-  names, smaller text and the legend.
-- Each category of a ranking is named in the plot or in a key value's caption, or is on the list. That
-  line's order and wording are only tested.
+
+These are about the list of sacrifices.
+- A key value that was shortened or rounded is listed, with its exact label and the one in the ad.
+- Each note, and the full headline, is in the ad or on the list.
+- A series that isn't plotted is listed. For a key series, the loss of the plot is listed instead.
+- If no value tick is left, the axes are listed, or just the value axis if a ranking still has its plot.
+- Each category of a ranking is named in the plot or in a key value's caption, or is on the list.
 
 **Checked on every ad,** before any file is written. It's proved that no ad can skip these checks. If
 one fails, that's a bug, and the program stops.
@@ -144,19 +143,26 @@ one fails, that's a bug, and the program stops.
   else, in a ranking, every name is left of the plot and centered on its bars' height, or every name is
   just above its bars and nearer to them than to any others.
 - Every bar in a ranking's plot has its category's whole name and its true place among all the brief's
-  categories, in ranking order. No place is alone on a line, and both key values have their bars.
+  categories, in ranking order. No place is alone on a line, and both key values have their bars, though
+  a value that's tiny beside the largest gets a bar of no length.
 - Both key values' labels, their captions and the whole source note are there, space for space.
 
 **Only tested**
 - What those checks and the list rely on: measuring the boxes, and matching broken lines to their text.
-- Which words are broken, and where.
+- Which words are broken, and where. A key label may break at a space in its prefix or suffix, and nothing
+  keeps its minus sign on the line with its digits (see [REVIEWS.md](REVIEWS.md)).
+- How a number looks: where its commas go, that a zero has no minus sign, that shortening saves room, and
+  that K, M, B and T are turned off as described above. Also that each tick gets its own label.
+- That the steps are in the order given above, and that each gives up just what it says.
+- Which arrangements there are, and whether one fits.
 - That the picture is true: each value stands where the axis says, each pointer leads to its own key
   figure, the legend has the data's colors, and no text is too pale to read.
 - That a ranking's bars are evenly thick and evenly spaced, and that no bar or pointer crosses its text.
 - Choosing among the arrangements that fit, not refusing a size that has ample room, keeping the axes
   where two names or a lone one can stand, and the marks that join thinned names to the plot.
-- That the list has nothing extra, such as added zeros, and that all of it reaches the contact sheet and
-  can be read there.
+- The rest of the list: shortened axis numbers, thinned ticks and names, smaller text and the legend.
+- The list's order and wording, that it has nothing extra, such as added zeros, and that all of it reaches
+  the contact sheet and can be read there.
 - Reading the brief, which includes refusing a unit that runs into its number or a color that's too pale.
 - Writing the SVGs and the files. The scripts in test/ check the saved SVGs with none of the program's
   code: the message, the names and places, and where every text, bar, line, dot and mark is.

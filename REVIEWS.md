@@ -64,3 +64,55 @@ These follow from limits that README.md or NOTES.md gives, or break no rule, but
 - **A renamed size leaves its old ad** in the folder, with no warning, so old numbers could be shipped.
 - **Very long rankings are slow.** In the sample's sizes, 2,000 categories took 3 s, 10,000 took 51 s and
   20,000 took 219 s, with other runs going on. Lines of 50,000 took 1 s.
+
+## 2027-01-08, a second review, at 6f59a25
+The code is as it was at the review above, so its three bugs are still open. I looked where it didn't.
+
+### What I tried
+- 4,500 random briefs in ten sizes each, with joiners, combining marks, odd spaces and Korean jamo, or with
+  minimum text from 1 to 3,000 px, and up to twelve series and six logos. None panicked, and every SVG parsed.
+- Rule 12: 500 briefs without `decimals` gave the same bytes as a build of 30b93bf, in 17 sizes each. Another
+  500 passed test/check_ads.py.
+- One change at a time to the first 500: no logo, a lower minimum, a shorter headline or source, and the
+  comparison turned around. Only the first two ever cost a note or more (see below).
+- Colors in many CSS forms and in pairs, JSON's forms of numbers, markup as text, ways to spell the folder,
+  links, pipes and folders in an ad's place, and a limit on a file's size.
+- Times for many notes, series, logos and sizes. I also looked at some fifty ads in Chromium.
+
+### Bugs, worst first
+Each starts from this brief.
+
+    {"headline": "Sales are up", "source": "Source: accounts", "kind": "bars",
+     "categories": ["Q1", "Q2", "Q3", "Q4"],
+     "series": [{"name": "2025", "color": "#999", "values": [40, 45, 50, 55]},
+                {"name": "2026", "color": "#333", "values": [70, 75, 80, 90]}],
+     "comparison": [{"series": "2025", "category": "Q4"}, {"series": "2026", "category": "Q4"}],
+     "sizes": [{"name": "ad", "width": 300, "height": 250}]}
+
+1. **One series is drawn in another's color.**
+   - Input: the brief as it is, with last year in gray and this year in charcoal.
+   - Right: a reader can tell whose each bar is, or else the designer is told. NOTES.md lets series share a
+     color, but these were given two that are far apart. README.md has the picture tested as true.
+   - Got: 2026's bars for Q1 to Q3 are `#999999`. That's the color of the bar marked "55 2025, Q4", and
+     there's no legend, so by color 2025 reads as 70, 75, 80, 55. The list says "Nothing given up".
+   - Also: compare 2025's Q1 with its Q4 instead. With `"lines"`, both lines and both squares of the legend
+     are `#999999`. With `"ranking"`, the two key bars of 2025 have the color that the legend gives to 2026.
+
+2. **A folder whose path ends in `/.` can't be used.** This one is minor, and loses nothing.
+   - Input: `tmp/main brief.json ads/.`, where ads exists.
+   - Right: the ads are saved there, as they are for `ads`, `ads/`, `ads/..` and `.`.
+   - Got: exit 3, nothing saved, and `"(an invalid path, such as one with a name that's empty, . or .., or
+     contains a slash)": the path or the operation is invalid`.
+
+### For the owner to decide
+- **99.9% becomes "100%".** With the suffix "%" and the key values 90 and 99.9, five of the sample's sizes
+  say "100%", which is a different promise in an ad. It's listed, and `decimals` prevents it.
+- **Many notes are slow.** The sample takes 0.2 s. With Japanese notes of 88 characters, five took 8 s, ten
+  37 s and twenty 130 s. Twenty English ones of 211 characters took 35 s. A thousand series took 44 s, with
+  other runs going on.
+- **More room can cost more.** The sample at 180×150 uses the short headline, but keeps the full one if
+  `{"x": 140, "y": 0, "width": 40, "height": 20}` is reserved. Taking the logos away cost a note or more in 39
+  of 8,500 random sizes, some of them the axes. Lowering the minimum from 10 to 9 cost a note in one.
+- **A link to another file in the folder stops the run halfway.** If b.svg links to a.svg and both are sizes,
+  it exits with 3, after it has replaced a.svg and removed the contact sheet. A link out of the folder is
+  caught before anything is saved.

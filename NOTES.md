@@ -1,19 +1,14 @@
 # Notes
 
 ## Open questions about the spec
-1. What should happen where `decimals` would give two different key values the same label, as 2 does to
-   £74.991 and £74.994? Rule 2 forbids that label, so for now both figures get the fewest extra places that
-   tell them apart, in every size. The list has no line for the extra places. The other choice is to call
-   the brief a mistake.
-2. May `decimals` distort the gap between the key values? For now it may, as the ticket's rounding does:
-   1.4 and 1.6 at 0 are "1" and "2", and both are listed as rounded. Shortening still keeps the gap within a
-   quarter of the real one.
+None.
 
 ## Rules that must always hold
 1. Every ad shows both key values, what they are, and the whole source note, character for character,
    however its lines are broken. Otherwise that size is refused, and has no file.
 2. Two different key values never get the same label, and rounding never turns their order around. This
-   outranks `decimals`.
+   outranks `decimals`: both figures get the fewest extra places that tell them apart, and every size that's
+   made lists that, once and first.
 3. No text in an ad is smaller than the minimum. Only its height counts.
 4. Nothing enters a reserved area or leaves the ad, and no text covers other text.
 5. Detail is given up in one set order, and only until things fit. The order is strict, so an
@@ -38,6 +33,7 @@
 11. With `decimals`, a key figure reads the same in every size that's made. No step shortens it, and if it
     was rounded, every one of those sizes lists that. Added zeros aren't a sacrifice.
 12. A brief without `decimals` gives the same ads and the same list as it did before there was such a field.
+    The rules on fading, minus signs, reading order, refusals and the brief's own characters outrank this.
 
 ## Other rules
 - The designer sets the minimum text size, for the whole job or for one size.
@@ -57,6 +53,8 @@
 - A name left of the plot is set flush right. One above its bars reaches the zero line, where they start.
 - Series may share a color.
 - The value axis always includes zero.
+- `decimals` may distort the gap between the key values, since the rounding is listed: 1.4 and 1.6 at 0 are
+  "1" and "2".
 - A value has at most four decimal places, and is within ±100 trillion. A length is at most
   1,000,000 px. Anything else is a mistake in the brief, as is an unknown field or a repeated name.
 - A whole number, such as `decimals` or a length, has no point or exponent, so 2.0 is a mistake.

@@ -94,7 +94,8 @@ A value with more places is rounded, with halves going away from zero, and has n
 it zero. Every size that's made lists it, as in "Rounded £3.456 to £3.46". Added zeros aren't listed.
 
 Different key values never get the same label. Where they would, both get the fewest extra places that tell
-them apart, in every size. So at 2, 74.9912 and 74.9938 are "£74.991" and "£74.994".
+them apart, in every size. So at 2, 74.9912 and 74.9938 are "£74.991" and "£74.994". Every size that's made
+lists that first, as "Raised decimals from 2 to 3 to tell the key values apart".
 
 ## How text is set
 In the source note and the minor notes, a word that's too wide for a line of its own, such as a web

@@ -481,7 +481,35 @@ test "different key values get extra places, rather than the same label" with sc
   expect_poster(
     year_of_change(`"prefix": "£", "decimals": 2`, "74.99, 74.9938"),
     ["£74.990", "£74.994"],
-    ["Rounded £74.9938 to £74.994"],
+    ["Raised decimals from 2 to 3 to tell the key values apart", "Rounded £74.9938 to £74.994"],
+  )
+}
+
+test "extra places are listed once, before the roundings" with scenarios {
+  expect_poster(
+    year_of_change(`"prefix": "£", "decimals": 2`, "74.9938, 74.9912"),
+    ["£74.994", "£74.991"],
+    [
+      "Raised decimals from 2 to 3 to tell the key values apart",
+      "Rounded £74.9938 to £74.994",
+      "Rounded £74.9912 to £74.991",
+    ],
+  )
+}
+
+test "extra places are listed even if nothing was rounded" with scenarios {
+  expect_poster(
+    year_of_change(`"prefix": "£", "decimals": 0`, "100, 99.5"),
+    ["£100.0", "£99.5"],
+    ["Raised decimals from 0 to 1 to tell the key values apart"],
+  )
+}
+
+test "decimals may distort the gap" with scenarios {
+  expect_poster(
+    year_of_change(`"prefix": "£", "decimals": 0`, "1.6, 1.4"),
+    ["£2", "£1"],
+    ["Rounded £1.6 to £2", "Rounded £1.4 to £1"],
   )
 }
 

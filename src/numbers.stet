@@ -207,7 +207,7 @@ spec fn look_alike(first: Int, second: Int, places: Int) -> Bool {
 
 // The fewest places, from `fewest` up, at which different values stay different. So 74.991 and
 // 74.994 don't become 74.99 twice.
-fn places_apart(first: Amount, second: Amount, fewest: Places) -> Places {
+pub fn places_apart(first: Amount, second: Amount, fewest: Places) -> Places {
   claim result >= fewest
   claim every fewer in fewest..result { look_alike(first, second, fewer) }
   claim if first != second {

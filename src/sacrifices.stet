@@ -10,6 +10,7 @@ import ./space { Space }
 import ./typography { Typography }
 
 pub type Sacrifice =
+  | decimals_raised(asked: Int, shown: Int)
   | key_shortened(exact: Text, shown: Text)
   | key_rounded(exact: Text, shown: Text)
   | axis_numbers_shortened
@@ -29,6 +30,8 @@ pub type Sacrifice =
 
 pub fn Sacrifice.description(self) -> Text {
   match self {
+    :decimals_raised(asked, shown) =>
+      "Raised decimals from {asked} to {shown} to tell the key values apart"
     :key_shortened(exact, shown) => "Shortened {exact} to {shown}"
     :key_rounded(exact, shown) => "Rounded {exact} to {shown}"
     :axis_numbers_shortened => "Shortened the axis numbers"
@@ -47,6 +50,12 @@ pub fn Sacrifice.description(self) -> Text {
     :plot_dropped => "Dropped the plot"
     :headline_dropped => "Dropped the headline"
   }
+}
+
+fn of_decimals(chart: Chart) -> List<Sacrifice> {
+  asked = chart.decimals else return []
+  shown = numbers.places_apart(chart.amount(chart.keys[0]), chart.amount(chart.keys[1]), asked)
+  if shown == asked { [] } else { [:decimals_raised(asked, shown)] }
 }
 
 spec fn accounts_for_key(
@@ -238,7 +247,7 @@ pub fn list(chart: Chart, ad: Ad) -> List<Sacrifice> {
   }
 
   drawing = ad.drawing
-  var found = of_keys(chart, ad)
+  var found = of_decimals(chart) + of_keys(chart, ad)
   if drawing.has(:value_tick) { found += of_ticks(chart, drawing) }
   if of_text_size(ad) is some(sacrifice) { found.push(sacrifice) }
   for index, note in chart.notes {

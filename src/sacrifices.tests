@@ -123,7 +123,14 @@ fn expected_of_axes(chart: Chart, step: Detail, drawing: Drawing) -> List<Text> 
 // With decimals, a label was rounded if it has fewer places than its value.
 fn expected_of_keys(chart: Chart, step: Detail) -> List<Text> {
   var lines = List<Text>()
-  for side, shown in chart.key_labels(step.number_style()) {
+  labels = chart.key_labels(step.number_style())
+  if chart.decimals is some(asked) and places_in(labels[0]) != asked {
+    lines.push(
+      "Raised decimals from {asked} to {places_in(labels[0])} to tell the key values apart"
+    )
+  }
+
+  for side, shown in labels {
     exact = numbers.label(chart.amount(chart.keys[side]), chart.unit, :full)
     if chart.decimals is none {
       if shown != exact { lines.push("Shortened {exact} to {shown}") }

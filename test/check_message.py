@@ -73,6 +73,11 @@ def check_decimals(figures, brief, listed):
               for before, after in zip(exact, rounded) if before != after]
     assert listed.count("Rounded") == len(losses), f"wrong list: {listed}"
     assert "•".join(losses).replace(" ", "") in listed.replace(" ", ""), f"wrong list: {listed}"
+    places = -rounded[0].as_tuple().exponent
+    assert listed.count("Raised") == (places > brief["decimals"]), f"wrong list: {listed}"
+    if places > brief["decimals"]:
+        raised = f" Raised decimals from {brief['decimals']} to {places} to tell the key values apart"
+        assert listed.split("•")[1].startswith(raised), f"wrong list: {listed}"
     assert listed.count("Shortened") == listed.count("Shortened the axis numbers"), f"wrong list: {listed}"
 
 

@@ -533,3 +533,35 @@ test "too many decimals, or part of one, are a mistake" with scenarios {
     expect run.exit_code == 2 and run.stdout == "" and run.stderr.contains("decimals")
   })
 }
+
+const gray_years = """
+  \{"headline": "Sales are up", "source": "Source: accounts", "kind": "bars",
+   "categories": ["Q1", "Q2", "Q3", "Q4"],
+   "series": [\{"name": "2025", "color": "#999", "values": [40, 45, 50, 55]},
+     \{"name": "2026", "color": "#333", "values": [70, 75, 80, 90]}],
+   "comparison": [\{"series": "2025", "category": "Q4"}, \{"series": "2026", "category": "Q4"}],
+   "sizes": [\{"name": "ad", "width": 300, "height": 250}]}
+  """
+
+test "charcoal bars don't fade into another series' gray" with scenarios {
+  with_brief(gray_years, () => {
+    printed = "ad 300×250: Title on top\n  Nothing given up\n1 size made, 0 refused\n"
+    expect run_command("brief.json ads") == CommandResult { exit_code: 0, stdout: printed }
+    for gray in ["#999999", "#333333"] {
+      expect read_file("ads/ad.svg")?.count("fill=\"{gray}\"/>") == 4
+    }
+  })
+}
+
+test "a charcoal line and its legend don't fade into another series' gray" with scenarios {
+  text = gray_years
+    .replace(`"bars"`, `"lines"`)
+    .replace(`"2026", "category": "Q4"`, `"2025", "category": "Q1"`)
+  with_brief(text, () => {
+    expect run_command("brief.json ads").exit_code == 0
+    lines = (read_file("ads/ad.svg") else "").lines()
+    for shape in ["<rect", "<polyline"] {
+      expect lines.count(line => line.starts_with(shape) and line.contains("#333333")) == 1
+    }
+  })
+}

@@ -197,6 +197,69 @@ test "the data has its legend's colors, and only the comparison is in full color
   }
 }
 
+// Björn Ottosson's formula, with none of the program's code.
+fn model_oklab(color: Color) -> List<F64> {
+  light = [color.red(), color.green(), color.blue()].map(channel => {
+    level = F64(channel) / 255.0
+    if level <= 0.04045 { level / 12.92 } else { ((level + 0.055) / 1.055).pow(2.4) }
+  })
+
+  l = (0.4122214708 * light[0] + 0.5363325363 * light[1] + 0.0514459929 * light[2]).cbrt()
+  m = (0.2119034982 * light[0] + 0.6806995451 * light[1] + 0.1073969566 * light[2]).cbrt()
+  s = (0.0883024619 * light[0] + 0.2817188376 * light[1] + 0.6299787005 * light[2]).cbrt()
+  [
+    0.2104542553 * l + 0.7936177850 * m - 0.0040720468 * s,
+    1.9779984951 * l - 2.4285922050 * m + 0.4505937099 * s,
+    0.0259040371 * l + 0.7827717662 * m - 0.8086757660 * s,
+  ]
+}
+
+fn could_pass_for(color: Color, other: Color) -> Bool {
+  (a, b) = (model_oklab(color), model_oklab(other))
+  [0, 1, 2].sum(axis => (a[axis] - b[axis]).powi(2)).sqrt() <= 0.07
+}
+
+// Each color is one dark color, or that faded once or twice. Half of them are a little darker.
+fn confusable_color(edit rng: random.Rng, dark: Color) -> Color {
+  var color = dark
+  for _ in 0..rng.below(3) { color = palette.faded(color) }
+  if rng.below(2) == 0 { return color }
+
+  darker = [color.red(), color.green(), color.blue()].map(level => u8(level - rng.below(41)))
+  colors.rgb(darker[0], darker[1], darker[2])
+}
+
+test "no series fades into a key value's color, and fading stops only if one would" (seed: u32) {
+  var rng = random.new(seed)
+  var chart = samples.varied_with_decimals(edit rng)
+  dark = colors.rgb(u8(40 + rng.below(99)), u8(40 + rng.below(99)), u8(40 + rng.below(99)))
+  for edit series in chart.series { series.color = confusable_color(edit rng, dark) }
+
+  key_colors = chart.keys.map(key => chart.series[key.series].color)
+  would_mislead = chart.series.any(
+    series => key_colors.any(
+      color => color != series.color and could_pass_for(palette.faded(series.color), color)
+    )
+  )
+
+  drawing = drawn(chart, each(:no_axes, :key_series_only), 300) else return
+  legend =
+    Plot(chart, Detail.full(0)).legend_entries(Typography(10, 100, 10), 400) else panic("it fits")
+  for index, series in chart.series {
+    marks = drawing.marks.filter(mark => mark.subject == :series(index))
+    for mark in marks + legend[index].drawing.marks {
+      // The designer's own colors may be alike, but the program makes none that is.
+      expect mark.color == series.color
+        or key_colors.all(color => color == series.color or not could_pass_for(mark.color, color))
+
+      is_key = chart.keys.any(
+        key => key.series == index and (chart.kind is :lines or mark.category == key.category)
+      )
+      expect (mark.color == series.color) == (is_key or would_mislead)
+    }
+  }
+}
+
 fn pointers(drawing: Drawing) -> List<List<Point>> {
   drawing.marks.filter_map(mark => if mark.shape is :line(path, _, true) { path } else { none })
 }

@@ -34,6 +34,7 @@ None.
     was rounded, every one of those sizes lists that. Added zeros aren't a sacrifice.
 12. A brief without `decimals` gives the same ads and the same list as it did before there was such a field.
     The rules on fading, minus signs, reading order, refusals and the brief's own characters outrank this.
+13. Fading never gives one series the color of another's key value.
 
 ## Other rules
 - The designer sets the minimum text size, for the whole job or for one size.

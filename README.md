@@ -41,6 +41,11 @@ It's a JSON file, like [examples/sales.json](examples/sales.json). Lengths are w
 A color whose WCAG contrast ratio against white is under 1.2 is a mistake in the brief, since its series
 couldn't be seen. So `#ebebeb` is refused, and `#eaeaea` is allowed.
 
+Data outside the key comparison is faded halfway to white. But nothing fades in any of a brief's ads,
+legends included, if any series' faded color would be within 0.07, as a distance in Oklab, of a key series'
+own color. A series doesn't count against itself, or against one that shares its color. So `#333` stays as it
+is beside a key series in `#999`. That isn't listed as a sacrifice.
+
 ## Rankings
 A ranking is a bar chart in which every bar keeps its name. Its categories are sorted by their exact
 values in the first key value's series, best first, and each name follows its place, as in "5. London".

@@ -26,6 +26,7 @@ pub type Plot {
   widest_ranked: Int?,           // Which of those is widest on two lines.
   scale: Scale,
   tick_labels: Map<Int, Text>,
+  may_fade: Bool,
 }
 
 // A plot fitted to a room. Many are tried, so it leaves drawing the data to `Plot.draw`.
@@ -70,6 +71,7 @@ pub fn Plot.new(chart: Chart, detail: Detail) -> Plot {
     widest_ranked,
     scale,
     tick_labels,
+    may_fade: chart.may_fade(),
   }
 }
 
@@ -79,7 +81,8 @@ pub fn Plot.all_ticks(self) -> List<Int> { @scale.ticks() }
 // Full color is kept for what the comparison is about: the key lines, or the two key bars.
 fn Plot.tint(self, series: Int) -> Color {
   color = @chart.series[series].color
-  if @chart.kind is :lines and @chart.is_key_series(series) { color } else { palette.faded(color) }
+  is_key_line = @chart.kind is :lines and @chart.is_key_series(series)
+  if @may_fade and not is_key_line { palette.faded(color) } else { color }
 }
 
 // The key figures name their own series, so a plot of only those can do without.

@@ -565,3 +565,37 @@ test "a charcoal line and its legend don't fade into another series' gray" with 
     }
   })
 }
+
+// A line of two points in one size. `fields` has the source and the unit.
+fn profit_fell(fields: Str, values: Str, size: Str = poster) -> Text {
+  two_bars(fields, "\"values\": [{values}]", size)
+    .replace("Sales doubled", "Profit fell")
+    .replace("Sales", "Profit")
+    .replace(`"bars"`, `"lines"`)
+}
+
+const in_francs = `"source": "Source: accounts", "prefix": "CHF "`
+
+test "a loss keeps its minus sign on the line with its digits" with scenarios {
+  (width, height) = each((300, 600), (1920, 1080))
+  size = "\{\"name\": \"ad\", \"width\": {width}, \"height\": {height}}"
+  with_brief(profit_fell(in_francs, "1284500, -962300", size), () => {
+    printed = "ad {width}×{height}: Title on top\n  Nothing given up\n1 size made, 0 refused\n"
+    expect run_command("brief.json ads") == CommandResult { exit_code: 0, stdout: printed }
+    expect_figures("ads/ad.svg", ["−CHF 962,300"])
+  })
+}
+
+test "a size that can't hold a loss on one line is refused" with scenarios {
+  strip = `{"name": "strip", "width": 102, "height": 600}`
+  text = profit_fell("{in_francs}, \"decimals\": 0", "240000000000, -120000000000", strip)
+  with_brief(text, () => {
+    printed = """
+      strip 102×600: REFUSED: the key comparison doesn't fit with the source note at 10 px
+      0 sizes made, 1 refused
+
+      """
+
+    expect run_command("brief.json ads") == CommandResult { exit_code: 1, stdout: printed }
+  })
+}

@@ -85,6 +85,9 @@ pub fn fit(chart: Chart, size: AdSize) -> Outcome {
       and composition.detail.number_style() is :full | :short(2..=3)
   }
 
+  // A key figure's minus sign is on the line with its digits.
+  claim if result is :made(composition) { preflight.keeps_signs(composition.ad.drawing, chart) }
+
   // With decimals, the key figures don't depend on the size or on the step that it stopped at.
   claim if chart.decimals is not none and result is :made(composition) {
     composition.ad.key_labels == chart.key_labels(:full)

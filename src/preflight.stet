@@ -32,6 +32,7 @@ pub type Ad {
 pub type Fault =
   | message_lost
   | keys_look_alike
+  | sign_parted
   | text_too_small
   | out_of_bounds
   | text_collides
@@ -221,11 +222,27 @@ fn carries_message(drawing: Drawing, chart: Chart, style: Style) -> Bool {
   has_wording(drawing, chart, chart.key_labels(style))
 }
 
+// Whether a key figure's first line gets as far as its number.
+fn reaches_digits(line: Str, prefix: Str) -> Bool {
+  number = line.strip_prefix("−{prefix}") else line.strip_prefix(prefix) else return false
+  number.get(0) is some('0'..='9')
+}
+
+// Whether each key figure that starts with a minus sign has its digits on the same line.
+pub fn keeps_signs(drawing: Drawing, chart: Chart) -> Bool {
+  [0, 1].all(side => {
+    lines = drawing.texts(:key_value(side))
+    first = lines.first() else return true
+    not first.starts_with("−") or reaches_digits(first, chart.unit.prefix)
+  })
+}
+
 pub fn approve(chart: Chart, size: AdSize, style: Style, take drawing: Drawing) -> Ad {
   claim if succeeds { result.size == size and result.drawing == old drawing }
   claim if succeeds { result.key_labels == chart.key_labels(style) }
   claim if succeeds { carries_message(result.drawing, chart, style) }
   claim if succeeds { tells_message(result.drawing, chart, style) }
+  claim if succeeds { keeps_signs(result.drawing, chart) }
   claim if succeeds { chart.kind is :ranking(_) or result.name_side is :below }
   claim if succeeds { tells_ranking(result.drawing, chart, result.name_side) }
   claim if succeeds { not has_collision(result.drawing) }
@@ -239,6 +256,7 @@ pub fn approve(chart: Chart, size: AdSize, style: Style, take drawing: Drawing) 
   }
 
   if not carries_message(drawing, chart, style) { fail Fault.message_lost }
+  if not keeps_signs(drawing, chart) { fail Fault.sign_parted }
   if drawing.labels.any(label => label.font.size < size.min_text) { fail Fault.text_too_small }
   if not drawing.labels.all(label => is_clear(label.bounds(), size)) { fail Fault.out_of_bounds }
   if not drawing.marks.all(mark => is_clear(mark.bounds(), size)) { fail Fault.out_of_bounds }

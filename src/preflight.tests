@@ -78,6 +78,34 @@ test "with decimals, a key figure may not be shortened or lose its zeros" {
   }
 }
 
+test "a key figure may break anywhere but between its minus sign and its digits" {
+  (value, lines, is_sound) = each(
+    (-5, "−Q1 CHF 5|a year", true),
+    (-5, "−Q1 CHF|5 a year", false),
+    (-5, "−Q1|CHF 5 a year", false),
+    (5, "Q1|CHF|5 a|year", true),
+  )
+  var chart = Chart {
+    ..samples.sales(),
+    unit: numbers.Unit { prefix: "Q1 CHF ", suffix: " a year" },
+  }
+
+  var drawing = message()
+  drawing.labels.retain(label => label.role is not :key_value(_))
+  for side in 0..2 {
+    chart.series[side].values[3] = value * numbers.one
+    for line in lines.split('|') {
+      drawing.labels.push(row(drawing.labels.size + 2, :key_value(side), line))
+    }
+  }
+
+  if is_sound {
+    expect approve(chart, samples.size(200, 200), :full, drawing).drawing == drawing
+  } else {
+    expect approve(chart, samples.size(200, 200), :full, drawing) fails :sign_parted
+  }
+}
+
 test "text may not be one pixel too small, or one pixel out of place" {
   expect fault_after(drawing => drawing.labels[4].font.size = 9) == :text_too_small
   expect fault_after(drawing => drawing.labels[5].at.y += 1) == :out_of_bounds

@@ -1,5 +1,6 @@
 import random
 import ./compose
+import ./numbers { Unit }
 import ./sacrifices
 import ./samples
 
@@ -7,11 +8,12 @@ fn entries_for(chart: Chart, sizes: [AdSize]) -> List<Entry> {
   sizes.map(size => Entry { size, outcome: compose.fit(chart, size) })
 }
 
-// All the text of an SVG, as one line.
-fn words_in(file: Str) -> Text {
-  texts = file.lines().filter_map(line => (try line.strip_suffix("</text>")).cut('>').1)
-  texts.join(" ").replace("&#39;", "'")
+fn lines_in(file: Str) -> List<Str> {
+  file.lines().filter_map(line => (try line.strip_suffix("</text>")).cut('>').1)
 }
+
+// All the text of an SVG, as one line.
+fn words_in(file: Str) -> Text { lines_in(file).join(" ").replace("&#39;", "'") }
 
 test "the sheet previews each ad, and lists each sacrifice and refusal under its size" {
   chart = samples.sales()
@@ -49,5 +51,22 @@ test "any chart's sheet and printed list have every sacrifice under its size" (s
     expect sheet.replace(" (scaled down)", "").contains(caption)
     expect report.text(chart, entries)
       .contains("{entry.heading()}: {entry.verdict()}\n  {losses.join("\n  ")}\n")
+  }
+}
+
+test "no minus sign is parted from its digits, in an ad or on its list" (seed: u32) {
+  set_time_limit(120s)
+  var rng = random.new(seed)
+  pieces = ["CHF ", "US $", "about ", "Q1 ", "人民币", "ر.س "]
+  prefix = List.filled_by(1 + rng.below(4), _ => pieces[rng.below(pieces.size)]).join("")
+  var chart = Chart { ..samples.sales(), unit: Unit { prefix, suffix: " a year" } }
+  for edit series in chart.series { series.values[3] = -rng.below(10.pow(1 + rng.below(15))) }
+  if rng.below(2) == 0 { chart.decimals = 1 }
+
+  size = samples.size(60 + rng.below(300), 60 + rng.below(600))
+  for line in lines_in(draw(chart, entries_for(chart, [size]))) {
+    for signed in line.split_text("−").list()[1..] {
+      expect signed.strip_prefix(prefix)?.get(0) is some('0'..='9')
+    }
   }
 }

@@ -1,7 +1,8 @@
 # Notes
 
 ## Open questions about the spec
-None.
+1. Should a loss that the designer types into a headline, a note or a name, such as "−CHF 5", stay on one
+   line too? For now an ad may break that text at any space, so it needs a no-break space.
 
 ## Rules that must always hold
 1. Every ad shows both key values, what they are, and the whole source note, character for character,
@@ -35,6 +36,7 @@ None.
 12. A brief without `decimals` gives the same ads and the same list as it did before there was such a field.
     The rules on fading, minus signs, reading order, refusals and the brief's own characters outrank this.
 13. Fading never gives one series the color of another's key value.
+14. A minus sign that the program writes is always on the line with its digits, even on the contact sheet.
 
 ## Other rules
 - The designer sets the minimum text size, for the whole job or for one size.

@@ -108,6 +108,10 @@ address, may break after a slash or a hyphen. It never breaks after its first ch
 a slash, and no character is added or lost. A piece that's still too wide doesn't fit. A word that fits
 on a line stays whole, and so do the words of all other text.
 
+A key figure's minus sign, its prefix and its digits share one line, in the ad and on its list. Where they
+can't, the size goes on to later steps, or is refused. A figure may still break in its suffix, and one with
+no minus sign in its prefix too.
+
 There are three limits:
 - Thai breaks only at spaces.
 - Every line is set from the left, even in Arabic or Hebrew.
@@ -152,11 +156,11 @@ one fails, that's a bug, and the program stops.
   categories, in ranking order. No place is alone on a line, and both key values have their bars, though
   a value that's tiny beside the largest gets a bar of no length.
 - Both key values' labels, their captions and the whole source note are there, space for space.
+- A key figure's minus sign is on the line with its digits.
 
 **Only tested**
 - What those checks and the list rely on: measuring the boxes, and matching broken lines to their text.
-- Which words are broken, and where. A key label may break at a space in its prefix or suffix, and nothing
-  keeps its minus sign on the line with its digits (see [REVIEWS.md](REVIEWS.md)).
+- Which words are broken, and where. Also that the contact sheet's list keeps each minus sign with its digits.
 - How a number looks: where its commas go, that a zero has no minus sign, that shortening saves room, and
   that K, M, B and T are turned off as described above. Also that each tick gets its own label.
 - That the steps are in the order given above, and that each gives up just what it says.

@@ -14,9 +14,17 @@ pub fn Block.add(edit self, other: Block, x: Int, y: Int) {
   @height = max(@height, y + other.height)
 }
 
-pub fn paragraph(role: Role, text: Str, font: Font, color: Color, max_width: Int) -> Block? {
+// Text that has the chart's numbers needs their unit's `sign`.
+pub fn paragraph(
+  role: Role,
+  text: Str,
+  font: Font,
+  color: Color,
+  max_width: Int,
+  sign: Str = "",
+) -> Block? {
   var block = Block {}
-  for line in try font.wrap(text, max_width, may_split_words: role.is_small_print()) {
+  for line in try font.wrap(text, max_width, role.is_small_print(), sign) {
     block.drawing.labels.push(Label {
       role,
       text: line,

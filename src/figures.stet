@@ -37,6 +37,7 @@ fn Figures.block(self, side: Int, max_width: Int) -> Block? {
     figure,
     palette.legible(@chart.color(key)),
     max_width,
+    @chart.unit.sign(),
   )
   (x, y) = match @form {
     :stacked => (0, block.height)

@@ -99,13 +99,30 @@ fn Font.split_points(self, text: Str, max_width: Int) -> List<Int> {
   points
 }
 
+// Whether a line that ended here would part `sign` from a digit that follows it.
+fn parts_sign(text: [u8], at: Int, sign: Str) -> Bool {
+  for start in max(at - sign.size, 0)..at {
+    if text[start..].strip_prefix(sign)?.get(0) is some('0'..='9') { return true }
+  }
+
+  false
+}
+
 // Fills each line in turn. Returns none if a word is too wide, or a piece of one that's split.
-pub fn Font.wrap(self, text: Str, max_width: Int, may_split_words: Bool = false) -> List<Text>? {
+// `sign`, such as "−CHF ", makes one word with the number after it.
+pub fn Font.wrap(
+  self,
+  text: Str,
+  max_width: Int,
+  may_split_words: Bool = false,
+  sign: Str = "",
+) -> List<Text>? {
   if @width(text) <= max_width { return [text] }
 
   points = if may_split_words { @split_points(text, max_width) } else { break_points(text) }
   var lines = List<Text>(), start = 0, end = 0
   for point in points {
+    if parts_sign(text, point, sign) { continue }
     if @width(text[start..point].trim()) > max_width {
       if @width(text[end..point].trim()) > max_width { return none }
       lines.push(text[start..end].trim())

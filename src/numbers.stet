@@ -74,6 +74,11 @@ fn Scale.write(self, magnitude: Int, min_places: Places) -> Text {
   if fraction.is_empty() { "{whole}{@letter}" } else { "{whole}.{fraction}{@letter}" }
 }
 
+// All that stands from a label's minus sign to its digits. The prefix may have a sign of its own.
+pub fn Unit.sign(self) -> Text {
+  if @prefix.starts_with("−") { @prefix } else { "−{@prefix}" }
+}
+
 // The amount that a person reads in a label.
 pub spec fn Unit.reading(self, label: [u8]) -> Int? { reading.amount(label, @prefix, @suffix) }
 

@@ -24,10 +24,10 @@ const refused_fill = colors.rgb(250, 216, 216)
 const reserved_fill = colors.rgb(222, 214, 240)
 
 // A word that's too wide makes the block wider, since nothing may be left off the sheet.
-fn text_block(text: Str, font: Font, color: Color, width: Int) -> Block {
+fn text_block(text: Str, font: Font, color: Color, width: Int, sign: Str = "") -> Block {
   var allowed = width
   loop {
-    if blocks.paragraph(:legend, text, font, color, allowed) is some(block) { return block }
+    if blocks.paragraph(:legend, text, font, color, allowed, sign) is some(block) { return block }
     allowed *= 2
   }
 }
@@ -91,7 +91,8 @@ fn card(chart: Chart, entry: Entry) -> Block {
 
   for loss in entry.losses(chart) {
     var item = text_block("•", body_font, palette.muted, width)
-    item.add(text_block(loss, body_font, palette.ink, width - body_font.size), body_font.size, 0)
+    words = text_block(loss, body_font, palette.ink, width - body_font.size, chart.unit.sign())
+    item.add(words, body_font.size, 0)
     lines.push(item)
   }
 

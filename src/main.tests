@@ -599,3 +599,14 @@ test "a size that can't hold a loss on one line is refused" with scenarios {
     expect run_command("brief.json ads") == CommandResult { exit_code: 1, stdout: printed }
   })
 }
+
+test "a Hebrew source with a Latin word is ordered from the right" with scenarios {
+  source = "מקור: סקר Nielsen לשנת 2026."
+  with_brief(profit_fell("\"source\": \"{source}\", \"prefix\": \"$\"", "80, 40"), () => {
+    printed = "poster 1600×2400: Title on top\n  Nothing given up\n1 size made, 0 refused\n"
+    expect run_command("brief.json ads") == CommandResult { exit_code: 0, stdout: printed }
+    elements = (read_file("ads/poster.svg") else "").lines()
+    expect lines_in(elements.filter(line => line.contains(`direction="rtl"`)).join("\n"))
+      == [source]
+  })
+}

@@ -1,6 +1,8 @@
 import random
 import ./axes { Scale }
 import ./detail { Stage }
+import ./drawing { Role }
+import ./font { Measured }
 import ./geometry { Rect }
 import ./numbers
 import ./report { Entry }
@@ -336,4 +338,53 @@ test "a name of 1 px may stand above its bar" {
   expect composition.ad.drawing.labels.any(
     label => label.role is :category_tick(_) and label.font.size == 1
   )
+}
+
+fn mixed_words(edit rng: random.Rng, most: Int) -> Text {
+  words = ["סקר", "لندن", "Nielsen", "UK", "2026."]
+  List.filled_by(1 + rng.below(most), _ => words[rng.below(words.size)]).join(" ")
+}
+
+// Each word of a text from `mixed_words`, and whether its line has to be ordered from the right.
+fn words_as_read(text: Str) -> List<(Text, Bool)> {
+  first = text.words().first_where(word => not word[0].is_digit())
+  text.words().map(word => (Text(word), first?.is_ascii() == false))
+}
+
+fn words_as_drawn(drawing: Drawing, role: Role) -> List<(Text, Bool)> {
+  drawing.labels
+    .filter(label => label.role == role)
+    .flat_map(
+      label => label.text.words().map(word => (Text(word), label.direction is :right_to_left))
+    )
+}
+
+test "each line runs the way of its whole text, and each number from the left" (seed: u32) {
+  set_time_limit(120s)
+  var rng = random.new(seed), chart = samples.sales().without_short_headline()
+  chart.headline = mixed_words(edit rng, 12)
+  chart.source = mixed_words(edit rng, 12)
+  chart.notes = [mixed_words(edit rng, 12)]
+  chart.unit = numbers.Unit { prefix: "ر.س " }
+  for edit name in chart.categories { name = Measured(mixed_words(edit rng, 3)) }
+  for edit series in chart.series { series.name = mixed_words(edit rng, 8) }
+  if rng.below(3) > 0 { chart = chart.ranked(:highest) }
+
+  drawing = drawn(chart, samples.size(160 + rng.below(500), 300 + rng.below(600)))
+  for label in drawing.labels {
+    texts: List<Text> = match label.role {
+      :headline => [chart.headline]
+      :source => [chart.source]
+      :note(index) => [chart.notes[index]]
+      :key_caption(side) => [chart.caption(chart.keys[side])]
+      :legend => chart.series.map(series => series.name)
+      :category_tick(_) => [drawing.texts(label.role).join(" ")]
+      :key_value(_) | :value_tick => {
+        expect label.direction is :left_to_right
+        continue
+      }
+    }
+
+    expect words_as_drawn(drawing, label.role) == texts.flat_map(text => words_as_read(text))
+  }
 }

@@ -2,6 +2,7 @@
 // against the rules, and compared with the chart to see what's missing.
 import colors { Color }
 import unicode
+import ./direction { Direction }
 import ./font { Font }
 import ./geometry { Point, Rect }
 
@@ -19,13 +20,20 @@ pub type Role =
 // Only such text may have a word, such as a web address, that takes several lines.
 pub fn Role.is_small_print(self) -> Bool { self is :source | :note(_) }
 
-// One line of text, whose top left corner is `at`.
+// A number's label runs from the left, whatever its unit is.
+pub fn Role.direction_of(self, text: Str) -> Direction {
+  if self is :key_value(_) | :value_tick { :left_to_right } else { direction.of(text) }
+}
+
+// One line of text, whose top left corner is `at`. It runs the way of its whole text, which the
+// line alone may not show.
 pub data Label {
   role: Role,
   text: Text,
   font: Font,
   color: Color,
   at: Point = Point { x: 0, y: 0 },
+  direction: Direction = :left_to_right,
 }
 
 // The numbers are positions in the chart's series or keys. A guide isn't data.
@@ -83,9 +91,10 @@ pub fn Drawing.texts(self, role: Role) -> List<Text> {
   @labels.filter(label => label.role == role).map(label => label.text)
 }
 
-// Whether the lines in this role are exactly the text, wherever they were broken.
+// Whether the lines in this role are exactly the text, in reading order, wherever they were broken.
 pub fn Drawing.says(self, role: Role, text: Str) -> Bool {
   spells(@texts(role), text, may_split_words: role.is_small_print())
+    and @labels.all(label => label.role != role or label.direction == role.direction_of(text))
 }
 
 // Reads lines as a person does, taking each break for a space. This checks `Font.wrap`, so it

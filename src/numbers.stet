@@ -1,5 +1,6 @@
 // Writes the chart's values in full or in short, and decides how far the key values may be rounded.
 import unicode
+import ./direction
 import ./reading
 
 part proofs/numbers
@@ -84,12 +85,6 @@ pub spec fn Unit.reading(self, label: [u8]) -> Int? { reading.amount(label, @pre
 
 spec fn Unit.decimals(self, label: [u8]) -> Int? { reading.decimals(label, @prefix, @suffix) }
 
-// The blocks that Unicode keeps for Hebrew, Arabic and other such scripts.
-fn is_right_to_left(c: Char) -> Bool {
-  Int(c) is 0x590..=0x8ff | 0xfb1d..=0xfdff | 0xfe70..=0xfefe | 0x10800..=0x10fff
-    | 0x1e800..=0x1efff
-}
-
 const scale_words: List<Text> = [
   "thousand", "million", "billion", "trillion", "thousands", "millions", "billions", "trillions",
   "k", "m", "mn", "bn",
@@ -114,7 +109,7 @@ fn names_a_scale(suffix: Str) -> Bool {
 // Whether a scale's letter would read as the end of its number.
 fn Unit.allows_letter(self) -> Bool {
   // Such a prefix is drawn between the digits and the letter.
-  if @prefix.chars.any(c => is_right_to_left(c)) { return false }
+  if @prefix.chars.any(c => direction.is_right_to_left(c)) { return false }
   if names_a_scale(@suffix) { return false }
 
   // The letter would run into "kg".

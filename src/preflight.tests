@@ -52,6 +52,11 @@ test "the message's spaces count" {
   expect fault_after(drawing => drawing.labels[4].text = "Source:company") == :message_lost
 }
 
+test "no line of the message may run the wrong way" {
+  line = each(0..6)
+  expect fault_after(drawing => drawing.labels[line].direction = :right_to_left) == :message_lost
+}
+
 test "the key values may not change places" {
   fault = fault_after(drawing => {
     drawing.labels[0].text = "$962K"

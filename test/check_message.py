@@ -22,6 +22,13 @@ def says(lines, wording, may_split_words=False):
     return re.fullmatch(joined(lines, may_split_words), re.sub(" +", " ", wording).strip(" ")) is not None
 
 
+def check_direction(lines, wording):
+    """Every line is ordered the way that the first letter of the whole text runs."""
+    is_from_right = bidirectional(next(filter(str.isalpha, wording), "a")) in ("R", "AL")
+    for line in lines:
+        assert (line.get("direction") == "rtl") == is_from_right, f"out of order: {line.text}"
+
+
 def read_number(lines, brief):
     """The number has to be on one line, with exactly the brief's unit around it."""
     prefix, suffix = brief.get("prefix", "").lstrip(), brief.get("suffix", "")
@@ -85,7 +92,9 @@ def check_message(texts, brief, listed=""):
     """`listed` is what the contact sheet says about this ad."""
     # The footer is written first and the key figures last, and neighbors differ in weight or color.
     footer, *runs = [list(run) for _, run in groupby(texts, lambda text: (text.get("font-weight"), text.get("fill")))]
-    assert any(says(footer[start:], brief["source"], may_split_words=True) for start in range(len(footer))), "no source"
+    sources = [footer[at:] for at in range(len(footer)) if says(footer[at:], brief["source"], may_split_words=True)]
+    assert sources, "no source"
+    check_direction(sources[0], brief["source"])
 
     for text in texts:
         check_in_one_piece(text.text)
@@ -93,6 +102,8 @@ def check_message(texts, brief, listed=""):
     figures = runs[-4::2]
     for key, value, caption in zip(brief["comparison"], figures, runs[-3::2], strict=True):
         assert says(caption, f"{key['series']}, {key['category']}"), f"wrong caption: {caption[0].text}"
+        check_direction(caption, key["series"] + key["category"])
+        check_direction(value, "")
         lefts, tops, rights, bottoms = zip(*map(text_box, value))
         start, em = text_box(caption[0]), int(caption[0].get("font-size"))
         assert min(lefts) <= start.left <= max(rights) + em, f"stray caption: {caption[0].text}"

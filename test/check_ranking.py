@@ -1,7 +1,7 @@
 """Reads a ranking from a saved ad, going by the SVG and the contact sheet alone."""
 from itertools import dropwhile
 
-from check_message import says
+from check_message import check_direction, says
 from check_space import box_around, kind, overlap, rect_box, text_box
 
 MUTED, AXIS, GRID = "#5c6472", "#969da8", "#e4e7ec"
@@ -23,6 +23,7 @@ def enclosing(parts):
 def find_name(texts, name):
     found = [lines for lines in [*zip(texts), *zip(texts, texts[1:])] if says(lines, name)]
     assert len(found) == 1 and " " in found[0][0].text, f"no name: {name}"
+    check_direction(found[0], name)
     return enclosing(map(text_box, found[0]))
 
 

@@ -14,6 +14,9 @@ ATTRIBUTES = {
     "text": "x y font-size font-weight fill textLength lengthAdjust",
 }
 
+# With just these, a text that's ordered from the right still has its left end at x.
+FROM_RIGHT = {"direction": "rtl", "unicode-bidi": "embed", "text-anchor": "end"}
+
 
 def kind(element):
     return element.tag.removeprefix("{http://www.w3.org/2000/svg}")
@@ -67,7 +70,10 @@ def check_texts_apart(texts):
 def check_space(svg, size, min_text):
     for element in svg.iter():
         assert kind(element) in ATTRIBUTES, f"unknown ink: {element.tag}"
-        assert set(element.attrib) == set(ATTRIBUTES[kind(element)].split()), f"unknown ink: {element.attrib}"
+        known = set(ATTRIBUTES[kind(element)].split())
+        if kind(element) == "text" and FROM_RIGHT.items() <= element.attrib.items():
+            known |= FROM_RIGHT.keys()
+        assert set(element.attrib) == known, f"unknown ink: {element.attrib}"
     # A mitered corner would reach further than half the line's width.
     assert svg.get("stroke-linecap") == svg.get("stroke-linejoin") == "round", "unknown ink: sharp corners"
 

@@ -62,6 +62,7 @@ assert fault_with(text(0), text(9)) == fault_with(text(0), text(0, y=351)) == "t
 assert fault_with(text(0, em=9)) == "too small"
 assert fault_with('<path d="M0 0H9"/>') == "unknown ink"
 assert fault_with(bar(0).replace("/>", ' transform="scale(9)"/>')) == "unknown ink"
+assert fault_with(text(0).replace(">W", ' direction="rtl">W')) == "unknown ink"
 assert fault_in(SAVED.replace('linejoin="round"', 'linejoin="miter"')) == "unknown ink"
 assert fault_in(SAVED.replace('viewBox="0 0 600 400"', 'viewBox="0 0 1200 800"')) == "wrong size"
 
@@ -77,6 +78,7 @@ assert message_fault("$1,284,500", "$1.3K") == message_fault("$1,284,500", "\u22
 assert message_fault("$1,284,500", "1.3M") == message_fault("$1,284,500", "$1,284, 500") == "not a number"
 assert message_fault("Online, Dec", "Online, Nov") == "wrong caption"
 assert message_fault("Northwind accounts", "North windaccounts") == "no source"
+assert message_fault(">Source:", ' direction="rtl">Source:') == "out of order"
 assert message_fault("$1,200,000", "$1.2K,000") == message_fault("$1,200,000", "ر.س 1.2M") == "split number"
 assert message_fault("$1,200,000", "$1.2K million") == "two scales"
 assert message_fault("$1,200,000", "1.2K €m") == "two scales"

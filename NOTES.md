@@ -5,8 +5,8 @@
    line too? For now an ad may break that text at any space, so it needs a no-break space.
 
 ## Rules that must always hold
-1. Every ad shows both key values, what they are, and the whole source note, character for character,
-   however its lines are broken. Otherwise that size is refused, and has no file.
+1. Every ad shows both key values, what they are, and the whole source note, character for character and
+   in reading order, however its lines are broken. Otherwise that size is refused, and has no file.
 2. Two different key values never get the same label, and rounding never turns their order around. This
    outranks `decimals`: both figures get the fewest extra places that tell them apart, and every size that's
    made lists that, once and first.
@@ -68,6 +68,8 @@
 - Only a series' given color is judged for contrast, and not its faded form.
 - A word that's broken starts on the line before, if its first piece fits there. Only the plain / and -
   allow a break, and not a dash or another kind of hyphen.
+- A caption is one text, so its series' name, if that has a letter, decides which way all of it runs. A line
+  of the list is English, and runs from the left even where it quotes Hebrew.
 - Text in the brief can't have line breaks, and a run of spaces in it counts as one, even in a prefix or
   a suffix.
 - An ad is white, and keeps a margin at its edges and around each reserved area.

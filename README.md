@@ -112,9 +112,13 @@ A key figure's minus sign, its prefix and its digits share one line, in the ad a
 can't, the size goes on to later steps, or is refused. A figure may still break in its suffix, and one with
 no minus sign in its prefix too.
 
+Where the first letter of a headline, a note, the source, a caption or a name runs from right to left, as in
+Hebrew or Arabic, each of its lines is ordered from the right, even one that starts with a Latin word. No
+character is added. Number labels are always ordered from the left.
+
 There are three limits:
 - Thai breaks only at spaces.
-- Every line is set from the left, even in Arabic or Hebrew.
+- Arabic and Hebrew lines stand where English ones would, so a paragraph is flush left.
 - A source note beside the key figures gets at most 64% of the width.
 
 ## What's proved, checked and tested

@@ -1,4 +1,5 @@
 // The plot's two axes, and how their ticks are thinned.
+import ./direction
 import ./drawing { Label }
 import ./font { Font, Measured }
 import ./geometry { Point, Rect }
@@ -71,6 +72,7 @@ pub fn Name.labels(self, in_chart: Int, font: Font, top: Int) -> List<Label> {
     font,
     color: palette.muted,
     at: Point { x: @center - font.width(@lines[row]) / 2, y: top + row * font.line_height() },
+    direction: direction.of(@lines.join(" ")),
   })
 }
 

@@ -31,6 +31,7 @@ pub fn paragraph(
       font,
       color,
       at: Point { x: 0, y: block.height },
+      direction: role.direction_of(text),
     })
 
     block.width = max(block.width, font.width(line))

@@ -2,6 +2,7 @@
 import ./axes { Scale }
 import ./blocks { Block, paragraph }
 import ./chart { Chart }
+import ./direction
 import ./geometry { Rect }
 import ./palette
 import ./typography { Typography }
@@ -19,12 +20,13 @@ pub data Figures { chart: read Chart, labels: [Text], typography: Typography, fo
 // A caption breaks between the series and the category, unless that takes an extra line.
 fn Figures.caption(self, side: Int, max_width: Int) -> Block? {
   key = @chart.keys[side]
-  whole =
-    try paragraph(:key_caption(side), @chart.caption(key), @typography.body, palette.ink, max_width)
+  text = @chart.caption(key)
+  whole = try paragraph(:key_caption(side), text, @typography.body, palette.ink, max_width)
   parts = @chart.caption_parts(key).filter_map(
     part => paragraph(:key_caption(side), part, @typography.body, palette.ink, max_width)
   )
-  parted = blocks.column(parts, 0)
+  var parted = blocks.column(parts, 0)
+  for edit label in parted.drawing.labels { label.direction = direction.of(text) }
   if parts.size == 2 and parted.height <= whole.height { parted } else { whole }
 }
 

@@ -4,6 +4,7 @@ import ./axes { Name, NameSide, Scale, Strip }
 import ./blocks { Block }
 import ./chart { Chart }
 import ./detail { Detail }
+import ./direction
 import ./drawing { Drawing, Label, Mark }
 import ./figures { Figures, Position }
 import ./font { Font, Measured }

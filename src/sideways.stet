@@ -82,6 +82,7 @@ fn Plot.name_labels(
     font,
     color: palette.muted,
     at: Point { x: left_of(font.width(lines[row])), y: top + row * font.line_height() },
+    direction: direction.of(lines.join(" ")),
   })
 }
 

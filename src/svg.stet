@@ -35,9 +35,16 @@ fn mark_element(mark: Mark) -> Html {
 fn label_element(label: Label) -> Html {
   font = label.font
   weight = if font.is_bold { 700 } else { 400 }
-  """
-    <text x="{label.at.x}" y="{label.at.y + font.ascent()}" font-size="{font.size}" font-weight="{weight}" fill="#{hex(label.color)}" textLength="{font.width(label.text)}" lengthAdjust="spacingAndGlyphs">{label.text}</text>\n
-    """
+  (x, y, width) = (label.at.x, label.at.y + font.ascent(), font.width(label.text))
+  match label.direction {
+    :left_to_right => """
+      <text x="{x}" y="{y}" font-size="{font.size}" font-weight="{weight}" fill="#{hex(label.color)}" textLength="{width}" lengthAdjust="spacingAndGlyphs">{label.text}</text>\n
+      """
+    // Such a line ends at its left, so that's what stays at x.
+    :right_to_left => """
+      <text x="{x}" y="{y}" font-size="{font.size}" font-weight="{weight}" fill="#{hex(label.color)}" textLength="{width}" lengthAdjust="spacingAndGlyphs" direction="rtl" unicode-bidi="embed" text-anchor="end">{label.text}</text>\n
+      """
+  }
 }
 
 fn elements(drawing: Drawing) -> Html {

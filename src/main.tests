@@ -610,3 +610,22 @@ test "a Hebrew source with a Latin word is ordered from the right" with scenario
       == [source]
   })
 }
+
+test "the ad and the list keep the brief's kanji, and a comparison matches either spelling"
+    with scenarios {
+  note = "See \u{fa19}\u{fa10} {village.repeat(3)}"
+  fields = "\"source\": \"Source: \u{fa19}\u{fa10}\", \"prefix\": \"$\", \"notes\": [\"{note}\"]"
+  text = profit_fell(fields, "80, 40")
+    .replace(`["2025"`, "[\"Cafe\u{301}\"")
+    .replace("2025", "Caf\u{e9}")
+  with_brief(text, () => {
+    printed =
+      "poster 1600×2400: Title on top\n  Dropped the note “{note}”\n1 size made, 0 refused\n"
+    expect run_command("brief.json ads") == CommandResult { exit_code: 0, stdout: printed }
+    expect_figures("ads/poster.svg", [
+      "Source: \u{fa19}\u{fa10}",
+      "Cafe\u{301}",
+      "Profit, Cafe\u{301}",
+    ])
+  })
+}

@@ -41,6 +41,8 @@ table Piece | text: Str {
   word      | "café"
   number    | "−1,284.5"
   japanese  | "売上、"
+  voiced    | "か\u{3099}"
+  jamo      | "\u{1112}\u{1161}\u{11ab}"
   korean    | "매출"
   emoji     | "📈"
   no_break  | "\u{a0}"

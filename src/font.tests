@@ -1,3 +1,5 @@
+import unicode
+
 const ten = Font { size: 10 }
 
 fn wrapped(text: Str, width: Int) -> Text? { (try ten.wrap(text, width)).join("|") }
@@ -37,6 +39,25 @@ test "wrapping keeps every letter, within the width" (first: Word, rest: List<Wo
 
   expect lines.all(line => 0 < ten.width(line) <= width)
   expect lines.join("").replace(" ", "") == text.replace(" ", "")
+}
+
+test "lines break at the same places in any spelling" {
+  parts = [
+    "か",
+    "\u{fa19}",
+    "\u{3099}",
+    "\u{301}",
+    "\u{e0100}",
+    "\u{1112}",
+    "\u{1161}",
+    "\u{11ab}",
+    "하",
+  ]
+  text = "{each(parts)}{each(parts)}{each(parts)}売上"
+  for width in 1..50 {
+    expect wrapped(text, width).map(lines => unicode.nfc(lines))
+      == wrapped(unicode.nfc(text), width)
+  }
 }
 
 test "the least width is just enough" {

@@ -41,7 +41,9 @@
 ## Other rules
 - The designer sets the minimum text size, for the whole job or for one size.
 - The short headline is tried at every size of text, down to the minimum, before the full one is.
-- A comparison is two values of the chart, each named by its series and its category.
+- A comparison is two values of the chart, each named by its series and its category. Captions spell those
+  as `series` and `categories` do.
+- A short headline that only respells the full one is ignored.
 - A category's name takes one or two lines. One that can't be centered doesn't fit, and thinning may
   leave it out of lines or bars, even if it's a key value's.
 - A category's name may not use the margin. It may reach under the value labels and the key figures, but

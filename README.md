@@ -103,6 +103,10 @@ them apart, in every size. So at 2, 74.9912 and 74.9938 are "£74.991" and "£74
 lists that first, as "Raised decimals from 2 to 3 to tell the key values apart".
 
 ## How text is set
+All text keeps the brief's own characters, in the ads and on the list, apart from spare spaces. Spellings
+that Unicode calls equivalent, such as é and an e with a combining accent, match in the comparison, count as
+repeats and take the same room.
+
 In the source note and the minor notes, a word that's too wide for a line of its own, such as a web
 address, may break after a slash or a hyphen. It never breaks after its first character or just before
 a slash, and no character is added or lost. A piece that's still too wide doesn't fit. A word that fits

@@ -64,7 +64,11 @@ fn is_file_name(text: Str) -> Bool {
 }
 
 // SVG draws a run of spaces as one, so that's how it has to be measured and compared.
-fn tidy(text: Str) -> Text { unicode.nfc(text.words().list().join(" ")) }
+fn tidy(text: Str) -> Text { text.words().list().join(" ") }
+
+// It's the same for all of Unicode's spellings of a text. It's never shown, since it replaces some
+// characters of names.
+fn match_key(text: Str) -> Text { unicode.nfc(tidy(text)) }
 
 fn runs_into_number(field: Str, text: Str) -> Mistake {
   Mistake { message: "{field}: \"{text}\" would be read as part of the number" }
@@ -85,11 +89,12 @@ fn read_unit(prefix: Str, suffix: Str) -> Unit {
 fn refuse_repeats(list_name: Str, names: [Text]) {
   var seen = Set<Text>()
   for name in names {
-    if seen.has(name) {
+    key = match_key(name)
+    if seen.has(key) {
       fail Mistake { message: "{list_name}: \"{name}\" is there twice" }
     }
 
-    seen.add(name)
+    seen.add(key)
   }
 }
 
@@ -112,9 +117,9 @@ fn read_series(entry: SeriesEntry, index: Int, category_count: Int) -> Series {
 
 fn find_key(entry: KeyEntry, series: [Series], categories: [Text]) -> KeyValue {
   KeyValue {
-    series: series.find_where(each => each.name == tidy(entry.series))
+    series: series.find_where(each => match_key(each.name) == match_key(entry.series))
       else fail Mistake { message: "comparison: there's no series \"{entry.series}\"" },
-    category: categories.find(tidy(entry.category))
+    category: categories.find_where(name => match_key(name) == match_key(entry.category))
       else fail Mistake { message: "comparison: there's no category \"{entry.category}\"" },
   }
 }
@@ -137,9 +142,11 @@ fn read_chart(entry: BriefEntry) -> Chart {
     fail Mistake { message: "best: it can only be used with the kind \"ranking\"" }
   }
 
+  // A short headline that repeats the full one would give nothing up.
+  short = entry.short_headline else entry.headline
   chart = Chart {
     headline: tidy(entry.headline),
-    short_headline: entry.short_headline.map(text => tidy(text)),
+    short_headline: if match_key(short) == match_key(entry.headline) { none } else { tidy(short) },
     source: tidy(entry.source),
     notes: entry.notes.map(note => tidy(note)),
     kind: if entry.kind is :lines { :lines } else { :bars },

@@ -114,7 +114,7 @@ fn spells(lines: [Text], text: Str, may_split_words: Bool = false) -> Bool {
 
 // Chinese and Japanese run on from one line to the next with no space, and so does a split word.
 fn runs_on(line: Str, rest: Str, may_split_words: Bool) -> Bool {
-  last = line.char_list().last() else return false
+  last = unicode.nfc(line).char_list().last() else return false
   (next, _) = rest.decode_char(0) else return false
   if last is '/' | '-' { return may_split_words and next != ' ' and next != '/' }
 

@@ -68,13 +68,13 @@ fn is_wide_letter(c: Char) -> Bool {
     and unicode.script(c) is not :hangul
 }
 
-// The byte offsets at which a line may end.
+// The byte offsets at which a line may end. A letter that's spelled in parts counts as one.
 fn break_points(text: Str) -> List<Int> {
   var points = List<Int>(), at = 0, previous: Char = ' '
   for c in text.chars {
     if c == ' ' or (is_wide_letter(c) and unicode.char_width(previous) == 2) { points.push(at) }
     at += c.utf8_size()
-    previous = c
+    previous = unicode.compose_chars(previous, c) else c
   }
 
   points + [at]

@@ -110,7 +110,7 @@ fn names_a_scale(suffix: Str) -> Bool {
 fn Unit.allows_letter(self) -> Bool {
   // Such a prefix is drawn between the digits and the letter.
   if @prefix.chars.any(c => direction.is_right_to_left(c)) { return false }
-  if names_a_scale(@suffix) { return false }
+  if names_a_scale(unicode.nfc(@suffix)) { return false }
 
   // The letter would run into "kg".
   not (@suffix.char_list().first() is some(first) and unicode.is_letter(first))

@@ -1,5 +1,5 @@
 #!/usr/bin/env python3
-"""Runs the built program on odd briefs that mix scripts, and checks the files that it saves."""
+"""Runs the built program on odd briefs that mix scripts and spellings, and checks the files that it saves."""
 import json
 import sys
 from concurrent.futures import ThreadPoolExecutor
@@ -8,7 +8,8 @@ from functools import partial
 sys.dont_write_bytecode = True
 from odd_briefs import UNITS, check, odd_brief, odd_ranking
 
-RESPELLED = {"Source": "מקור", "West": "מערב", "September": "سبتمبر"}
+RESPELLED = {"Source": "מקור", "West": "מערב", "September": "سبتمبر",
+             "Crème": "Cre\u0300me", "売上": "\ufa19\ufa10"}
 
 
 def odd_scripts(seed):

@@ -629,3 +629,42 @@ test "the ad and the list keep the brief's kanji, and a comparison matches eithe
     ])
   })
 }
+
+test "a size that's made with a large logo is made with a part of that logo" with scenarios {
+  logo = each(
+    `{"x": 0, "y": 0, "width": 50, "height": 50}`,
+    `{"x": 0, "y": 15, "width": 50, "height": 19}`,
+  )
+  source = "Source: Office for National Statistics, Retail Sales Index, 2026"
+  size = "\{\"name\": \"ad\", \"width\": 300, \"height\": 50, \"reserved\": [{logo}]}"
+  text = profit_fell("\"source\": \"{source}\", \"prefix\": \"£\"", "1284500, -962300", size)
+  with_brief(text.replace("2025", "Yorkshire and the Humber"), () => {
+    expect run_command("brief.json ads").exit_code == 0
+    expect_figures("ads/ad.svg", ["£1.3M", "−£962K"])
+  })
+}
+
+// The headline is dropped, so this is the sample without its notes.
+test "a size that's made is made when it's larger, and so has a wider margin" with scenarios {
+  (width, height) = each((78, 98), (90, 99))
+  text = german_brief
+    .replace(`"Monthly sales, net of returns.", "December figures are provisional."`, "")
+    .replace(`125, "height": 125`, "{width}, \"height\": {height}")
+  with_brief(text, () => {
+    printed = """
+      button {width}×{height}: No title
+        Shortened $1,284,500 to $1.3M
+        Shortened $962,300 to $962K
+        Made text smaller (the smallest is 10 px)
+        Dropped the axes
+        Dropped the series “Wholesale”
+        Dropped the legend
+        Dropped the plot
+        Dropped the headline
+      1 size made, 0 refused
+
+      """
+
+    expect run_command("brief.json ads") == CommandResult { exit_code: 0, stdout: printed }
+  })
+}

@@ -61,6 +61,7 @@ def odd_ranking(seed):
 
 
 def check(make_brief, seed):
+    """Returns the names of the sizes that were refused."""
     brief, folder = f"{seed}.json", f"{make_brief.__name__}-{seed}"
     Path(brief).write_text(json.dumps(make_brief(seed)))
     run = subprocess.run([os.environ["PROGRAM"], brief, folder], capture_output=True, encoding="utf-8")
@@ -69,6 +70,7 @@ def check(make_brief, seed):
     assert len(refused) < 20, seed
     subprocess.run([sys.executable, Path(__file__).parent / "check_ads.py", brief, folder, *refused], check=True)
     shutil.rmtree(folder)
+    return refused
 
 
 if __name__ == "__main__":

@@ -5,6 +5,7 @@ import ./detail { Detail }
 import ./drawing { Drawing }
 import ./font { Font }
 import ./layout { Arrangement, Layout }
+import ./message
 import ./palette
 import ./preflight { Ad }
 import ./space { NoRoom, Space }
@@ -57,6 +58,13 @@ fn best_layout(chart: Chart, detail: Detail, space: Space, min_text: Int) -> Lay
   sized_layout(chart.without_short_headline(), detail, space, min_text)
 }
 
+// The last step searches harder, but only where the size would otherwise be refused.
+fn step_layout(chart: Chart, detail: Detail, space: Space, min_text: Int) -> Layout? {
+  found = best_layout(chart, detail, space, min_text)
+  if found is not none or detail.stage is not :no_headline { return found }
+  message.search(chart.without_short_headline(), space, min_text)
+}
+
 fn why_refused(chart: Chart, space: Space, min_text: Int) -> Refusal {
   _ = space.largest() catch NoRoom {} { return :no_free_space }
 
@@ -102,20 +110,20 @@ pub fn fit(chart: Chart, size: AdSize) -> Outcome {
   // It stops at the first step that fits, and the ad is that step's layout.
   claim if result is :made(composition) {
     is_step_of(chart, composition.detail)
-      and best_layout(chart, composition.detail, Space(size), size.min_text)?.drawing
+      and step_layout(chart, composition.detail, Space(size), size.min_text)?.drawing
         == composition.ad.drawing
   }
 
   claim every step: Detail {
     if result is :made(composition) and step.comes_before(composition.detail) {
-      best_layout(chart, step, Space(size), size.min_text) is none
+      step_layout(chart, step, Space(size), size.min_text) is none
     }
   }
 
   // A size is refused only once every step has failed.
   claim every step: Detail {
     if result is :refused(_) and is_step_of(chart, step) {
-      best_layout(chart, step, Space(size), size.min_text) is none
+      step_layout(chart, step, Space(size), size.min_text) is none
     }
   }
 
@@ -124,7 +132,7 @@ pub fn fit(chart: Chart, size: AdSize) -> Outcome {
   claim every step: Detail {
     if is_step_of(chart, step)
         and not (result is :made(composition) and composition.detail.comes_before(step)) {
-      best_layout(chart, step, Space(size), size.min_text) returns _
+      step_layout(chart, step, Space(size), size.min_text) returns _
     }
   }
 
@@ -134,12 +142,12 @@ pub fn fit(chart: Chart, size: AdSize) -> Outcome {
     // Every step so far has failed.
     invariant every step: Detail {
       if step.comes_before(detail) {
-        best_layout(chart, step, space, size.min_text) returns _
-          and best_layout(chart, step, space, size.min_text) is none
+        step_layout(chart, step, space, size.min_text) returns _
+          and step_layout(chart, step, space, size.min_text) is none
       }
     }
 
-    if best_layout(chart, detail, space, size.min_text) is some(found) {
+    if step_layout(chart, detail, space, size.min_text) is some(found) {
       ad = preflight.approve(chart, size, detail.number_style(), found.drawing) catch fault {
         panic("the layout broke a rule: {fault}")
       }

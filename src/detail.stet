@@ -87,11 +87,13 @@ pub fn Detail.reduced(self) -> Detail? {
   Detail { ..self, stage: try Stage.all.get(Int(@stage) + 1) }
 }
 
+pub const shortest_numbers: Style = :short(2)
+
 pub fn Detail.number_style(self) -> Style {
   match @stage {
     :everything => :full
     :three_digits => :short(3)
-    else => :short(2)
+    else => shortest_numbers
   }
 }
 

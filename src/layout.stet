@@ -12,7 +12,9 @@ import ./typography { Typography }
 
 // Where the headline goes. A column takes this percentage of the width. The footer, which is the
 // notes and the source, is at the bottom of that column or runs below it and the plot.
-pub type Title = top | column_with_footer(Int) | column_over_footer(Int)
+pub type Title = top | column_with_footer(Int) | column_over_footer(Int) | absent
+
+pub const widest_column = 64
 
 pub data Arrangement { title: Title, legend: Edge?, figures: Position, form: Form }
 pub data Layout { arrangement: Arrangement, typography: Typography, drawing: Drawing }
@@ -25,7 +27,7 @@ data Candidate { layout: Layout, frame: Frame?, merit: F64 }
 
 fn arrangements(has_legend: Bool) -> List<Arrangement> {
   var titles: List<Title> = [:top]
-  for percent in [25, 33, 42, 52, 64] {
+  for percent in [25, 33, 42, 52, widest_column] {
     titles.push(:column_with_footer(percent))
     titles.push(:column_over_footer(percent))
   }

@@ -6,7 +6,7 @@ import ./drawing { Drawing }
 import ./geometry { Rect }
 
 pub type Space { clearings: List<Rect> }
-pub type Edge = top | bottom | right
+pub type Edge = top | bottom | left | right
 pub data NoRoom {}
 
 // All of the ad but a margin, which is also kept around each reserved area.
@@ -19,6 +19,10 @@ pub fn Space.new(size: AdSize) -> Space {
 pub fn Space.largest(self) -> Rect { @clearings.max_by(room => room.area()) else fail NoRoom {} }
 
 pub fn Space.extent(self) -> Rect { geometry.enclosing(@clearings) else fail NoRoom {} }
+
+pub fn Space.holds(self, block: Block) -> Bool {
+  @clearings.any(room => block.width <= room.width() and block.height <= room.height())
+}
 
 fn Space.inside(self, area: Rect) -> Space {
   Space { clearings: @clearings.filter_map(room => room.intersection(area)) }
@@ -35,7 +39,7 @@ pub fn Space.split(self, left_percent: Int, gap: Int) -> (Space, Space) {
 fn Edge.spot(self, room: Rect, block: Block) -> Rect {
   match self {
     :top => Rect.at(room.left, room.top, block.width, block.height)
-    :bottom => Rect.at(room.left, room.bottom - block.height, block.width, block.height)
+    :bottom | :left => Rect.at(room.left, room.bottom - block.height, block.width, block.height)
     :right => Rect.at(room.right - block.width, room.top, block.width, block.height)
   }
 }
@@ -45,6 +49,7 @@ fn Edge.rest(self, area: Rect, used: Rect) -> Rect {
   match self {
     :top => Rect { ..area, top: used.bottom }
     :bottom => Rect { ..area, bottom: used.top }
+    :left => Rect { ..area, left: used.right }
     :right => Rect { ..area, right: used.left }
   }
 }

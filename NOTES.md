@@ -37,6 +37,8 @@
     The rules on fading, minus signs, reading order, refusals and the brief's own characters outrank this.
 13. Fading never gives one series the color of another's key value.
 14. A minus sign that the program writes is always on the line with its digits, even on the contact sheet.
+15. A size isn't refused if less room is enough: if a smaller size is made, or one that reserves more. Trying
+    harder for that never makes a size stop at a later step.
 
 ## Other rules
 - The designer sets the minimum text size, for the whole job or for one size.
@@ -74,7 +76,8 @@
   of the list is English, and runs from the left even where it quotes Hebrew.
 - Text in the brief can't have line breaks, and a run of spaces in it counts as one, even in a prefix or
   a suffix.
-- An ad is white, and keeps a margin at its edges and around each reserved area.
+- An ad is white, and keeps a margin at its edges and around each reserved area. A narrowed margin isn't
+  listed as a sacrifice, and a refusal's reason goes by the narrowest one.
 - A plot doesn't count as fitting if its data gets less than a seventh of the largest free rectangle,
   or if a bar would be under 2 px thick. The bars under a name together need half its text's size.
 - There's a legend only if some series isn't in the comparison, since the key figures name their own.

@@ -77,6 +77,19 @@ at the right, and the key figures beside or above the plot. It stops at the firs
 Ticks and text size are cut only as far as the layout needs, so they may come back once a later step has
 made room.
 
+### Before a size is refused
+If no arrangement fits at the last step, it tries every width of the source note and of the key figures,
+with the source below the figures or to their left. An ad's margin is usually an 18th of its shorter side.
+Where even that search fails inside it, the size takes its steps with a narrower margin, at its edges and
+around its reserved areas. That's the widest one at which the search succeeds, down to 3 px.
+
+A refused size may still have room for a layout by hand, since these limits remain:
+- The margin is never under 3 px, and the gaps between texts aren't narrowed.
+- The two key figures stay together in one free rectangle, in the same form and wrapped to the same width.
+- The source note is one rectangle too, and never stands above the figures or to their right.
+
+More room can also still cost a size more detail, such as its headline.
+
 ## How numbers are written
 They're written the English way, with K, M, B or T where that saves at least two digits, as in
 "1.3M units". Those letters are turned off by:

@@ -65,6 +65,11 @@ fn step_layout(chart: Chart, detail: Detail, space: Space, min_text: Int) -> Lay
   message.search(chart.without_short_headline(), space, min_text)
 }
 
+// A short headline has no say in the margin.
+fn space_for(chart: Chart, size: AdSize) -> Space {
+  message.space_for(chart.without_short_headline(), size)
+}
+
 fn why_refused(chart: Chart, space: Space, min_text: Int) -> Refusal {
   _ = space.largest() catch NoRoom {} { return :no_free_space }
 
@@ -110,33 +115,33 @@ pub fn fit(chart: Chart, size: AdSize) -> Outcome {
   // It stops at the first step that fits, and the ad is that step's layout.
   claim if result is :made(composition) {
     is_step_of(chart, composition.detail)
-      and step_layout(chart, composition.detail, Space(size), size.min_text)?.drawing
+      and step_layout(chart, composition.detail, space_for(chart, size), size.min_text)?.drawing
         == composition.ad.drawing
   }
 
   claim every step: Detail {
     if result is :made(composition) and step.comes_before(composition.detail) {
-      step_layout(chart, step, Space(size), size.min_text) is none
+      step_layout(chart, step, space_for(chart, size), size.min_text) is none
     }
   }
 
   // A size is refused only once every step has failed.
   claim every step: Detail {
     if result is :refused(_) and is_step_of(chart, step) {
-      step_layout(chart, step, Space(size), size.min_text) is none
+      step_layout(chart, step, space_for(chart, size), size.min_text) is none
     }
   }
 
   // It did try each of those steps, so a proof may compare two runs.
-  claim Space(size) returns _
+  claim space_for(chart, size) returns _
   claim every step: Detail {
     if is_step_of(chart, step)
         and not (result is :made(composition) and composition.detail.comes_before(step)) {
-      step_layout(chart, step, Space(size), size.min_text) returns _
+      step_layout(chart, step, space_for(chart, size), size.min_text) returns _
     }
   }
 
-  space = Space(size)
+  space = space_for(chart, size)
   var detail = Detail.full(chart.notes.size, chart.spare_categories())
   loop {
     // Every step so far has failed.

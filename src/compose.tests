@@ -388,3 +388,15 @@ test "each line runs the way of its whole text, and each number from the left" (
     expect words_as_drawn(drawing, label.role) == texts.flat_map(text => words_as_read(text))
   }
 }
+
+test "a size that any step fits inside its usual margin gets just that ad" (seed: u32) {
+  set_time_limit(120s)
+  var rng = random.new(seed)
+  chart = samples.varied_chart(edit rng)
+  size = samples.size(72 + rng.below(90), 72 + rng.below(90))
+  for step in samples.steps(chart) {
+    found = best_layout(chart, step, Space(size), 10) else continue
+    expect drawn(chart, size) == found.drawing
+    break
+  }
+}

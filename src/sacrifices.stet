@@ -3,10 +3,10 @@
 import ./chart { Chart, KeyValue }
 import ./detail { Detail }
 import ./drawing { Drawing }
+import ./message
 import ./numbers
 import ./plot { Plot }
 import ./preflight { Ad }
-import ./space { Space }
 import ./typography { Typography }
 
 pub type Sacrifice =
@@ -129,8 +129,11 @@ fn is_set_in(drawing: Drawing, choice: Typography) -> Bool {
   })
 }
 
-fn of_text_size(ad: Ad) -> Sacrifice? {
-  room = Space(ad.size).largest() catch _ { panic("an ad that was made has room") }
+fn of_text_size(chart: Chart, ad: Ad) -> Sacrifice? {
+  room = message.space_for(chart, ad.size).largest() catch _ {
+    panic("an ad that was made has room")
+  }
+
   if typography.natural(room, ad.size.min_text).any(choice => is_set_in(ad.drawing, choice)) {
     return none
   }
@@ -249,7 +252,7 @@ pub fn list(chart: Chart, ad: Ad) -> List<Sacrifice> {
   drawing = ad.drawing
   var found = of_decimals(chart) + of_keys(chart, ad)
   if drawing.has(:value_tick) { found += of_ticks(chart, drawing) }
-  if of_text_size(ad) is some(sacrifice) { found.push(sacrifice) }
+  if of_text_size(chart, ad) is some(sacrifice) { found.push(sacrifice) }
   for index, note in chart.notes {
     invariant every done in 0..index {
       drawing.says(:note(done), chart.notes[done]) or found.has(:note_dropped(chart.notes[done]))

@@ -1,8 +1,10 @@
 import random
 import ./axes { Scale }
 import ./compose
+import ./geometry { Rect }
 import ./layout
 import ./samples
+import ./space { NoRoom, Space }
 
 fn ad_at(width: Int, height: Int) -> Ad {
   :made(composition) =
@@ -63,6 +65,13 @@ test "a note whose address is split isn't listed as dropped" {
   :made(composition) = compose.fit(chart, samples.size(160, 600)) else panic("it fits")
   expect composition.ad.drawing.texts(:note(0)).join("") == chart.notes[0]
   expect not list(chart, composition.ad).has(:note_dropped(chart.notes[0]))
+}
+
+test "an ad whose usual margin would leave no room at all has its list" {
+  size = samples.size(900, 900, [Rect.at(0, 60, 900, 840)])
+  expect Space(size).largest() fails NoRoom {}
+  :made(composition) = compose.fit(samples.sales(), size) else panic("it fits")
+  expect list(samples.sales(), composition.ad).has(:text_shrunk(10))
 }
 
 fn listed_without(text: Str) -> List<Sacrifice> {

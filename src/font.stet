@@ -72,9 +72,15 @@ fn is_wide_letter(c: Char) -> Bool {
 fn break_points(text: Str) -> List<Int> {
   var points = List<Int>(), at = 0, previous: Char = ' '
   for c in text.chars {
-    if c == ' ' or (is_wide_letter(c) and unicode.char_width(previous) == 2) { points.push(at) }
+    if c is ' '..='~' {
+      if c == ' ' { points.push(at) }
+      previous = c
+    } else {
+      if is_wide_letter(c) and unicode.char_width(previous) == 2 { points.push(at) }
+      previous = unicode.compose_chars(previous, c) else c
+    }
+
     at += c.utf8_size()
-    previous = unicode.compose_chars(previous, c) else c
   }
 
   points + [at]

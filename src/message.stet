@@ -60,10 +60,15 @@ fn attempt(
 pub fn search(chart: Chart, space: Space, min_text: Int) -> Layout? {
   (room, extent) = ((space.largest(), space.extent())) catch NoRoom {} { return none }
   for choice in typography.natural(room, min_text) + typography.shrunken(room, min_text) {
-    shapes = comparisons(chart, choice, extent.width())
+    shapes = comparisons(chart, choice, extent.width()).filter(shape => space.holds(shape.block))
+    if shapes.is_empty() { continue }
+
     var width = extent.width()
     while blocks.paragraph(:source, chart.source, choice.small, palette.muted, width)
         is some(source) {
+      // A narrower source may take fewer lines by splitting a word, but never half as many.
+      if source.height >= 2 * extent.height() { break }
+
       for edge in [Edge.bottom, :left] {
         return attempt(space, source, edge, shapes, choice) catch NoRoom {} { continue }
       }
@@ -84,6 +89,7 @@ fn fits(chart: Chart, size: AdSize, margin: Int) -> Bool {
 pub fn space_for(chart: Chart, size: AdSize) -> Space {
   var too_wide = space.usual_margin(size), margin = space.min_margin
   if too_wide == margin or fits(chart, size, too_wide) { return Space(size) }
+  if not fits(chart, size, margin) { return Space.with_margin(size, margin) }
 
   while too_wide - margin > 1 {
     middle = (margin + too_wide) / 2

@@ -60,6 +60,11 @@ fn best_layout(chart: Chart, detail: Detail, space: Space, min_text: Int) -> Lay
 
 // The last step searches harder, but only where the size would otherwise be refused.
 fn step_layout(chart: Chart, detail: Detail, space: Space, min_text: Int) -> Layout? {
+  claim if best_layout(chart, detail, space, min_text) is not none
+      or detail.stage is not :no_headline {
+    result == best_layout(chart, detail, space, min_text)
+  }
+
   found = best_layout(chart, detail, space, min_text)
   if found is not none or detail.stage is not :no_headline { return found }
   message.search(chart.without_short_headline(), space, min_text)

@@ -3,6 +3,8 @@
 ## Open questions about the spec
 1. Should a loss that the designer types into a headline, a note or a name, such as "−CHF 5", stay on one
    line too? For now an ad may break that text at any space, so it needs a no-break space.
+2. Should the noncharacters U+FFFE and U+FFFF be a mistake in the brief? No SVG can hold them, so for now
+   they're saved as U+FFFD. Every other character is kept.
 
 ## Rules that must always hold
 1. Every ad shows both key values, what they are, and the whole source note, character for character and

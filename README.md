@@ -154,7 +154,8 @@ These are about the labels as text. That an ad shows its key labels is checked o
 
 These are about the steps.
 - A size skips no step, stops at the first where an arrangement fits, and is refused only if none fits at
-  any step. That covers just the arrangements that the program tries, so a refused size may still have room.
+  any step. That covers just the arrangements that the program tries, inside the margin that it chose.
+- The harder search is only used at the last step, and never replaces an arrangement that fits.
 - No step before their own allows notes or a ranking's categories to be dropped.
 - Adding a short headline to a brief never makes a size stop at a later step, or be refused.
 
@@ -176,25 +177,33 @@ one fails, that's a bug, and the program stops.
 - Every bar in a ranking's plot has its category's whole name and its true place among all the brief's
   categories, in ranking order. No place is alone on a line, and both key values have their bars, though
   a value that's tiny beside the largest gets a bar of no length.
-- Both key values' labels, their captions and the whole source note are there, space for space.
+- Both key values' labels, their captions and the whole source note are there, space for space, and each
+  line is marked to run the way of its whole text.
 - A key figure's minus sign is on the line with its digits.
 
 **Only tested**
-- What those checks and the list rely on: measuring the boxes, and matching broken lines to their text.
+- What those checks and the list rely on: measuring the boxes, matching broken lines to their text, and
+  telling which way a text runs.
 - Which words are broken, and where. Also that the contact sheet's list keeps each minus sign with its digits.
 - How a number looks: where its commas go, that a zero has no minus sign, that shortening saves room, and
   that K, M, B and T are turned off as described above. Also that each tick gets its own label.
 - That the steps are in the order given above, and that each gives up just what it says.
 - Which arrangements there are, and whether one fits.
+- That a size isn't refused if less room is enough, and that its margin is only narrowed if no step fits
+  inside the usual one.
+- That the headline, the notes, the legend and the names run the right way.
+- That no series fades into a key value's color, and that fading only stops where one would.
 - That the picture is true: each value stands where the axis says, each pointer leads to its own key
   figure, the legend has the data's colors, and no text is too pale to read.
 - That a ranking's bars are evenly thick and evenly spaced, and that no bar or pointer crosses its text.
 - Choosing among the arrangements that fit, not refusing a size that has ample room, keeping the axes
   where two names or a lone one can stand, and the marks that join thinned names to the plot.
-- The rest of the list: shortened axis numbers, thinned ticks and names, smaller text and the legend.
+- The rest of the list: raised decimals, shortened axis numbers, thinned ticks and names, smaller text and
+  the legend.
 - The list's order and wording, that it has nothing extra, such as added zeros, and that all of it reaches
   the contact sheet and can be read there.
 - Reading the brief, which includes refusing a unit that runs into its number or a color that's too pale.
+  Also that it keeps the brief's own characters, and that their spelling changes nothing else.
 - Writing the SVGs and the files. The scripts in test/ check the saved SVGs with none of the program's
   code: the message, the names and places, and where every text, bar, line, dot and mark is.
 

@@ -1,4 +1,5 @@
 # Reviews
+Each review describes the program at its commit. Of their bugs, only the folder that ends in `/.` is still open.
 
 ## 2027-01-08, at 09e22e8
 

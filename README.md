@@ -83,13 +83,6 @@ with the source below the figures or to their left. An ad's margin is usually an
 Where even that search fails inside it, the size takes its steps with a narrower margin, at its edges and
 around its reserved areas. That's the widest one at which the search succeeds, down to 3 px.
 
-A refused size may still have room for a layout by hand, since these limits remain:
-- The margin is never under 3 px, and the gaps between texts aren't narrowed.
-- The two key figures stay together in one free rectangle, in the same form and wrapped to the same width.
-- The source note is one rectangle too, and never stands above the figures or to their right.
-
-More room can also still cost a size more detail, such as its headline.
-
 ## How numbers are written
 They're written the English way, with K, M, B or T where that saves at least two digits, as in
 "1.3M units". Those letters are turned off by:
@@ -132,11 +125,6 @@ no minus sign in its prefix too.
 Where the first letter of a headline, a note, the source, a caption or a name runs from right to left, as in
 Hebrew or Arabic, each of its lines is ordered from the right, even one that starts with a Latin word. No
 character is added. Number labels are always ordered from the left.
-
-There are three limits:
-- Thai breaks only at spaces.
-- Arabic and Hebrew lines stand where English ones would, so a paragraph is flush left.
-- A source note beside the key figures gets at most 64% of the width.
 
 ## What's proved, checked and tested
 **Proved.** The proofs start at the brief as it was read, and stop at the drawing and its list, before
@@ -207,6 +195,31 @@ one fails, that's a bug, and the program stops.
 - Writing the SVGs and the files. The scripts in test/ check the saved SVGs with none of the program's
   code: the message, the names and places, and where every text, bar, line, dot and mark is.
 
-Text is measured as Arial, and by estimate for rarer symbols and outside Western alphabets. The SVG
-holds each line to its measured width with `textLength`, which can squeeze or stretch such text.
-Browsers honor that, but some drawing programs may not.
+## Limits
+### Room
+- A refused size may still have room for a layout by hand, because the program keeps to these bounds:
+  - The margin is never under 3 px, and the gaps between texts aren't narrowed.
+  - The two key figures stay together in one free rectangle, in the same form and wrapped to the same width.
+  - The source note is one rectangle too, and never stands above the figures or to their right.
+  - A source note beside the key figures gets at most 64% of the width.
+- More room can cost a size more detail, such as its headline.
+- A headline with a word that's too wide costs the plot too, unless the short headline fits.
+
+### Numbers
+- 99.9% may be shortened to "100%". That's listed as a sacrifice, and `decimals` prevents it.
+- The suffixes " B", " Mio." and " crore" still get a K, as in "$21K Mio.".
+- A loss that's typed into a headline, a note or a name, such as "−CHF 5", may break at a space. A no-break
+  space keeps it together.
+
+### Text
+- Text is measured as Arial, and by estimate for rarer symbols and outside Western alphabets. The SVG holds
+  each line to its measured width with `textLength`, which can squeeze or stretch such text. Browsers honor
+  that, but some drawing programs may not.
+- Thai breaks only at spaces.
+- Arabic and Hebrew lines stand where English ones would, so a paragraph is flush left.
+- U+FFFE and U+FFFF, which no SVG can hold, are saved as U+FFFD.
+
+### Files and speed
+- A folder that's written as `ads/.` can't be used, and the program exits with 3. Write `ads` or `ads/`.
+- A size that's renamed, or taken out of the brief, leaves its old ad in the folder.
+- Many long notes, or thousands of ranked categories, are slow. Either can take minutes.

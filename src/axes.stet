@@ -7,22 +7,22 @@ import ./numbers { Amount }
 import ./palette
 
 // A range of values. It always includes zero, so that no size exaggerates a difference.
-pub type Scale { low: Int, high: Int }
+pub type ValueRange { low: Int, high: Int }
   claim @low <= 0 <= @high and @low < @high
 
-pub fn Scale.new(values: [Amount]) -> Scale {
+pub fn ValueRange.new(values: [Amount]) -> ValueRange {
   low = min(values.min() else 0, 0)
   high = max(values.max() else 0, 0)
-  Scale { low, high: if low == high { numbers.one } else { high } }
+  ValueRange { low, high: if low == high { numbers.one } else { high } }
 }
 
 // How far a value is from the low end of an axis of this length.
-pub fn Scale.offset(self, value: Int, length: Int) -> Int {
-  (value - @low).mul_div(length, @high - @low, :half_up) else panic("the value is on the scale")
+pub fn ValueRange.offset(self, value: Int, length: Int) -> Int {
+  (value - @low).mul_div(length, @high - @low, :half_up) else panic("the value is in the range")
 }
 
 // The multiples of a round step, of which there are two to seven.
-pub fn Scale.ticks(self) -> List<Int> {
+pub fn ValueRange.ticks(self) -> List<Int> {
   var power = 1
   loop {
     for step in [power, 2 * power, 5 * power] {
@@ -37,7 +37,7 @@ pub fn Scale.ticks(self) -> List<Int> {
 
 // Keeps every nth tick, counting from zero, so that they're `spacing` apart. One tick alone says
 // nothing, so that gives none.
-pub fn Scale.spaced_ticks(self, length: Int, spacing: Int) -> List<Int>? {
+pub fn ValueRange.spaced_ticks(self, length: Int, spacing: Int) -> List<Int>? {
   ticks = @ticks()
   step = ticks[1] - ticks[0]
   for stride in 1..ticks.size {

@@ -22,24 +22,24 @@ fn labeled(categories: [Text], width: Int, may_thin: Bool, reach: Int = 6) -> Te
 }
 
 test "ticks are round numbers" {
-  expect Scale([412, 1284]).ticks() == [0, 200, 400, 600, 800, 1000, 1200]
-  expect Scale([-42, 99]).ticks() == [-40, -20, 0, 20, 40, 60, 80]
-  expect Scale([-30, 70]).ticks() == [-20, 0, 20, 40, 60]
+  expect ValueRange([412, 1284]).ticks() == [0, 200, 400, 600, 800, 1000, 1200]
+  expect ValueRange([-42, 99]).ticks() == [-40, -20, 0, 20, 40, 60, 80]
+  expect ValueRange([-30, 70]).ticks() == [-20, 0, 20, 40, 60]
 }
 
 test "value ticks thin out as the axis gets shorter" {
-  scale = Scale([1284])
-  expect scale.spaced_ticks(50, 12) == [0, 400, 800, 1200]
-  expect scale.spaced_ticks(14, 12) == [0, 1200]
-  expect scale.spaced_ticks(10, 12) is none
+  range = ValueRange([1284])
+  expect range.spaced_ticks(50, 12) == [0, 400, 800, 1200]
+  expect range.spaced_ticks(14, 12) == [0, 1200]
+  expect range.spaced_ticks(10, 12) is none
 }
 
 test "any values have an axis, whose ticks stay apart" (values: List<Amount>, length: u8) {
-  scale = Scale(values)
-  expect 2 <= scale.ticks().size <= 7 and scale.ticks().has(0)
-  expect values.all(value => 0 <= scale.offset(value, length) <= length)
+  range = ValueRange(values)
+  expect 2 <= range.ticks().size <= 7 and range.ticks().has(0)
+  expect values.all(value => 0 <= range.offset(value, length) <= length)
 
-  offsets = (scale.spaced_ticks(length, 12) else return).map(tick => scale.offset(tick, length))
+  offsets = (range.spaced_ticks(length, 12) else return).map(tick => range.offset(tick, length))
   for at in 1..offsets.size { expect offsets[at] - offsets[at - 1] >= 12 }
 }
 

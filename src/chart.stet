@@ -47,7 +47,7 @@ pub fn Chart.may_fade(self) -> Bool {
   key_colors = @keys.map(key => @color(key))
   not @series.any(series => {
     faded = palette.faded(series.color)
-    key_colors.any(color => color != series.color and palette.look_alike(faded, color))
+    key_colors.any(color => color != series.color and palette.are_confusable(faded, color))
   })
 }
 

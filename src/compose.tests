@@ -1,5 +1,5 @@
 import random
-import ./axes { Scale }
+import ./axes { ValueRange }
 import ./detail { Stage }
 import ./drawing { Role }
 import ./font { Measured }
@@ -210,7 +210,7 @@ fn expect_follows(chart: Chart, step: Detail, drawing: Drawing) {
     expect drawing.texts(:key_value(side)).join(" ") == label
   }
 
-  all_ticks = Scale(chart.series.flat_map(series => series.values))
+  all_ticks = ValueRange(chart.series.flat_map(series => series.values))
     .ticks()
     .map(tick => numbers.label(tick, chart.unit, style))
   if step.has_reached(:no_axes) {

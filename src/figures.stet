@@ -1,5 +1,5 @@
 // The key comparison as text, and as the two bars that stand in for a plot in a small ad.
-import ./axes { Scale }
+import ./axes { ValueRange }
 import ./blocks { Block, paragraph }
 import ./chart { Chart }
 import ./direction
@@ -65,9 +65,9 @@ pub fn Figures.alone(self, position: Position, width: Int) -> Block? {
 
 // Both bars start from the same zero, and have the same scale.
 fn Figures.bar(self, side: Int, width: Int) -> Block {
-  scale = Scale(@chart.keys.map(key => @chart.amount(key)))
-  zero = scale.offset(0, width)
-  tip = scale.offset(@chart.amount(@chart.keys[side]), width)
+  range = ValueRange(@chart.keys.map(key => @chart.amount(key)))
+  zero = range.offset(0, width)
+  tip = range.offset(@chart.amount(@chart.keys[side]), width)
   height = @typography.figure.line_height()
   var block = Block { width, height }
   rect = Rect {

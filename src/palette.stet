@@ -39,7 +39,7 @@ fn mix_channel(from: Int, to: Int, percent: Int) -> u8 { u8(from + (to - from) *
 pub fn faded(color: Color) -> Color { mix(color, paper, 50) }
 
 // Whether a reader could take one color for the other, by their distance in Oklab.
-pub fn look_alike(one: Color, other: Color) -> Bool {
+pub fn are_confusable(one: Color, other: Color) -> Bool {
   (a, b) = (one.to_oklab(), other.to_oklab())
   ((a.0 - b.0).powi(2) + (a.1 - b.1).powi(2) + (a.2 - b.2).powi(2)).sqrt() <= 0.07
 }

@@ -1,6 +1,6 @@
 // The plot: its axes, its lines or bars, and the key figures that point into it.
 import colors { Color }
-import ./axes { Name, NameSide, Scale, Strip }
+import ./axes { Name, NameSide, ValueRange, Strip }
 import ./blocks { Block }
 import ./chart { Chart }
 import ./detail { Detail }
@@ -25,7 +25,7 @@ pub type Plot {
   key_bands: List<Int>,          // The band of each key value.
   ranked_names: List<Measured>,  // A ranking's name for each band, with its place.
   widest_ranked: Int?,           // Which of those is widest on two lines.
-  scale: Scale,
+  range: ValueRange,
   tick_labels: Map<Int, Text>,
   may_fade: Bool,
 }
@@ -49,9 +49,9 @@ pub fn Plot.new(chart: Chart, detail: Detail) -> Plot {
   var shown = List.filled_by(chart.series.size, index => index)
   if detail.has_reached(:key_series_only) { shown.retain(index => chart.is_key_series(index)) }
 
-  scale = Scale(shown.flat_map(index => chart.series[index].values))
+  range = ValueRange(shown.flat_map(index => chart.series[index].values))
   tick_labels =
-    Map.of(scale.ticks(), tick => (tick, numbers.label(tick, chart.unit, detail.number_style())))
+    Map.of(range.ticks(), tick => (tick, numbers.label(tick, chart.unit, detail.number_style())))
   categories = chart.categories_without(detail.categories_dropped)
   key_bands =
     chart.keys.map(key => Int(categories.find(key.category) else panic("it's never dropped")))
@@ -70,14 +70,14 @@ pub fn Plot.new(chart: Chart, detail: Detail) -> Plot {
     key_bands,
     ranked_names,
     widest_ranked,
-    scale,
+    range,
     tick_labels,
     may_fade: chart.may_fade(),
   }
 }
 
 // The value ticks before any are thinned.
-pub fn Plot.all_ticks(self) -> List<Int> { @scale.ticks() }
+pub fn Plot.all_ticks(self) -> List<Int> { @range.ticks() }
 
 // Full color is kept for what the comparison is about: the key lines, or the two key bars.
 fn Plot.tint(self, series: Int) -> Color {
@@ -129,7 +129,7 @@ fn Plot.value(self, series: Int, band: Int) -> Int {
 fn Plot.slot(self, series: Int) -> Int { @shown.find(series) else panic("the series is shown") }
 
 fn Plot.y(self, field: Rect, value: Int) -> Int {
-  field.bottom - @scale.offset(value, field.height())
+  field.bottom - @range.offset(value, field.height())
 }
 
 // A point on a line, or the middle of a bar's tip.
@@ -159,7 +159,7 @@ fn Plot.is_readable(self, field: Rect, typography: Typography, min_area: Int) ->
 fn Plot.spaced_ticks(self, length: Int, spacing: Int) -> List<Int>? {
   if @detail.has_reached(:no_axes) { return [] }
 
-  ticks = try @scale.spaced_ticks(length, spacing)
+  ticks = try @range.spaced_ticks(length, spacing)
   if ticks.size < @tick_labels.size and not @detail.has_reached(:thin_ticks) { return none }
   ticks
 }

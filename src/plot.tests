@@ -149,7 +149,7 @@ test "every value is drawn where the axis says, and every bar starts at zero" (s
   drawing = drawn(chart, :thin_ticks, 100 + rng.below(400), each(Position.all)) else return
 
   // It reads the axis by two of its labels: zero, and the one that's furthest from zero.
-  ticks = Scale(chart.series.flat_map(series => series.values)).ticks().filter_map(tick => {
+  ticks = ValueRange(chart.series.flat_map(series => series.values)).ticks().filter_map(tick => {
     text = numbers.label(tick, chart.unit, :short(2))
     label =
       try drawing.labels.first_where(label => label.role is :value_tick and label.text == text)

@@ -1,5 +1,5 @@
 import random
-import ./axes { Scale }
+import ./axes { ValueRange }
 import ./compose
 import ./geometry { Rect }
 import ./layout
@@ -106,7 +106,7 @@ test "each piece of the chart is either on show or on the list, and never both" 
 // The axes' losses. How far they're thinned is up to the layout, so that's counted in the drawing.
 fn expected_of_axes(chart: Chart, step: Detail, drawing: Drawing) -> List<Text> {
   var lines = List<Text>()
-  ticks = Scale(chart.series.flat_map(series => series.values)).ticks()
+  ticks = ValueRange(chart.series.flat_map(series => series.values)).ticks()
   kept = ticks
     .map(
       tick => (

@@ -5,7 +5,7 @@ part of plot
 // `right`, unless it's level with what a figure or its pointer has `taken`.
 data Bounds { area: Rect, min_area: Int, right: Int, taken: [Rect] }
 
-fn Plot.x(self, field: Rect, value: Int) -> Int { field.left + @scale.offset(value, field.width()) }
+fn Plot.x(self, field: Rect, value: Int) -> Int { field.left + @range.offset(value, field.width()) }
 
 fn Plot.sideways_bar(self, field: Rect, bands: Rows, series: Int, band: Int) -> Rect {
   (zero, tip) = (@x(field, 0), @x(field, @value(series, band)))

@@ -76,7 +76,7 @@ test "sideways bars are of even thickness, and run from zero on an axis that kee
     }
 
     for label in drawing.labels.filter(label => label.role is :value_tick) {
-      tick = Scale([low, high])
+      tick = ValueRange([low, high])
           .ticks()
           .first_where(
             tick => [numbers.Style.full, :short(2)].any(

@@ -42,15 +42,6 @@ pub fn Chart.ranked(self, best: Best) -> Chart {
 pub fn Chart.amount(self, key: KeyValue) -> Amount { @series[key.series].values[key.category] }
 pub fn Chart.color(self, key: KeyValue) -> Color { @series[key.series].color }
 
-// It's false if fading would make some series look like a key series of another color.
-pub fn Chart.may_fade(self) -> Bool {
-  key_colors = @keys.map(key => @color(key))
-  not @series.any(series => {
-    faded = palette.faded(series.color)
-    key_colors.any(color => color != series.color and palette.are_confusable(faded, color))
-  })
-}
-
 pub fn Chart.caption_parts(self, key: KeyValue) -> [Text; 2] {
   ["{@series[key.series].name},", @categories[key.category].text]
 }

@@ -5,6 +5,7 @@ import ./chart { Chart }
 import ./detail { Detail }
 import ./drawing { Drawing }
 import ./figures { Figures, Form, Position }
+import ./legend
 import ./palette
 import ./plot { Frame, Plot }
 import ./space { Edge, NoRoom, Space }
@@ -135,7 +136,7 @@ fn Content.attempt(
   if arrangement.legend is some(edge) {
     gap = if edge is :right { 2 * typography.gap() } else { typography.gap() }
     space.place(edit layout.drawing, edge, gap, width => {
-      entries = try @plot.legend_entries(typography, width)
+      entries = try legend.entries(@chart, @plot.coloring, typography, width)
       if edge is :right {
         blocks.column(entries, 0)
       } else {
@@ -200,15 +201,14 @@ fn Content.candidates(
 
 // Returns none if no arrangement fits, with any of these sizes of text.
 pub fn best(chart: Chart, detail: Detail, space: Space, choices: [Typography]) -> Layout? {
-  claim (result is none)
-    == every arrangement in arrangements(Content(chart, detail).plot.has_legend()) {
-      every typography in choices {
-        Content(chart, detail).attempt(space, arrangement, typography) fails NoRoom {}
-      }
+  claim (result is none) == every arrangement in arrangements(legend.is_shown(chart, detail)) {
+    every typography in choices {
+      Content(chart, detail).attempt(space, arrangement, typography) fails NoRoom {}
     }
+  }
 
   content = Content(chart, detail)
-  candidates = content.candidates(space, arrangements(content.plot.has_legend()), choices)
+  candidates = content.candidates(space, arrangements(legend.is_shown(chart, detail)), choices)
   winner =
     try candidates.max_by(candidate => candidate.merit * candidate.layout.arrangement.appeal())
   var layout = winner.layout

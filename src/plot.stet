@@ -1,8 +1,8 @@
 // The plot: its axes, its lines or bars, and the key figures that point into it.
-import colors { Color }
 import ./axes { Name, NameSide, ValueRange, Strip }
 import ./blocks { Block }
 import ./chart { Chart }
+import ./coloring { Coloring }
 import ./detail { Detail }
 import ./direction
 import ./drawing { Drawing, Label, Mark }
@@ -27,7 +27,7 @@ pub type Plot {
   widest_ranked: Int?,           // Which of those is widest on two lines.
   range: ValueRange,
   tick_labels: Map<Int, Text>,
-  may_fade: Bool,
+  pub readonly coloring: Coloring,
 }
 
 // A plot fitted to a room. Many are tried, so it leaves drawing the data to `Plot.draw`.
@@ -72,44 +72,12 @@ pub fn Plot.new(chart: Chart, detail: Detail) -> Plot {
     widest_ranked,
     range,
     tick_labels,
-    may_fade: chart.may_fade(),
+    coloring: Coloring(chart),
   }
 }
 
 // The value ticks before any are thinned.
 pub fn Plot.all_ticks(self) -> List<Int> { @range.ticks() }
-
-// Full color is kept for what the comparison is about: the key lines, or the two key bars.
-fn Plot.tint(self, series: Int) -> Color {
-  color = @chart.series[series].color
-  is_key_line = @chart.kind is :lines and @chart.is_key_series(series)
-  if @may_fade and not is_key_line { palette.faded(color) } else { color }
-}
-
-// The key figures name their own series, so a plot of only those can do without.
-pub fn Plot.has_legend(self) -> Bool { @shown.any(series => not @chart.is_key_series(series)) }
-
-pub fn Plot.legend_entries(self, typography: Typography, max_width: Int) -> List<Block>? {
-  font = typography.body
-  side = font.size * 7 / 10
-  indent = side + font.size / 3
-  var entries = List<Block>()
-  for series in @shown {
-    var entry = Block {}
-    entry.drawing.paint(:guide, :block(Rect.at(0, font.ascent() - side, side, side)), @tint(series))
-    name = try blocks.paragraph(
-      :legend,
-      @chart.series[series].name,
-      font,
-      palette.ink,
-      max_width - indent,
-    )
-    entry.add(name, indent, 0)
-    entries.push(entry)
-  }
-
-  entries
-}
 
 // How far apart the bars of one category start.
 fn Plot.bar_pitch(self, field: Rect) -> Int {
@@ -405,8 +373,7 @@ fn Plot.draw_bars(self, edit drawing: Drawing, frame: Frame) {
   for series in @shown {
     for band, category in @categories {
       bar = @bar(frame, series, band)
-      is_key = @chart.keys.any(key => key.series == series and key.category == category)
-      color = if is_key { @chart.series[series].color } else { @tint(series) }
+      color = @coloring.of_bar(series, category)
       drawing.marks.push(Mark { subject: :series(series), shape: :block(bar), color, category })
     }
   }
@@ -419,7 +386,7 @@ fn Plot.draw_lines(self, edit drawing: Drawing, field: Rect, em: Int) {
     drawing.paint(
       :series(series),
       if points is [only] { :dot(only, em / 4 + 1) } else { :line(points, em / 6 + 1, false) },
-      @tint(series),
+      @coloring.of_series(series),
     )
   }
 

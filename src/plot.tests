@@ -1,7 +1,9 @@
+import colors { Color }
 import random
 import ./chart { KeyValue }
 import ./detail { Stage }
 import ./font { Measured }
+import ./legend
 import ./samples
 
 fn drawn(chart: Chart, stage: Stage, height: Int, position: Position = :beside) -> Drawing? {
@@ -181,17 +183,17 @@ test "the data has its legend's colors, and only the comparison is in full color
   var rng = random.new(seed)
   chart = samples.varied_chart(edit rng)
   drawing = drawn(chart, :no_axes, 300) else return
-  legend =
-    Plot(chart, Detail.full(0)).legend_entries(Typography(10, 100, 10), 400) else panic("it fits")
+  entries =
+    legend.entries(chart, Coloring(chart), Typography(10, 100, 10), 400) else panic("it fits")
   for index, series in chart.series {
-    expect legend[index].drawing.says(:legend, series.name)
+    expect entries[index].drawing.says(:legend, series.name)
     for category, mark in drawing.marks.filter(mark => mark.subject == :series(index)) {
       is_key = chart.keys.any(
         key => key.series == index and (chart.kind is :lines or key.category == category)
       )
       expect mark.color == if is_key { series.color } else { palette.faded(series.color) }
       if chart.kind is :lines or not is_key {
-        expect legend[index].drawing.marks[0].color == mark.color
+        expect entries[index].drawing.marks[0].color == mark.color
       }
     }
   }
@@ -243,11 +245,11 @@ test "no series fades into a key value's color, and fading stops only if one wou
   )
 
   drawing = drawn(chart, each(:no_axes, :key_series_only), 300) else return
-  legend =
-    Plot(chart, Detail.full(0)).legend_entries(Typography(10, 100, 10), 400) else panic("it fits")
+  entries =
+    legend.entries(chart, Coloring(chart), Typography(10, 100, 10), 400) else panic("it fits")
   for index, series in chart.series {
     marks = drawing.marks.filter(mark => mark.subject == :series(index))
-    for mark in marks + legend[index].drawing.marks {
+    for mark in marks + entries[index].drawing.marks {
       // The designer's own colors may be alike, but the program makes none that is.
       expect mark.color == series.color
         or key_colors.all(color => color == series.color or not could_pass_for(mark.color, color))

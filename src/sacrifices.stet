@@ -3,6 +3,7 @@
 import ./chart { Chart, KeyValue }
 import ./detail { Detail }
 import ./drawing { Drawing }
+import ./legend
 import ./message
 import ./numbers
 import ./plot { Plot }
@@ -211,9 +212,7 @@ fn of_plot(chart: Chart, drawing: Drawing) -> List<Sacrifice> {
     if not plotted.has(index) { found.push(:series_dropped(series.name)) }
   }
 
-  if Plot(chart, Detail.full(0)).has_legend() and not drawing.has(:legend) {
-    found.push(:legend_dropped)
-  }
+  if legend.is_needed(chart) and not drawing.has(:legend) { found.push(:legend_dropped) }
 
   if plotted.is_empty() {
     has_bars = drawing.marks.any(mark => mark.subject is :key(_))

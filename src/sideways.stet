@@ -287,15 +287,3 @@ fn Plot.fit_sideways(
 
   none
 }
-
-// A rule down the field, in pieces that leave out the names in its way.
-fn Frame.around_names(self, rule: Rect) -> List<Rect> {
-  var pieces = List<Rect>(), rest = rule
-  for label in @text.labels {
-    if label.role is not :category_tick(_) or not label.bounds().overlaps(rule) { continue }
-    pieces.push(Rect { ..rest, bottom: label.at.y })
-    rest.top = label.bounds().bottom
-  }
-
-  (pieces + [rest]).filter(piece => piece.height() > 0)
-}

@@ -6,7 +6,7 @@ const months: List<Text> = ["Jan", "Feb", "Mar", "Apr", "May", "Jun"]
 // A strip that runs past each end of its field by `reach`.
 fn strip(categories: [Measured], width: Int, reach: Int) -> Strip {
   Strip {
-    categories,
+    texts: categories,
     font: Font { size: 10 },
     field: Rect.at(0, 0, width, 50),
     left: -reach,
@@ -70,9 +70,9 @@ test "two names are kept even if the key one is too long to show" {
 }
 
 // Every place that a name can take inside the strip, on one line or broken at any space.
-fn possible_places(room: Strip, category: Int) -> List<Rect> {
-  words = room.categories[category].text.words().list()
-  center = band_center(category, room.categories.size, room.field)
+fn possible_places(room: Strip, band: Int) -> List<Rect> {
+  words = room.texts[band].text.words().list()
+  center = band_center(band, room.texts.size, room.field)
   List
     .filled_by(words.size, at => {
       width = max(room.font.width(words[..at].join(" ")), room.font.width(words[at..].join(" ")))
@@ -86,13 +86,13 @@ test "names are found exactly when two can stand in place" (seed: u32) {
   count = 2 + rng.below(8)
   categories = samples.random_names(edit rng, count)
   room = Strip { ..strip(categories, 30 + rng.below(150), rng.below(10)), left: -rng.below(40) }
-  places = List.filled_by(count, category => possible_places(room, category)).flat_map(all => all)
+  places = List.filled_by(count, band => possible_places(room, band)).flat_map(all => all)
   found = room.names(rng.below(count), may_thin: true)
   expect (found is not none) == places.any(a => places.any(b => a.right + 5 <= b.left))
 
   var free_from = room.left
   for name in found else [] {
-    expect name.lines.join(" ") == categories[name.category].text
+    expect name.lines.join(" ") == categories[name.band].text
     expect free_from <= name.left() and name.right() <= room.right
     free_from = name.right() + 5
   }

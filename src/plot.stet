@@ -2,7 +2,7 @@
 //
 // This file has what's plotted, and what both ways of fitting it share. upright.stet and
 // sideways.stet each fit a Frame to a room, and painting.stet draws the one that's chosen.
-import ./axes { Name, NameSide, ValueRange, Strip }
+import ./axes { Name, NameSide, SidewaysNameSide, ValueRange, Strip }
 import ./blocks { Block }
 import ./chart { Chart }
 import ./coloring { Coloring }
@@ -24,13 +24,24 @@ pub type Plot {
   chart: read Chart,
   detail: Detail,
   shown: List<Int>,
-  categories: List<Int>,         // The category in each band of the field.
-  key_bands: List<Int>,          // The band of each key value.
-  ranked_names: List<Measured>,  // A ranking's name for each band, with its place.
-  widest_ranked: Int?,           // Which of those is widest on two lines.
+  categories: List<Int>,  // The category in each band of the field.
+  key_bands: List<Int>,   // The band of each key value.
+  naming: Naming,
   range: ValueRange,
   tick_labels: Map<Int, Text>,
   pub readonly coloring: Coloring,
+}
+
+// Lines and bars use the chart's own names. A ranking has a name for each band, with its place, and
+// knows which of those is widest on two lines.
+type Naming = as_given | ranked(names: List<Measured>, widest: Int)
+
+fn Naming.new(chart: Chart, categories: [Int]) -> Naming {
+  :ranking(ranking) = chart.kind else return :as_given
+  names = categories.map(category => ranking.standings[category].name)
+  widest = names.find_max_by(name => Font { size: 1000 }.least_width(name, 2))
+    else panic("a key value's category is never dropped")
+  :ranked(names, widest)
 }
 
 // A plot fitted to a room. Many are tried, so it leaves drawing the data to `Plot.draw`.
@@ -58,21 +69,14 @@ pub fn Plot.new(chart: Chart, detail: Detail) -> Plot {
   categories = chart.categories_without(detail.categories_dropped)
   key_bands =
     chart.keys.map(key => Int(categories.find(key.category) else panic("it's never dropped")))
-  ranked_names = if chart.kind is :ranking(ranking) {
-    categories.map(category => ranking.standings[category].name)
-  } else {
-    []
-  }
-
-  widest_ranked = ranked_names.find_max_by(name => Font { size: 1000 }.least_width(name, 2))
+  naming = Naming(chart, categories)
   Plot {
     chart,
     detail,
     shown,
     categories,
     key_bands,
-    ranked_names,
-    widest_ranked,
+    naming,
     range,
     tick_labels,
     coloring: Coloring(chart),
@@ -81,6 +85,14 @@ pub fn Plot.new(chart: Chart, detail: Detail) -> Plot {
 
 // The value ticks before any are thinned.
 pub fn Plot.all_ticks(self) -> List<Int> { @range.ticks() }
+
+// The name for each band.
+fn Plot.names(self) -> [Measured] {
+  match @naming {
+    :as_given => @chart.categories[..]
+    :ranked(names, _) => names[..]
+  }
+}
 
 fn Plot.value(self, series: Int, band: Int) -> Int {
   @chart.series[series].values[@categories[band]]
@@ -121,14 +133,9 @@ fn spread(targets: [Int], lengths: [Int], gap: Int, low: Int, high: Int) -> [Int
 // It's false only if no room inside these bounds can hold a ranking's names and bars. A long
 // ranking has a step for each category, and this rules out most of them before any text is set.
 pub fn Plot.might_fit(self, bounds: Rect, typography: Typography) -> Bool {
-  band = @widest_ranked else return true
-  widest = typography.small.least_width(@ranked_names[band], 2)
-  load = Load {
-    categories: @categories.size,
-    series: @shown.size,
-    max_lines: 1,
-    has_names_above: false,
-  }
+  :ranked(names, widest_band) = @naming else return true
+  widest = typography.small.least_width(names[widest_band], 2)
+  load = Load { categories: @categories.size, series: @shown.size, max_lines: 1, name_side: :left }
 
   (widest * @categories.size <= bounds.width() and @bar_width(bounds) >= 2)
     or (widest <= bounds.width()
@@ -145,9 +152,8 @@ pub fn Plot.fit(
   min_area: Int,
   name_side: NameSide = :below,
 ) -> Frame? {
-  if name_side is not :below {
-    return @fit_sideways(room, figures, position, min_area, has_names_above: name_side is :above)
+  match name_side {
+    :below => @fit_upright(room, figures, position, min_area)
+    :left | :above => @fit_sideways(room, figures, position, min_area, name_side)
   }
-
-  @fit_upright(room, figures, position, min_area)
 }

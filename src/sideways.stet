@@ -89,10 +89,10 @@ fn Plot.name_labels(
 // The names are set flush right, so that a short one isn't far from its bars.
 fn Plot.frame_with_names_left(self, bounds: Bounds, bands: Rows, typography: Typography) -> Frame? {
   font = typography.small
-  width = try @ranked_names.map(name => font.least_width(name, bands.load.max_lines)).max()
+  width = try @names().map(name => font.least_width(name, bands.load.max_lines)).max()
   right = bounds.area.left + width
   var frame = try @frame_over_ticks(bounds, right + typography.gap(), bands, typography)
-  for band, name in @ranked_names {
+  for band, name in @names() {
     lines =
       font.wrap_measured(name, width, bands.load.max_lines) else panic("its least width is enough")
     frame.text.labels += @name_labels(bands, band, lines, font, length => right - length)
@@ -116,7 +116,7 @@ fn Plot.frame_with_names_above(
     try @frame_over_ticks(bounds, left + typography.hairline().ceil_div(2), bands, typography)
   zero = @x(frame.field, 0)
   var wrapped = List<(List<Text>, Int)>(), start = zero, end = zero
-  for band, name in @ranked_names {
+  for band, name in @names() {
     height = bands.load.max_lines * font.line_height()
     strip = Rect.at(left, bands.name_top(band, height), bounds.right - left, height)
     right = if bounds.taken.any(rect => rect.overlaps(strip)) {
@@ -149,7 +149,7 @@ fn Plot.frame_with_names_above(
 }
 
 fn Plot.frame_with_names(self, bounds: Bounds, bands: Rows, typography: Typography) -> Frame? {
-  if bands.load.has_names_above {
+  if bands.load.name_side is :above {
     @frame_with_names_above(bounds, bands, typography)
   } else {
     @frame_with_names_left(bounds, bands, typography)
@@ -271,12 +271,12 @@ fn Plot.fit_sideways(
   figures: Figures,
   position: Position,
   min_area: Int,
-  has_names_above: Bool,
+  name_side: SidewaysNameSide,
 ) -> Frame? {
   // Names take two lines where that's worth it for longer bars, or where they don't fit on one.
-  widest = try @ranked_names.map(name => figures.typography.small.least_width(name, 1)).max()
-  for max_lines in if not has_names_above and widest > room.width() / 4 { [2, 1] } else { [1, 2] } {
-    load = Load { categories: @categories.size, series: @shown.size, max_lines, has_names_above }
+  widest = try @names().map(name => figures.typography.small.least_width(name, 1)).max()
+  for max_lines in if name_side is :left and widest > room.width() / 4 { [2, 1] } else { [1, 2] } {
+    load = Load { categories: @categories.size, series: @shown.size, max_lines, name_side }
     found = match position {
       :beside => @fit_sideways_beside(room, load, figures, min_area)
       :above => @fit_sideways_between(room, load, figures, min_area)

@@ -84,11 +84,7 @@ fn Plot.name_row(self, limits: Limits, field: Rect, typography: Typography) -> N
     ) else continue
 
     strip = Strip {
-      categories: if @chart.kind is :ranking(_) {
-        @ranked_names[..]
-      } else {
-        @chart.categories[..]
-      },
+      texts: @names(),
       font,
       field,
       left,
@@ -131,7 +127,7 @@ fn Plot.frame_in(self, limits: Limits, typography: Typography) -> Frame? {
 
   var text = Drawing {}
   for name in names {
-    text.labels.append(name.labels(@categories[name.category], font, top))
+    text.labels.append(name.labels(@categories[name.band], font, top))
   }
 
   for tick in ticks {

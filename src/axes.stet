@@ -1,10 +1,7 @@
 // The plot's two axes, and how their ticks are thinned.
-import ./direction
-import ./drawing { Label }
 import ./font { Font, Measured }
-import ./geometry { Point, Rect }
+import ./geometry { Rect }
 import ./numbers { Amount }
-import ./palette
 
 // A range of values. It always includes zero, so that no size exaggerates a difference.
 pub type ValueRange { low: Int, high: Int }
@@ -65,18 +62,6 @@ pub data Name { band: Int, center: Int, width: Int, lines: List<Text> }
 
 pub fn Name.left(self) -> Int { @center - @width / 2 }
 fn Name.right(self) -> Int { @left() + @width }
-
-// A ranking's strip isn't in the chart's order, so this is told the position in the chart.
-pub fn Name.labels(self, in_chart: Int, font: Font, top: Int) -> List<Label> {
-  List.filled_by(@lines.size, row => Label {
-    role: :category_tick(in_chart),
-    text: @lines[row],
-    font,
-    color: palette.muted,
-    at: Point { x: @center - font.width(@lines[row]) / 2, y: top + row * font.line_height() },
-    direction: direction.of(@lines.join(" ")),
-  })
-}
 
 // The room for names below a field. It runs past both of the field's ends, to `left` and `right`.
 pub data Strip {

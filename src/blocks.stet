@@ -1,6 +1,6 @@
 // Pieces of a layout that have been measured, but not yet placed.
 import colors { Color }
-import ./drawing { Drawing, Label, Role }
+import ./drawing { Drawing, Role }
 import ./font { Font }
 import ./geometry { Point }
 
@@ -23,22 +23,16 @@ pub fn paragraph(
   max_width: Int,
   sign: Str = "",
 ) -> Block? {
-  var block = Block {}
-  for line in try font.wrap(text, max_width, role.is_small_print(), sign) {
-    block.drawing.labels.push(Label {
-      role,
-      text: line,
-      font,
-      color,
-      at: Point { x: 0, y: block.height },
-      direction: role.direction_of(text),
-    })
+  lines = try font.wrap(text, max_width, role.is_small_print(), sign)
+  of_lines(role, text, lines, font, color)
+}
 
-    block.width = max(block.width, font.width(line))
-    block.height += font.line_height()
-  }
-
-  block
+// A paragraph whose text is already broken into lines.
+pub fn of_lines(role: Role, text: Str, lines: [Text], font: Font, color: Color) -> Block {
+  var width = 0
+  for line in lines { width = max(width, font.width(line)) }
+  labels = drawing.line_labels(role, text, lines, font, color)
+  Block { width, height: lines.size * font.line_height(), drawing: Drawing { labels } }
 }
 
 pub fn column(blocks: [Block], gap: Int) -> Block {

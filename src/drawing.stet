@@ -36,6 +36,27 @@ pub data Label {
   direction: Direction = :left_to_right,
 }
 
+// Labels for the lines that `text` was broken into, flush left from `top` down. All text but a
+// tick's number is set here, so that every line gets its direction in the same way.
+pub fn line_labels(
+  role: Role,
+  text: Str,
+  lines: [Text],
+  font: Font,
+  color: Color,
+  top: Int = 0,
+) -> List<Label> {
+  whole_direction = role.direction_of(text)
+  List.filled_by(lines.size, row => Label {
+    role,
+    text: lines[row],
+    font,
+    color,
+    at: Point { x: 0, y: top + row * font.line_height() },
+    direction: whole_direction,
+  })
+}
+
 // The numbers are positions in the chart's series or keys. A guide isn't data.
 pub type Subject = series(Int) | key(Int) | guide
 

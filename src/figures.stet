@@ -2,7 +2,6 @@
 import ./axes { ValueRange }
 import ./blocks { Block, paragraph }
 import ./chart { Chart }
-import ./direction
 import ./geometry { Rect }
 import ./palette
 import ./typography { Typography }
@@ -21,13 +20,12 @@ pub data Figures { chart: read Chart, labels: [Text], typography: Typography, fo
 fn Figures.caption(self, side: Int, max_width: Int) -> Block? {
   key = @chart.keys[side]
   text = @chart.caption(key)
-  whole = try paragraph(:key_caption(side), text, @typography.body, palette.ink, max_width)
-  parts = @chart.caption_parts(key).filter_map(
-    part => paragraph(:key_caption(side), part, @typography.body, palette.ink, max_width)
-  )
-  var parted = blocks.column(parts, 0)
-  for edit label in parted.drawing.labels { label.direction = direction.of(text) }
-  if parts.size == 2 and parted.height <= whole.height { parted } else { whole }
+  font = @typography.body
+  whole = try font.wrap(text, max_width)
+  parts = @chart.caption_parts(key).filter_map(part => font.wrap(part, max_width))
+  is_parted = parts is [series, category] and series.size + category.size <= whole.size
+  lines = if is_parted { parts[0] + parts[1] } else { whole }
+  blocks.of_lines(:key_caption(side), text, lines, font, palette.ink)
 }
 
 fn Figures.block(self, side: Int, max_width: Int) -> Block? {

@@ -7,8 +7,7 @@ import ./blocks { Block }
 import ./chart { Chart }
 import ./coloring { Coloring }
 import ./detail { Detail }
-import ./direction
-import ./drawing { Drawing, Label, Mark }
+import ./drawing { Drawing, Label, Mark, Role }
 import ./figures { Figures, Position }
 import ./font { Font, Measured }
 import ./geometry { Point, Rect }
@@ -28,7 +27,7 @@ pub type Plot {
   key_bands: List<Int>,   // The band of each key value.
   naming: Naming,
   range: ValueRange,
-  tick_labels: Map<Int, Text>,
+  tick_texts: Map<Int, Text>,
   pub readonly coloring: Coloring,
 }
 
@@ -64,7 +63,7 @@ pub fn Plot.new(chart: Chart, detail: Detail) -> Plot {
   if detail.has_reached(:key_series_only) { shown.retain(index => chart.is_key_series(index)) }
 
   range = ValueRange(shown.flat_map(index => chart.series[index].values))
-  tick_labels =
+  tick_texts =
     Map.of(range.ticks(), tick => (tick, numbers.label(tick, chart.unit, detail.number_style())))
   categories = chart.categories_without(detail.categories_dropped)
   key_bands =
@@ -78,7 +77,7 @@ pub fn Plot.new(chart: Chart, detail: Detail) -> Plot {
     key_bands,
     naming,
     range,
-    tick_labels,
+    tick_texts,
     coloring: Coloring(chart),
   }
 }
@@ -112,8 +111,34 @@ fn Plot.spaced_ticks(self, length: Int, spacing: Int) -> List<Int>? {
   if @detail.has_reached(:no_axes) { return [] }
 
   ticks = try @range.spaced_ticks(length, spacing)
-  if ticks.size < @tick_labels.size and not @detail.has_reached(:thin_ticks) { return none }
+  if ticks.size < @tick_texts.size and not @detail.has_reached(:thin_ticks) { return none }
   ticks
+}
+
+// The label of a value tick. `corner_for` says where one of a given width goes.
+fn Plot.tick_label(self, tick: Int, font: Font, corner_for: fn(Int) -> Point) -> Label {
+  text = @tick_texts.get(tick) else panic("every tick has a text")
+  Label { role: :value_tick, text, font, color: palette.muted, at: corner_for(font.width(text)) }
+}
+
+fn Plot.widest_tick(self, font: Font) -> Int? {
+  @tick_texts.map((_, text) => font.width(text)).max()
+}
+
+// The labels of a band's name, from `top` down. `left_for` says where a line of a given width
+// starts.
+fn Plot.name_labels(
+  self,
+  band: Int,
+  lines: [Text],
+  font: Font,
+  top: Int,
+  left_for: fn(Int) -> Int,
+) -> List<Label> {
+  role: Role = :category_tick(@categories[band])
+  var labels = drawing.line_labels(role, @names()[band].text, lines, font, palette.muted, top)
+  for edit label in labels { label.at.x = left_for(font.width(label.text)) }
+  labels
 }
 
 // Centers two things on their targets, and then moves them until they're apart and between `low`

@@ -43,15 +43,15 @@ fn Plot.frame_over_ticks(
 ) -> Frame? {
   Bounds { area, min_area, .. } = bounds
   font = typography.small
-  spacing = font.size / 2 + try @tick_labels.map((_, text) => font.width(text)).max()
+  spacing = font.size / 2 + try @widest_tick(font)
   var field = Rect { left, top: bands.top, right: area.right, bottom: bands.bottom }
   while is_large_enough(Frame { field, rows: bands }.data_room(), typography, min_area) {
     ticks = try @spaced_ticks(field.width(), spacing)
-    labels = ticks.map(tick => {
-      text = @tick_labels.get(tick) else panic("every tick has a label")
-      at = Point { x: @x(field, tick) - font.width(text) / 2, y: area.bottom - font.line_height() }
-      Label { role: :value_tick, text, font, color: palette.muted, at }
-    })
+    y = area.bottom - font.line_height()
+    labels = ticks.map(tick => @tick_label(tick, font, width => Point {
+      x: @x(field, tick) - width / 2,
+      y,
+    }))
 
     var reach = area
     for label in labels { reach = reach.union(label.bounds()) }
@@ -66,26 +66,6 @@ fn Plot.frame_over_ticks(
   none
 }
 
-// `left_of` says where a line of a given width starts.
-fn Plot.name_labels(
-  self,
-  bands: Rows,
-  band: Int,
-  lines: [Text],
-  font: Font,
-  left_of: fn(Int) -> Int,
-) -> List<Label> {
-  top = bands.name_top(band, lines.size * font.line_height())
-  List.filled_by(lines.size, row => Label {
-    role: :category_tick(@categories[band]),
-    text: lines[row],
-    font,
-    color: palette.muted,
-    at: Point { x: left_of(font.width(lines[row])), y: top + row * font.line_height() },
-    direction: direction.of(lines.join(" ")),
-  })
-}
-
 // The names are set flush right, so that a short one isn't far from its bars.
 fn Plot.frame_with_names_left(self, bounds: Bounds, bands: Rows, typography: Typography) -> Frame? {
   font = typography.small
@@ -95,7 +75,8 @@ fn Plot.frame_with_names_left(self, bounds: Bounds, bands: Rows, typography: Typ
   for band, name in @names() {
     lines =
       font.wrap_measured(name, width, bands.load.max_lines) else panic("its least width is enough")
-    frame.text.labels += @name_labels(bands, band, lines, font, length => right - length)
+    top = bands.name_top(band, lines.size * font.line_height())
+    frame.text.labels += @name_labels(band, lines, font, top, length => right - length)
   }
 
   frame
@@ -136,7 +117,8 @@ fn Plot.frame_with_names_above(
   runs_right = 2 * zero <= frame.field.left + frame.field.right
   end = min(end, bounds.area.right)
   for band, (lines, width) in wrapped {
-    frame.text.labels += @name_labels(bands, band, lines, font, length => {
+    top = bands.name_top(band, lines.size * font.line_height())
+    frame.text.labels += @name_labels(band, lines, font, top, length => {
       if runs_right {
         max(start, zero - width)
       } else {

@@ -118,26 +118,19 @@ fn Plot.frame_in(self, limits: Limits, typography: Typography) -> Frame? {
 
   font = typography.small
   gap = typography.gap()
-  if has_value_axis {
-    inner.left = area.left + gap + try @tick_labels.map((_, text) => font.width(text)).max()
-  }
+  if has_value_axis { inner.left = area.left + gap + try @widest_tick(font) }
 
   NameRow { names, top, field } = try @name_row(limits, inner, typography)
   ticks = try @value_ticks(field, typography)
 
   var text = Drawing {}
   for name in names {
-    text.labels.append(name.labels(@categories[name.band], font, top))
+    text.labels += @name_labels(name.band, name.lines, font, top, width => name.center - width / 2)
   }
 
   for tick in ticks {
-    label = @tick_labels.get(tick) else panic("every tick has a label")
-    at = Point {
-      x: field.left - gap - font.width(label),
-      y: @y(field, tick) - font.line_height() / 2,
-    }
-
-    text.labels.push(Label { role: :value_tick, text: label, font, color: palette.muted, at })
+    y = @y(field, tick) - font.line_height() / 2
+    text.labels.push(@tick_label(tick, font, width => Point { x: field.left - gap - width, y }))
   }
 
   var frame = Frame { field, ticks, text }

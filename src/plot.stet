@@ -100,6 +100,21 @@ fn Plot.value(self, series: Int, band: Int) -> Int {
 // Which of a category's bars is this series'.
 fn Plot.slot(self, series: Int) -> Int { @shown.find(series) else panic("the series is shown") }
 
+// What the key figures leave of a room, for the field and the labels of its axes.
+data Leftover {
+  area: Rect,
+  min_area: Int,       // The least that the data may get.
+  far_right: Int,      // The furthest that a name may reach, past any figures beside the area.
+  taken: [Rect] = [],  // What those figures and their pointers use.
+}
+
+// How far right a name may reach from `top` to `bottom`. That's past the area, unless it would be
+// level with a figure.
+fn Leftover.name_limit(self, top: Int, bottom: Int) -> Int {
+  strip = Rect { left: @area.left, top, right: @far_right, bottom }
+  if @taken.any(rect => rect.overlaps(strip)) { @area.right } else { @far_right }
+}
+
 fn is_large_enough(field: Rect, typography: Typography, min_area: Int) -> Bool {
   em = typography.body.size
   field.width() >= 6 * em and field.height() >= 5 * em / 2 and field.area() >= min_area

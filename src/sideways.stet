@@ -1,10 +1,6 @@
 // A ranking whose bars run sideways. The best is at the top, and the value axis is at the bottom.
 part of plot
 
-// What a sideways frame has to fit in. A name above its bars may reach past the area as far as
-// `right`, unless it's level with what a figure or its pointer has `taken`.
-data Bounds { area: Rect, min_area: Int, right: Int, taken: [Rect] }
-
 fn Plot.x(self, field: Rect, value: Int) -> Int { field.left + @range.offset(value, field.width()) }
 
 fn Plot.sideways_bar(self, field: Rect, bands: Rows, series: Int, band: Int) -> Rect {
@@ -36,12 +32,12 @@ fn Plot.rows_in(self, area: Rect, load: Load, typography: Typography) -> Rows? {
 // until the labels at its ends are inside the area.
 fn Plot.frame_over_ticks(
   self,
-  bounds: Bounds,
+  leftover: Leftover,
   left: Int,
   bands: Rows,
   typography: Typography,
 ) -> Frame? {
-  Bounds { area, min_area, .. } = bounds
+  Leftover { area, min_area, .. } = leftover
   font = typography.small
   spacing = font.size / 2 + try @widest_tick(font)
   var field = Rect { left, top: bands.top, right: area.right, bottom: bands.bottom }
@@ -67,11 +63,16 @@ fn Plot.frame_over_ticks(
 }
 
 // The names are set flush right, so that a short one isn't far from its bars.
-fn Plot.frame_with_names_left(self, bounds: Bounds, bands: Rows, typography: Typography) -> Frame? {
+fn Plot.frame_with_names_left(
+  self,
+  leftover: Leftover,
+  bands: Rows,
+  typography: Typography,
+) -> Frame? {
   font = typography.small
   width = try @names().map(name => font.least_width(name, bands.load.max_lines)).max()
-  right = bounds.area.left + width
-  var frame = try @frame_over_ticks(bounds, right + typography.gap(), bands, typography)
+  right = leftover.area.left + width
+  var frame = try @frame_over_ticks(leftover, right + typography.gap(), bands, typography)
   for band, name in @names() {
     lines =
       font.wrap_measured(name, width, bands.load.max_lines) else panic("its least width is enough")
@@ -85,27 +86,22 @@ fn Plot.frame_with_names_left(self, bounds: Bounds, bands: Rows, typography: Typ
 // Each name reaches the zero line, where its bars start, and runs along the longer side of it.
 fn Plot.frame_with_names_above(
   self,
-  bounds: Bounds,
+  leftover: Leftover,
   bands: Rows,
   typography: Typography,
 ) -> Frame? {
   font = typography.small
-  left = bounds.area.left
+  left = leftover.area.left
 
   // A pointer that starts at the field's edge sticks out by half its thickness.
   var frame =
-    try @frame_over_ticks(bounds, left + typography.hairline().ceil_div(2), bands, typography)
+    try @frame_over_ticks(leftover, left + typography.hairline().ceil_div(2), bands, typography)
   zero = @x(frame.field, 0)
   var wrapped = List<(List<Text>, Int)>(), start = zero, end = zero
   for band, name in @names() {
     height = bands.load.max_lines * font.line_height()
-    strip = Rect.at(left, bands.name_top(band, height), bounds.right - left, height)
-    right = if bounds.taken.any(rect => rect.overlaps(strip)) {
-      bounds.area.right
-    } else {
-      bounds.right
-    }
-
+    top = bands.name_top(band, height)
+    right = leftover.name_limit(top, top + height)
     lines = try font.wrap_measured(name, right - left, bands.load.max_lines)
     width = try lines.map(line => font.width(line)).max()
     wrapped.push((lines, width))
@@ -115,7 +111,7 @@ fn Plot.frame_with_names_above(
 
   // The names line up with each other, as far as they can while each reaches zero.
   runs_right = 2 * zero <= frame.field.left + frame.field.right
-  end = min(end, bounds.area.right)
+  end = min(end, leftover.area.right)
   for band, (lines, width) in wrapped {
     top = bands.name_top(band, lines.size * font.line_height())
     frame.text.labels += @name_labels(band, lines, font, top, length => {
@@ -130,11 +126,11 @@ fn Plot.frame_with_names_above(
   frame
 }
 
-fn Plot.frame_with_names(self, bounds: Bounds, bands: Rows, typography: Typography) -> Frame? {
+fn Plot.frame_with_names(self, leftover: Leftover, bands: Rows, typography: Typography) -> Frame? {
   if bands.load.name_side is :above {
-    @frame_with_names_above(bounds, bands, typography)
+    @frame_with_names_above(leftover, bands, typography)
   } else {
-    @frame_with_names_left(bounds, bands, typography)
+    @frame_with_names_left(leftover, bands, typography)
   }
 }
 
@@ -165,8 +161,11 @@ fn Plot.frame_beside(
     figure.union(Rect.at(area.right, @key_level(bands, side), 0, 0)).grown(gap)
   })
 
-  var frame =
-    try @frame_with_names(Bounds { area, min_area, right: room.right, taken }, bands, typography)
+  var frame = try @frame_with_names(
+    Leftover { area, min_area, far_right: room.right, taken },
+    bands,
+    typography,
+  )
   for side, block in both {
     frame.text.add(block.drawing, left, tops[side])
     tip = @key_tip(frame.field, bands, side)
@@ -224,11 +223,8 @@ fn Plot.fit_sideways_between(
   }
 
   bands = try @rows_in(area, load, typography)
-  var frame = try @frame_with_names(
-    Bounds { area, min_area, right: area.right, taken: [] },
-    bands,
-    typography,
-  )
+  var frame =
+    try @frame_with_names(Leftover { area, min_area, far_right: area.right }, bands, typography)
   lane = room.right - gap.ceil_div(2)
   for side, block in both {
     top = if side == upper { room.top } else { area.bottom + gap }

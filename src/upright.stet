@@ -41,9 +41,6 @@ fn Plot.value_ticks(self, field: Rect, typography: Typography) -> List<Int>? {
   @spaced_ticks(field.height(), typography.small.line_height() * 5 / 4)
 }
 
-// What a frame has to fit in. The names may also use `foot`, if they're low enough to be inside it.
-data Limits { area: Rect, foot: Rect, min_area: Int }
-
 // Ends a field above names that start at `top`, leaving room for their marks. If they reach under
 // the value labels, the lowest of those has to end above them too. Returns none if too little is
 // left.
@@ -71,8 +68,8 @@ fn Plot.field_above(
 data NameRow { names: List<Name>, top: Int, field: Rect }
 
 // Takes room for the names from the bottom of an area, but no more than the field can spare.
-fn Plot.name_row(self, limits: Limits, field: Rect, typography: Typography) -> NameRow? {
-  Limits { area, foot, min_area } = limits
+fn Plot.name_row(self, leftover: Leftover, field: Rect, typography: Typography) -> NameRow? {
+  Leftover { area, min_area, .. } = leftover
   font = typography.small
   values_right = field.left - typography.gap()
   may_thin = @detail.has_reached(:thin_ticks) and @chart.kind is not :ranking(_)
@@ -88,7 +85,7 @@ fn Plot.name_row(self, limits: Limits, field: Rect, typography: Typography) -> N
       font,
       field,
       left,
-      right: if highest >= foot.top { foot.right } else { area.right },
+      right: leftover.name_limit(highest, area.bottom),
       max_lines,
     }
 
@@ -99,15 +96,15 @@ fn Plot.name_row(self, limits: Limits, field: Rect, typography: Typography) -> N
     choices.push(NameRow { names, top, field: rest })
 
     // Fewer lines can only show more names by reaching further.
-    if strip.left == area.left and strip.right == foot.right { break }
+    if strip.left == area.left and strip.right == leftover.far_right { break }
   }
 
   choices.max_by(row => row.names.size)
 }
 
 // Takes room for the axes' labels from the left and the bottom of an area.
-fn Plot.frame_in(self, limits: Limits, typography: Typography) -> Frame? {
-  Limits { area, min_area, .. } = limits
+fn Plot.upright_frame(self, leftover: Leftover, typography: Typography) -> Frame? {
+  Leftover { area, min_area, .. } = leftover
 
   // A dot or a tick's label at the field's edge sticks out by half a line.
   var inner = area.grown(-typography.body.line_height().ceil_div(2))
@@ -120,7 +117,7 @@ fn Plot.frame_in(self, limits: Limits, typography: Typography) -> Frame? {
   gap = typography.gap()
   if has_value_axis { inner.left = area.left + gap + try @widest_tick(font) }
 
-  NameRow { names, top, field } = try @name_row(limits, inner, typography)
+  NameRow { names, top, field } = try @name_row(leftover, inner, typography)
   ticks = try @value_ticks(field, typography)
 
   var text = Drawing {}
@@ -151,8 +148,13 @@ fn Plot.fit_upright_beside(self, room: Rect, figures: Figures, min_area: Int) ->
   both = try figures.blocks(room.width() / 2)
   left = room.right - max(both[0].width, both[1].width)
   area = Rect { ..room, right: left - gap }
-  foot = Rect { ..room, top: room.top + both[0].height + gap / 3 + both[1].height }
-  var frame = try @frame_in(Limits { area, foot, min_area }, figures.typography)
+
+  // The figures can move up to the top of the room, to let a name reach under them.
+  taken = [Rect { ..room, left, bottom: room.top + both[0].height + gap / 3 + both[1].height }]
+  var frame = try @upright_frame(
+    Leftover { area, min_area, far_right: room.right, taken },
+    figures.typography,
+  )
 
   // If a name reaches under the figures, they stay above the names.
   names = frame.text.labels.filter(label => label.role is :category_tick(_))
@@ -181,7 +183,8 @@ fn Plot.fit_upright_below(self, room: Rect, figures: Figures, min_area: Int) -> 
   both = try figures.blocks(room.width() / 2 - gap)
   bottom = room.top + max(both[0].height, both[1].height)
   area = Rect { ..room, top: bottom + gap }
-  var frame = try @frame_in(Limits { area, foot: area, min_area }, figures.typography)
+  var frame =
+    try @upright_frame(Leftover { area, min_area, far_right: room.right }, figures.typography)
 
   points = @key_points(frame.field)
 

@@ -1,7 +1,7 @@
 // Pieces of a layout that have been measured, but not yet placed.
 import colors { Color }
 import ./drawing { Drawing, Role }
-import ./font { Font }
+import ./font { Breaks, Font }
 import ./geometry { Point }
 
 // Its drawing starts at the origin.
@@ -14,17 +14,11 @@ pub fn Block.add(edit self, other: Block, x: Int, y: Int) {
   @height = max(@height, y + other.height)
 }
 
-// Text that has the chart's numbers needs their unit's `sign`.
-pub fn paragraph(
-  role: Role,
-  text: Str,
-  font: Font,
-  color: Color,
-  max_width: Int,
-  sign: Str = "",
-) -> Block? {
-  lines = try font.wrap(text, max_width, role.is_small_print(), sign)
-  of_lines(role, text, lines, font, color)
+// For text that has none of the chart's numbers, since it doesn't keep a minus sign with its
+// digits.
+pub fn paragraph(role: Role, text: Str, font: Font, color: Color, max_width: Int) -> Block? {
+  breaks: Breaks = if role.is_small_print() { :in_wide_words } else { :between_words }
+  of_lines(role, text, try font.wrap(text, max_width, breaks), font, color)
 }
 
 // A paragraph whose text is already broken into lines.

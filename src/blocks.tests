@@ -56,4 +56,9 @@ test "only a word of the source or a note is broken, and only where it has to an
         == expected_lines(text, small_print.has(role), width)
     }
   }
+
+  // Key figures and the contact sheet's list are wrapped in this way, and not by `paragraph`.
+  for width in 1..=ten.width(text) {
+    expect ten.wrap(text, width, :outside_negatives("−")) == expected_lines(text, false, width)
+  }
 }

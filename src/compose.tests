@@ -379,6 +379,7 @@ test "each line runs the way of its whole text, and each number from the left" (
       :key_caption(side) => [chart.caption(chart.keys[side])]
       :legend => chart.series.map(series => series.name)
       :category_tick(_) => [drawing.texts(label.role).join(" ")]
+      :sheet_text => panic("it isn't in an ad")
       :key_value(_) | :value_tick => {
         expect label.direction is :left_to_right
         continue

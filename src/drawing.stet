@@ -16,6 +16,7 @@ pub type Role =
   | legend
   | value_tick
   | category_tick(Int)
+  | sheet_text  // The contact sheet's own words, which are never in an ad.
 
 // Only such text may have a word, such as a web address, that takes several lines.
 pub fn Role.is_small_print(self) -> Bool { self is :source | :note(_) }

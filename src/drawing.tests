@@ -1,3 +1,4 @@
+import ./font { Breaks }
 import ./palette
 
 test "a break stands for one space" {
@@ -53,9 +54,9 @@ table Piece | text: Str {
 // The program would stop if it didn't.
 test "wrapped text spells what it did" (pieces: List<Piece>, other: Text, width: u8) {
   text = (pieces.map(piece => piece.text).join("") + other).words().list().join(" ")
-  for may_split_words in [false, true] {
-    lines = Font { size: 10 }.wrap(text, width, may_split_words) else continue
-    expect spells(lines, text, may_split_words)
+  for breaks in [Breaks.between_words, :in_wide_words, :outside_negatives("−")] {
+    lines = Font { size: 10 }.wrap(text, width, breaks) else continue
+    expect spells(lines, text, may_split_words: breaks is :in_wide_words)
   }
 }
 

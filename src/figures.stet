@@ -1,6 +1,6 @@
 // The key comparison as text, and as the two bars that stand in for a plot in a small ad.
 import ./axes { ValueRange }
-import ./blocks { Block, paragraph }
+import ./blocks { Block }
 import ./chart { Chart }
 import ./geometry { Rect }
 import ./palette
@@ -16,6 +16,14 @@ pub type Form = stacked | inline
 // How to write the two key figures. Each is a value and its caption.
 pub data Figures { chart: read Chart, labels: [Text], typography: Typography, form: Form }
 
+fn Figures.value(self, side: Int, max_width: Int) -> Block? {
+  font = @typography.figure
+  minus_and_prefix = @chart.unit.minus_and_prefix()
+  lines = try font.wrap(@labels[side], max_width, :outside_negatives(minus_and_prefix))
+  color = palette.legible(@chart.color(@chart.keys[side]))
+  blocks.of_lines(:key_value(side), @labels[side], lines, font, color)
+}
+
 // A caption breaks between the series and the category, unless that takes an extra line.
 fn Figures.caption(self, side: Int, max_width: Int) -> Block? {
   key = @chart.keys[side]
@@ -29,16 +37,8 @@ fn Figures.caption(self, side: Int, max_width: Int) -> Block? {
 }
 
 fn Figures.block(self, side: Int, max_width: Int) -> Block? {
-  key = @chart.keys[side]
   Typography { figure, body, .. } = @typography
-  var block = try paragraph(
-    :key_value(side),
-    @labels[side],
-    figure,
-    palette.legible(@chart.color(key)),
-    max_width,
-    @chart.unit.sign(),
-  )
+  var block = try @value(side, max_width)
   (x, y) = match @form {
     :stacked => (0, block.height)
     :inline => (block.width + body.size / 2, figure.ascent() - body.ascent())

@@ -105,30 +105,36 @@ fn Font.split_points(self, text: Str, max_width: Int) -> List<Int> {
   points
 }
 
-// Whether a line that ended here would part `sign` from a digit that follows it.
-fn parts_sign(text: [u8], at: Int, sign: Str) -> Bool {
-  for start in max(at - sign.size, 0)..at {
-    if text[start..].strip_prefix(sign)?.get(0) is some('0'..='9') { return true }
+// Where a line may end. Chinese and Japanese letters count as words.
+pub type Breaks =
+  | between_words
+  // Also after a slash or a hyphen, in a word that's too wide for a line of its own.
+  | in_wide_words
+  // Between words, but never from a negative number's minus sign and prefix to its digits.
+  | outside_negatives(minus_and_prefix: Str)
+
+// Whether a line that ended here would part a minus sign and a prefix from the digit after them.
+fn parts_negative(text: [u8], at: Int, minus_and_prefix: Str) -> Bool {
+  for start in max(at - minus_and_prefix.size, 0)..at {
+    if text[start..].strip_prefix(minus_and_prefix)?.get(0) is some('0'..='9') { return true }
   }
 
   false
 }
 
 // Fills each line in turn. Returns none if a word is too wide, or a piece of one that's split.
-// `sign`, such as "−CHF ", makes one word with the number after it.
-pub fn Font.wrap(
-  self,
-  text: Str,
-  max_width: Int,
-  may_split_words: Bool = false,
-  sign: Str = "",
-) -> List<Text>? {
+pub fn Font.wrap(self, text: Str, max_width: Int, breaks: Breaks = :between_words) -> List<Text>? {
   if @width(text) <= max_width { return [text] }
 
-  points = if may_split_words { @split_points(text, max_width) } else { break_points(text) }
+  points = match breaks {
+    :between_words => break_points(text)
+    :in_wide_words => @split_points(text, max_width)
+    :outside_negatives(minus_and_prefix) =>
+      break_points(text).filter(at => not parts_negative(text, at, minus_and_prefix))
+  }
+
   var lines = List<Text>(), start = 0, end = 0
   for point in points {
-    if parts_sign(text, point, sign) { continue }
     if @width(text[start..point].trim()) > max_width {
       if @width(text[end..point].trim()) > max_width { return none }
       lines.push(text[start..end].trim())

@@ -76,7 +76,7 @@ fn Scale.write(self, magnitude: Int, min_places: Places) -> Text {
 }
 
 // All that stands from a label's minus sign to its digits. The prefix may have a sign of its own.
-pub fn Unit.sign(self) -> Text {
+pub fn Unit.minus_and_prefix(self) -> Text {
   if @prefix.starts_with("−") { @prefix } else { "−{@prefix}" }
 }
 

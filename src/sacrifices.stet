@@ -127,6 +127,7 @@ fn is_set_in(drawing: Drawing, choice: Typography) -> Bool {
     :key_value(_) => label.font == choice.figure
     :key_caption(_) | :legend => label.font == choice.body
     :source | :note(_) | :value_tick | :category_tick(_) => label.font == choice.small
+    :sheet_text => panic("it isn't in an ad")
   })
 }
 

@@ -2,7 +2,7 @@
 import colors { Color }
 import ./blocks { Block }
 import ./chart { AdSize, Chart }
-import ./font { Font }
+import ./font { Breaks, Font }
 import ./geometry { Rect }
 import ./palette
 import ./report { Entry }
@@ -24,10 +24,19 @@ const refused_fill = colors.rgb(250, 216, 216)
 const reserved_fill = colors.rgb(222, 214, 240)
 
 // A word that's too wide makes the block wider, since nothing may be left off the sheet.
-fn text_block(text: Str, font: Font, color: Color, width: Int, sign: Str = "") -> Block {
+fn text_block(
+  text: Str,
+  font: Font,
+  color: Color,
+  width: Int,
+  breaks: Breaks = :between_words,
+) -> Block {
   var allowed = width
   loop {
-    if blocks.paragraph(:legend, text, font, color, allowed, sign) is some(block) { return block }
+    if font.wrap(text, allowed, breaks) is some(lines) {
+      return blocks.of_lines(:sheet_text, text, lines, font, color)
+    }
+
     allowed *= 2
   }
 }
@@ -89,9 +98,16 @@ fn card(chart: Chart, entry: Entry) -> Block {
     ),
   ]
 
+  minus_and_prefix = chart.unit.minus_and_prefix()
   for loss in entry.losses(chart) {
     var item = text_block("•", body_font, palette.muted, width)
-    words = text_block(loss, body_font, palette.ink, width - body_font.size, chart.unit.sign())
+    words = text_block(
+      loss,
+      body_font,
+      palette.ink,
+      width - body_font.size,
+      :outside_negatives(minus_and_prefix),
+    )
     item.add(words, body_font.size, 0)
     lines.push(item)
   }

@@ -5,13 +5,15 @@ import ./detail { Detail }
 import ./drawing { Drawing }
 import ./font { Font }
 import ./layout { Arrangement, Layout }
-import ./message
+import ./last_resort
+import ./margin
 import ./palette
 import ./preflight { Ad }
 import ./space { NoRoom, Space }
 import ./typography
 
-pub data Composition { ad: Ad, detail: Detail, arrangement: Arrangement }
+// An ad, and how it came about. `space` is the room inside the margin that it was given.
+pub data Composition { ad: Ad, space: Space, detail: Detail, arrangement: Arrangement }
 
 pub table Refusal        | reason: Str {
   no_free_space          | "the margins and reserved areas leave no room for text"
@@ -67,12 +69,12 @@ fn step_layout(chart: Chart, detail: Detail, space: Space, min_text: Int) -> Lay
 
   found = best_layout(chart, detail, space, min_text)
   if found is not none or detail.stage is not :no_headline { return found }
-  message.search(chart.without_short_headline(), space, min_text)
+  last_resort.search(chart.without_short_headline(), space, min_text)
 }
 
 // A short headline has no say in the margin.
 fn space_for(chart: Chart, size: AdSize) -> Space {
-  message.space_for(chart.without_short_headline(), size)
+  Space(size, margin.choose(chart.without_short_headline(), size))
 }
 
 fn why_refused(chart: Chart, space: Space, min_text: Int) -> Refusal {
@@ -120,6 +122,7 @@ pub fn fit(chart: Chart, size: AdSize) -> Outcome {
   // It stops at the first step that fits, and the ad is that step's layout.
   claim if result is :made(composition) {
     is_step_of(chart, composition.detail)
+      and composition.space == space_for(chart, size)
       and step_layout(chart, composition.detail, space_for(chart, size), size.min_text)?.drawing
         == composition.ad.drawing
   }
@@ -162,7 +165,7 @@ pub fn fit(chart: Chart, size: AdSize) -> Outcome {
         panic("the layout broke a rule: {fault}")
       }
 
-      return :made(Composition { ad, detail, arrangement: found.arrangement })
+      return :made(Composition { ad, space, detail, arrangement: found.arrangement })
     }
 
     detail = detail.reduced() else return :refused(why_refused(chart, space, size.min_text))

@@ -136,7 +136,7 @@ test "any chart in any size keeps its message, or is refused" (seed: u32) {
     :made(composition) => expect composition.ad.drawing.texts(:source).join(" ") == chart.source
     :refused(_) => {
       // A size with ample room for the message alone is never refused.
-      room = Space(size).largest() catch NoRoom {} { return }
+      room = samples.usual_space(size).largest() catch NoRoom {} { return }
       expect room.width() < 15 * size.min_text or room.height() < 9 * size.min_text + 8
     }
   }
@@ -255,7 +255,7 @@ fn expect_follows(chart: Chart, step: Detail, drawing: Drawing) {
 }
 
 fn expect_each_step_follows(chart: Chart, edit rng: random.Rng) {
-  space = Space(samples.size(150 + rng.below(900), 80 + rng.below(400)))
+  space = samples.usual_space(samples.size(150 + rng.below(900), 80 + rng.below(400)))
   for step in samples.steps(chart) {
     found = best_layout(chart, step, space, 10) else continue
     is_short_too_big = chart.short_headline is not none
@@ -396,7 +396,7 @@ test "a size that any step fits inside its usual margin gets just that ad" (seed
   chart = samples.varied_chart(edit rng)
   size = samples.size(72 + rng.below(90), 72 + rng.below(90))
   for step in samples.steps(chart) {
-    found = best_layout(chart, step, Space(size), 10) else continue
+    found = best_layout(chart, step, samples.usual_space(size), 10) else continue
     expect drawn(chart, size) == found.drawing
     break
   }

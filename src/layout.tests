@@ -2,7 +2,7 @@ import ./samples
 import ./typography
 
 fn in_full(width: Int, height: Int) -> Layout? {
-  space = Space(samples.size(width, height))
+  space = samples.usual_space(samples.size(width, height))
   best(samples.sales(), Detail.full(2), space, typography.natural(space.largest(), 10))
 }
 
@@ -21,7 +21,7 @@ test "every place for the title is tried with every place for the legend and the
 }
 
 test "notes may squeeze the data to a seventh of the room, and no further" {
-  space = Space(samples.size(600, 600))
+  space = samples.usual_space(samples.size(600, 600))
   var chart = samples.sales(), field = space.largest()
   loop {
     chart.notes.push("One more note.")

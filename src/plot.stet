@@ -82,9 +82,6 @@ pub fn Plot.new(chart: Chart, detail: Detail) -> Plot {
   }
 }
 
-// The value ticks before any are thinned.
-pub fn Plot.all_ticks(self) -> List<Int> { @range.ticks() }
-
 // The name for each band.
 fn Plot.names(self) -> [Measured] {
   match @naming {

@@ -25,7 +25,7 @@ pub fn Entry.verdict(self) -> Text {
 
 pub fn Entry.losses(self, chart: Chart) -> List<Text> {
   :made(composition) = @outcome else return []
-  found = sacrifices.list(chart, composition.ad)
+  found = sacrifices.list(chart, composition.ad, composition.space)
   if found.is_empty() {
     ["Nothing given up"]
   } else {

@@ -1,13 +1,12 @@
 // Lists what an ad gave up. It compares the finished drawing with the chart, and doesn't go by what
 // the layout was allowed to drop, so it lists all that's missing and nothing that isn't.
+import ./axes { ValueRange }
 import ./chart { Chart, KeyValue }
-import ./detail { Detail }
 import ./drawing { Drawing }
 import ./legend
-import ./message
 import ./numbers
-import ./plot { Plot }
 import ./preflight { Ad }
+import ./space { Space }
 import ./typography { Typography }
 
 pub type Sacrifice =
@@ -103,8 +102,8 @@ fn of_keys(chart: Chart, ad: Ad) -> List<Sacrifice> {
 fn of_ticks(chart: Chart, drawing: Drawing) -> List<Sacrifice> {
   var found = List<Sacrifice>()
   ticks = drawing.texts(:value_tick)
-  all_ticks =
-    Plot(chart, Detail.full(0)).all_ticks().map(tick => numbers.label(tick, chart.unit, :full))
+  range = ValueRange(chart.series.flat_map(series => series.values))
+  all_ticks = range.ticks().map(tick => numbers.label(tick, chart.unit, :full))
   if not ticks.all(tick => all_ticks.has(tick)) { found.push(:axis_numbers_shortened) }
   if ticks.size < all_ticks.size { found.push(:value_ticks_thinned(ticks.size, all_ticks.size)) }
 
@@ -131,11 +130,8 @@ fn is_set_in(drawing: Drawing, choice: Typography) -> Bool {
   })
 }
 
-fn of_text_size(chart: Chart, ad: Ad) -> Sacrifice? {
-  room = message.space_for(chart, ad.size).largest() catch _ {
-    panic("an ad that was made has room")
-  }
-
+fn of_text_size(ad: Ad, space: Space) -> Sacrifice? {
+  room = space.largest() catch _ { panic("an ad that was made has room") }
   if typography.natural(room, ad.size.min_text).any(choice => is_set_in(ad.drawing, choice)) {
     return none
   }
@@ -223,8 +219,9 @@ fn of_plot(chart: Chart, drawing: Drawing) -> List<Sacrifice> {
   found
 }
 
-// They're in the order in which they were given up.
-pub fn list(chart: Chart, ad: Ad) -> List<Sacrifice> {
+// They're in the order in which they were given up. The `space` that the ad was laid out in says
+// what size its text would naturally be.
+pub fn list(chart: Chart, ad: Ad, space: Space) -> List<Sacrifice> {
   // Each of these parts of the chart is in the ad, or on the list.
   claim every side, key in chart.keys {
     accounts_for_key(chart, key, chart.exact_label(key), ad.key_labels[side], result)
@@ -252,7 +249,7 @@ pub fn list(chart: Chart, ad: Ad) -> List<Sacrifice> {
   drawing = ad.drawing
   var found = of_decimals(chart) + of_keys(chart, ad)
   if drawing.has(:value_tick) { found += of_ticks(chart, drawing) }
-  if of_text_size(chart, ad) is some(sacrifice) { found.push(sacrifice) }
+  if of_text_size(ad, space) is some(sacrifice) { found.push(sacrifice) }
   for index, note in chart.notes {
     invariant every done in 0..index {
       drawing.says(:note(done), chart.notes[done]) or found.has(:note_dropped(chart.notes[done]))

@@ -1,19 +1,20 @@
 import random
-import ./axes { ValueRange }
-import ./compose
+import ./compose { Composition }
+import ./detail { Detail }
 import ./geometry { Rect }
 import ./layout
 import ./samples
-import ./space { NoRoom, Space }
+import ./space { NoRoom }
 
-fn ad_at(width: Int, height: Int) -> Ad {
+fn sales_at(width: Int, height: Int) -> Composition {
   :made(composition) =
     compose.fit(samples.sales(), samples.size(width, height)) else panic("it fits")
-  composition.ad
+  composition
 }
 
 fn described(width: Int, height: Int) -> List<Text> {
-  list(samples.sales(), ad_at(width, height)).map(sacrifice => sacrifice.description())
+  Composition { ad, space, .. } = sales_at(width, height)
+  list(samples.sales(), ad, space).map(sacrifice => sacrifice.description())
 }
 
 test "a large ad lists nothing" { expect described(1080, 1080).is_empty() }
@@ -45,7 +46,7 @@ test "a strip of one line lists everything but the message" {
 test "a short headline is listed even if it only lacks a space" {
   chart = Chart { ..samples.sales(), headline: "On line wins", short_headline: "Online wins" }
   :made(composition) = compose.fit(chart, samples.size(320, 50)) else panic("it fits")
-  expect list(chart, composition.ad).has(:headline_shortened)
+  expect list(chart, composition.ad, composition.space).has(:headline_shortened)
 }
 
 test "a key value that takes several lines is listed as it reads" {
@@ -56,7 +57,7 @@ test "a key value that takes several lines is listed as it reads" {
   }
 
   :made(composition) = compose.fit(chart, samples.size(45, 300)) else panic("it fits")
-  expect list(chart, composition.ad)[0]
+  expect list(chart, composition.ad, composition.space)[0]
     == :key_shortened("1,284,500 万円以上の売上高", "1.3M 万円以上の売上高")
 }
 
@@ -64,23 +65,21 @@ test "a note whose address is split isn't listed as dropped" {
   chart = Chart { ..samples.sales(), notes: ["www.northwind.example/investors/annual-report-2026"] }
   :made(composition) = compose.fit(chart, samples.size(160, 600)) else panic("it fits")
   expect composition.ad.drawing.texts(:note(0)).join("") == chart.notes[0]
-  expect not list(chart, composition.ad).has(:note_dropped(chart.notes[0]))
+  expect not list(chart, composition.ad, composition.space).has(:note_dropped(chart.notes[0]))
 }
 
 test "an ad whose usual margin would leave no room at all has its list" {
   size = samples.size(900, 900, [Rect.at(0, 60, 900, 840)])
-  expect Space(size).largest() fails NoRoom {}
+  expect samples.usual_space(size).largest() fails NoRoom {}
   :made(composition) = compose.fit(samples.sales(), size) else panic("it fits")
-  expect list(samples.sales(), composition.ad).has(:text_shrunk(10))
+  expect list(samples.sales(), composition.ad, composition.space).has(:text_shrunk(10))
 }
 
 fn listed_without(text: Str) -> List<Sacrifice> {
-  whole = ad_at(1080, 1080)
-  labels = whole.drawing.labels.filter(label => label.text != text)
-  list(
-    samples.sales(),
-    preflight.approve(samples.sales(), whole.size, :full, Drawing { ..whole.drawing, labels }),
-  )
+  Composition { ad, space, .. } = sales_at(1080, 1080)
+  labels = ad.drawing.labels.filter(label => label.text != text)
+  without = preflight.approve(samples.sales(), ad.size, :full, Drawing { ..ad.drawing, labels })
+  list(samples.sales(), without, space)
 }
 
 test "a single missing tick or name is listed" {
@@ -90,9 +89,9 @@ test "a single missing tick or name is listed" {
 
 test "each piece of the chart is either on show or on the list, and never both" {
   chart = samples.sales()
-  ad = ad_at(each(120, 200, 320, 728), each(60, 90, 125, 250, 600))
+  Composition { ad, space, .. } = sales_at(each(120, 200, 320, 728), each(60, 90, 125, 250, 600))
   shown = ad.drawing.labels.map(label => label.text).join(" ")
-  listed = list(chart, ad).map(sacrifice => sacrifice.description()).join("\n")
+  listed = list(chart, ad, space).map(sacrifice => sacrifice.description()).join("\n")
   for piece in chart.notes + ["$1,284,500", "$962,300"] {
     expect shown.contains(piece) != listed.contains(piece)
   }
@@ -200,7 +199,7 @@ fn expected(chart: Chart, step: Detail, is_shrunk: Bool, drawing: Drawing) -> Li
 
 fn expect_true_lists(chart: Chart, edit rng: random.Rng) {
   size = samples.size(150 + rng.below(900), 80 + rng.below(400))
-  space = Space(size)
+  space = samples.usual_space(size)
   for step in samples.steps(chart) {
     is_shrunk = step.has_reached(:small_text) and rng.below(2) == 0
     choices = if is_shrunk {
@@ -211,7 +210,7 @@ fn expect_true_lists(chart: Chart, edit rng: random.Rng) {
 
     found = layout.best(chart, step, space, [choices[rng.below(choices.size)]]) else continue
     ad = preflight.approve(chart, size, step.number_style(), found.drawing)
-    expect list(chart, ad).map(sacrifice => sacrifice.description())
+    expect list(chart, ad, space).map(sacrifice => sacrifice.description())
       == expected(chart, step, is_shrunk, ad.drawing)
   }
 }

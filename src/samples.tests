@@ -4,8 +4,10 @@ import ./chart { AdSize, Chart, KeyValue, Series }
 import ./detail { Detail }
 import ./font { Measured }
 import ./geometry { Rect }
+import ./margin
 import ./numbers { Amount, Places, Unit }
 import ./palette
+import ./space { Space }
 
 fn series(index: Int, name: Str, values: [Int]) -> Series {
   Series {
@@ -96,6 +98,8 @@ pub fn random_names(edit rng: random.Rng, count: Int) -> List<Measured> {
 pub fn size(width: Int, height: Int, reserved: [Rect] = []) -> AdSize {
   AdSize { name: "ad", width, height, min_text: 10, reserved }
 }
+
+pub fn usual_space(ad: AdSize) -> Space { Space(ad, margin.usual(ad)) }
 
 // Includes losses, ties, all zeros, a single category and the largest values.
 pub fn random_chart(edit rng: random.Rng) -> Chart {

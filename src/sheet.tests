@@ -44,7 +44,8 @@ test "any chart's sheet and printed list have every sacrifice under its size" (s
       continue
     }
 
-    var losses = sacrifices.list(chart, composition.ad).map(sacrifice => sacrifice.description())
+    var losses = sacrifices.list(chart, composition.ad, composition.space)
+      .map(sacrifice => sacrifice.description())
     if losses.is_empty() { losses.push("Nothing given up") }
 
     caption = "{entry.heading()} {entry.verdict()} • {losses.join(" • ")}"

@@ -9,14 +9,8 @@ pub type Space { clearings: List<Rect> }
 pub type Edge = top | bottom | left | right
 pub data NoRoom {}
 
-pub const min_margin = 3
-
-pub fn usual_margin(size: AdSize) -> Int { max(min(size.width, size.height) / 18, min_margin) }
-
-pub fn Space.new(size: AdSize) -> Space { Space.with_margin(size, usual_margin(size)) }
-
 // All of the ad but a margin, which is also kept around each reserved area.
-pub fn Space.with_margin(size: AdSize, margin: Int) -> Space {
+pub fn Space.new(size: AdSize, margin: Int) -> Space {
   obstacles = size.reserved.map(area => area.grown(margin / 2 + 2))
   Space { clearings: geometry.clearings(size.bounds().grown(-margin), obstacles, size.min_text) }
 }

@@ -15,7 +15,7 @@ fn place_words(edit space: Space, edge: Edge, text: Str) -> List<Point> {
 }
 
 test "text moves aside for a logo, and has the whole width once it's past" {
-  var space = Space(samples.size(100, 60, [Rect.at(0, 0, 40, 14)]))
+  var space = samples.usual_space(samples.size(100, 60, [Rect.at(0, 0, 40, 14)]))
   expect place_words(edit space, :top, "one two") == [Point { x: 43, y: 3 }]
   expect place_words(edit space, :top, "one two three four") == [Point { x: 3, y: 17 }]
   expect place_words(edit space, :bottom, "five") == [Point { x: 3, y: 45 }]
@@ -24,5 +24,6 @@ test "text moves aside for a logo, and has the whole width once it's past" {
 }
 
 test "an ad that's all logo has no room" {
-  expect Space(samples.size(100, 60, [Rect.at(0, 0, 100, 60)])).largest() fails NoRoom {}
+  expect samples.usual_space(samples.size(100, 60, [Rect.at(0, 0, 100, 60)]))
+    .largest() fails NoRoom {}
 }

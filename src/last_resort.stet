@@ -1,7 +1,7 @@
 // The last resort of a size: just the source note and the key figures. The usual arrangements place
 // the source without looking ahead, and so may spoil a room that could hold both.
 import ./blocks { Block }
-import ./chart { AdSize, Chart }
+import ./chart { Chart }
 import ./detail
 import ./drawing { Drawing }
 import ./figures { Figures, Form, Position }
@@ -78,23 +78,4 @@ pub fn search(chart: Chart, space: Space, min_text: Int) -> Layout? {
   }
 
   none
-}
-
-fn fits(chart: Chart, size: AdSize, margin: Int) -> Bool {
-  search(chart, Space.with_margin(size, margin), size.min_text) is not none
-}
-
-// The space that all of a size's steps get. The usual margin grows with the ad, and so may take
-// room that a smaller one has. It's narrowed as far as the message needs.
-pub fn space_for(chart: Chart, size: AdSize) -> Space {
-  var too_wide = space.usual_margin(size), margin = space.min_margin
-  if too_wide == margin or fits(chart, size, too_wide) { return Space(size) }
-  if not fits(chart, size, margin) { return Space.with_margin(size, margin) }
-
-  while too_wide - margin > 1 {
-    middle = (margin + too_wide) / 2
-    if fits(chart, size, middle) { margin = middle } else { too_wide = middle }
-  }
-
-  Space.with_margin(size, margin)
 }

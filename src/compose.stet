@@ -1,4 +1,10 @@
 // Fits the chart to one size, giving up detail in order until some arrangement works.
+//
+// `fit` takes the steps in order. The search at one step has four levels, and each calls the next:
+// - `try_step` falls back on the last resort, if it's the last step.
+// - `try_headlines` tries the short headline, where the step allows it, and then the full one.
+// - `try_text_sizes` tries the natural sizes of text, and then smaller ones if the step allows it.
+// - `layout.try_arrangements` tries each place for the title, the legend and the key figures.
 import ./blocks
 import ./chart { AdSize, Chart }
 import ./detail { Detail }
@@ -23,56 +29,62 @@ pub table Refusal        | reason: Str {
 
 pub type Outcome = made(Composition) | refused(Refusal)
 
-fn sized_layout(chart: Chart, detail: Detail, space: Space, min_text: Int) -> Layout? {
+fn try_text_sizes(chart: Chart, detail: Detail, space: Space, min_text: Int) -> Layout? {
   // Text is only made smaller at its step or later, and only if no natural size fits.
   claim if space.largest() returns room {
-    if layout.best(chart, detail, space, typography.natural(room, min_text)) is some(natural) {
+    if layout.try_arrangements(chart, detail, space, typography.natural(room, min_text))
+        is some(natural) {
       result == natural
     } else if detail.has_reached(:small_text) {
-      result == layout.best(chart, detail, space, typography.shrunken(room, min_text))
+      result == layout.try_arrangements(chart, detail, space, typography.shrunken(room, min_text))
     } else {
       result is none
     }
   }
 
   room = space.largest() catch NoRoom {} { return none }
-  found = layout.best(chart, detail, space, typography.natural(room, min_text))
+  found = layout.try_arrangements(chart, detail, space, typography.natural(room, min_text))
   if found is not none or not detail.has_reached(:small_text) { return found }
-  layout.best(chart, detail, space, typography.shrunken(room, min_text))
+  layout.try_arrangements(chart, detail, space, typography.shrunken(room, min_text))
 }
 
 // A short headline may have a wider word than the full one, so the full one is tried next.
-fn best_layout(chart: Chart, detail: Detail, space: Space, min_text: Int) -> Layout? {
+fn try_headlines(chart: Chart, detail: Detail, space: Space, min_text: Int) -> Layout? {
   // From its step until the headline is dropped, the short one is used wherever it fits. Anywhere
   // else, the layout is what it would be with no short headline.
   claim if detail.has_reached(:short_headline)
       and detail.stage is not :no_headline
-      and sized_layout(chart, detail, space, min_text) is some(short) {
+      and try_text_sizes(chart, detail, space, min_text) is some(short) {
     result == short
   } else {
-    result == sized_layout(chart.without_short_headline(), detail, space, min_text)
+    result == try_text_sizes(chart.without_short_headline(), detail, space, min_text)
   }
 
   tries_short = chart.short_headline is not none
     and detail.has_reached(:short_headline)
     and not detail.has_reached(:no_headline)
-  if tries_short and sized_layout(chart, detail, space, min_text) is some(found) { return found }
-  sized_layout(chart.without_short_headline(), detail, space, min_text)
+  if tries_short and try_text_sizes(chart, detail, space, min_text) is some(found) { return found }
+  try_text_sizes(chart.without_short_headline(), detail, space, min_text)
 }
 
 // The last step searches harder, but only where the size would otherwise be refused.
-fn step_layout(chart: Chart, detail: Detail, space: Space, min_text: Int) -> Layout? {
-  claim if best_layout(chart, detail, space, min_text) is not none
+fn try_step(chart: Chart, detail: Detail, space: Space, min_text: Int) -> Layout? {
+  claim if try_headlines(chart, detail, space, min_text) is not none
       or detail.stage is not :no_headline {
-    result == best_layout(chart, detail, space, min_text)
+    result == try_headlines(chart, detail, space, min_text)
   }
 
-  found = best_layout(chart, detail, space, min_text)
+  found = try_headlines(chart, detail, space, min_text)
   if found is not none or detail.stage is not :no_headline { return found }
+
+  // The search reads no headline, but the prover doesn't know that. With the short one left out, a
+  // chart that has one makes the same call as a chart that doesn't, which is what
+  // `short_headline_does_no_harm` relies on.
   last_resort.search(chart.without_short_headline(), space, min_text)
 }
 
-// A short headline has no say in the margin.
+// The room that all of a size's steps get. As in `try_step`, the short headline is left out only
+// for the proof.
 fn space_for(chart: Chart, size: AdSize) -> Space {
   Space(size, margin.choose(chart.without_short_headline(), size))
 }
@@ -123,20 +135,20 @@ pub fn fit(chart: Chart, size: AdSize) -> Outcome {
   claim if result is :made(composition) {
     is_step_of(chart, composition.detail)
       and composition.space == space_for(chart, size)
-      and step_layout(chart, composition.detail, space_for(chart, size), size.min_text)?.drawing
+      and try_step(chart, composition.detail, space_for(chart, size), size.min_text)?.drawing
         == composition.ad.drawing
   }
 
   claim every step: Detail {
     if result is :made(composition) and step.comes_before(composition.detail) {
-      step_layout(chart, step, space_for(chart, size), size.min_text) is none
+      try_step(chart, step, space_for(chart, size), size.min_text) is none
     }
   }
 
   // A size is refused only once every step has failed.
   claim every step: Detail {
     if result is :refused(_) and is_step_of(chart, step) {
-      step_layout(chart, step, space_for(chart, size), size.min_text) is none
+      try_step(chart, step, space_for(chart, size), size.min_text) is none
     }
   }
 
@@ -145,7 +157,7 @@ pub fn fit(chart: Chart, size: AdSize) -> Outcome {
   claim every step: Detail {
     if is_step_of(chart, step)
         and not (result is :made(composition) and composition.detail.comes_before(step)) {
-      step_layout(chart, step, space_for(chart, size), size.min_text) returns _
+      try_step(chart, step, space_for(chart, size), size.min_text) returns _
     }
   }
 
@@ -155,12 +167,12 @@ pub fn fit(chart: Chart, size: AdSize) -> Outcome {
     // Every step so far has failed.
     invariant every step: Detail {
       if step.comes_before(detail) {
-        step_layout(chart, step, space, size.min_text) returns _
-          and step_layout(chart, step, space, size.min_text) is none
+        try_step(chart, step, space, size.min_text) returns _
+          and try_step(chart, step, space, size.min_text) is none
       }
     }
 
-    if step_layout(chart, detail, space, size.min_text) is some(found) {
+    if try_step(chart, detail, space, size.min_text) is some(found) {
       ad = preflight.approve(chart, size, detail.number_style(), found.drawing) catch fault {
         panic("the layout broke a rule: {fault}")
       }

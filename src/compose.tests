@@ -257,10 +257,10 @@ fn expect_follows(chart: Chart, step: Detail, drawing: Drawing) {
 fn expect_each_step_follows(chart: Chart, edit rng: random.Rng) {
   space = samples.usual_space(samples.size(150 + rng.below(900), 80 + rng.below(400)))
   for step in samples.steps(chart) {
-    found = best_layout(chart, step, space, 10) else continue
+    found = try_headlines(chart, step, space, 10) else continue
     is_short_too_big = chart.short_headline is not none
       and step.has_reached(:short_headline)
-      and sized_layout(chart, step, space, 10) is none
+      and try_text_sizes(chart, step, space, 10) is none
     shown = if is_short_too_big { chart.without_short_headline() } else { chart }
     expect_follows(shown, step, found.drawing)
   }
@@ -396,7 +396,7 @@ test "a size that any step fits inside its usual margin gets just that ad" (seed
   chart = samples.varied_chart(edit rng)
   size = samples.size(72 + rng.below(90), 72 + rng.below(90))
   for step in samples.steps(chart) {
-    found = best_layout(chart, step, samples.usual_space(size), 10) else continue
+    found = try_headlines(chart, step, samples.usual_space(size), 10) else continue
     expect drawn(chart, size) == found.drawing
     break
   }

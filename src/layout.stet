@@ -200,7 +200,12 @@ fn Content.candidates(
 }
 
 // Returns none if no arrangement fits, with any of these sizes of text.
-pub fn best(chart: Chart, detail: Detail, space: Space, choices: [Typography]) -> Layout? {
+pub fn try_arrangements(
+  chart: Chart,
+  detail: Detail,
+  space: Space,
+  choices: [Typography],
+) -> Layout? {
   claim (result is none) == every arrangement in arrangements(legend.is_shown(chart, detail)) {
     every typography in choices {
       Content(chart, detail).attempt(space, arrangement, typography) fails NoRoom {}

@@ -3,7 +3,7 @@ import ./typography
 
 fn in_full(width: Int, height: Int) -> Layout? {
   space = samples.usual_space(samples.size(width, height))
-  best(samples.sales(), Detail.full(2), space, typography.natural(space.largest(), 10))
+  try_arrangements(samples.sales(), Detail.full(2), space, typography.natural(space.largest(), 10))
 }
 
 test "a poster has its title on top, and a banner has it at the side" {

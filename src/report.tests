@@ -12,7 +12,8 @@ test "a verdict names just the parts that its ad has" (seed: u32) {
   size = samples.size(150 + rng.below(900), 80 + rng.below(400))
   space = samples.usual_space(size)
   for step in samples.steps(chart) {
-    found = layout.best(chart, step, space, [typography.Typography(10, 100, 10)]) else continue
+    found = layout.try_arrangements(chart, step, space, [typography.Typography(10, 100, 10)])
+      else continue
     ad = preflight.approve(chart, size, step.number_style(), found.drawing)
     composition = Composition { ad, space, detail: step, arrangement: found.arrangement }
     verdict = Entry { size, outcome: :made(composition) }.verdict()

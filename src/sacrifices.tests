@@ -208,7 +208,8 @@ fn expect_true_lists(chart: Chart, edit rng: random.Rng) {
       typography.natural(space.largest(), 10)
     }
 
-    found = layout.best(chart, step, space, [choices[rng.below(choices.size)]]) else continue
+    found =
+      layout.try_arrangements(chart, step, space, [choices[rng.below(choices.size)]]) else continue
     ad = preflight.approve(chart, size, step.number_style(), found.drawing)
     expect list(chart, ad, space).map(sacrifice => sacrifice.description())
       == expected(chart, step, is_shrunk, ad.drawing)

@@ -2,6 +2,7 @@ import random
 import ./axes { ValueRange }
 import ./detail { Stage }
 import ./drawing { Role }
+import ./find
 import ./font { Measured }
 import ./geometry { Rect }
 import ./numbers
@@ -32,15 +33,12 @@ test "a refusal says what didn't fit" {
 test "close key values keep their digits in the smallest banner" {
   var chart = samples.sales()
   chart.series[1].values[3] = 1_284_499 * numbers.one
-  :made(composition) = fit(chart, samples.size(320, 50)) else panic("it fits")
+  composition = samples.made(chart, samples.size(320, 50))
   expect composition.ad.drawing.texts(:key_value(0)) == ["$1.2845M"]
   expect composition.ad.drawing.texts(:key_value(1)) == ["$1,284,499"]
 }
 
-fn drawn(chart: Chart, size: AdSize) -> Drawing {
-  :made(composition) = fit(chart, size) else panic("it fits")
-  composition.ad.drawing
-}
+fn drawn(chart: Chart, size: AdSize) -> Drawing { samples.made(chart, size).ad.drawing }
 
 fn printed(chart: Chart, size: AdSize) -> Text {
   report.text(chart, [Entry { size, outcome: fit(chart, size) }])
@@ -50,7 +48,7 @@ test "a size that holds the key values in full isn't refused for their short for
   var chart = Chart { ..samples.sales(), source: "ONS" }
   chart.series[0].values[3] = 12_340 * numbers.one
   chart.series[1].values[3] = 12_350 * numbers.one
-  :made(composition) = fit(chart, samples.size(43, 200)) else panic("it fits")
+  composition = samples.made(chart, samples.size(43, 200))
   expect composition.ad.drawing.texts(:key_value(0)) == ["$12,340"]
 }
 
@@ -188,8 +186,7 @@ fn expect_ranked_names(chart: Chart, step: Detail, drawing: Drawing) {
 
   if step.has_reached(:two_bars) { rows.clear() }
 
-  names = drawing.labels.filter(label => label.role is :category_tick(_))
-  expect names.map(label => label.text).join(" ") == rows.map(row => row.1).join(" ")
+  expect find.names(drawing).map(label => label.text).join(" ") == rows.map(row => row.1).join(" ")
 
   bars = drawing.marks.filter(mark => mark.subject == :series(chart.keys[0].series))
   expect bars.filter_map(bar => bar.category) == rows.map(row => row.0)
@@ -332,8 +329,7 @@ test "an ad with no headline isn't said to have a title" {
 
 test "a name of 1 px may stand above its bar" {
   chart = samples.regions().ranked(:highest)
-  :made(composition) =
-    fit(chart, AdSize { ..samples.size(20, 90), min_text: 1 }) else panic("it fits")
+  composition = samples.made(chart, AdSize { ..samples.size(20, 90), min_text: 1 })
   expect composition.ad.name_side is :above
   expect composition.ad.drawing.labels.any(
     label => label.role is :category_tick(_) and label.font.size == 1

@@ -1,5 +1,6 @@
 // These tests run the real main on a simulated machine.
 import server/scenarios { CommandResult, check_concurrent, read_file, run_command, write_file }
+import ./find
 
 fn tea_brief(last_value: Int, strip_height: Int) -> Text {
   """
@@ -105,18 +106,13 @@ fn citing(address: Str) -> Text {
   two_bars("\"source\": \"Source: {address}\", \"prefix\": \"$\"", `"values": [40, 80]`, tower)
 }
 
-// The lines of text in a saved ad.
-fn lines_in(svg: Str) -> List<Text> {
-  svg.lines().filter_map(line => Text((try line.strip_suffix("</text>")).cut('>').1 else ""))
-}
-
 const whole_tower = "tower 160×600: Title on top\n  Nothing given up\n1 size made, 0 refused\n"
 
 test "a tower holds the whole of a long web address" with scenarios {
   address = "www.northwind.example/investors/annual-report-2026"
   with_brief(citing(address), () => {
     expect run_command("brief.json ads") == CommandResult { exit_code: 0, stdout: whole_tower }
-    expect lines_in(read_file("ads/tower.svg") else "").join("").contains(address)
+    expect find.text_lines(read_file("ads/tower.svg") else "").join("").contains(address)
   })
 }
 
@@ -145,7 +141,7 @@ test "a number of millions gets no K" with scenarios {
       """
 
     expect run_command("brief.json ads") == CommandResult { exit_code: 0, stdout: printed }
-    expect lines_in(read_file("ads/banner.svg") else "").has("$1,284 million")
+    expect find.text_lines(read_file("ads/banner.svg") else "").has("$1,284 million")
   })
 }
 
@@ -162,7 +158,7 @@ test "a number of €m gets no K" with scenarios {
       """
 
     expect run_command("brief.json ads") == CommandResult { exit_code: 0, stdout: printed }
-    expect lines_in(read_file("ads/tower.svg") else "").has("1,284 €m")
+    expect find.text_lines(read_file("ads/tower.svg") else "").has("1,284 €m")
   })
 }
 
@@ -261,7 +257,7 @@ test "the palest gray that can be seen is allowed" with scenarios {
 
 // The names in a saved ranking, which come after the headline and start with their places.
 fn expect_reads(file: Str, names: Str) {
-  text = lines_in(read_file(file) else "").join(" ")
+  text = find.text_lines(read_file(file) else "").join(" ")
   expect text.contains(names)
   expect text.count(". ") == names.count(". ")
 }
@@ -397,7 +393,7 @@ const poster = `{"name": "poster", "width": 1600, "height": 2400, "min_text": 24
 const hopeless_note = "See {village}{village}{village}"
 
 fn expect_figures(file: Str, figures: [Str]) {
-  lines = lines_in(read_file(file) else "")
+  lines = find.text_lines(read_file(file) else "")
   for figure in figures { expect lines.has(figure) }
 }
 
@@ -606,7 +602,7 @@ test "a Hebrew source with a Latin word is ordered from the right" with scenario
     printed = "poster 1600×2400: Title on top\n  Nothing given up\n1 size made, 0 refused\n"
     expect run_command("brief.json ads") == CommandResult { exit_code: 0, stdout: printed }
     elements = (read_file("ads/poster.svg") else "").lines()
-    expect lines_in(elements.filter(line => line.contains(`direction="rtl"`)).join("\n"))
+    expect find.text_lines(elements.filter(line => line.contains(`direction="rtl"`)).join("\n"))
       == [source]
   })
 }

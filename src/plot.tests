@@ -2,32 +2,16 @@ import colors { Color }
 import random
 import ./chart { KeyValue }
 import ./detail { Stage }
+import ./find
 import ./font { Measured }
 import ./legend
+import ./pictures
 import ./samples
-
-fn drawn(chart: Chart, stage: Stage, height: Int, position: Position = :beside) -> Drawing? {
-  var level = Detail.full(0)
-  while not level.has_reached(stage) { level = try level.reduced() }
-
-  fonts = Typography(10, 100, 10)
-  labels = chart.key_labels(level.number_style())
-  plot = Plot(chart, level)
-  frame = try plot.fit(
-    Rect.at(0, 0, 400, height),
-    Figures { chart, labels, typography: fonts, form: :stacked },
-    position,
-    min_area: 0,
-  )
-  var drawing = Drawing {}
-  plot.draw(edit drawing, frame, fonts)
-  drawing
-}
 
 test "a key dot is level with the tick of the same value, and above its category" {
   var chart = samples.sales()
   chart.series[1].values[3] = 800_000 * numbers.one
-  drawing = drawn(chart, :everything, 300, each(Position.all)) else panic("it fits")
+  drawing = pictures.upright(chart, :everything, 300, each(Position.all)) else panic("it fits")
   :dot(center, _) = (drawing.marks.first_where(mark => mark.subject == :key(1))
       else panic("no dot")).shape
     else panic("no dot")
@@ -37,13 +21,14 @@ test "a key dot is level with the tick of the same value, and above its category
 }
 
 test "a low plot fits only once its ticks may be thinned" {
-  expect drawn(samples.sales(), :two_digits, 80) is none
-  expect drawn(samples.sales(), :thin_ticks, 80)?.texts(:value_tick)
+  expect pictures.upright(samples.sales(), :two_digits, 80) is none
+  expect pictures.upright(samples.sales(), :thin_ticks, 80)?.texts(:value_tick)
     == ["$0", "$400K", "$800K", "$1.2M"]
 }
 
 test "bars stand on zero, side by side" {
-  drawing = drawn(Chart { ..samples.sales(), kind: :bars }, :everything, 300) else panic("it fits")
+  drawing = pictures.upright(Chart { ..samples.sales(), kind: :bars }, :everything, 300)
+    else panic("it fits")
   bars = drawing.marks.filter(mark => mark.subject is :series(_)).map(mark => mark.bounds())
   expect bars.size == 12
   expect bars.all(
@@ -59,7 +44,7 @@ test "figures part evenly, keep their order and stay in the room" {
 }
 
 test "of two points at the right edge, the upper one has its figure above it" {
-  drawing = drawn(samples.sales(), :everything, 300, :above) else panic("it fits")
+  drawing = pictures.upright(samples.sales(), :everything, 300, :above) else panic("it fits")
   values = drawing.labels.filter(label => label.role is :key_value(_))
   expect values.max_by(label => label.at.x)?.text == "$1,284,500"
 }
@@ -74,10 +59,9 @@ fn name_marks(drawing: Drawing) -> List<Rect> {
 
 test "a mark joins each thinned name to the plot" {
   chart = Chart { ..samples.months(), kind: each(:bars, :lines) }
-  drawing = drawn(chart, :thin_ticks, 300, each(Position.all)) else panic("it fits")
+  drawing = pictures.upright(chart, :thin_ticks, 300, each(Position.all)) else panic("it fits")
   zero = drawing.labels.first_where(label => label.text == "$0") else panic("no zero")
-  names =
-    drawing.labels.filter(label => label.role is :category_tick(_)).map(label => label.bounds())
+  names = find.names(drawing).map(label => label.bounds())
   expect 2 <= names.size < 12
   expect name_marks(drawing) == names.map(name => {
     middle = name.left + name.width() / 2
@@ -86,29 +70,29 @@ test "a mark joins each thinned name to the plot" {
 }
 
 test "names that aren't thinned have no marks" {
-  drawing = drawn(samples.sales(), each(:everything, :thin_ticks), 300) else panic("it fits")
+  drawing =
+    pictures.upright(samples.sales(), each(:everything, :thin_ticks), 300) else panic("it fits")
   expect name_marks(drawing) == []
 }
 
-fn thinned_names(chart: Chart, height: Int, position: Position) -> Text? {
-  drawing = try drawn(chart, :thin_ticks, height, position)
-  drawing.labels.filter(label => label.role is :category_tick(_)).map(label => label.text).join("|")
+fn thinned_names(chart: Chart, height: Int) -> Text? {
+  find.joined_names(try pictures.upright(chart, :thin_ticks, height, :above))
 }
 
 test "a plot that's too low for two lines of names keeps some that fit on one" {
-  expect thinned_names(samples.regions(), 89, :above)?.contains("Yorkshire and the|Humber") == true
-  expect thinned_names(samples.regions(), 88, :above) == "North West|West Midlands"
+  expect thinned_names(samples.regions(), 89)?.contains("Yorkshire and the|Humber") == true
+  expect thinned_names(samples.regions(), 88) == "North West|West Midlands"
 }
 
 test "a name reaches under the value labels only if the plot can spare the height" {
   var chart = samples.months()
   chart.categories[0] = Measured("Northamptonshire")
-  expect thinned_names(chart, 79, :above) == "Northamptonshire|April|July|October"
-  expect thinned_names(chart, 78, :above) == "April|July|October"
+  expect thinned_names(chart, 79) == "Northamptonshire|April|July|October"
+  expect thinned_names(chart, 78) == "April|July|October"
 
   // A loss lifts the lowest label out of the way.
   chart.series[0].values[5] = -150_000 * numbers.one
-  expect thinned_names(chart, 77, :above) == "Northamptonshire|April|July|October"
+  expect thinned_names(chart, 77) == "Northamptonshire|April|July|October"
 }
 
 test "a name reaches under the figures only if they can stay above it" {
@@ -117,11 +101,11 @@ test "a name reaches under the figures only if they can stay above it" {
   chart.keys.reverse()
   chart.series[0].values[5] = 40_000_000 * numbers.one
 
-  drawing = drawn(chart, :thin_ticks, each(62, 300)) else panic("it fits")
-  name = drawing.labels.first_where(label => label.role == :category_tick(11)) else panic("no name")
+  drawing = pictures.upright(chart, :thin_ticks, each(62, 300)) else panic("it fits")
+  name = find.label(drawing, :category_tick(11))
   captions = drawing.labels.filter(label => label.role is :key_caption(_))
   expect captions.map(label => label.bounds().bottom).max() == name.at.y
-  expect drawn(chart, :thin_ticks, 61)?.has(:category_tick(11)) == false
+  expect pictures.upright(chart, :thin_ticks, 61)?.has(:category_tick(11)) == false
 }
 
 test "a plot fits with bars of 2 px, but not 1 px" {
@@ -148,7 +132,8 @@ fn value_box(drawing: Drawing, series: Int, category: Int) -> Rect {
 test "every value is drawn where the axis says, and every bar starts at zero" (seed: u32) {
   var rng = random.new(seed)
   chart = samples.varied_chart(edit rng)
-  drawing = drawn(chart, :thin_ticks, 100 + rng.below(400), each(Position.all)) else return
+  drawing =
+    pictures.upright(chart, :thin_ticks, 100 + rng.below(400), each(Position.all)) else return
 
   // It reads the axis by two of its labels: zero, and the one that's furthest from zero.
   ticks = ValueRange(chart.series.flat_map(series => series.values)).ticks().filter_map(tick => {
@@ -182,7 +167,7 @@ test "every value is drawn where the axis says, and every bar starts at zero" (s
 test "the data has its legend's colors, and only the comparison is in full color" (seed: u32) {
   var rng = random.new(seed)
   chart = samples.varied_chart(edit rng)
-  drawing = drawn(chart, :no_axes, 300) else return
+  drawing = pictures.upright(chart, :no_axes, 300) else return
   entries =
     legend.entries(chart, Coloring(chart), Typography(10, 100, 10), 400) else panic("it fits")
   for index, series in chart.series {
@@ -244,7 +229,7 @@ test "no series fades into a key value's color, and fading stops only if one wou
     )
   )
 
-  drawing = drawn(chart, each(:no_axes, :key_series_only), 300) else return
+  drawing = pictures.upright(chart, each(:no_axes, :key_series_only), 300) else return
   entries =
     legend.entries(chart, Coloring(chart), Typography(10, 100, 10), 400) else panic("it fits")
   for index, series in chart.series {
@@ -262,10 +247,6 @@ test "no series fades into a key value's color, and fading stops only if one wou
   }
 }
 
-fn pointers(drawing: Drawing) -> List<List<Point>> {
-  drawing.marks.filter_map(mark => if mark.shape is :line(path, _, true) { path } else { none })
-}
-
 test "a narrow figure's pointer doesn't end under the other figure" {
   var chart = Chart { ..samples.months(), unit: numbers.Unit { suffix: "kg" } }
   chart.series.push(chart.series[0])
@@ -275,10 +256,9 @@ test "a narrow figure's pointer doesn't end under the other figure" {
   chart.categories[0] = Measured("Jan")
   chart.keys[1] = KeyValue { series: 1, category: 0 }
 
-  drawing = drawn(chart, :thin_ticks, 300, :above) else panic("it fits")
-  [_, end] = pointers(drawing)[0] else panic("it's straight")
-  other = drawing.labels.first_where(label => label.role == :key_value(1)) else panic("no figure")
-  expect end.x < other.at.x
+  drawing = pictures.upright(chart, :thin_ticks, 300, :above) else panic("it fits")
+  [_, end] = find.pointer(drawing, 0) else panic("it's straight")
+  expect end.x < find.label(drawing, :key_value(1)).at.x
 }
 
 test "each pointer leads from a key value to its own figure" (seed: u32) {
@@ -293,19 +273,17 @@ test "each pointer leads from a key value to its own figure" (seed: u32) {
   if rng.below(2) == 0 { chart.series[0].values[chart.keys[0].category] = 0 }
 
   position = each(Position.all)
-  drawing = drawn(chart, each(:thin_ticks, :no_axes), 100 + rng.below(400), position) else return
+  drawing =
+    pictures.upright(chart, each(:thin_ticks, :no_axes), 100 + rng.below(400), position) else return
   for side, key in chart.keys {
-    [start, .., end] = pointers(drawing)[side] else panic("no ends")
+    [start, .., end] = find.pointer(drawing, side) else panic("no ends")
     box = value_box(drawing, key.series, key.category)
     expect start == Point {
       x: box.left + box.width() / 2,
       y: if chart.amount(key) < 0 { box.bottom } else { box.top },
     }
 
-    lines = drawing.labels.filter(
-      label => label.role == :key_value(side) or label.role == :key_caption(side)
-    )
-    figure = geometry.enclosing(lines.map(label => label.bounds())) else panic("no figure")
+    figure = find.figure(drawing, side)
     match position {
       :beside => expect figure.top <= end.y <= figure.bottom
       :above => expect figure.left <= end.x <= figure.right
@@ -313,20 +291,17 @@ test "each pointer leads from a key value to its own figure" (seed: u32) {
   }
 }
 
-fn names_in(drawing: Drawing) -> Text {
-  drawing.labels.filter(label => label.role is :category_tick(_)).map(label => label.text).join("|")
-}
-
 test "an upright ranking keeps its names when it drops the value axis" {
   stage = each(Stage.everything, :thin_ticks)
   chart = samples.sales().ranked(:highest)
-  drawing = drawn(chart, stage, 300, each(Position.all)) else panic("it fits")
-  expect names_in(drawing) == "1. Q4|2. Q3|3. Q2|4. Q1"
+  drawing = pictures.upright(chart, stage, 300, each(Position.all)) else panic("it fits")
+  expect find.joined_names(drawing) == "1. Q4|2. Q3|3. Q2|4. Q1"
 
-  bare = drawn(chart, :no_axes, 300) else panic("it fits")
+  bare = pictures.upright(chart, :no_axes, 300) else panic("it fits")
   expect bare.says(:category_tick(3), "1. Q4") and not bare.has(:value_tick)
 }
 
 test "a ranking's names are never thinned" {
-  expect drawn(samples.months().ranked(:highest), :thin_ticks, 300, each(Position.all)) is none
+  expect pictures.upright(samples.months().ranked(:highest), :thin_ticks, 300, each(Position.all))
+    is none
 }

@@ -7,9 +7,7 @@ import ./samples
 import ./space { NoRoom }
 
 fn sales_at(width: Int, height: Int) -> Composition {
-  :made(composition) =
-    compose.fit(samples.sales(), samples.size(width, height)) else panic("it fits")
-  composition
+  samples.made(samples.sales(), samples.size(width, height))
 }
 
 fn described(width: Int, height: Int) -> List<Text> {
@@ -45,7 +43,7 @@ test "a strip of one line lists everything but the message" {
 
 test "a short headline is listed even if it only lacks a space" {
   chart = Chart { ..samples.sales(), headline: "On line wins", short_headline: "Online wins" }
-  :made(composition) = compose.fit(chart, samples.size(320, 50)) else panic("it fits")
+  composition = samples.made(chart, samples.size(320, 50))
   expect list(chart, composition.ad, composition.space).has(:headline_shortened)
 }
 
@@ -56,14 +54,14 @@ test "a key value that takes several lines is listed as it reads" {
     unit: numbers.Unit { suffix: " 万円以上の売上高" },
   }
 
-  :made(composition) = compose.fit(chart, samples.size(45, 300)) else panic("it fits")
+  composition = samples.made(chart, samples.size(45, 300))
   expect list(chart, composition.ad, composition.space)[0]
     == :key_shortened("1,284,500 万円以上の売上高", "1.3M 万円以上の売上高")
 }
 
 test "a note whose address is split isn't listed as dropped" {
   chart = Chart { ..samples.sales(), notes: ["www.northwind.example/investors/annual-report-2026"] }
-  :made(composition) = compose.fit(chart, samples.size(160, 600)) else panic("it fits")
+  composition = samples.made(chart, samples.size(160, 600))
   expect composition.ad.drawing.texts(:note(0)).join("") == chart.notes[0]
   expect not list(chart, composition.ad, composition.space).has(:note_dropped(chart.notes[0]))
 }
@@ -71,7 +69,7 @@ test "a note whose address is split isn't listed as dropped" {
 test "an ad whose usual margin would leave no room at all has its list" {
   size = samples.size(900, 900, [Rect.at(0, 60, 900, 840)])
   expect samples.usual_space(size).largest() fails NoRoom {}
-  :made(composition) = compose.fit(samples.sales(), size) else panic("it fits")
+  composition = samples.made(samples.sales(), size)
   expect list(samples.sales(), composition.ad, composition.space).has(:text_shrunk(10))
 }
 

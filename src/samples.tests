@@ -1,7 +1,8 @@
 // A chart and sizes for the tests to share.
 import random
 import ./chart { AdSize, Chart, KeyValue, Series }
-import ./detail { Detail }
+import ./compose { Composition }
+import ./detail { Detail, Stage }
 import ./font { Measured }
 import ./geometry { Rect }
 import ./margin
@@ -211,4 +212,17 @@ pub fn steps(chart: Chart) -> List<Detail> {
     all.push(step)
     step = step.reduced() else return all
   }
+}
+
+// A step at this stage that drops none of a ranking's categories. It knows of no notes.
+pub fn step_at(stage: Stage) -> Detail {
+  var step = Detail.full(0)
+  while not step.has_reached(stage) { step = step.reduced() else panic("every stage is reached") }
+  step
+}
+
+// For a size that the test knows isn't refused.
+pub fn made(chart: Chart, ad: AdSize) -> Composition {
+  :made(composition) = compose.fit(chart, ad) else panic("it fits")
+  composition
 }

@@ -1,5 +1,6 @@
 import random
 import ./compose
+import ./find
 import ./numbers { Unit }
 import ./sacrifices
 import ./samples
@@ -8,12 +9,8 @@ fn entries_for(chart: Chart, sizes: [AdSize]) -> List<Entry> {
   sizes.map(size => Entry { size, outcome: compose.fit(chart, size) })
 }
 
-fn lines_in(file: Str) -> List<Str> {
-  file.lines().filter_map(line => (try line.strip_suffix("</text>")).cut('>').1)
-}
-
 // All the text of an SVG, as one line.
-fn words_in(file: Str) -> Text { lines_in(file).join(" ").replace("&#39;", "'") }
+fn words_in(file: Str) -> Text { find.text_lines(file).join(" ").replace("&#39;", "'") }
 
 test "the sheet previews each ad, and lists each sacrifice and refusal under its size" {
   chart = samples.sales()
@@ -65,7 +62,7 @@ test "no minus sign is parted from its digits, in an ad or on its list" (seed: u
   if rng.below(2) == 0 { chart.decimals = 1 }
 
   size = samples.size(60 + rng.below(300), 60 + rng.below(600))
-  for line in lines_in(draw(chart, entries_for(chart, [size]))) {
+  for line in find.text_lines(draw(chart, entries_for(chart, [size]))) {
     for signed in line.split_text("−").list()[1..] {
       expect signed.strip_prefix(prefix)?.get(0) is some('0'..='9')
     }

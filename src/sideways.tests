@@ -1,30 +1,13 @@
 import random
 import ./figures { Form }
+import ./find
+import ./pictures { Picture }
 import ./samples
 
-// A ranking's plot, as it was fitted and drawn.
-data Picture { chart: Chart, room: Rect, field: Rect, side: NameSide, drawing: Drawing }
-
-fn picture(
-  chart: Chart,
-  step: Detail,
-  room: Rect,
-  side: NameSide,
-  position: Position,
-  form: Form = :stacked,
-  em: Int = 10,
-) -> Picture? {
-  fonts = Typography(em, 160, 1)
-  labels = chart.key_labels(step.number_style())
-  plot = Plot(chart, step)
-  frame = try plot.fit(room, Figures { chart, labels, typography: fonts, form }, position, 0, side)
-  var drawing = Drawing {}
-  plot.draw(edit drawing, frame, fonts)
-  Picture { chart, room, field: frame.field, side, drawing }
-}
+fn fonts(em: Int) -> Typography { Typography(em, 160, 1) }
 
 // A random ranking at each step that has a plot, in each way that fits.
-fn pictures(seed: u32) -> List<Picture> {
+fn random_pictures(seed: u32) -> List<Picture> {
   var rng = random.new(seed), all = List<Picture>()
   chart = samples.varied_ranking(edit rng)
   for step in samples.steps(chart).filter(step => not step.has_reached(:two_bars)) {
@@ -32,9 +15,8 @@ fn pictures(seed: u32) -> List<Picture> {
     room = Rect.at(7, 9, 8 * em + rng.below(60 * em), 4 * em + rng.below(60 * em))
     for side in NameSide.all {
       for position in Position.all {
-        all.push(
-          picture(chart, step, room, side, position, Form.all[rng.below(2)], em) else continue
-        )
+        form = Form.all[rng.below(2)]
+        all.push(pictures.fit(chart, step, room, side, position, fonts(em), form) else continue)
       }
     }
   }
@@ -51,7 +33,7 @@ fn Picture.bar(self, series: Int, category: Int) -> Rect? {
 test "sideways bars are of even thickness, and run from zero on an axis that keeps its range" (
   seed: u32,
 ) {
-  for shown in pictures(seed).filter(shown => shown.side is not :below) {
+  for shown in random_pictures(seed).filter(shown => shown.side is not :below) {
     Picture { chart, field, drawing, .. } = shown
     var values: List<Int> = [0]
     for index, series in chart.series {
@@ -113,7 +95,7 @@ fn crosses(from: Point, to: Point, box: Rect) -> Bool {
 }
 
 test "a ranking stays in its room, and nothing in it crosses text" (seed: u32) {
-  for shown in pictures(seed) {
+  for shown in random_pictures(seed) {
     texts = shown.drawing.labels.map(label => label.bounds())
     for at, text in texts {
       expect shown.room.contains(text) and not texts[..at].any(other => other.overlaps(text))
@@ -133,26 +115,17 @@ test "a ranking stays in its room, and nothing in it crosses text" (seed: u32) {
 }
 
 test "each pointer leads from the tip of a sideways bar to its own figure" (seed: u32) {
-  for shown in pictures(seed).filter(shown => shown.side is not :below) {
-    paths = shown.drawing.marks.filter_map(mark => if mark.shape is :line(path, _, true) {
-      path
-    } else {
-      none
-    })
-
+  for shown in random_pictures(seed).filter(shown => shown.side is not :below) {
     for side, key in shown.chart.keys {
-      [start, .., end] = paths[side] else panic("no ends")
+      [start, .., end] = find.pointer(shown.drawing, side) else panic("no ends")
       bar = shown.bar(key.series, key.category) else panic("no bar")
       expect start == Point {
         x: if shown.chart.amount(key) < 0 { bar.left } else { bar.right },
         y: bar.top + bar.height() / 2,
       }
 
-      lines = shown.drawing.labels.filter(
-        label => label.role == :key_value(side) or label.role == :key_caption(side)
-      )
-      figure = geometry.enclosing(lines.map(label => label.bounds())) else panic("no figure")
-      em = lines[0].font.size
+      figure = find.figure(shown.drawing, side)
+      em = find.label(shown.drawing, :key_value(side)).font.size
       expect figure.top <= end.y <= figure.bottom and figure.left - em <= end.x <= figure.right + em
     }
   }
@@ -166,8 +139,8 @@ fn ranked_regions(
 ) -> Picture? {
   var chart = samples.regions().ranked(:highest)
   for edit value in chart.series[0].values { value /= 100_000 }
-  step = samples.steps(chart).first_where(each => each.stage is :thin_ticks) else panic("no step")
-  picture(chart, step, Rect.at(0, 0, width, height), side, position)
+  room = Rect.at(0, 0, width, height)
+  pictures.fit(chart, samples.step_at(:thin_ticks), room, side, position, fonts(10))
 }
 
 test "a name at the left takes two lines if the plot is narrow, and its rows are high enough" {
@@ -177,8 +150,7 @@ test "a name at the left takes two lines if the plot is narrow, and its rows are
 
 test "a name above may reach over the figures' column, where no figure is" {
   shown = ranked_regions(144, 500, :above) else panic("it fits")
-  name =
-    shown.drawing.labels.first_where(label => label.role == :category_tick(2)) else panic("no name")
+  name = find.label(shown.drawing, :category_tick(2))
   expect name.text == "3. Yorkshire and the Humber" and name.bounds().right > shown.field.right
 }
 
@@ -191,7 +163,7 @@ test "a plot that's too narrow for figures beside it stands between them" {
 
 test "names above line up, even if a long one has to start left of zero" {
   shown = ranked_regions(120, 500, :above, :above) else panic("it fits")
-  names = shown.drawing.labels.filter(label => label.role is :category_tick(_))
+  names = find.names(shown.drawing)
   zero = shown.bar(0, 0)?.left else panic("no bar")
   expect names.size == 7 and names.all(name => name.at.x == names[0].at.x) and names[0].at.x < zero
 }
@@ -203,10 +175,10 @@ test "the quick test of a room never rules out a ranking that fits" (seed: u32) 
     for _ in 0..10 {
       em = 1 + rng.below(14)
       room = Rect.at(0, 0, rng.below(50 * em), rng.below(15 * em))
-      if Plot(chart, step).might_fit(room, Typography(em, 160, 1)) { continue }
+      if Plot(chart, step).might_fit(room, fonts(em)) { continue }
       for side in NameSide.all {
         expect Position.all.all(
-          position => picture(chart, step, room, side, position, em: em) is none
+          position => pictures.fit(chart, step, room, side, position, fonts(em)) is none
         )
       }
     }

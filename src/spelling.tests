@@ -5,6 +5,7 @@ import unicode
 import ./brief
 import ./compose
 import ./report { Entry }
+import ./samples
 import ./sheet
 
 // None of these is in NFC.
@@ -64,8 +65,7 @@ test "every text of an ad has the brief's own characters" (seed: u32) {
   var rng = random.new(seed)
   given = odd_wording(edit rng)
   job = brief.parse(given.json(1920, 1080))
-  :made(composition) = compose.fit(job.chart, job.sizes[0]) else panic("it fits")
-  drawing = composition.ad.drawing
+  drawing = samples.made(job.chart, job.sizes[0]).ad.drawing
   expect drawing.says(:source, given.source)
   expect drawing.says(:headline, given.headline)
   expect drawing.says(:note(0), given.note)

@@ -128,7 +128,7 @@ test "a lone name may reach past the plot, rather than cost the axes" {
 test "any chart in any size keeps its message, or is refused" (seed: u32) {
   set_time_limit(120s)
   var rng = random.new(seed)
-  chart = samples.random_chart(edit rng)
+  chart = samples.sales_with_random_data(edit rng)
   size = samples.random_size(edit rng)
   match fit(chart, size) {
     :made(composition) => expect composition.ad.drawing.texts(:source).join(" ") == chart.source
@@ -145,7 +145,7 @@ test "any ranking in any size passes the preflight, and is refused only if its b
 ) {
   set_time_limit(120s)
   var rng = random.new(seed)
-  chart = samples.varied_ranking(edit rng)
+  chart = samples.random_ranking(edit rng)
   size = samples.random_size(edit rng)
   if fit(chart, size) is :refused(_) {
     expect fit(Chart { ..chart, kind: :bars }, size) is :refused(_)
@@ -156,7 +156,7 @@ test "any ranking in any size passes the preflight, and is refused only if its b
 test "names of any length pass the preflight" (seed: u32) {
   set_time_limit(120s)
   var rng = random.new(seed)
-  var chart = samples.random_chart(edit rng)
+  var chart = samples.sales_with_random_data(edit rng)
   chart.categories = samples.random_names(edit rng, chart.categories.size)
   expect fit(chart, samples.size(200 + rng.below(600), 200 + rng.below(400))) is :made(_)
 }
@@ -266,21 +266,21 @@ fn expect_each_step_follows(chart: Chart, edit rng: random.Rng) {
 test "each step's layout gives up what that step says, and nothing more" (seed: u32) {
   set_time_limit(120s)
   var rng = random.new(seed)
-  chart = samples.varied_chart(edit rng)
+  chart = samples.random_lines_or_bars(edit rng)
   expect_each_step_follows(chart, edit rng)
 }
 
 test "each step of a ranking gives up what that step says, and nothing more" (seed: u32) {
   set_time_limit(120s)
   var rng = random.new(seed)
-  chart = samples.varied_ranking(edit rng)
+  chart = samples.random_ranking(edit rng)
   expect_each_step_follows(chart, edit rng)
 }
 
 test "decimals don't change what else each step gives up" (seed: u32) {
   set_time_limit(120s)
   var rng = random.new(seed)
-  chart = samples.varied_with_decimals(edit rng)
+  chart = samples.random_with_decimals(edit rng)
   expect_each_step_follows(chart, edit rng)
 }
 
@@ -301,7 +301,7 @@ test "with decimals, the plot is still drawn from the exact values" {
 test "a short headline that can never fit changes nothing" (seed: u32) {
   set_time_limit(120s)
   var rng = random.new(seed)
-  chart = Chart { ..samples.varied_chart(edit rng), short_headline: none }
+  chart = Chart { ..samples.random_lines_or_bars(edit rng), short_headline: none }
   size = samples.size(60 + rng.below(300), 30 + rng.below(150))
   expect printed(Chart { ..chart, short_headline: "w".repeat(300) }, size) == printed(chart, size)
 }
@@ -389,7 +389,7 @@ test "each line runs the way of its whole text, and each number from the left" (
 test "a size that any step fits inside its usual margin gets just that ad" (seed: u32) {
   set_time_limit(120s)
   var rng = random.new(seed)
-  chart = samples.varied_chart(edit rng)
+  chart = samples.random_lines_or_bars(edit rng)
   size = samples.size(72 + rng.below(90), 72 + rng.below(90))
   for step in samples.steps(chart) {
     found = try_headlines(chart, step, samples.usual_space(size), 10) else continue

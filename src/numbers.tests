@@ -177,7 +177,8 @@ test "values that would look alike get the fewest places that tell them apart" {
   expect fixed(4_490, 4_510, 2) == "£0.449 £0.451"
 }
 
-// A slow model, from the ticket's words. It rounds as on paper, by the first digit that's cut off.
+// A slow model, from "The key figures' decimals" in README.md. It rounds as on paper, by the first
+// digit that's cut off.
 fn model_fixed(amount: Amount, unit: Unit, places: Int) -> Text {
   all = "{amount.abs().zero_pad(5)}0"
   cut = all.size - 5 + places

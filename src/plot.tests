@@ -131,7 +131,7 @@ fn value_box(drawing: Drawing, series: Int, category: Int) -> Rect {
 
 test "every value is drawn where the axis says, and every bar starts at zero" (seed: u32) {
   var rng = random.new(seed)
-  chart = samples.varied_chart(edit rng)
+  chart = samples.random_lines_or_bars(edit rng)
   drawing =
     pictures.upright(chart, :thin_ticks, 100 + rng.below(400), each(Position.all)) else return
 
@@ -166,7 +166,7 @@ test "every value is drawn where the axis says, and every bar starts at zero" (s
 
 test "the data has its legend's colors, and only the comparison is in full color" (seed: u32) {
   var rng = random.new(seed)
-  chart = samples.varied_chart(edit rng)
+  chart = samples.random_lines_or_bars(edit rng)
   drawing = pictures.upright(chart, :no_axes, 300) else return
   entries =
     legend.entries(chart, Coloring(chart), Typography(10, 100, 10), 400) else panic("it fits")
@@ -218,7 +218,7 @@ fn confusable_color(edit rng: random.Rng, dark: Color) -> Color {
 
 test "no series fades into a key value's color, and fading stops only if one would" (seed: u32) {
   var rng = random.new(seed)
-  var chart = samples.varied_with_decimals(edit rng)
+  var chart = samples.random_with_decimals(edit rng)
   dark = colors.rgb(u8(40 + rng.below(99)), u8(40 + rng.below(99)), u8(40 + rng.below(99)))
   for edit series in chart.series { series.color = confusable_color(edit rng, dark) }
 
@@ -263,7 +263,7 @@ test "a narrow figure's pointer doesn't end under the other figure" {
 
 test "each pointer leads from a key value to its own figure" (seed: u32) {
   var rng = random.new(seed)
-  var chart = samples.varied_chart(edit rng)
+  var chart = samples.random_lines_or_bars(edit rng)
 
   // A zero has the narrowest figure, and early categories crowd the figures toward the axis.
   if rng.below(2) == 0 {

@@ -8,7 +8,7 @@ import ./typography
 test "a verdict names just the parts that its ad has" (seed: u32) {
   set_time_limit(120s)
   var rng = random.new(seed)
-  chart = samples.varied_chart(edit rng)
+  chart = samples.random_lines_or_bars(edit rng)
   size = samples.size(150 + rng.below(900), 80 + rng.below(400))
   space = samples.usual_space(size)
   for step in samples.steps(chart) {

@@ -217,20 +217,20 @@ fn expect_true_lists(chart: Chart, edit rng: random.Rng) {
 test "any chart at any step lists all that it gave up, and nothing else" (seed: u32) {
   set_time_limit(120s)
   var rng = random.new(seed)
-  chart = samples.varied_chart(edit rng)
+  chart = samples.random_lines_or_bars(edit rng)
   expect_true_lists(chart, edit rng)
 }
 
 test "any ranking at any step lists all that it gave up, and nothing else" (seed: u32) {
   set_time_limit(120s)
   var rng = random.new(seed)
-  chart = samples.varied_ranking(edit rng)
+  chart = samples.random_ranking(edit rng)
   expect_true_lists(chart, edit rng)
 }
 
 test "any chart with decimals lists all that it gave up, and nothing else" (seed: u32) {
   set_time_limit(120s)
   var rng = random.new(seed)
-  chart = samples.varied_with_decimals(edit rng)
+  chart = samples.random_with_decimals(edit rng)
   expect_true_lists(chart, edit rng)
 }

@@ -1,4 +1,8 @@
-// A chart and sizes for the tests to share.
+// Charts, sizes and slow models for the tests to share.
+//
+// A test of any chart should use `random_lines_or_bars`, and `random_ranking` or
+// `random_with_decimals` if its rule differs for those. They all build on
+// `sales_with_random_data`, which suits only a test that depends on the wording of `sales`.
 import random
 import ./chart { AdSize, Chart, KeyValue, Series }
 import ./compose { Composition }
@@ -102,8 +106,9 @@ pub fn size(width: Int, height: Int, reserved: [Rect] = []) -> AdSize {
 
 pub fn usual_space(ad: AdSize) -> Space { Space(ad, margin.usual(ad)) }
 
-// Includes losses, ties, all zeros, a single category and the largest values.
-pub fn random_chart(edit rng: random.Rng) -> Chart {
+// Lines or bars with the headline, the notes, the source and the unit of `sales`. The data includes
+// losses, ties, all zeros, a single category and the largest values.
+pub fn sales_with_random_data(edit rng: random.Rng) -> Chart {
   var chart = Chart { ..sales(), series: [], kind: if rng.below(2) == 0 { :lines } else { :bars } }
 
   count = [1, 2, 5, 12, 60][rng.below(5)]
@@ -135,9 +140,9 @@ pub fn random_size(edit rng: random.Rng) -> AdSize {
   made
 }
 
-// A random chart that also varies its unit, its notes, its names and its short headline.
-pub fn varied_chart(edit rng: random.Rng) -> Chart {
-  chart = random_chart(edit rng)
+// Its unit, its notes, its names and its short headline are random too.
+pub fn random_lines_or_bars(edit rng: random.Rng) -> Chart {
+  chart = sales_with_random_data(edit rng)
   units = [
     Unit {},
     Unit { prefix: "€" },
@@ -157,8 +162,8 @@ pub fn varied_chart(edit rng: random.Rng) -> Chart {
 }
 
 // It has few enough categories for a test to try each of its steps.
-pub fn varied_ranking(edit rng: random.Rng) -> Chart {
-  var chart = varied_chart(edit rng)
+pub fn random_ranking(edit rng: random.Rng) -> Chart {
+  var chart = random_lines_or_bars(edit rng)
   chart.categories.truncate(9)
   for edit each in chart.series { each.values.truncate(9) }
   for edit key in chart.keys { key.category %= 9 }
@@ -167,14 +172,19 @@ pub fn varied_ranking(edit rng: random.Rng) -> Chart {
   chart.ranked(if rng.below(2) == 0 { :highest } else { :lowest })
 }
 
-// A chart of any kind that has decimals.
-pub fn varied_with_decimals(edit rng: random.Rng) -> Chart {
-  var chart = if rng.below(3) == 0 { varied_ranking(edit rng) } else { varied_chart(edit rng) }
+// Lines, bars or a ranking.
+pub fn random_with_decimals(edit rng: random.Rng) -> Chart {
+  var chart = if rng.below(3) == 0 {
+    random_ranking(edit rng)
+  } else {
+    random_lines_or_bars(edit rng)
+  }
+
   chart.decimals = Places(rng.below(5))
   chart
 }
 
-// A slow model of a ranking, from the ticket's words. It gives each category's position in the
+// A slow model of a ranking, from "Rankings" in README.md. It gives each category's position in the
 // chart and its name, the best first.
 pub fn model_ranking(chart: Chart) -> List<(Int, Text)> {
   :ranking(real) = chart.kind else panic("it's a ranking")

@@ -31,7 +31,7 @@ test "a note that's wider than its card is still listed in full" {
 test "any chart's sheet and printed list have every sacrifice under its size" (seed: u32) {
   set_time_limit(120s)
   var rng = random.new(seed)
-  chart = samples.varied_chart(edit rng)
+  chart = samples.random_lines_or_bars(edit rng)
   sizes = ["first", "second"].map(name => AdSize { ..samples.random_size(edit rng), name })
   entries = entries_for(chart, sizes)
   sheet = words_in(draw(chart, entries))

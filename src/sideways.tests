@@ -9,7 +9,7 @@ fn fonts(em: Int) -> Typography { Typography(em, 160, 1) }
 // A random ranking at each step that has a plot, in each way that fits.
 fn random_pictures(seed: u32) -> List<Picture> {
   var rng = random.new(seed), all = List<Picture>()
-  chart = samples.varied_ranking(edit rng)
+  chart = samples.random_ranking(edit rng)
   for step in samples.steps(chart).filter(step => not step.has_reached(:two_bars)) {
     em = 1 + rng.below(40)
     room = Rect.at(7, 9, 8 * em + rng.below(60 * em), 4 * em + rng.below(60 * em))
@@ -170,7 +170,7 @@ test "names above line up, even if a long one has to start left of zero" {
 
 test "the quick test of a room never rules out a ranking that fits" (seed: u32) {
   var rng = random.new(seed)
-  chart = samples.varied_ranking(edit rng)
+  chart = samples.random_ranking(edit rng)
   for step in samples.steps(chart) {
     for _ in 0..10 {
       em = 1 + rng.below(14)

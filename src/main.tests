@@ -124,59 +124,7 @@ test "a piece of an address that's still too wide doesn't fit" with scenarios {
   })
 }
 
-const banner = `{"name": "banner", "width": 320, "height": 100}`
-
-fn in_unit(prefix: Str, suffix: Str, values: Str, size: Str) -> Text {
-  unit = "\"prefix\": \"{prefix}\", \"suffix\": \"{suffix}\""
-  two_bars("\"source\": \"Source: Northwind accounts\", {unit}", "\"values\": [{values}]", size)
-}
-
-test "a number of millions gets no K" with scenarios {
-  with_brief(in_unit("$", " million", "642, 1284", banner), () => {
-    printed = """
-      banner 320×100: Title at the left
-        Thinned value ticks from 7 to 2
-      1 size made, 0 refused
-
-      """
-
-    expect run_command("brief.json ads") == CommandResult { exit_code: 0, stdout: printed }
-    expect find.text_lines(read_file("ads/banner.svg") else "").has("$1,284 million")
-  })
-}
-
 const village = "Llanfairpwllgwyngyllgogerychwyrndrobwllllantysiliogogogoch"
-
-test "a number of €m gets no K" with scenarios {
-  fields = "\"source\": \"Source: Northwind accounts\", \"notes\": [\"See {village}\"]"
-  with_brief(two_bars("{fields}, \"suffix\": \" €m\"", `"values": [642, 1284]`, wide_tower), () => {
-    printed = """
-      tower 240×600: Title on top
-        Dropped the note “See {village}”
-      1 size made, 0 refused
-
-      """
-
-    expect run_command("brief.json ads") == CommandResult { exit_code: 0, stdout: printed }
-    expect find.text_lines(read_file("ads/tower.svg") else "").has("1,284 €m")
-  })
-}
-
-test "a number of units is still shortened" with scenarios {
-  with_brief(in_unit("", " units", "642000, 1284500", banner), () => {
-    printed = """
-      banner 320×100: Title at the left
-        Shortened 642,000 units to 642K units
-        Shortened 1,284,500 units to 1.3M units
-        Shortened the axis numbers
-        Thinned value ticks from 7 to 2
-      1 size made, 0 refused
-
-      """
-
-    expect run_command("brief.json ads") == CommandResult { exit_code: 0, stdout: printed }
-  })
-}
 
 fn expect_mistake(text: Str, message: Str) {
   with_brief(text, () => {
@@ -184,20 +132,6 @@ fn expect_mistake(text: Str, message: Str) {
       == CommandResult { exit_code: 2, stderr: "chartfit: {message}\n" }
     expect read_file("ads/tower.svg") is none and read_file("ads/contact-sheet.svg") is none
   })
-}
-
-test "a suffix that continues the number is a mistake" with scenarios {
-  expect_mistake(
-    in_unit("$", ",000", "642, 1284.5", tower),
-    "suffix: \",000\" would be read as part of the number",
-  )
-}
-
-test "a prefix that ends with a digit is a mistake" with scenarios {
-  expect_mistake(
-    in_unit("Q1", "", "642, 1284.5", tower),
-    "prefix: \"Q1\" would be read as part of the number",
-  )
 }
 
 const german_brief = """

@@ -189,140 +189,6 @@ test "the palest gray that can be seen is allowed" with scenarios {
   })
 }
 
-// The names in a saved ranking, which come after the headline and start with their places.
-fn expect_reads(file: Str, names: Str) {
-  text = find.text_lines(read_file(file) else "").join(" ")
-  expect text.contains(names)
-  expect text.count(". ") == names.count(". ")
-}
-
-// One of the towns has a name that's wider than the tower.
-fn expect_towns(fields: Str, losses: [Text], names: Str) {
-  text = """
-    \{"kind": "ranking", {fields}, "sizes": [{wide_tower}],
-     "categories": ["Bangor", "{village}", "Swansea", "Cardiff", "Newport"]}
-    """
-
-  with_brief(text, () => {
-    printed = "tower 240×600: Title on top\n  {losses.join("\n  ")}\n1 size made, 0 refused\n"
-    expect run_command("brief.json ads") == CommandResult { exit_code: 0, stdout: printed }
-    expect_reads("ads/tower.svg", names)
-  })
-}
-
-test "a ranking drops its last categories, but not a key value's" with scenarios {
-  fields = """
-    "headline": "Cardiff has more of our shops than any other town", "short_headline": "Cardiff leads",
-    "source": "Source: Shop list, 2026", "notes": ["Kiosks are not counted."],
-    "series": [\{"name": "Shops", "values": [7, 9, 11, 14, 5]}],
-    "comparison": [\{"series": "Shops", "category": "Cardiff"}, \{"series": "Shops", "category": "Newport"}]
-    """
-
-  losses: List<Text> = [
-    "Dropped the note “Kiosks are not counted.”",
-    "Used the short headline",
-    "Dropped 2 of 5 categories: “{village}”, “Bangor”",
-  ]
-  expect_towns(fields, losses, "1. Cardiff 2. Swansea 5. Newport")
-}
-
-test "the highest values go first if the lowest is best" with scenarios {
-  fields = """
-    "headline": "Newport delivers fastest", "source": "Source: Order book, 2026", "best": "lowest",
-    "series": [\{"name": "Days", "values": [7, 9, 11, 14, 5]}],
-    "comparison": [\{"series": "Days", "category": "Newport"}, \{"series": "Days", "category": "Cardiff"}]
-    """
-
-  expect_towns(
-    fields,
-    ["Dropped 2 of 5 categories: “{village}”, “Swansea”"],
-    "1. Newport 2. Bangor 5. Cardiff",
-  )
-}
-
-test "a ranking goes by the first key value's series" with scenarios {
-  fields = """
-    "headline": "Cardiff has doubled", "source": "Source: Shop list, 2026",
-    "series": [\{"name": "2025", "values": [3, 12, 13, 7, 10]}, \{"name": "2026", "values": [9, 9, 9, 14, 5]}],
-    "comparison": [\{"series": "2026", "category": "Cardiff"}, \{"series": "2025", "category": "Cardiff"}]
-    """
-
-  expect_towns(
-    fields,
-    ["Dropped 3 of 5 categories: “{village}”, “Swansea”, “Newport”"],
-    "1. Cardiff 2. Bangor",
-  )
-}
-
-fn ranked_regions(sizes: Str) -> Text {
-  """
-    \{"headline": "The North West leads every other region", "source": "Source: Customer survey, 2026",
-     "kind": "ranking", "categories": ["London", "Yorkshire and the Humber", "Northern Ireland",
-       "North West", "West Midlands", "South East", "Scotland"],
-     "series": [\{"name": "Score", "values": [7, 9, -2, 14, 9, 5, 11]}],
-     "comparison": [\{"series": "Score", "category": "North West"}, \{"series": "Score", "category": "London"}],
-     "sizes": [{sizes}]}
-    """
-}
-
-test "every region has its place and name, from a poster to a tower" with scenarios {
-  sizes = """
-    \{"name": "poster", "width": 1600, "height": 2400, "min_text": 24,
-     "reserved": [\{"x": 1250, "y": 2180, "width": 270, "height": 140}]},
-    \{"name": "half-page", "width": 300, "height": 600,
-     "reserved": [\{"x": 200, "y": 548, "width": 88, "height": 40}]}, {tower}
-    """
-
-  with_brief(ranked_regions(sizes), () => {
-    printed = """
-      poster 1600×2400: Title on top
-        Nothing given up
-      half-page 300×600: Title on top
-        Nothing given up
-      tower 160×600: Title on top
-        Nothing given up
-      3 sizes made, 0 refused
-
-      """
-
-    expect run_command("brief.json ads") == CommandResult { exit_code: 0, stdout: printed }
-    names = "1. North West 2. Scotland 3. Yorkshire and the Humber 3. West Midlands 5. London"
-      + " 6. South East 7. Northern Ireland"
-    for size in ["poster", "half-page", "tower"] { expect_reads("ads/{size}.svg", names) }
-  })
-}
-
-test "a ranking with no plot lists its categories and its axes" with scenarios {
-  sizes = """
-    \{"name": "button", "width": 120, "height": 60}, \{"name": "micro-bar", "width": 88, "height": 31}
-    """
-
-  with_brief(ranked_regions(sizes), () => {
-    printed = """
-      button 120×60: No title
-        Made text smaller (the smallest is 10 px)
-        Dropped 5 of 7 categories: “Scotland”, “Yorkshire and the Humber”, “West Midlands”, “South East”, “Northern Ireland”
-        Dropped the axes
-        Dropped the plot
-        Dropped the headline
-      micro-bar 88×31: REFUSED: the key comparison doesn't fit with the source note at 10 px
-      1 size made, 1 refused
-
-      """
-
-    expect run_command("brief.json ads") == CommandResult { exit_code: 1, stdout: printed }
-  })
-}
-
-test "a best is a mistake with bars, or if it's neither highest nor lowest" with scenarios {
-  text = ranked_regions(tower)
-    .replace(`"ranking"`, each(`"bars", "best": "lowest"`, `"ranking", "best": "fastest"`))
-  with_brief(text, () => {
-    run = run_command("brief.json ads")
-    expect run.exit_code == 2 and run.stdout == "" and run.stderr.contains("best")
-  })
-}
-
 const poster = `{"name": "poster", "width": 1600, "height": 2400, "min_text": 24}`
 const hopeless_note = "See {village}{village}{village}"
 

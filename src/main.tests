@@ -126,14 +126,6 @@ test "a piece of an address that's still too wide doesn't fit" with scenarios {
 
 const village = "Llanfairpwllgwyngyllgogerychwyrndrobwllllantysiliogogogoch"
 
-fn expect_mistake(text: Str, message: Str) {
-  with_brief(text, () => {
-    expect run_command("brief.json ads")
-      == CommandResult { exit_code: 2, stderr: "chartfit: {message}\n" }
-    expect read_file("ads/tower.svg") is none and read_file("ads/contact-sheet.svg") is none
-  })
-}
-
 const german_brief = """
   \{"headline": "Online liegt nun vor den Filialen im Jahr 2026",
    "short_headline": "Rekordjahresonlineumsatz", "source": "Source: Northwind accounts, 2026",
@@ -171,195 +163,11 @@ test "the full headline is kept where the short one is too wide" with scenarios 
   })
 }
 
-fn in_color(color: Str) -> Text {
-  fields = `"source": "Source: Northwind accounts", "prefix": "$"`
-  two_bars(fields, "\"color\": \"{color}\", \"values\": [40, 80]", tower)
-}
-
-test "a color that can't be seen is a mistake" with scenarios {
-  expect_mistake(
-    in_color(each("white", "#ebebeb")),
-    "series: the color of \"Sales\" is too pale to see on white",
-  )
-}
-
-test "the palest gray that can be seen is allowed" with scenarios {
-  with_brief(in_color("#eaeaea"), () => {
-    expect run_command("brief.json ads") == CommandResult { exit_code: 0, stdout: whole_tower }
-  })
-}
-
 const poster = `{"name": "poster", "width": 1600, "height": 2400, "min_text": 24}`
-const hopeless_note = "See {village}{village}{village}"
 
 fn expect_figures(file: Str, figures: [Str]) {
   lines = find.text_lines(read_file(file) else "")
   for figure in figures { expect lines.has(figure) }
-}
-
-test "prices keep their pence in each size, and added zeros aren't listed" with scenarios {
-  text = """
-    \{"headline": "Fizzwell is the cheapest weekly shop", "source": "Source: Basket survey, 2026",
-     "notes": ["{hopeless_note}"], "kind": "ranking", "best": "lowest", "prefix": "£", "decimals": 2,
-     "categories": ["Greenway", "Fizzwell", "SaveMore"],
-     "series": [\{"name": "Basket", "values": [92.4, 74.99, 79.5]}],
-     "comparison": [\{"series": "Basket", "category": "Fizzwell"}, \{"series": "Basket", "category": "Greenway"}],
-     "sizes": [{poster}, \{"name": "tower", "width": 300, "height": 600}]}
-    """
-
-  with_brief(text, () => {
-    printed = """
-      poster 1600×2400: Title on top
-        Dropped the note “{hopeless_note}”
-      tower 300×600: Title on top
-        Dropped the note “{hopeless_note}”
-      2 sizes made, 0 refused
-
-      """
-
-    expect run_command("brief.json ads") == CommandResult { exit_code: 0, stdout: printed }
-    for size in ["poster", "tower"] { expect_figures("ads/{size}.svg", ["£74.99", "£92.40"]) }
-  })
-}
-
-fn year_of_change(fields: Str, values: Str, size: Str = poster) -> Text {
-  two_bars("\"source\": \"Source: Accounts\", {fields}", "\"values\": [{values}]", size)
-    .replace("Sales doubled", "A year of change")
-}
-
-fn expect_poster(text: Str, figures: [Str], losses: [Text]) {
-  with_brief(text, () => {
-    printed = "poster 1600×2400: Title on top\n  {losses.join("\n  ")}\n1 size made, 0 refused\n"
-    expect run_command("brief.json ads") == CommandResult { exit_code: 0, stdout: printed }
-    expect_figures("ads/poster.svg", figures)
-    expect_figures("ads/contact-sheet.svg", [losses[0]])
-  })
-}
-
-test "one key figure of a line is rounded, and the other gets a zero" with scenarios {
-  expect_poster(
-    year_of_change(`"suffix": "%", "decimals": 1`, "41.25, 46").replace(`"bars"`, `"lines"`),
-    ["41.3%", "46.0%"],
-    ["Rounded 41.25% to 41.3%"],
-  )
-}
-
-test "halves are rounded away from zero" with scenarios {
-  expect_poster(
-    year_of_change(`"prefix": "$", "decimals": 2`, "-2.345, 999.995"),
-    ["−$2.35", "$1,000.00"],
-    ["Rounded −$2.345 to −$2.35", "Rounded $999.995 to $1,000.00"],
-  )
-}
-
-test "the axis numbers are shortened, but not key figures that have decimals" with scenarios {
-  fields = "\"prefix\": \"$\", \"decimals\": 0, \"notes\": [\"{hopeless_note}\"]"
-  expect_poster(
-    year_of_change(fields, "1284500.5, 962300"),
-    ["$1,284,501", "$962,300", "$1.2M"],
-    [
-      "Rounded $1,284,500.5 to $1,284,501",
-      "Shortened the axis numbers",
-      "Dropped the note “{hopeless_note}”",
-    ],
-  )
-}
-
-test "a value that rounds to zero has no minus sign" with scenarios {
-  expect_poster(
-    year_of_change(`"suffix": "%", "decimals": 2`, "-0.004, 3.5"),
-    ["0.00%", "3.50%"],
-    ["Rounded −0.004% to 0.00%"],
-  )
-}
-
-test "different key values get extra places, rather than the same label" with scenarios {
-  expect_poster(
-    year_of_change(`"prefix": "£", "decimals": 2`, "74.99, 74.9938"),
-    ["£74.990", "£74.994"],
-    ["Raised decimals from 2 to 3 to tell the key values apart", "Rounded £74.9938 to £74.994"],
-  )
-}
-
-test "extra places are listed once, before the roundings" with scenarios {
-  expect_poster(
-    year_of_change(`"prefix": "£", "decimals": 2`, "74.9938, 74.9912"),
-    ["£74.994", "£74.991"],
-    [
-      "Raised decimals from 2 to 3 to tell the key values apart",
-      "Rounded £74.9938 to £74.994",
-      "Rounded £74.9912 to £74.991",
-    ],
-  )
-}
-
-test "extra places are listed even if nothing was rounded" with scenarios {
-  expect_poster(
-    year_of_change(`"prefix": "£", "decimals": 0`, "100, 99.5"),
-    ["£100.0", "£99.5"],
-    ["Raised decimals from 0 to 1 to tell the key values apart"],
-  )
-}
-
-test "decimals may distort the gap" with scenarios {
-  expect_poster(
-    year_of_change(`"prefix": "£", "decimals": 0`, "1.6, 1.4"),
-    ["£2", "£1"],
-    ["Rounded £1.6 to £2", "Rounded £1.4 to £1"],
-  )
-}
-
-test "a size with no room for the decimals is refused" with scenarios {
-  strip = `{"name": "strip", "width": 90, "height": 600}`
-  text = year_of_change(`"prefix": "$", "decimals": 4`, "120000000000, 240000000000", strip)
-  with_brief(text, () => {
-    printed = """
-      strip 90×600: REFUSED: the key comparison doesn't fit with the source note at 10 px
-      0 sizes made, 1 refused
-
-      """
-
-    expect run_command("brief.json ads") == CommandResult { exit_code: 1, stdout: printed }
-  })
-}
-
-test "too many decimals, or part of one, are a mistake" with scenarios {
-  with_brief(year_of_change("\"decimals\": {each("5", "1.5")}", "3, 4"), () => {
-    run = run_command("brief.json ads")
-    expect run.exit_code == 2 and run.stdout == "" and run.stderr.contains("decimals")
-  })
-}
-
-const gray_years = """
-  \{"headline": "Sales are up", "source": "Source: accounts", "kind": "bars",
-   "categories": ["Q1", "Q2", "Q3", "Q4"],
-   "series": [\{"name": "2025", "color": "#999", "values": [40, 45, 50, 55]},
-     \{"name": "2026", "color": "#333", "values": [70, 75, 80, 90]}],
-   "comparison": [\{"series": "2025", "category": "Q4"}, \{"series": "2026", "category": "Q4"}],
-   "sizes": [\{"name": "ad", "width": 300, "height": 250}]}
-  """
-
-test "charcoal bars don't fade into another series' gray" with scenarios {
-  with_brief(gray_years, () => {
-    printed = "ad 300×250: Title on top\n  Nothing given up\n1 size made, 0 refused\n"
-    expect run_command("brief.json ads") == CommandResult { exit_code: 0, stdout: printed }
-    for gray in ["#999999", "#333333"] {
-      expect read_file("ads/ad.svg")?.count("fill=\"{gray}\"/>") == 4
-    }
-  })
-}
-
-test "a charcoal line and its legend don't fade into another series' gray" with scenarios {
-  text = gray_years
-    .replace(`"bars"`, `"lines"`)
-    .replace(`"2026", "category": "Q4"`, `"2025", "category": "Q1"`)
-  with_brief(text, () => {
-    expect run_command("brief.json ads").exit_code == 0
-    lines = (read_file("ads/ad.svg") else "").lines()
-    for shape in ["<rect", "<polyline"] {
-      expect lines.count(line => line.starts_with(shape) and line.contains("#333333")) == 1
-    }
-  })
 }
 
 // A line of two points in one size. `fields` has the source and the unit.

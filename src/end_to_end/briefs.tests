@@ -64,6 +64,18 @@ pub fn two_bars(first: F64, second: F64, size: Ad) -> Brief {
   }
 }
 
+// One line of two points, in one size.
+pub fn profit_fell(first: F64, second: F64, size: Ad) -> Brief {
+  Brief {
+    headline: "Profit fell",
+    source: "Source: accounts",
+    categories: ["2025", "2026"],
+    series: [Series { name: "Profit", values: [first, second] }],
+    comparison: within("Profit", "2025", "2026"),
+    sizes: [size],
+  }
+}
+
 const sample_file: [u8] = embed "../../examples/sales.json"
 
 // Three lines of twelve months, with two notes and twenty sizes.

@@ -1,6 +1,6 @@
 // Prefixes and suffixes, and the letters K and M.
 import server/scenarios
-import ./briefs { Ad, Brief, two_bars, tower, village, wide_tower }
+import ./briefs { Ad, Brief, hopeless_note, poster, tower, two_bars, village, wide_tower }
 import ./command { expect_made, expect_mistake }
 
 const banner = Ad { name: "banner", width: 320, height: 100 }
@@ -24,6 +24,24 @@ test "a number of units is still shortened" with scenarios {
     "Shortened 1,284,500 units to 1.3M units",
     "Shortened the axis numbers",
     "Thinned value ticks from 7 to 2",
+  ])
+}
+
+test "close key values keep the digits that tell them apart" with scenarios {
+  brief = Brief {
+    ..two_bars(1_249_000, 1_251_000, poster),
+    headline: "Sales are up",
+    source: "Source: accounts",
+    notes: [hopeless_note],
+    kind: "lines",
+    prefix: "$",
+  }
+
+  _ = expect_made(brief, "Title on top", [
+    "Shortened $1,249,000 to $1.249M",
+    "Shortened $1,251,000 to $1.251M",
+    "Shortened the axis numbers",
+    "Dropped the note “{hopeless_note}”",
   ])
 }
 

@@ -8,8 +8,9 @@ from pathlib import Path
 from xml.etree import ElementTree
 
 sys.dont_write_bytecode = True
-from check_message import check_message
-from check_space import check_space, kind
+from checks.message import check_message
+from checks.space import check_space
+from checks.svg import kind
 
 # The logo leaves everything below y = 300 empty.
 SIZE = {"name": "ad", "width": 600, "height": 400, "reserved": [{"x": 30, "y": 310, "width": 540, "height": 60}]}

@@ -5,7 +5,7 @@ from fractions import Fraction
 from itertools import groupby
 from unicodedata import bidirectional, east_asian_width
 
-from check_space import text_box
+from .svg import text_box
 
 
 def joined(lines, may_split_words):

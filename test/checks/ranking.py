@@ -1,10 +1,8 @@
 """Reads a ranking from a saved ad, going by the SVG and the contact sheet alone."""
 from itertools import dropwhile
 
-from check_message import check_direction, says
-from check_space import box_around, kind, overlap, rect_box, text_box
-
-MUTED, AXIS, GRID = "#5c6472", "#969da8", "#e4e7ec"
+from .message import check_direction, says
+from .svg import AXIS, GRID, MUTED, box_around, kind, overlap, rect_box, text_box
 
 
 def standings(brief):

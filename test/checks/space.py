@@ -1,8 +1,7 @@
 """Checks where everything in a saved ad is, going by the SVG alone."""
-from collections import namedtuple
 from itertools import combinations
 
-Box = namedtuple("Box", "left top right bottom")
+from .svg import PAPER, box_around, kind, lengths, overlap, rect_box, text_box
 
 # Any other element or attribute, such as a transform, could put ink where this doesn't look.
 ATTRIBUTES = {
@@ -18,35 +17,8 @@ ATTRIBUTES = {
 FROM_RIGHT = {"direction": "rtl", "unicode-bidi": "embed", "text-anchor": "end"}
 
 
-def kind(element):
-    return element.tag.removeprefix("{http://www.w3.org/2000/svg}")
-
-
-def lengths(element, names):
-    return [int(element.get(name)) for name in names.split()]
-
-
-def overlap(a, b):
-    return a.left < b.right and b.left < a.right and a.top < b.bottom and b.top < a.bottom
-
-
 def is_inside(box, width, height):
     return 0 <= box.left <= box.right <= width and 0 <= box.top <= box.bottom <= height
-
-
-def rect_box(rect):
-    x, y, width, height = lengths(rect, "x y width height")
-    return Box(x, y, x + width, y + height)
-
-
-def text_box(text):
-    left, baseline, width, em = lengths(text, "x y textLength font-size")
-    return Box(left, baseline - 0.9 * em, left + width, baseline + 0.21 * em)
-
-
-def box_around(points, radius):
-    xs, ys = zip(*points)
-    return Box(min(xs) - radius, min(ys) - radius, max(xs) + radius, max(ys) + radius)
 
 
 def boxes(element):
@@ -81,7 +53,7 @@ def check_space(svg, size, min_text):
     _title, paper, *drawn = svg
     assert lengths(svg, "width height") == [width, height], "wrong size: the picture"
     assert svg.get("viewBox") == f"0 0 {width} {height}", "wrong size: the view"
-    assert rect_box(paper) == (0, 0, width, height) and paper.get("fill") == "#ffffff", "wrong size: the paper"
+    assert rect_box(paper) == (0, 0, width, height) and paper.get("fill") == PAPER, "wrong size: the paper"
 
     reserved = [rect_box(area) for area in size.get("reserved", [])]
     for element in drawn:

@@ -1,27 +1,13 @@
-#!/usr/bin/env python3
-"""more_room.py [FIRST_SEED LAST_SEED]
-
-Finds sizes that odd briefs only just fit, and checks that none is refused once it has more room.
-"""
-import json
-import os
+#!/usr/bin/env -S python3 -B
+"""Finds sizes that odd briefs only just fit, and checks that none is refused once it has more room."""
 import random
-import shutil
-import subprocess
-import sys
-from concurrent.futures import ThreadPoolExecutor
-from pathlib import Path
 
-sys.dont_write_bytecode = True
-from odd_briefs import check, odd_brief
+from helpers.briefs import odd_brief
+from helpers.program import for_each_seed, run, run_and_check
 
 
-def is_made(brief, size, seed):
-    Path(f"tight-{seed}.json").write_text(json.dumps({**brief, "sizes": [size]}))
-    run = subprocess.run([os.environ["PROGRAM"], f"tight-{seed}.json", f"tight-{seed}"], stdout=subprocess.DEVNULL)
-    assert run.returncode in (0, 1), seed
-    shutil.rmtree(f"tight-{seed}")
-    return run.returncode == 0
+def is_made(brief, size):
+    return not run({**brief, "sizes": [size]}).refused
 
 
 def part_of(rng, area):
@@ -30,18 +16,18 @@ def part_of(rng, area):
             "width": rng.randint(1, area["width"] - x), "height": rng.randint(1, area["height"] - y)}
 
 
-def tight_size(rng, brief, seed):
+def tight_size(rng, brief):
     """A size that's made, with its width or its height cut down until it would be refused, or reach a logo."""
     while True:
         side, other = rng.sample(["width", "height"], 2)
         too_short, enough = rng.randint(1, 60), 600
         size = {"name": "ad", other: rng.randint(20, 200)}
         size["reserved"] = [part_of(rng, {**size, "x": 0, "y": 0, side: too_short}) for _ in range(rng.randrange(3))]
-        if is_made(brief, {**size, side: enough}, seed):
+        if is_made(brief, {**size, side: enough}):
             break
     while enough - too_short > 1:
         length = (too_short + enough) // 2
-        too_short, enough = (too_short, length) if is_made(brief, {**size, side: length}, seed) else (length, enough)
+        too_short, enough = (too_short, length) if is_made(brief, {**size, side: length}) else (length, enough)
     return {**size, side: enough}
 
 
@@ -53,18 +39,13 @@ def with_more_room(rng, size, name):
             "reserved": [{**logo, "x": left + logo["x"], "y": top + logo["y"]} for logo in logos]}
 
 
-def more_room(seed):
+def test_more_room(seed):
     rng, brief = random.Random(seed), odd_brief(seed)
-    tight = tight_size(rng, brief, seed)
-    return {**brief, "sizes": [tight, *(with_more_room(rng, tight, f"size-{index}") for index in range(10))]}
-
-
-def check_none_refused(seed):
-    refused = check(more_room, seed)
-    assert not refused, f"refused, though less room is enough: seed {seed}, {refused}"
+    tight = tight_size(rng, brief)
+    larger = [with_more_room(rng, tight, f"size-{index}") for index in range(10)]
+    refused = run_and_check({**brief, "sizes": [tight, *larger]}).refused
+    assert not refused, f"refused, though less room is enough: {refused}"
 
 
 if __name__ == "__main__":
-    first, last = map(int, sys.argv[1:] or (0, 29))
-    with ThreadPoolExecutor(4) as pool:
-        list(pool.map(check_none_refused, range(first, last + 1)))
+    for_each_seed(test_more_room, 30)

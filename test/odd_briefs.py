@@ -1,80 +1,17 @@
-#!/usr/bin/env python3
-"""odd_briefs.py [FIRST_SEED LAST_SEED]
-
-Runs the built program on odd units, values, wording and sizes, and checks the files that it saves.
-"""
-import json
-import os
-import random
-import shutil
-import subprocess
-import sys
-from concurrent.futures import ThreadPoolExecutor
-from functools import partial
-from pathlib import Path
-
-UNITS = [("", ""), ("$", ""), ("€", ""), ("", "%"), ("USD ", ""), ("Rs.", ""), ("£", "M"), ("", " kg"),
-         ("about $", " per store"), ("", "万円以上"), ("", "µg"), ("US  $", "  a  year"),
-         ("Q1 ", ""), ("", "\u202f€"), ("ر.س ", ""), ("ש״ח ", ""), ("", " ر.س"), ("$", "/100g"),
-         ("$", " million"), ("", "\u00a0Bn €"), ("", " €m"), ("$", " (millions)")]
-WORDS = ["I", "of", "West", "A&B", "<2026>", "Crème", "September", "Northamptonshire"]
-SMALL_PRINT = [*WORDS, "https://a.example/annual-report/2026/", "year-on-year", "pre-", "/", "-5%", "売上/前年-比"]
+#!/usr/bin/env -S python3 -B
+"""Checks the ads for odd units, values, wording and sizes, as lines or bars and as a ranking."""
+from helpers.briefs import UNITS, odd_brief, odd_ranking
+from helpers.program import for_each_seed, run_and_check
 
 
-def odd_size(rng, name):
-    width, height = rng.randint(1, rng.choice([200, 700, 3000])), rng.randint(1, rng.choice([100, 400, 3000]))
-    reserved = []
-    for _ in range(rng.randrange(4)):
-        x, y = rng.randrange(width), rng.randrange(height)
-        reserved.append({"x": x, "y": y, "width": rng.randint(1, width - x), "height": rng.randint(1, height - y)})
-    return {"name": name, "width": width, "height": height, "min_text": rng.randint(1, 20), "reserved": reserved}
+def test_lines_or_bars(seed):
+    run_and_check(odd_brief(seed))
 
 
-def odd_brief(seed):
-    rng = random.Random(seed)
-
-    def wording(words=(*WORDS, "売上高、前年比", "two  spaces")):
-        return " ".join(rng.choices(words, k=rng.randint(1, 3)))
-
-    def small_print():
-        return wording(SMALL_PRINT) if rng.randrange(2) else wording()
-
-    # These are in ten-thousandths. Some are all alike, some very close, and some on both sides of zero.
-    low, high = rng.choice([(0, 0), (-3, 3), (0, 10**6), (10**10 - 9, 10**10 + 9), (-10**11, 0), (-10**14, 10**14)])
-    categories = [f"{wording(WORDS)} #{index}" for index in range(rng.choice([1, 2, 5, 12, 60]))]
-    series = [{"name": f"{wording()} {index}", "values": [rng.randint(low, high) / 10**4 for _ in categories]}
-              for index in range(rng.randint(1 if len(categories) > 1 else 2, 4))]
-    keys = [{"series": each["name"], "category": category} for each in series for category in categories]
-    prefix, suffix = UNITS[seed % len(UNITS)]
-    return {
-        "headline": f"{wording()} {wording()}", "short_headline": wording(),
-        "source": f"Source: {small_print()}", "notes": [small_print() for _ in range(rng.randrange(3))],
-        "kind": rng.choice(["lines", "bars"]),
-        "prefix": prefix, "suffix": suffix, "categories": categories, "series": series,
-        "comparison": rng.sample(keys, 2), "min_text": 10,
-        "sizes": [odd_size(rng, f"size-{index}") for index in range(20)],
-    }
-
-
-def odd_ranking(seed):
-    return {**odd_brief(seed), "kind": "ranking", "best": "lowest" if seed % 3 == 0 else "highest"}
-
-
-def check(make_brief, seed):
-    """Returns the names of the sizes that were refused."""
-    brief, folder = f"{seed}.json", f"{make_brief.__name__}-{seed}"
-    Path(brief).write_text(json.dumps(make_brief(seed)))
-    run = subprocess.run([os.environ["PROGRAM"], brief, folder], capture_output=True, encoding="utf-8")
-    refused = [line.split()[0] for line in run.stdout.splitlines() if ": REFUSED" in line]
-    assert run.returncode == (1 if refused else 0) and not run.stderr, (seed, run.stderr)
-    assert len(refused) < 20, seed
-    subprocess.run([sys.executable, Path(__file__).parent / "check_ads.py", brief, folder, *refused], check=True)
-    shutil.rmtree(folder)
-    return refused
+def test_ranking(seed):
+    run_and_check(odd_ranking(seed))
 
 
 if __name__ == "__main__":
-    first, last = map(int, sys.argv[1:] or (0, 4 * len(UNITS) - 1))
-    with ThreadPoolExecutor(4) as pool:
-        for make_brief in (odd_brief, odd_ranking):
-            list(pool.map(partial(check, make_brief), range(first, last + 1)))
+    for_each_seed(test_lines_or_bars, 4 * len(UNITS))
+    for_each_seed(test_ranking, 4 * len(UNITS))

@@ -1,16 +1,12 @@
-#!/usr/bin/env python3
-"""Runs the built program on odd briefs of every kind that have decimals, and checks the files that it saves."""
-import sys
-from concurrent.futures import ThreadPoolExecutor
-from functools import partial
-
-sys.dont_write_bytecode = True
-from odd_briefs import UNITS, check, odd_brief, odd_ranking
+#!/usr/bin/env -S python3 -B
+"""Checks the ads for odd briefs of every kind that have decimals."""
+from helpers.briefs import UNITS, odd_brief, odd_ranking
+from helpers.program import for_each_seed, run_and_check
 
 
-def odd_decimals(seed):
-    return {**(odd_ranking if seed % 3 == 0 else odd_brief)(seed), "decimals": seed % 5}
+def test_decimals(seed):
+    run_and_check({**(odd_ranking if seed % 3 == 0 else odd_brief)(seed), "decimals": seed % 5})
 
 
-with ThreadPoolExecutor(4) as pool:
-    list(pool.map(partial(check, odd_decimals), range(3 * len(UNITS))))
+if __name__ == "__main__":
+    for_each_seed(test_decimals, 3 * len(UNITS))

@@ -1,13 +1,10 @@
-#!/bin/sh
-# Runs the built program on 50,000 categories, with the extremes of values and of sizes.
-set -eu
-
-python3 - > large.json <<'BRIEF'
-import json
+#!/usr/bin/env -S python3 -B
+"""Checks the ads for 50,000 categories, with the extremes of values and of sizes."""
+from helpers.program import run_and_check
 
 most = 10**14
 days = [f"Day {day}" for day in range(50_000)]
-print(json.dumps({
+done = run_and_check({
     "headline": "A very long run", "source": "Source: a stress test", "min_text": 10,
     "categories": days,
     "series": [{"name": "Gains", "values": [most - day for day in range(len(days))]},
@@ -17,10 +14,5 @@ print(json.dumps({
               {"name": "ribbon", "width": 1_000_000, "height": 50},
               {"name": "box", "width": 300, "height": 250},
               {"name": "speck", "width": 1, "height": 1, "min_text": 1_000_000}],
-}))
-BRIEF
-
-code=0
-"$PROGRAM" large.json ads > printed || code=$?
-test "$code" = 1
-python3 "$(dirname "$0")/check_ads.py" large.json ads speck
+})
+assert done.refused == ["speck"]

@@ -1,23 +1,17 @@
-#!/usr/bin/env python3
+#!/usr/bin/env -S python3 -B
 """Plants faults in a saved ad, to show that the checks notice each, and allow a near miss."""
-import json
-import os
-import subprocess
-import sys
-from pathlib import Path
 from xml.etree import ElementTree
 
-sys.dont_write_bytecode = True
 from checks.message import check_message
 from checks.space import check_space
-from checks.svg import kind
+from checks.svg import elements
+from helpers.briefs import sample
+from helpers.program import run
 
 # The logo leaves everything below y = 300 empty.
 SIZE = {"name": "ad", "width": 600, "height": 400, "reserved": [{"x": 30, "y": 310, "width": 540, "height": 60}]}
-brief = json.loads((Path(__file__).parent / "../examples/sales.json").read_text())
-Path("brief.json").write_text(json.dumps({**brief, "sizes": [SIZE]}))
-subprocess.run([os.environ["PROGRAM"], "brief.json", "ads"], check=True, stdout=subprocess.DEVNULL)
-SAVED = Path("ads/ad.svg").read_text(encoding="utf-8")
+brief = {**sample(), "sizes": [SIZE]}
+SAVED = run(brief).saved["ad.svg"]
 
 
 def fault_in(svg, check=lambda root: check_space(root, SIZE, min_text=10)):
@@ -71,7 +65,7 @@ assert fault_in(SAVED.replace('viewBox="0 0 600 400"', 'viewBox="0 0 1200 800"')
 def message_fault(right, wrong):
     assert right in SAVED, right
     return fault_in(SAVED.replace(right, wrong),
-                    lambda root: check_message([each for each in root if kind(each) == "text"], brief))
+                    lambda root: check_message(elements(root, "text"), brief))
 
 
 assert message_fault("$1,284,500", "$1.3M") is None

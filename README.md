@@ -1,27 +1,62 @@
 # chartfit
 
-Recomposes one chart for banners, posters and phone screens. It gives up detail in a set order, and
-refuses a size that can't hold the key comparison and the source note.
+chartfit is for a designer who has to deliver one chart in many sizes, such as banners, posters and phone
+screens. You describe the chart and its sizes in a JSON file, the brief, and it lays out an ad for each size.
+Where a size is short of room, it gives up detail in a set order, and lists each of those sacrifices. It never
+gives up the message, which is the two key values that the chart compares and the source note. A size that
+can't hold those is refused.
 
-    stet build
-    tmp/main examples/sales.json tmp/ads
+## Making ads
+Save this as brief.json in the project's folder.
 
-That saves NAME.svg for each size, and contact-sheet.svg, which previews them all and lists what
-each gave up. It prints the same list, which includes:
+```json
+{
+  "headline": "Sales rose by a third",
+  "source": "Source: Northwind accounts",
+  "notes": ["Returns are not counted."],
+  "kind": "bars",
+  "prefix": "$",
+  "categories": ["2025", "2026"],
+  "series": [{"name": "Sales", "values": [962300, 1284500]}],
+  "comparison": [{"series": "Sales", "category": "2025"}, {"series": "Sales", "category": "2026"}],
+  "sizes": [
+    {"name": "box", "width": 300, "height": 250},
+    {"name": "banner", "width": 320, "height": 50},
+    {"name": "micro-bar", "width": 88, "height": 31}
+  ]
+}
+```
 
-    leaderboard 728×90: Title at the left, legend at the right
-      Shortened $1,284,500 to $1.3M
-      Shortened $962,300 to $962K
-      Shortened the axis numbers
-      Thinned value ticks from 7 to 4
-    micro-bar 88×31: REFUSED: the source note doesn't fit at 10 px
-    19 sizes made, 1 refused
+Build the program with `stet build`. Then run it with the brief and a folder for the ads.
 
-It exits with 0 if every size was made, 1 if any was refused (as the sample's last is, on purpose),
-2 if the brief can't be used, and 3 if the output couldn't be written.
+```sh
+tmp/main brief.json tmp/ads
+```
+
+It prints how each size was arranged and what it gave up, or why it was refused.
+
+```text
+box 300×250: Title on top
+  Nothing given up
+banner 320×50: Title at the left
+  Shortened $962,300 to $962K
+  Shortened $1,284,500 to $1.3M
+  Made text smaller (the smallest is 10 px)
+  Dropped the note “Returns are not counted.”
+  Dropped the axes
+micro-bar 88×31: REFUSED: the source note doesn't fit at 10 px
+2 sizes made, 1 refused
+```
+
+The folder now has box.svg and banner.svg. It also has contact-sheet.svg, which previews the ads and has the
+same list.
+
+The program exits with 0 if every size was made, and with 1 if any was refused, as here. It exits with 2 if the
+brief can't be used, and with 3 if the output couldn't be written.
 
 ## The brief
-It's a JSON file, like [examples/sales.json](examples/sales.json). Lengths are whole pixels.
+A brief has these fields, and its lengths are whole pixels. [examples/sales.json](examples/sales.json) is a
+larger one, with three series, twenty sizes and areas that are reserved for logos.
 
 | Field | What it is |
 |-|-|
@@ -38,8 +73,9 @@ It's a JSON file, like [examples/sales.json](examples/sales.json). Lengths are w
 | `decimals` | Optional. The key figures' decimal places, a whole number from 0 to 4. |
 | `min_text` | Optional. The smallest text size, 10 by default. |
 
-A color whose WCAG contrast ratio against white is under 1.2 is a mistake in the brief, since its series
-couldn't be seen. So `#ebebeb` is refused, and `#eaeaea` is allowed.
+## Colors
+An ad is white. A color whose WCAG contrast ratio against white is under 1.2 is a mistake in the brief, since
+its series couldn't be seen. So `#ebebeb` is refused, and `#eaeaea` is allowed. Series may share a color.
 
 Data outside the key comparison is faded halfway to white. But nothing fades in any of a brief's ads,
 legends included, if any series' faded color would be within 0.07, as a distance in Oklab, of a key series'
@@ -51,13 +87,15 @@ A ranking is a bar chart in which every bar keeps its name. Its categories are s
 values in the first key value's series, best first, and each name follows its place, as in "5. London".
 Equal values keep the brief's order and share a place: 1, 2, 2, 4.
 
-Each step tries the bars upright and sideways, and the printed arrangement doesn't say which won.
+Each step below tries the bars upright and sideways, and the printed arrangement doesn't say which won.
 Sideways, the best is at the top, and the names stand either left of the plot or just above their bars.
 The key figures stand at the right, or one above the plot and one below, each with a pointer to its bar.
 
 ## The order of sacrifices
-At each step it tries every arrangement: the title on top or at the left, the legend above, below or
-at the right, and the key figures beside or above the plot. It stops at the first step where one fits.
+A size starts with the whole chart, and then takes the steps below. At each, the program tries every
+arrangement: the title on top or at the left, the legend above, below or at the right, and the key figures
+beside or above the plot. (A key figure is a key value with its caption.) It stops at the first step where one
+fits.
 
 1. Shorten numbers to three digits, and then two. Close key values keep the digits that they need.
    With `decimals`, only the axis numbers are shortened.
@@ -74,8 +112,9 @@ at the right, and the key figures beside or above the plot. It stops at the firs
 9. Reduce the plot to two bars, and then drop it. From here on, a ranking is drawn as any other chart is.
 10. Drop the headline.
 
-Ticks and text size are cut only as far as the layout needs, so they may come back once a later step has
-made room.
+Each step keeps the sacrifices of those before it, with two exceptions. The full headline may come back, as
+step 5 says. Ticks and text size are cut only as far as the layout needs, so they may come back once a later
+step has made room.
 
 ### Before a size is refused
 If no arrangement fits at the last step, it tries every width of the source note and of the key figures,
@@ -84,7 +123,7 @@ Where even that search fails inside it, the size takes its steps with a narrower
 around its reserved areas. That's the widest one at which the search succeeds, down to 3 px.
 
 ## How numbers are written
-They're written the English way, with K, M, B or T where that saves at least two digits, as in
+Numbers are written the English way, with K, M, B or T where that saves at least two digits, as in
 "1.3M units". Those letters are turned off by:
 - a suffix that starts with a letter, in any script
 - a suffix whose first run of letters, after a space or any symbol but a slash, is thousand, million,
@@ -127,8 +166,9 @@ Hebrew or Arabic, each of its lines is ordered from the right, even one that sta
 character is added. Number labels are always ordered from the left.
 
 ## What's proved, checked and tested
-**Proved.** The proofs start at the brief as it was read, and stop at the drawing and its list, before
-either is written out. They don't show that a run finishes.
+### Proved
+The compiler proves these rules for every brief. The proofs start at the brief as it was read, and stop at the
+drawing and its list, before either is written out. They don't show that a run finishes.
 
 These are about the labels as text. That an ad shows its key labels is checked on every ad, as below.
 - A number's label reads back as exactly that number, to someone who knows the prefix and the suffix.
@@ -154,7 +194,8 @@ These are about the list of sacrifices.
 - If no value tick is left, the axes are listed, or just the value axis if a ranking still has its plot.
 - Each category of a ranking is named in the plot or in a key value's caption, or is on the list.
 
-**Checked on every ad,** before any file is written. It's proved that no ad can skip these checks. If
+### Checked on every ad
+The program checks each finished ad before it writes any file. It's proved that no ad can skip these checks. If
 one fails, that's a bug, and the program stops.
 - No text is below the minimum, and the box of every text and mark is inside the ad and outside the
   reserved areas.
@@ -169,31 +210,43 @@ one fails, that's a bug, and the program stops.
   line is marked to run the way of its whole text.
 - A key figure's minus sign is on the line with its digits.
 
-**Only tested**
-- What those checks and the list rely on: measuring the boxes, matching broken lines to their text, and
-  telling which way a text runs.
-- Which words are broken, and where. Also that the contact sheet's list keeps each minus sign with its digits.
-- How a number looks: where its commas go, that a zero has no minus sign, that shortening saves room, and
-  that K, M, B and T are turned off as described above. Also that each tick gets its own label.
-- That the steps are in the order given above, and that each gives up just what it says.
-- Which arrangements there are, and whether one fits.
-- That a size isn't refused if less room is enough, and that its margin is only narrowed if no step fits
-  inside the usual one.
-- That the headline, the notes, the legend and the names run the right way.
-- That no series fades into a key value's color, and that fading only stops where one would.
-- That the picture is true: each value stands where the axis says, each pointer leads to its own key
-  figure, the legend has the data's colors, and no text is too pale to read.
-- That a ranking's bars are evenly thick and evenly spaced, and that no bar or pointer crosses its text.
-- Choosing among the arrangements that fit, not refusing a size that has ample room, keeping the axes
-  where two names or a lone one can stand, and the marks that join thinned names to the plot.
-- The rest of the list: raised decimals, shortened axis numbers, thinned ticks and names, smaller text and
-  the legend.
-- The list's order and wording, that it has nothing extra, such as added zeros, and that all of it reaches
-  the contact sheet and can be read there.
-- Reading the brief, which includes refusing a unit that runs into its number or a color that's too pale.
-  Also that it keeps the brief's own characters, and that their spelling changes nothing else.
-- Writing the SVGs and the files. The scripts in test/ check the saved SVGs with none of the program's
-  code: the message, the names and places, and where every text, bar, line, dot and mark is.
+### Only tested
+The rest is tested on examples and on random briefs, and isn't proved.
+
+The checks and the list above rely on three jobs that are only tested: measuring the boxes, matching broken
+lines to their text, and telling which way a text runs. So are the rules below.
+
+These are about the brief and the files.
+- A brief is read as described, and a unit that runs into its number or a color that's too pale is refused.
+- The brief's own characters are kept, and their spelling changes nothing else.
+- The SVGs show what was laid out, and the files are saved as described. The scripts in test/ check the saved
+  SVGs with none of the program's code. They read the message, the names and places, and where every text, bar,
+  line, dot and mark is.
+
+These are about numbers and text.
+- A number has its commas in the right places, a zero has no minus sign, and shortening saves room.
+- K, M, B and T are turned off as described above, and each tick gets its own label.
+- Words are broken only where they may be, and the contact sheet's list keeps each minus sign with its digits.
+- The headline, the notes, the legend and the names run the right way.
+
+These are about the steps and the layout.
+- The steps are in the order given above, and each gives up just what it says.
+- The program tries the arrangements given above, judges whether each fits, and chooses among those that do.
+- A size isn't refused if it has ample room, or if less room is enough. Its margin is only narrowed if no step
+  fits inside the usual one.
+- The axes are kept where two names, or a lone one, can stand. A mark joins each thinned name to the plot.
+
+These are about the picture.
+- Each value stands where the axis says, and each pointer leads to its own key figure.
+- The legend has the data's colors, and no text is too pale to read.
+- No series fades into a key value's color, and fading only stops where one would.
+- A ranking's bars are evenly thick and evenly spaced, and none of its bars or pointers crosses text.
+
+These are about the list of sacrifices.
+- It also has raised decimals, shortened axis numbers, thinned ticks and names, smaller text and a dropped
+  legend.
+- It has the right order and wording, and nothing extra, such as added zeros.
+- All of it reaches the contact sheet, and can be read there.
 
 ## Limits
 ### Room
@@ -223,3 +276,14 @@ one fails, that's a bug, and the program stops.
 - A folder that's written as `ads/.` can't be used, and the program exits with 3. Write `ads` or `ads/`.
 - A size that's renamed, or taken out of the brief, leaves its old ad in the folder.
 - Many long notes, or thousands of ranked categories, are slow. Either can take minutes.
+
+## Working on the program
+`stet test` runs the tests, `stet test --scripts` adds the scripts in test/, and `stet prove` proves the claims.
+[NOTES.md](NOTES.md) has the rules that every change must keep.
+
+The code is in src/. main.stet reads the brief with brief.stet, and hands each size to compose.stet, which
+takes the steps. layout.stet arranges an ad, plot.stet fits and draws its plot, and preflight.stet checks the
+result. Then sacrifices.stet lists what it gave up, and svg.stet and sheet.stet write it out.
+
+A module's tests are beside it, and those in src/end_to_end/ run the whole command, with a file for each subject.
+The scripts run the built program through test/helpers/, and judge its files with test/checks/.

@@ -15,7 +15,7 @@ def check_ad(svg, brief, size, listed):
         check_ranking(svg, brief, listed)
     else:
         check_names(svg, brief)
-    check_space(svg, size, size.get("min_text", brief["min_text"]))
+    check_space(svg, size, size.get("min_text", brief.get("min_text", 10)))
 
 
 def check_ads(brief, saved, refused):

@@ -35,7 +35,7 @@ def run_and_check(brief):
 
 
 def for_each_seed(test, count):
-    """Calls `test` with so many seeds from 0, or with those from FIRST to LAST if the script was given two."""
+    """Calls `test` with so many seeds from 0. To try others, run the script with the first and the last."""
     first, last = map(int, sys.argv[1:] or (0, count - 1))
     with ProcessPoolExecutor(4) as pool:
         for seed, call in [(seed, pool.submit(test, seed)) for seed in range(first, last + 1)]:

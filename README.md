@@ -285,5 +285,5 @@ The code is in src/. main.stet reads the brief with brief.stet, and hands each s
 takes the steps. layout.stet arranges an ad, plot.stet fits and draws its plot, and preflight.stet checks the
 result. Then sacrifices.stet lists what it gave up, and svg.stet and sheet.stet write it out.
 
-A module's tests are beside it, and those in src/end_to_end/ run the whole command, with a file for each subject.
-The scripts run the built program through test/helpers/, and judge its files with test/checks/.
+A module's tests are beside it, and those in src/end_to_end/ run the whole command, with a file for each
+subject. The scripts run the built program through test/helpers/, and judge its files with test/checks/.

@@ -10,8 +10,8 @@ import ./chart { AdSize, Chart }
 import ./detail { Detail }
 import ./drawing { Drawing }
 import ./font { Font }
-import ./layout { Arrangement, Layout }
 import ./last_resort
+import ./layout { Arrangement, Layout }
 import ./margin
 import ./palette
 import ./preflight { Ad }

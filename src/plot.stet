@@ -2,7 +2,7 @@
 //
 // This file has what's plotted, and what both ways of fitting it share. upright.stet and
 // sideways.stet each fit a Frame to a room, and painting.stet draws the one that's chosen.
-import ./axes { Name, NameSide, SidewaysNameSide, ValueRange, Strip }
+import ./axes { Name, NameSide, SidewaysNameSide, Strip, ValueRange }
 import ./blocks { Block }
 import ./chart { Chart }
 import ./coloring { Coloring }
